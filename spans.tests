@@ -1,0 +1,30 @@
+type Small = Int where 0 <= it <= 24
+
+fn spans_of(ends: [(Small, Small)]) -> List<Span> {
+  ends.map(((a, b)) => Span { start: min(a, b), end: max(a, b) })
+}
+
+fn holds(spans: [Span], address: Int) -> Bool {
+  spans.any(span => span.start <= address < span.end)
+}
+
+fn is_set(spans: [Span]) -> Bool {
+  spans.all(span => span.start < span.end)
+    and every i in 1..spans.size { spans[i - 1].end < spans[i].start }
+}
+
+test "merging keeps just the given addresses" (ends: [(Small, Small)]) {
+  set = merged(spans_of(ends))
+  expect is_set(set)
+  for address in 0..=24 { expect holds(set, address) == holds(spans_of(ends), address) }
+}
+
+test "an intersection has the addresses of both sets" (a: [(Small, Small)], b: [(Small, Small)]) {
+  common = intersection(merged(spans_of(a)), merged(spans_of(b)))
+  expect is_set(common)
+  for address in 0..=24 {
+    expect holds(common, address) == (holds(spans_of(a), address) and holds(spans_of(b), address))
+  }
+}
+
+expect "{Span { start: 0, end: 4096 }}" == "0x0..0x1000"

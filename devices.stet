@@ -1,0 +1,55 @@
+// What a device asks of a buffer, and what several ask together.
+
+import ./spans { Span, address_limit, everywhere }
+
+pub type PowerOfTwo = Int where 1 <= it <= address_limit and it.is_power_of_two()
+pub type PieceCount = Int where it >= 1
+
+pub data Device {
+  name: Text,
+  // The addresses that it can reach. The spans may be in any order, and may touch or overlap.
+  reach: List<Span> = [everywhere],
+  // Each piece has to start at a multiple of this.
+  alignment: PowerOfTwo = 1,
+  // A piece may start or end at a multiple of this, but can't cross one.
+  boundary: PowerOfTwo? = none,
+  max_pieces: PieceCount = 1,
+}
+
+// The limits of any number of devices. The defaults allow everything.
+pub data Limits {
+  reach: List<Span> = [everywhere],  // This is a set, as spans.stet describes.
+  alignment: PowerOfTwo = 1,
+  boundary: PowerOfTwo = address_limit,
+  max_pieces: PieceCount = Int.max_value(),
+}
+
+pub fn Device.limits(self) -> Limits {
+  Limits {
+    reach: spans.merged(@reach),
+    alignment: @alignment,
+    boundary: @boundary else address_limit,
+    max_pieces: @max_pieces,
+  }
+}
+
+// Returns limits that allow just what both of these allow. A power of two divides every larger one,
+// so the stricter alignment and boundary stand for the others too.
+pub fn Limits.combined_with(self, other: Limits) -> Limits {
+  Limits {
+    reach: spans.intersection(@reach, other.reach),
+    alignment: max(@alignment, other.alignment),
+    boundary: min(@boundary, other.boundary),
+    max_pieces: min(@max_pieces, other.max_pieces),
+  }
+}
+
+// The devices that use a buffer, in the order that a frame passes through them. Their limits are
+// combined once, here, and not for each request.
+pub type Users { pub readonly devices: List<Device>, pub readonly limits: Limits }
+
+pub fn Users.new(devices: [Device]) -> Users {
+  var limits = Limits {}
+  for device in devices { limits = limits.combined_with(device.limits()) }
+  Users { devices: copy devices, limits }
+}

@@ -1,0 +1,239 @@
+// The free parts of a region, which are called holes. No hole is empty or touches another.
+//
+// They're kept in address order in a B+ tree. A branch has a summary of each child, so a search can
+// skip all the holes under one that has nothing large enough, or nothing that's aligned.
+
+import ./spans { Span }
+
+type Node = leaf(List<Span>) | branch(List<Child>)
+type Child { summary: Summary, node: Node }
+
+type Summary {
+  end: Int,  // Where the last hole ends.
+  largest: Int,
+  // The address bits that flip on the way into or through some hole. Reaching a multiple of 2^n
+  // flips bit n or a higher one. Without this, small aligned buffers would each leave a hole that
+  // every later search had to visit.
+  flipped_bits: Int,
+}
+
+// A node with more entries than this is split. Nodes are never merged, but empty ones are dropped.
+pub type Fanout = Int where it >= 3
+
+pub type Holes { root: Node, fanout: Fanout, pub readonly total_size: Int }
+
+pub fn Holes.new(fanout: Fanout = 16) -> Holes { Holes { root: :leaf([]), fanout, total_size: 0 } }
+
+// Makes `piece` free. None of it may be free already.
+pub fn Holes.add(edit self, piece: Span) {
+  require piece.start < piece.end
+
+  var is_last_in_leaf = false
+  @edit_leaf(piece.start, (edit holes, at) => {
+    is_last_in_leaf = add_to_leaf(edit holes, at, piece) == holes.size - 1
+  })
+
+  @total_size += piece.size()
+
+  // If the next leaf begins with a hole that this one touches, adding that again joins the two.
+  if is_last_in_leaf and @starting_at(piece.end) is some(next) {
+    @remove(next)
+    @add(next)
+  }
+}
+
+// Returns the index of the hole that has the piece.
+fn add_to_leaf(edit holes: List<Span>, at: Int, piece: Span) -> Int {
+  joins_previous = at < holes.size and holes[at].end == piece.start
+  next = at + Int(joins_previous)
+  joins_next = next < holes.size and holes[next].start == piece.end
+  if next < holes.size and holes[next].start < piece.end { panic("a piece was freed twice") }
+
+  if joins_previous {
+    holes[at].end = if joins_next { holes.remove(next).end } else { piece.end }
+  } else if joins_next {
+    holes[at].start = piece.start
+  } else {
+    holes.insert(at, piece)
+  }
+
+  at
+}
+
+// Takes `piece` out of its hole. All of it has to be free.
+pub fn Holes.remove(edit self, piece: Span) {
+  require piece.start < piece.end
+
+  @edit_leaf(piece.end, (edit holes, at) => remove_from_leaf(edit holes, at, piece))
+  @total_size -= piece.size()
+}
+
+fn remove_from_leaf(edit holes: List<Span>, at: Int, piece: Span) {
+  hole = holes[at]
+  if not hole.covers(piece) { panic("a piece was allocated twice") }
+
+  if hole.start < piece.start {
+    holes[at].end = piece.start
+    if piece.end < hole.end {
+      holes.insert(at + 1, Span { start: piece.end, end: hole.end })
+    }
+  } else if piece.end < hole.end {
+    holes[at].start = piece.end
+  } else {
+    holes.remove(at)
+  }
+}
+
+// Whether all of `piece` is free.
+pub fn Holes.covers(self, piece: Span) -> Bool {
+  @root.holes_from(piece, 1, 1).first() is some(hole) and hole.covers(piece)
+}
+
+fn Holes.starting_at(self, address: spans.Address) -> Span? {
+  hole = try @root.holes_from(Span { start: address, end: spans.address_limit }, 1, 1).first()
+  if hole.start == address { hole } else { none }
+}
+
+// Calls `change` with a leaf, and the index there of the first hole that ends at `address` or
+// later. If there's no such hole, that's the end of the last leaf. It may add or remove one hole.
+fn Holes.edit_leaf(edit self, address: Int, change: fn(edit List<Span>, Int)) {
+  @root.edit_leaf(address, @fanout, change)
+  if @root.entry_count() > @fanout {
+    upper = @root.split()
+    lower = replace(edit @root, :leaf([]))
+    @root = :branch([child_of(lower), child_of(upper)])
+  }
+
+  while edit @root is :branch(children) and children.size == 1 {
+    only = children.remove(0)
+    @root = take only.node
+  }
+}
+
+fn Node.edit_leaf(edit self, address: Int, fanout: Fanout, change: fn(edit List<Span>, Int)) {
+  match edit self {
+    :leaf(holes) => change(edit holes, holes.partition_point(hole => hole.end < address))
+    :branch(children) => {
+      at = children[..children.size - 1].partition_point(child => child.summary.end < address)
+      children[at].node.edit_leaf(address, fanout, change)
+      repair(edit children, at, fanout)
+    }
+  }
+}
+
+// Drops, splits or summarizes a child that has just been changed.
+fn repair(edit children: List<Child>, at: Int, fanout: Fanout) {
+  entry_count = children[at].node.entry_count()
+  if entry_count == 0 {
+    children.remove(at)
+    return
+  }
+
+  if entry_count > fanout {
+    upper = children[at].node.split()
+    children.insert(at + 1, child_of(upper))
+  }
+
+  children[at].summary = children[at].node.summary()
+}
+
+fn child_of(take node: Node) -> Child { Child { summary: node.summary(), node } }
+
+fn Node.entry_count(self) -> Int {
+  match self {
+    :leaf(holes) => holes.size
+    :branch(children) => children.size
+  }
+}
+
+// Removes and returns the upper half.
+fn Node.split(edit self) -> Node {
+  match edit self {
+    :leaf(holes) => :leaf(holes.split_off(holes.size / 2))
+    :branch(children) => :branch(children.split_off(children.size / 2))
+  }
+}
+
+fn Node.summary(self) -> Summary {
+  var summary = Summary { end: 0, largest: 0, flipped_bits: 0 }
+  match self {
+    :leaf(holes) => for hole in holes { summary.extend(summary_of(hole)) }
+    :branch(children) => for child in children { summary.extend(child.summary) }
+  }
+
+  summary
+}
+
+fn summary_of(hole: Span) -> Summary {
+  Summary { end: hole.end, largest: hole.size(), flipped_bits: (hole.start - 1) ^ (hole.end - 1) }
+}
+
+fn Summary.extend(edit self, next: Summary) {
+  @end = next.end
+  @largest = max(@largest, next.largest)
+  @flipped_bits |= next.flipped_bits
+}
+
+fn Summary.may_fit(self, size: Int, alignment: Int) -> Bool {
+  @largest >= size and (@flipped_bits & -alignment) != 0
+}
+
+// Finds the first hole that ends after `window` starts, has `size` bytes and has an aligned
+// address. Returns the rest of its leaf, beginning with it. It may give up once it has passed the
+// window.
+fn Node.holes_from(self, window: Span, size: Int, alignment: Int) -> [Span] {
+  match self {
+    :leaf(holes) => for at in holes.partition_point(hole => hole.end <= window.start)..holes.size {
+      if summary_of(holes[at]).may_fit(size, alignment) { return holes[at..] }
+    }
+    :branch(children) => {
+      first = children.partition_point(child => child.summary.end <= window.start)
+      for child in children[first..] {
+        if child.summary.may_fit(size, alignment) {
+          found = child.node.holes_from(window, size, alignment)
+          if not found.is_empty() { return found }
+        }
+
+        if child.summary.end >= window.end { break }
+      }
+    }
+  }
+
+  []
+}
+
+// A walk through the free addresses that are in a set of windows, from low to high.
+pub type Search {
+  holes: read Holes,
+  windows: [Span],  // The ones that aren't finished.
+  alignment: Int,
+  position: spans.Address = 0,  // Where the last hole that was visited in this window ends.
+  ahead: [Span] = [],           // The rest of that hole's leaf.
+}
+
+// Starts a search, which may skip the holes that have no multiple of `alignment`.
+pub fn Holes.search(self, windows: [Span], alignment: Int) -> Search {
+  Search { holes: self, windows, alignment }
+}
+
+// Returns the next overlap of a hole and a window that has at least `size` bytes. The ones that it
+// passes over are never returned, even if a later call asks for less.
+pub fn Search.next(edit self, size: Int) -> Span? {
+  loop {
+    window = try @windows.first()
+    if @ahead.is_empty() and @position < window.end {
+      rest = Span { start: max(@position, window.start), end: window.end }
+      @ahead = @holes.root.holes_from(rest, size, @alignment)
+    }
+
+    if @ahead.first() is some(hole) and hole.start < window.end {
+      @ahead = @ahead[1..]
+      @position = hole.end
+      if hole.overlap(window) is some(free) and free.size() >= size { return free }
+    } else {
+      @windows = @windows[1..]
+      @ahead = []
+      @position = 0
+    }
+  }
+}

@@ -3,6 +3,8 @@
 pub module
 
 import ./devices
+import ./holes { Holes }
+import ./placement
 import ./spans
 
 pub type Address = spans.Address
@@ -13,3 +15,82 @@ pub type Limits = devices.Limits
 pub type PieceCount = devices.PieceCount
 pub type PowerOfTwo = devices.PowerOfTwo
 pub type Users = devices.Users
+
+// A region's record of which bytes are in use. It's kept apart from those bytes, so no device can
+// damage it. It's unique, since a copy would hand out the same bytes again.
+pub unique type Region {
+  pub readonly span: Span,
+  holes: Holes,
+  live: Map<Int, List<Span>>,  // The pieces of each buffer that hasn't been released, by its id.
+  next_id: Int,
+}
+
+// The pieces are in address order, which is also the order of the buffer's bytes.
+pub type Buffer { id: Int, pub readonly size: Length, pub readonly pieces: List<Span> }
+
+Buffer is Equal
+
+// Why a request's devices can't share a buffer.
+pub type Reason = no_common_address | no_room
+
+pub data Refusal { reason: Reason }
+
+// The buffer was already released, or came from another region.
+pub data NotAllocated {}
+
+Reason is Shown {
+  fn text(self) -> Text {
+    match self {
+      :no_common_address => "the region has no address that every device can reach"
+      :no_room => "there isn't enough free memory within the devices' limits"
+    }
+  }
+}
+
+Refusal is Shown {
+  fn text(self) -> Text { "{@reason}" }
+}
+
+NotAllocated is Shown {
+  fn text(self) -> Text { "the buffer isn't allocated in this region" }
+}
+
+// Manages the addresses in `span`, which are all free at first.
+pub fn Region.new(span: Span) -> Region {
+  var holes = Holes()
+  if span.size() > 0 { holes.add(span) }
+  Region { span, holes, live: Map(), next_id: 0 }
+}
+
+pub fn Region.free_bytes(self) -> Int { @holes.total_size }
+
+// Allocates `size` bytes that all of `users` can use. If it fails, nothing has changed.
+pub fn Region.allocate(edit self, size: Length, users: Users) -> Buffer fails Refusal {
+  pieces = placement.place(@holes, size, users.limits) else fail @refusal(users)
+  @carve(size, pieces)
+}
+
+fn Region.refusal(self, users: Users) -> Refusal {
+  is_reached = users.limits.reach.any(window => window.overlap(@span) is not none)
+  Refusal { reason: if is_reached { :no_room } else { :no_common_address } }
+}
+
+fn Region.carve(edit self, size: Length, take pieces: List<Span>) -> Buffer {
+  for piece in pieces { @holes.remove(piece) }
+  id = @next_id
+  @next_id += 1
+  @live[id] = pieces
+  Buffer { id, size, pieces }
+}
+
+// Whether the buffer came from this region, and hasn't been released.
+pub fn Region.has(self, buffer: Buffer) -> Bool {
+  @live.get(buffer.id) is some(pieces) and pieces == buffer.pieces
+}
+
+// Frees a buffer's bytes. Releasing it again fails, even if another buffer has them by then.
+pub fn Region.release(edit self, buffer: Buffer) fails NotAllocated {
+  if not @has(buffer) { fail NotAllocated {} }
+  _ = @live.swap_remove(buffer.id)
+  for piece in buffer.pieces { @holes.add(piece) }
+}

@@ -19,6 +19,12 @@ Span is Shown {
 
 pub fn Span.size(self) -> Int { @end - @start }
 
+pub fn Span.prefix(self, size: Int) -> Span {
+  require 0 <= size <= @size()
+
+  Span { start: @start, end: @start + size }
+}
+
 pub fn Span.covers(self, other: Span) -> Bool { @start <= other.start and other.end <= @end }
 
 // Returns the addresses that are in both spans, or none if there aren't any.

@@ -31,7 +31,7 @@ pub type Buffer { id: Int, pub readonly size: Length, pub readonly pieces: List<
 Buffer is Equal
 
 // Why a request's devices can't share a buffer.
-pub type Reason = no_common_address | no_room
+pub type Reason = no_common_address | too_many_boundaries | no_room
 
 pub data Refusal { reason: Reason }
 
@@ -42,6 +42,7 @@ Reason is Shown {
   fn text(self) -> Text {
     match self {
       :no_common_address => "the region has no address that every device can reach"
+      :too_many_boundaries => "the boundaries would make more pieces than a device can take"
       :no_room => "there isn't enough free memory within the devices' limits"
     }
   }
@@ -64,15 +65,17 @@ pub fn Region.new(span: Span) -> Region {
 
 pub fn Region.free_bytes(self) -> Int { @holes.total_size }
 
-// Allocates `size` bytes that all of `users` can use. If it fails, nothing has changed.
+// Allocates `size` bytes that all of `users` can use, in as few pieces as the free memory allows.
+// If it fails, nothing has changed.
 pub fn Region.allocate(edit self, size: Length, users: Users) -> Buffer fails Refusal {
-  pieces = placement.place(@holes, size, users.limits) else fail @refusal(users)
+  pieces = placement.place(@holes, size, users.limits)
+    else fail Refusal { reason: @reason(size, users.limits) }
   @carve(size, pieces)
 }
 
-fn Region.refusal(self, users: Users) -> Refusal {
-  is_reached = users.limits.reach.any(window => window.overlap(@span) is not none)
-  Refusal { reason: if is_reached { :no_room } else { :no_common_address } }
+fn Region.reason(self, size: Length, limits: Limits) -> Reason {
+  if limits.reach.all(window => window.overlap(@span) is none) { return :no_common_address }
+  if placement.has_too_many_boundaries(size, limits) { :too_many_boundaries } else { :no_room }
 }
 
 fn Region.carve(edit self, size: Length, take pieces: List<Span>) -> Buffer {

@@ -1,3 +1,5 @@
+import random
+import ./model { Memory, Sketch }
 import ./spans { address_limit }
 
 fn span(start: Int, end: Int) -> Span { Span { start, end } }
@@ -30,6 +32,8 @@ test "a refusal says why" {
   low = Users([Device { name: "low", reach: [span(0, 100)] }])
   expect region.allocate(1, low) fails Refusal { reason: :no_common_address, .. }
   expect region.allocate(101, anyone()) fails Refusal { reason: :no_room, .. }
+  paged = Users([Device { name: "paged", boundary: 16, max_pieces: 2 }])
+  expect region.allocate(33, paged) fails Refusal { reason: :too_many_boundaries, .. }
   expect region.free_bytes() == 100
 
   var empty = Region(span(5, 5))
@@ -60,4 +64,112 @@ test "the largest numbers don't overflow" {
   _ = region.allocate(1, strict)
   expect region.allocate(1, strict) fails Refusal { reason: :no_room, .. }
   expect region.allocate(address_limit - 1, anyone()).pieces == [span(1, address_limit)]
+}
+
+// Returns a region in which only these spans are free.
+fn region_with(free: [Span]) -> Region {
+  var region = Region(span(0, free.map(hole => hole.end).max() else 0)), next = 0
+  for hole in free {
+    if next < hole.start {
+      _ = region.allocate(hole.start - next, Users([
+        Device { name: "", reach: [span(next, hole.start)] },
+      ]))
+    }
+
+    next = hole.end
+  }
+
+  region
+}
+
+fn gatherer(max_pieces: PieceCount) -> Users { Users([Device { name: "gatherer", max_pieces }]) }
+
+test "a late hole that fits is chosen over several early ones" {
+  var region = region_with([span(0, 6), span(10, 16), span(90, 100)])
+  expect region.allocate(10, gatherer(8)).pieces == [span(90, 100)]
+  expect region.allocate(10, gatherer(8)).pieces == [span(0, 6), span(10, 14)]
+}
+
+test "the longest holes make the shortest list" {
+  var region = region_with([span(0, 2), span(4, 9), span(10, 13), span(20, 27), span(30, 34)])
+  expect region.allocate(15, gatherer(2)) fails Refusal { reason: :no_room, .. }
+  expect region.allocate(15, gatherer(8)).pieces == [span(4, 9), span(20, 27), span(30, 33)]
+}
+
+test "a boundary cuts one hole into pieces" {
+  var region = Region(span(3, 1 << 50))
+  paged = Users([Device { name: "paged", boundary: 16, max_pieces: 1 << 40 }])
+  expect region.allocate(46, paged).pieces == [span(16, 32), span(32, 48), span(48, 62)]
+}
+
+test "an alignment that's wider than the boundary leaves gaps" {
+  var region = Region(span(1, 100))
+  sparse = Users([Device { name: "sparse", alignment: 32, boundary: 4, max_pieces: 9 }])
+  expect region.allocate(13, sparse) fails Refusal { reason: :no_room, .. }
+  expect region.allocate(9, sparse).pieces == [span(32, 36), span(64, 68), span(96, 97)]
+}
+
+// Makes a request, and checks the outcome against the model.
+fn request(edit region: Region, edit memory: Memory, size: Length, devices: [Device]) -> Buffer? {
+  fewest = memory.fewest_pieces(size, devices)
+  holes_before = copy region.holes
+  buffer = region.allocate(size, Users(devices)) catch _ {
+    expect fewest is none and region.holes == holes_before
+    return none
+  }
+
+  expect buffer.size == size and buffer.pieces.size == fewest
+  expect memory.take_pieces(buffer.pieces, size, devices)
+  buffer
+}
+
+fn release(edit region: Region, edit memory: Memory, buffer: Buffer) {
+  region.release(buffer)
+  memory.free_pieces(buffer.pieces)
+}
+
+type Request { size: model.SmallSize, devices: List<Sketch> }
+type Step = allocate(Request) | release(u8)
+
+test "generated requests agree with the model" (base: model.SmallAddress, steps: List<Step>) {
+  var region = Region(span(base / 4, model.space)), memory = Memory(region.span)
+  var live = List<Buffer>()
+  for step in steps {
+    match step {
+      :allocate(wanted) => {
+        devices = model.devices_of(wanted.devices.first_items(3))
+        if request(edit region, edit memory, wanted.size, devices) is some(buffer) {
+          live.push(buffer)
+        }
+      }
+      :release(pick) => if not live.is_empty() {
+        release(edit region, edit memory, live.remove(Int(pick) % live.size))
+      }
+    }
+
+    expect region.free_bytes() == memory.free_bytes()
+  }
+
+  for buffer in live { region.release(buffer) }
+  expect region.allocate(region.span.size(), anyone()).pieces == [region.span]
+}
+
+test "a long run in fragmented memory agrees with the model" (seed: u32) {
+  var rng = random.new(seed), region = Region(span(0, model.space)), memory = Memory(region.span)
+  region.holes = Holes(fanout: 3)
+  region.holes.add(region.span)
+
+  var live = List<Buffer>(), scattered = 0
+  for _ in 0..150 {
+    if live.size > 6 or (live.size > 0 and rng.below(3) == 0) {
+      release(edit region, edit memory, live.remove(rng.below(live.size)))
+    }
+
+    devices = model.random_devices(edit rng, 1 + rng.below(2))
+    buffer = request(edit region, edit memory, 1 + rng.below(12), devices) else continue
+    scattered += Int(buffer.pieces.size > 1)
+    live.push(buffer)
+  }
+
+  expect scattered > 0 and region.free_bytes() == memory.free_bytes()
 }

@@ -1,12 +1,14 @@
 // The spec's rules, a byte at a time, for a small address space. This calls none of the package's
 // functions, so that a mistake there can't be repeated here.
 
+import random
 import ./devices { Device }
 import ./spans { Span }
 
 pub const space = 48
 
 pub type SmallAddress = Int where 0 <= it <= space
+pub type SmallSize = Int where 1 <= it <= 20
 type Exponent = Int where 0 <= it <= 5
 type FewPieces = Int where 1 <= it <= 6
 
@@ -27,6 +29,22 @@ pub fn devices_of(sketches: [Sketch]) -> List<Device> {
     boundary: sketch.boundary.map(exponent => 1 << exponent),
     max_pieces: sketch.max_pieces,
   })
+}
+
+// Returns devices that are lenient enough to share a buffer fairly often.
+pub fn random_devices(edit rng: random.Rng, count: Int) -> List<Device> {
+  var sketches = List<Sketch>()
+  for _ in 0..count {
+    sketches.push(Sketch {
+      gap: (rng.below(space), rng.below(space + 1)),
+      other_gap: none,
+      alignment: rng.below(1 + rng.below(4)),
+      boundary: if rng.below(2) == 0 { 1 + rng.below(5) } else { none },
+      max_pieces: 1 + rng.below(6),
+    })
+  }
+
+  devices_of(sketches)
 }
 
 // Lists single bytes, and backward, which is the least tidy way to give a reach.
@@ -52,4 +70,63 @@ pub fn can_use(device: Device, piece: Span) -> Bool {
   piece.start % device.alignment == 0
     and (every address in piece.start..piece.end { reaches(device, address) })
     and every address in piece.start + 1..piece.end { not has_boundary_at(device, address) }
+}
+
+pub type Memory { is_free: List<Bool> }
+
+pub fn Memory.new(region: Span) -> Memory {
+  Memory { is_free: List.filled_by(space, address => region.start <= address < region.end) }
+}
+
+pub fn Memory.free_bytes(self) -> Int { @is_free.count(is_free => is_free) }
+
+// Tries every piece at every address. Returns none if no list of pieces suits all the devices.
+pub fn Memory.fewest_pieces(self, size: Int, devices: [Device]) -> Int? {
+  is_usable =
+    List.filled_by(space, at => @is_free[at] and devices.all(device => reaches(device, at)))
+  is_boundary = List.filled_by(space, at => devices.any(device => has_boundary_at(device, at)))
+
+  // most[at] is the most bytes that `count` pieces can hold, from address `at` on.
+  var most = List.filled(space + 1, 0)
+  for count in 1..=space {
+    if devices.any(device => count > device.max_pieces) { break }
+
+    with_one_less = copy most
+    for start in reverse 0..space {
+      most[start] = most[start + 1]
+      if devices.any(device => start % device.alignment != 0) { continue }
+      for last in start..space {
+        if not is_usable[last] or (last > start and is_boundary[last]) { break }
+        most[start] = max(most[start], last + 1 - start + with_one_less[last + 1])
+      }
+    }
+
+    if most[0] >= size { return count }
+  }
+
+  none
+}
+
+// Marks the pieces as used. Returns false if they break any rule.
+pub fn Memory.take_pieces(edit self, pieces: [Span], size: Int, devices: [Device]) -> Bool {
+  var taken = List<Int>()
+  for piece in pieces {
+    if piece.start == piece.end or devices.any(device => not can_use(device, piece)) {
+      return false
+    }
+
+    for address in piece.start..piece.end {
+      if not @is_free[address] { return false }
+      @is_free[address] = false
+      taken.push(address)
+    }
+  }
+
+  taken.size == size
+    and taken.is_sorted()
+    and devices.all(device => pieces.size <= device.max_pieces)
+}
+
+pub fn Memory.free_pieces(edit self, pieces: [Span]) {
+  for piece in pieces { @is_free[piece.start..piece.end].fill(true) }
 }

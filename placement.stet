@@ -5,10 +5,18 @@ import ./devices { Limits, PowerOfTwo }
 import ./holes { Holes }
 import ./spans { Length, Span }
 
-// Returns the pieces of a buffer, or none if the limits allow no placement in these holes.
+// Returns the fewest pieces that hold a buffer, in address order. Returns none if the limits allow
+// no placement in these holes.
 pub fn place(holes: Holes, size: Length, limits: Limits) -> List<Span>? {
-  if size > holes.total_size { return none }
-  [try single_piece(holes, size, limits)]
+  if size > holes.total_size or has_too_many_boundaries(size, limits) { return none }
+  if single_piece(holes, size, limits) is some(piece) { return [piece] }
+  if limits.max_pieces == 1 { return none }
+  several_pieces(holes, size, limits)
+}
+
+// Whether the boundaries would cut a buffer into too many pieces, wherever it went.
+pub fn has_too_many_boundaries(size: Length, limits: Limits) -> Bool {
+  size > limits.boundary and size.ceil_div(limits.boundary) > limits.max_pieces
 }
 
 // Returns the lowest piece that holds the whole buffer.
@@ -27,6 +35,64 @@ fn single_piece(holes: Holes, size: Length, limits: Limits) -> Span? {
   }
 
   none
+}
+
+// Places a buffer that no single piece can hold. Runs don't overlap, and every possible piece lies
+// in one, so the fewest pieces come from taking the longest runs.
+fn several_pieces(holes: Holes, size: Length, limits: Limits) -> List<Span>? {
+  fewest_possible = max(2, size.ceil_div(limits.boundary))
+  var shortlist = Shortlist { size, max_pieces: limits.max_pieces }
+  var search = holes.search(limits.reach, limits.alignment)
+  while search.next(shortlist.size_to_beat() + 1) is some(free) {
+    var rest = copy free
+    while first_run(rest, limits.alignment, limits.boundary) is some(run) {
+      shortlist.offer(run)
+
+      // This also keeps a vast hole with close boundaries from being walked to its end.
+      if shortlist.is_enough() and shortlist.runs.size == fewest_possible {
+        return shortlist.pieces()
+      }
+
+      rest.start = run.end
+    }
+  }
+
+  if shortlist.is_enough() { shortlist.pieces() } else { none }
+}
+
+// The longest runs so far. It has no more than a buffer needs, or than its devices can take.
+type Shortlist { size: Length, max_pieces: Int, runs: Heap<Span> = Heap(), total: Int = 0 }
+
+fn is_worse(a: Span, b: Span) -> Bool {
+  a.size() < b.size() or (a.size() == b.size() and a.start > b.start)
+}
+
+fn Shortlist.is_enough(self) -> Bool { @total >= @size }
+
+fn Shortlist.size_to_beat(self) -> Int {
+  is_full = @is_enough() or @runs.size == @max_pieces
+  if is_full and @runs.peek() is some(worst) { worst.size() } else { 0 }
+}
+
+fn Shortlist.offer(edit self, run: Span) {
+  if run.size() <= @size_to_beat() { return }
+  @runs.push(run, is_worse)
+  @total += run.size()
+  while @runs.peek() is some(worst)
+      and (@runs.size > @max_pieces or @total - worst.size() >= @size) {
+    @total -= worst.size()
+    @runs.pop(is_worse)
+  }
+}
+
+// Returns the runs in address order, with the surplus cut from the shortest.
+fn Shortlist.pieces(take self) -> List<Span> {
+  var runs = take @runs
+  shortest = runs.pop(is_worse) else panic("a shortlist that's enough has a run")
+  var pieces = runs.into_list()
+  pieces.push(shortest.prefix(shortest.size() - (@total - @size)))
+  pieces.sort_by(piece => piece.start)
+  pieces
 }
 
 // A run is a piece that can't be made longer. This returns the first one in `free`, which goes from

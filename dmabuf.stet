@@ -6,6 +6,7 @@ import ./devices
 import ./holes { Holes }
 import ./placement
 import ./spans
+import ./staging
 
 pub type Address = spans.Address
 pub type Length = spans.Length
@@ -15,6 +16,8 @@ pub type Limits = devices.Limits
 pub type PieceCount = devices.PieceCount
 pub type PowerOfTwo = devices.PowerOfTwo
 pub type Users = devices.Users
+pub type Fallback = staging.Fallback
+pub type Staging = staging.Staging
 
 // A region's record of which bytes are in use. It's kept apart from those bytes, so no device can
 // damage it. It's unique, since a copy would hand out the same bytes again.
@@ -33,10 +36,13 @@ Buffer is Equal
 // Why a request's devices can't share a buffer.
 pub type Reason = no_common_address | too_many_boundaries | no_room
 
-pub data Refusal { reason: Reason }
+pub data Refusal { reason: Reason, fallback: Fallback }
 
 // The buffer was already released, or came from another region.
 pub data NotAllocated {}
+
+// Some of the memory that a proposal needs is no longer free in this region.
+pub data OutOfDate {}
 
 Reason is Shown {
   fn text(self) -> Text {
@@ -49,11 +55,15 @@ Reason is Shown {
 }
 
 Refusal is Shown {
-  fn text(self) -> Text { "{@reason}" }
+  fn text(self) -> Text { "{@reason}; {@fallback}" }
 }
 
 NotAllocated is Shown {
   fn text(self) -> Text { "the buffer isn't allocated in this region" }
+}
+
+OutOfDate is Shown {
+  fn text(self) -> Text { "the memory for the staging copy is no longer free" }
 }
 
 // Manages the addresses in `span`, which are all free at first.
@@ -66,11 +76,26 @@ pub fn Region.new(span: Span) -> Region {
 pub fn Region.free_bytes(self) -> Int { @holes.total_size }
 
 // Allocates `size` bytes that all of `users` can use, in as few pieces as the free memory allows.
-// If it fails, nothing has changed.
-pub fn Region.allocate(edit self, size: Length, users: Users) -> Buffer fails Refusal {
-  pieces = placement.place(@holes, size, users.limits)
-    else fail Refusal { reason: @reason(size, users.limits) }
-  @carve(size, pieces)
+// If it fails, nothing has changed, and the Refusal may propose a staging copy. The search for one
+// tries to place a buffer at most `max_staging_steps` times, so 0 turns it off.
+pub fn Region.allocate(
+  edit self,
+  size: Length,
+  users: Users,
+  max_staging_steps: Size = 10_000,
+) -> Buffer fails Refusal {
+  if placement.place(@holes, size, users.limits) is some(pieces) { return @carve(size, pieces) }
+
+  fallback = staging.propose(@holes, size, users.devices, max_staging_steps)
+  fail Refusal { reason: @reason(size, users.limits), fallback }
+}
+
+// Allocates all of a proposal's buffers, or none of them. Its `buffer_of_device` has indexes into
+// the result.
+pub fn Region.accept(edit self, proposal: Staging) -> List<Buffer> fails OutOfDate {
+  is_free = proposal.placements.all(pieces => pieces.all(piece => @holes.covers(piece)))
+  if not is_free { fail OutOfDate {} }
+  proposal.placements.map(pieces => @carve(proposal.size, pieces))
 }
 
 fn Region.reason(self, size: Length, limits: Limits) -> Reason {

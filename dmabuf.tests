@@ -173,3 +173,85 @@ test "a long run in fragmented memory agrees with the model" (seed: u32) {
 
   expect scattered > 0 and region.free_bytes() == memory.free_bytes()
 }
+
+fn reaching(name: Str, start: Int, end: Int) -> Device {
+  Device { name, reach: [span(start, end)] }
+}
+
+fn refusal_of(
+  edit region: Region,
+  size: Length,
+  devices: [Device],
+  steps: Size = 10_000,
+) -> Refusal {
+  _ = region.allocate(size, Users(devices), steps) catch refusal { return refusal }
+  panic("the devices could share a buffer")
+}
+
+fn proposal_for(edit region: Region, size: Length, devices: [Device]) -> Staging {
+  :staging(proposal) = refusal_of(edit region, size, devices).fallback else panic("no proposal")
+  proposal
+}
+
+test "a refusal proposes a staging copy, and allocates nothing until that's accepted" {
+  var region = Region(span(0, 200))
+  pipeline = [reaching("camera", 0, 100), reaching("warp", 0, 200), reaching("display", 100, 200)]
+  expect "{refusal_of(edit region, 40, pipeline)}"
+    == "the region has no address that every device can reach; "
+      + "a staging copy from warp to display would copy 40 bytes per frame"
+
+  proposal = proposal_for(edit region, 40, pipeline)
+  expect proposal.buffer_of_device == [0, 0, 1] and proposal.bytes_copied_per_frame() == 40
+  expect region.free_bytes() == 200
+
+  buffers = region.accept(proposal)
+  expect buffers.map(buffer => buffer.pieces) == [[span(0, 40)], [span(100, 140)]]
+  expect region.free_bytes() == 120
+}
+
+test "an odd device in the middle costs two copies, but only one more buffer" {
+  var region = Region(span(0, 200))
+  pipeline = [reaching("camera", 0, 100), reaching("warp", 100, 200), reaching("display", 0, 100)]
+  proposal = proposal_for(edit region, 40, pipeline)
+  expect proposal.buffer_of_device == [0, 1, 0] and proposal.bytes_copied_per_frame() == 80
+}
+
+test "the first buffer leaves the only place that suits the second" {
+  var region = Region(span(0, 32))
+  pipeline = [reaching("camera", 1, 32), Device { name: "display", alignment: 32 }]
+  expect proposal_for(edit region, 16, pipeline).placements == [[span(16, 32)], [span(0, 16)]]
+}
+
+test "the copy moves earlier if the later one's buffers would collide" {
+  var region = Region(span(0, 100))
+  camera = Device { name: "camera", reach: [span(0, 10), span(50, 60)] }
+  pipeline = [camera, reaching("warp", 0, 15), reaching("display", 5, 15)]
+  expect proposal_for(edit region, 10, pipeline).buffer_of_device == [0, 1, 1]
+}
+
+test "no copy is proposed if a device has no room of its own" {
+  var region = Region(span(0, 200))
+  refusal = refusal_of(edit region, 40, [reaching("camera", 0, 100), reaching("display", 100, 139)])
+  expect refusal.fallback == :none_found
+}
+
+test "a proposal that's out of date allocates neither buffer" {
+  var region = Region(span(0, 200))
+  pipeline = [reaching("camera", 0, 100), reaching("display", 100, 200)]
+  proposal = proposal_for(edit region, 40, pipeline)
+  intruder = region.allocate(1, Users([reaching("audio", 139, 140)]))
+  expect region.accept(proposal) fails OutOfDate {}
+  expect region.free_bytes() == 199
+
+  region.release(intruder)
+  expect region.accept(proposal).size == 2
+  expect region.accept(proposal) fails OutOfDate {}
+}
+
+test "a long pipeline gets a proposal, unless its steps run out first" {
+  half = address_limit / 2
+  var region = Region(spans.everywhere)
+  pipeline = List.filled_by(41, at => reaching("{at}", at % 2 * half, (at % 2 + 1) * half))
+  expect proposal_for(edit region, half, pipeline).bytes_copied_per_frame() == i128(half) * 40
+  expect refusal_of(edit region, half, pipeline, 50).fallback == :out_of_steps
+}

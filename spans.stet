@@ -59,3 +59,15 @@ pub fn intersection(a: [Span], b: [Span]) -> List<Span> {
 
   common
 }
+
+// Returns the addresses of a set that aren't in any of `removed`, which needn't be a set.
+pub fn without(set: [Span], removed: [Span]) -> List<Span> {
+  var gaps = List<Span>(), start: Address = 0
+  for span in merged(removed) {
+    gaps.push(Span { start, end: span.start })
+    start = span.end
+  }
+
+  gaps.push(Span { start, end: address_limit })
+  intersection(set, gaps)
+}

@@ -27,4 +27,12 @@ test "an intersection has the addresses of both sets" (a: [(Small, Small)], b: [
   }
 }
 
+test "removing spans leaves the other addresses" (a: [(Small, Small)], b: [(Small, Small)]) {
+  rest = without(merged(spans_of(a)), spans_of(b))
+  expect is_set(rest)
+  for address in 0..=24 {
+    expect holds(rest, address) == (holds(spans_of(a), address) and not holds(spans_of(b), address))
+  }
+}
+
 expect "{Span { start: 0, end: 4096 }}" == "0x0..0x1000"

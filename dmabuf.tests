@@ -255,3 +255,60 @@ test "a long pipeline gets a proposal, unless its steps run out first" {
   expect proposal_for(edit region, half, pipeline).bytes_copied_per_frame() == i128(half) * 40
   expect refusal_of(edit region, half, pipeline, 50).fallback == :out_of_steps
 }
+
+// Accepts a proposal, checks its buffers against the model, and releases them.
+fn try_out(edit region: Region, edit memory: Memory, proposal: Staging, devices: [Device]) {
+  buffers = region.accept(proposal)
+  expect proposal.buffer_of_device.size == devices.size
+  expect proposal.buffer_of_device.all(index => 0 <= index < buffers.size)
+  expect proposal.bytes_copied_per_frame()
+    == proposal.size * model.copies_in(proposal.buffer_of_device)
+
+  users = List.filled_by(buffers.size, at => model.users_of(at, proposal.buffer_of_device, devices))
+  for at, buffer in buffers {
+    expect buffer.pieces == proposal.placements[at] and not users[at].is_empty()
+    expect memory.take_pieces(buffer.pieces, proposal.size, users[at])
+  }
+
+  // Each has as few pieces as the others leave room for.
+  for at, buffer in buffers {
+    var without_it = copy memory
+    without_it.free_pieces(buffer.pieces)
+    expect without_it.fewest_pieces(proposal.size, users[at]) == buffer.pieces.size
+  }
+
+  for buffer in buffers { release(edit region, edit memory, buffer) }
+}
+
+test "proposals in fragmented memory agree with the model" (seed: u32, is_contiguous: Bool) {
+  var rng = random.new(seed), region = Region(span(0, model.space)), memory = Memory(region.span)
+  for _ in 0..rng.below(6) {
+    at = rng.below(model.space)
+    _ = request(edit region, edit memory, 1, [reaching("blocker", at, at + 1)])
+  }
+
+  for _ in 0..20 {
+    size = 3 + rng.below(10)
+    var devices = model.random_devices(edit rng, 2 + rng.below(3))
+    if is_contiguous {
+      for edit device in devices { device.max_pieces = 1 }
+    }
+
+    if memory.fewest_pieces(size, devices) is not none { continue }
+
+    fallback = refusal_of(edit region, size, devices).fallback
+    best = memory.best_contiguous_staging(size, devices)
+    if fallback is :staging(proposal) {
+      expect proposal.size == size
+      try_out(edit region, edit memory, proposal, devices)
+
+      // Where a device can take several pieces, a plan may be better than any contiguous one.
+      cost = (proposal.copies_per_frame(), proposal.placements.size)
+      if is_contiguous { expect cost == best } else if best is some(bound) { expect cost <= bound }
+    } else {
+      expect fallback == :none_found and best is none
+    }
+
+    expect region.free_bytes() == memory.free_bytes()
+  }
+}

@@ -130,3 +130,44 @@ pub fn Memory.take_pieces(edit self, pieces: [Span], size: Int, devices: [Device
 pub fn Memory.free_pieces(edit self, pieces: [Span]) {
   for piece in pieces { @is_free[piece.start..piece.end].fill(true) }
 }
+
+pub fn copies_in(buffer_of_device: [Int]) -> Int {
+  var copies = 0, holder = buffer_of_device[0]
+  for buffer in buffer_of_device {
+    copies += Int(buffer != holder)
+    holder = buffer
+  }
+
+  copies
+}
+
+pub fn users_of(buffer: Int, buffer_of_device: [Int], devices: [Device]) -> List<Device> {
+  var users = List<Device>()
+  for at, device in devices {
+    if buffer_of_device[at] == buffer { users.push(device) }
+  }
+
+  users
+}
+
+// Gives each device a contiguous buffer at every address in turn. Devices that get the same address
+// share that buffer. Returns the fewest copies, and the fewest buffers for that many.
+pub fn Memory.best_contiguous_staging(self, size: Int, devices: [Device]) -> (Int, Int)? {
+  var choices: List<List<Int>> = [[]]
+  for device in devices {
+    var longer = List<List<Int>>()
+    for start in 0..=space - size {
+      is_free = @is_free[start..start + size].all(is_free => is_free)
+      if not is_free or not can_use(device, Span { start, end: start + size }) { continue }
+      for starts in choices {
+        if starts.all(other => other == start or (other - start).abs() >= size) {
+          longer.push(starts + [start])
+        }
+      }
+    }
+
+    choices = longer
+  }
+
+  choices.map(starts => (copies_in(starts), Set.of(starts).size)).min()
+}

@@ -122,3 +122,56 @@ pub fn Region.release(edit self, buffer: Buffer) fails NotAllocated {
   _ = @live.swap_remove(buffer.id)
   for piece in buffer.pieces { @holes.add(piece) }
 }
+
+// The calls below work on the region's bytes, which the caller owns and passes as `memory`. Its
+// first byte is the one at the start of the region's span.
+
+// Fills a buffer with a frame of the same size.
+pub fn Region.write_frame(self, edit memory: [u8], buffer: Buffer, frame: [u8]) fails NotAllocated {
+  require memory.size == @span.size(), frame.size == buffer.size
+
+  if not @has(buffer) { fail NotAllocated {} }
+  var done = 0
+  for piece in buffer.pieces {
+    at = piece.start - @span.start
+    memory[at..at + piece.size()].copy_from(frame[done..done + piece.size()])
+    done += piece.size()
+  }
+}
+
+// Returns a copy of a buffer's bytes.
+pub fn Region.read_frame(self, memory: [u8], buffer: Buffer) -> List<u8> fails NotAllocated {
+  require memory.size == @span.size()
+
+  if not @has(buffer) { fail NotAllocated {} }
+  var frame = List<u8>()
+  frame.reserve(buffer.size)
+  for piece in buffer.pieces {
+    frame.extend(memory[piece.start - @span.start..piece.end - @span.start])
+  }
+
+  frame
+}
+
+// Makes a staging copy. The buffers have the same size, but may be cut into pieces differently.
+pub fn Region.copy_frame(self, edit memory: [u8], source: Buffer, target: Buffer)
+    fails NotAllocated {
+  require memory.size == @span.size(), source.size == target.size
+
+  if not @has(source) or not @has(target) { fail NotAllocated {} }
+  var next_target = 0, to = Span { start: 0, end: 0 }
+  for piece in source.pieces {
+    var rest = copy piece
+    while rest.size() > 0 {
+      if to.size() == 0 {
+        to = target.pieces[next_target]
+        next_target += 1
+      }
+
+      size = min(rest.size(), to.size())
+      memory.copy_items(rest.start - @span.start, to.start - @span.start, size)
+      rest.start += size
+      to.start += size
+    }
+  }
+}

@@ -312,3 +312,29 @@ test "proposals in fragmented memory agree with the model" (seed: u32, is_contig
     expect region.free_bytes() == memory.free_bytes()
   }
 }
+
+test "a frame survives a copy between buffers that are cut differently" (size: model.SmallSize) {
+  var region = Region(span(101, 300)), memory = List.filled(199, u8(0))
+  source =
+    region.allocate(size, Users([Device { name: "a", alignment: 8, boundary: 4, max_pieces: 9 }]))
+  target = region.allocate(size, Users([
+    Device { name: "b", reach: [span(203, 226)], boundary: 8, max_pieces: 9 },
+  ]))
+  frame = List.filled_by(size, at => u8(at + 1))
+  region.write_frame(edit memory, source, frame)
+  region.copy_frame(edit memory, source, target)
+  expect region.read_frame(memory, source) == frame and region.read_frame(memory, target) == frame
+  expect memory[source.pieces[0].start - 101] == 1 and memory[target.pieces[0].start - 101] == 1
+  expect memory.count(byte => byte != 0) == 2 * size
+}
+
+test "a released buffer's bytes are out of reach" {
+  var region = Region(span(0, 2)), memory = List.filled(2, u8(0))
+  kept = region.allocate(1, anyone())
+  gone = region.allocate(1, anyone())
+  region.release(gone)
+  expect region.write_frame(edit memory, gone, [7]) fails NotAllocated {}
+  expect region.read_frame(memory, gone) fails NotAllocated {}
+  expect region.copy_frame(edit memory, kept, gone) fails NotAllocated {}
+  expect region.copy_frame(edit memory, gone, kept) fails NotAllocated {}
+}

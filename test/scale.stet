@@ -1,0 +1,124 @@
+// Runs large loads through the built package, checks their outcomes and prints their times.
+
+import dmabuf { Buffer, Device, Region, Span, Users }
+import random
+
+const page = 4096
+const frame_size = 3840 * 2160 * 4
+const million = 1_000_000
+const terabyte = Span { start: 0, end: 1 << 40 }
+
+fn check(is_true: Bool, what: Str) {
+  if not is_true { panic("expected that {what}") }
+}
+
+fn timed<E>(label: Str, count: Int, work: fn(Int) fails E) fails E {
+  start = Clock.monotonic()
+  for round in 0..count { work(round) }
+  elapsed = Clock.monotonic() - start
+  Console.print("{(elapsed.micros() * 1000 / count).with_commas().pad_start(14)} ns  {label}")
+}
+
+fn headset() -> Users {
+  Users([
+    Device { name: "camera", alignment: page, max_pieces: 64 },
+    Device { name: "warp", alignment: 256, boundary: 1 << 26, max_pieces: 64 },
+    Device { name: "display", reach: [Span { start: page, end: 1 << 39 }], max_pieces: 32 },
+  ])
+}
+
+fn churn(live_count: Int) {
+  var region = Region(terabyte), rng = random.new(1), live = List<Buffer>()
+  users = headset()
+  for _ in 0..live_count { live.push(region.allocate(1 + rng.below(16 * page), users)) }
+  timed("release and allocate, among {live_count.with_commas()} buffers", 200_000, _ => {
+    at = rng.below(live_count)
+    region.release(live[at])
+    live[at] = region.allocate(1 + rng.below(16 * page), users)
+  })
+
+  for buffer in live { region.release(buffer) }
+  whole = region.allocate(terabyte.size(), Users([]))
+  check(whole.pieces == [terabyte], "all the memory came back")
+}
+
+// Each of these leaves a hole that's large enough for the next, but isn't aligned.
+fn small_aligned_buffers() {
+  var region = Region(terabyte)
+  users = headset()
+  timed("allocate 64 bytes on a page of their own", million, round => {
+    check(region.allocate(64, users).pieces[0].start == (round + 1) * page, "no page was skipped")
+  })
+}
+
+// Returns a region with a million holes, each followed by one byte that's in use.
+fn fragmented(hole_size: fn(Int) -> Int) -> Region {
+  var ends = List<Int>(), end = 0
+  for at in 0..million {
+    end += hole_size(at) + 1
+    ends.push(end)
+  }
+
+  var region = Region(Span { start: 0, end })
+  for each_end in ends {
+    reach = Span { start: each_end - 1, end: each_end }
+    _ = region.allocate(1, Users([Device { name: "blocker", reach: [reach] }]))
+  }
+
+  region
+}
+
+fn scattered_frames(label: Str, count: Int, take region: Region) {
+  users = headset()
+  timed("allocate and release a 4K frame, in a million {label} holes", count, _ => {
+    buffer = region.allocate(frame_size, users)
+    check(buffer.pieces.size > 1, "no hole holds a frame")
+    check(buffer.pieces.sum(piece => piece.size()) == frame_size, "the pieces total the frame")
+    region.release(buffer)
+  })
+}
+
+fn paged(label: Str, count: Int, size: Int) {
+  var region = Region(terabyte)
+  users = Users([Device { name: "paged", boundary: page, max_pieces: million }])
+  timed("allocate and release {label}", count, _ => {
+    buffer = region.allocate(size, users)
+    check(buffer.pieces.size == size / page, "each piece is a page")
+    region.release(buffer)
+  })
+}
+
+fn proposals(device_count: Int, count: Int, take region: Region) {
+  half = region.span.end / 2
+  users = Users(List.filled_by(device_count, at => Device {
+    name: "device {at}",
+    reach: [Span { start: at % 2 * half, end: (at % 2 + 1) * half }],
+    alignment: page,
+    max_pieces: 32,
+  }))
+
+  timed("propose staging for {device_count} devices, in a million holes", count, _ => {
+    _ = region.allocate(frame_size, users) catch refusal {
+      :staging(proposal) = refusal.fallback else panic("expected a proposal")
+      check(proposal.copies_per_frame() == device_count - 1, "each device needs a copy")
+      return
+    }
+
+    panic("expected a refusal")
+  })
+}
+
+fn main() {
+  churn(100)
+  churn(million)
+  small_aligned_buffers()
+
+  var rng = random.new(2)
+  scattered_frames("random", 20, fragmented(_ => 1 + rng.below(1 << 21)))
+  scattered_frames("equal", 20, fragmented(_ => 1 << 21))
+  scattered_frames("ever larger", 5, fragmented(at => (1 << 20) + at))
+  paged("a 4K frame as 8,100 pages", 100, frame_size)
+  paged("a million pages", 1, million * page)
+  proposals(3, 5, fragmented(_ => 1 + rng.below(1 << 21)))
+  proposals(40, 1, fragmented(_ => 1 + rng.below(1 << 21)))
+}

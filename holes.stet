@@ -5,12 +5,17 @@
 
 import ./spans { Span }
 
+// Devices usually ask for this alignment, so it has its own summary. It affects only speed.
+const page_size = 4096
+
 type Node = leaf(List<Span>) | branch(List<Child>)
 type Child { summary: Summary, node: Node }
 
 type Summary {
   end: Int,  // Where the last hole ends.
   largest: Int,
+  // The most bytes that a hole has from a multiple of `page_size` on.
+  largest_from_page: Int,
   // The address bits that flip on the way into or through some hole. Reaching a multiple of 2^n
   // flips bit n or a higher one. Without this, small aligned buffers would each leave a hole that
   // every later search had to visit.
@@ -155,7 +160,7 @@ fn Node.split(edit self) -> Node {
 }
 
 fn Node.summary(self) -> Summary {
-  var summary = Summary { end: 0, largest: 0, flipped_bits: 0 }
+  var summary = Summary { end: 0, largest: 0, largest_from_page: 0, flipped_bits: 0 }
   match self {
     :leaf(holes) => for hole in holes { summary.extend(summary_of(hole)) }
     :branch(children) => for child in children { summary.extend(child.summary) }
@@ -165,22 +170,28 @@ fn Node.summary(self) -> Summary {
 }
 
 fn summary_of(hole: Span) -> Summary {
-  Summary { end: hole.end, largest: hole.size(), flipped_bits: (hole.start - 1) ^ (hole.end - 1) }
+  Summary {
+    end: hole.end,
+    largest: hole.size(),
+    largest_from_page: hole.end - ((hole.start + (page_size - 1)) & -page_size),
+    flipped_bits: (hole.start - 1) ^ (hole.end - 1),
+  }
 }
 
 fn Summary.extend(edit self, next: Summary) {
   @end = next.end
   @largest = max(@largest, next.largest)
+  @largest_from_page = max(@largest_from_page, next.largest_from_page)
   @flipped_bits |= next.flipped_bits
 }
 
 fn Summary.may_fit(self, size: Int, alignment: Int) -> Bool {
-  @largest >= size and (@flipped_bits & -alignment) != 0
+  room = if alignment >= page_size { @largest_from_page } else { @largest }
+  room >= size and (@flipped_bits & -alignment) != 0
 }
 
-// Finds the first hole that ends after `window` starts, has `size` bytes and has an aligned
-// address. Returns the rest of its leaf, beginning with it. It may give up once it has passed the
-// window.
+// Finds the first hole that ends after `window` starts, and may fit `size` aligned bytes. Returns
+// the rest of its leaf, beginning with it. It may give up once it has passed the window.
 fn Node.holes_from(self, window: Span, size: Int, alignment: Int) -> [Span] {
   match self {
     :leaf(holes) => for at in holes.partition_point(hole => hole.end <= window.start)..holes.size {
@@ -211,7 +222,8 @@ pub type Search {
   ahead: [Span] = [],           // The rest of that hole's leaf.
 }
 
-// Starts a search, which may skip the holes that have no multiple of `alignment`.
+// Starts a search, which may skip a hole that's too small from its first multiple of `alignment`
+// on.
 pub fn Holes.search(self, windows: [Span], alignment: Int) -> Search {
   Search { holes: self, windows, alignment }
 }

@@ -83,3 +83,20 @@ test "holes with no aligned address are skipped" {
   expect not holes.root.summary().may_fit(64, 4096)
   expect holes.root.summary().may_fit(64, 2048)
 }
+
+test "the summary for pages hides no hole that has room" (seed: u32) {
+  var rng = random.new(seed), holes = Holes(fanout: 3), all = List<Span>(), end = 0
+  for _ in 0..60 {
+    start = (end + 2).round_up(1024) + rng.below(3) - 1
+    end = (start + 2 + rng.below(12_000)).round_up(1024) + rng.below(3) - 1
+    all.push(Span { start, end })
+    holes.add(Span { start, end })
+  }
+
+  for alignment in [2048, 4096, 8192, 65_536] {
+    for size in [1, 1023, 1024, 4095, 4096, 4097, 8192] {
+      found = all_found(holes, [spans.everywhere], size, alignment)
+      expect all.all(hole => found.has(hole) or hole.start.round_up(alignment) + size > hole.end)
+    }
+  }
+}

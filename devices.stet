@@ -1,6 +1,6 @@
 // What a device asks of a buffer, and what several ask together.
 
-import ./spans { Span, address_limit, everywhere }
+import ./spans { Span, address_limit, everywhere, has_address }
 
 pub type PowerOfTwo = Int where 1 <= it <= address_limit and it.is_power_of_two()
 pub type PieceCount = Int where it >= 1
@@ -16,6 +16,13 @@ pub data Device {
   max_pieces: PieceCount = 1,
 }
 
+// Whether a device can use a piece, in the spec's words.
+pub spec fn Device.can_use(self, piece: Span) -> Bool {
+  piece.start % @alignment == 0
+    and (every address in piece.start..piece.end { has_address(@reach, address) })
+    and if @boundary is some(boundary) { piece.start % boundary + piece.size() <= boundary }
+}
+
 // The limits of any number of devices. The defaults allow everything.
 pub data Limits {
   reach: List<Span> = [everywhere],  // This is a set, as spans.stet describes.
@@ -24,7 +31,19 @@ pub data Limits {
   max_pieces: PieceCount = Int.max_value(),
 }
 
+pub spec fn Limits.allow(self, piece: Span) -> Bool {
+  piece.start % @alignment == 0
+    and (every address in piece.start..piece.end { has_address(@reach, address) })
+    and piece.start % @boundary + piece.size() <= @boundary
+}
+
 pub fn Device.limits(self) -> Limits {
+  claim every piece: Span {
+    if result.allow(piece) { @can_use(piece) }
+  }
+
+  claim result.max_pieces == @max_pieces
+
   Limits {
     reach: spans.merged(@reach),
     alignment: @alignment,
@@ -36,6 +55,17 @@ pub fn Device.limits(self) -> Limits {
 // Returns limits that allow just what both of these allow. A power of two divides every larger one,
 // so the stricter alignment and boundary stand for the others too.
 pub fn Limits.combined_with(self, other: Limits) -> Limits {
+  claim every piece: Span {
+    if result.allow(piece) { @allow(piece) and other.allow(piece) }
+  } by {
+    stricter_alignment(piece.start, @alignment, result.alignment)
+    stricter_alignment(piece.start, other.alignment, result.alignment)
+    stricter_boundary(piece.start, @boundary, result.boundary)
+    stricter_boundary(piece.start, other.boundary, result.boundary)
+  }
+
+  claim result.max_pieces == min(@max_pieces, other.max_pieces)
+
   Limits {
     reach: spans.intersection(@reach, other.reach),
     alignment: max(@alignment, other.alignment),
@@ -44,12 +74,38 @@ pub fn Limits.combined_with(self, other: Limits) -> Limits {
   }
 }
 
+proof fn stricter_alignment(address: spans.Address, loose: PowerOfTwo, strict: PowerOfTwo) {
+  require loose <= strict
+  claim if address % strict == 0 { address % loose == 0 }
+}
+
+// The next strict boundary is no farther off than the next loose one.
+proof fn stricter_boundary(address: spans.Address, loose: PowerOfTwo, strict: PowerOfTwo) {
+  require strict <= loose
+  claim strict - address % strict <= loose - address % loose
+}
+
+// Whether a device can use every list of pieces that these limits allow.
+pub spec fn Limits.are_within(self, device: Device) -> Bool {
+  @max_pieces <= device.max_pieces and every piece: Span {
+    if @allow(piece) { device.can_use(piece) }
+  }
+}
+
 // The devices that use a buffer, in the order that a frame passes through them. Their limits are
 // combined once, here, and not for each request.
 pub type Users { pub readonly devices: List<Device>, pub readonly limits: Limits }
+  claim every device in @devices { @limits.are_within(device) }
 
 pub fn Users.new(devices: [Device]) -> Users {
+  claim result.devices == devices
+
   var limits = Limits {}
-  for device in devices { limits = limits.combined_with(device.limits()) }
+  for at, device in devices {
+    invariant every done in devices[..at] { limits.are_within(done) }
+
+    limits = limits.combined_with(device.limits())
+  }
+
   Users { devices: copy devices, limits }
 }

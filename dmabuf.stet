@@ -84,6 +84,18 @@ pub fn Region.allocate(
   users: Users,
   max_staging_steps: Size = 10_000,
 ) -> Buffer fails Refusal {
+  claim if fails { identical(self, old self) }
+  claim if succeeds {
+    result.size == size and result.pieces.sum(piece => piece.size()) == size
+  }
+
+  claim if succeeds {
+    every device in users.devices {
+      result.pieces.size <= device.max_pieces
+        and every piece in result.pieces { device.can_use(piece) }
+    }
+  }
+
   if placement.place(@holes, size, users.limits) is some(pieces) { return @carve(size, pieces) }
 
   fallback = staging.propose(@holes, size, users.devices, max_staging_steps)
@@ -93,6 +105,8 @@ pub fn Region.allocate(
 // Allocates all of a proposal's buffers, or none of them. Its `buffer_of_device` has indexes into
 // the result.
 pub fn Region.accept(edit self, proposal: Staging) -> List<Buffer> fails OutOfDate {
+  claim if fails { identical(self, old self) }
+
   is_free = proposal.placements.all(pieces => pieces.all(piece => @holes.covers(piece)))
   if not is_free { fail OutOfDate {} }
   proposal.placements.map(pieces => @carve(proposal.size, pieces))
@@ -118,6 +132,9 @@ pub fn Region.has(self, buffer: Buffer) -> Bool {
 
 // Frees a buffer's bytes. Releasing it again fails, even if another buffer has them by then.
 pub fn Region.release(edit self, buffer: Buffer) fails NotAllocated {
+  claim fails == not (old self).has(buffer)
+  claim if fails { identical(self, old self) } else { not @has(buffer) }
+
   if not @has(buffer) { fail NotAllocated {} }
   _ = @live.swap_remove(buffer.id)
   for piece in buffer.pieces { @holes.add(piece) }

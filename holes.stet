@@ -30,6 +30,7 @@ pub type Holes { root: Node, fanout: Fanout, pub readonly total_size: Int }
 pub fn Holes.new(fanout: Fanout = 16) -> Holes { Holes { root: :leaf([]), fanout, total_size: 0 } }
 
 // Makes `piece` free. None of it may be free already.
+// allow(may-not-terminate): it recurses once at most, as no hole touches the end of `next`.
 pub fn Holes.add(edit self, piece: Span) {
   require piece.start < piece.end
 
@@ -216,7 +217,7 @@ fn Node.holes_from(self, window: Span, size: Int, alignment: Int) -> [Span] {
 // A walk through the free addresses that are in a set of windows, from low to high.
 pub type Search {
   holes: read Holes,
-  windows: [Span],  // The ones that aren't finished.
+  pub readonly windows: [Span],  // The ones that aren't finished.
   alignment: Int,
   position: spans.Address = 0,  // Where the last hole that was visited in this window ends.
   ahead: [Span] = [],           // The rest of that hole's leaf.
@@ -231,7 +232,14 @@ pub fn Holes.search(self, windows: [Span], alignment: Int) -> Search {
 // Returns the next overlap of a hole and a window that has at least `size` bytes. The ones that it
 // passes over are never returned, even if a later call asks for less.
 pub fn Search.next(edit self, size: Int) -> Span? {
+  claim every window in @windows { (old @windows).has(window) }
+  claim if result is some(free) {
+    any window in old @windows { window.covers(free) }
+  }
+
   loop {
+    invariant every window in @windows { (old @windows).has(window) }
+
     window = try @windows.first()
     if @ahead.is_empty() and @position < window.end {
       rest = Span { start: max(@position, window.start), end: window.end }

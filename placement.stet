@@ -8,6 +8,12 @@ import ./spans { Length, Span }
 // Returns the fewest pieces that hold a buffer, in address order. Returns none if the limits allow
 // no placement in these holes.
 pub fn place(holes: Holes, size: Length, limits: Limits) -> List<Span>? {
+  claim if result is some(pieces) {
+    pieces.size <= limits.max_pieces
+      and pieces.sum(piece => piece.size()) == size
+      and every piece in pieces { limits.allow(piece) }
+  }
+
   if size > holes.total_size or has_too_many_boundaries(size, limits) { return none }
   if single_piece(holes, size, limits) is some(piece) { return [piece] }
   if limits.max_pieces == 1 { return none }
@@ -21,10 +27,14 @@ pub fn has_too_many_boundaries(size: Length, limits: Limits) -> Bool {
 
 // Returns the lowest piece that holds the whole buffer.
 fn single_piece(holes: Holes, size: Length, limits: Limits) -> Span? {
+  claim if result is some(piece) { piece.size() == size and limits.allow(piece) }
+
   if size > limits.boundary { return none }
 
   var search = holes.search(limits.reach, limits.alignment)
   while search.next(size) is some(free) {
+    invariant every window in search.windows { limits.reach.has(window) }
+
     // If the first run is too short, the second is the only other chance, as none is longer.
     first = first_run(free, limits.alignment, limits.boundary) else continue
     if first.size() >= size { return first.prefix(size) }
@@ -40,12 +50,26 @@ fn single_piece(holes: Holes, size: Length, limits: Limits) -> Span? {
 // Places a buffer that no single piece can hold. Runs don't overlap, and every possible piece lies
 // in one, so the fewest pieces come from taking the longest runs.
 fn several_pieces(holes: Holes, size: Length, limits: Limits) -> List<Span>? {
+  claim if result is some(pieces) {
+    pieces.size <= limits.max_pieces
+      and pieces.sum(piece => piece.size()) == size
+      and every piece in pieces { limits.allow(piece) }
+  }
+
   fewest_possible = max(2, size.ceil_div(limits.boundary))
   var shortlist = Shortlist { size, max_pieces: limits.max_pieces }
   var search = holes.search(limits.reach, limits.alignment)
   while search.next(shortlist.size_to_beat() + 1) is some(free) {
+    invariant every window in search.windows { limits.reach.has(window) }
+    invariant shortlist.size == size and shortlist.max_pieces == limits.max_pieces
+    invariant every run in shortlist.runs.items() { limits.allow(run) }
+
     var rest = copy free
     while first_run(rest, limits.alignment, limits.boundary) is some(run) {
+      invariant free.covers(rest)
+      invariant shortlist.size == size and shortlist.max_pieces == limits.max_pieces
+      invariant every listed in shortlist.runs.items() { limits.allow(listed) }
+
       shortlist.offer(run)
 
       // This also keeps a vast hole with close boundaries from being walked to its end.
@@ -62,6 +86,7 @@ fn several_pieces(holes: Holes, size: Length, limits: Limits) -> List<Span>? {
 
 // The longest runs so far. It has no more than a buffer needs, or than its devices can take.
 type Shortlist { size: Length, max_pieces: Int, runs: Heap<Span> = Heap(), total: Int = 0 }
+  claim @total == @runs.items().sum(run => run.size()) and @runs.size <= @max_pieces
 
 fn is_worse(a: Span, b: Span) -> Bool {
   a.size() < b.size() or (a.size() == b.size() and a.start > b.start)
@@ -75,6 +100,8 @@ fn Shortlist.size_to_beat(self) -> Int {
 }
 
 fn Shortlist.offer(edit self, run: Span) {
+  claim every listed in @runs.items() { listed == run or (old @runs).items().has(listed) }
+
   if run.size() <= @size_to_beat() { return }
   @runs.push(run, is_worse)
   @total += run.size()
@@ -98,6 +125,12 @@ fn Shortlist.pieces(take self) -> List<Span> {
 // A run is a piece that can't be made longer. This returns the first one in `free`, which goes from
 // its first aligned address to the next boundary, or to its end.
 fn first_run(free: Span, alignment: PowerOfTwo, boundary: PowerOfTwo) -> Span? {
+  claim if result is some(run) {
+    free.covers(run)
+      and run.start % alignment == 0
+      and run.start % boundary + run.size() <= boundary
+  }
+
   start = (free.start + (alignment - 1)) & ~(alignment - 1)
   if start >= free.end { return none }
   Span { start, end: min(free.end, (start & ~(boundary - 1)) + boundary) }

@@ -34,10 +34,22 @@ pub fn Span.overlap(self, other: Span) -> Span? {
   if start < end { Span { start, end } } else { none }
 }
 
+pub spec fn has_address(spans: [Span], address: Int) -> Bool {
+  any span in spans { span.start <= address < span.end }
+}
+
 // Makes a set from spans that may be in any order, and may overlap or be empty.
 pub fn merged(spans: [Span]) -> List<Span> {
+  claim every address: Int {
+    if has_address(result, address) { has_address(spans, address) }
+  }
+
   var set = List<Span>()
   for span in spans.sorted_by(span => span.start) {
+    invariant every address: Int {
+      if has_address(set, address) { has_address(spans, address) }
+    }
+
     if span.start == span.end { continue }
     if edit set.last() is some(last) and span.start <= last.end {
       last.end = max(last.end, span.end)
@@ -51,8 +63,16 @@ pub fn merged(spans: [Span]) -> List<Span> {
 
 // Returns the addresses that are in both sets.
 pub fn intersection(a: [Span], b: [Span]) -> List<Span> {
+  claim every address: Int {
+    if has_address(result, address) { has_address(a, address) and has_address(b, address) }
+  }
+
   var common = List<Span>(), i = 0, j = 0
   while i < a.size and j < b.size {
+    invariant every address: Int {
+      if has_address(common, address) { has_address(a, address) and has_address(b, address) }
+    }
+
     if a[i].overlap(b[j]) is some(span) { common.push(span) }
     if a[i].end < b[j].end { i += 1 } else { j += 1 }
   }

@@ -102,6 +102,7 @@ fn Planner.search(edit self) {
 }
 
 // Tries each way to give a buffer to the remaining devices, whose own limits are in `remaining`.
+// allow(may-not-terminate): each level takes one device, and `search` spent a step on each.
 fn Planner.assign(edit self, remaining: [Limits], copies: Int) {
   if not @could_improve(copies) or @groups.size > @holes.total_size / @size { return }
   limits = remaining.first() else return @try_grouping()
@@ -149,6 +150,7 @@ fn Planner.try_grouping(edit self) {
 
 // Fills in the empty placements, from the addresses in `unclaimed`. One buffer may take the only
 // place that suits another, so this tries them in every order.
+// allow(may-not-terminate): each level places one buffer, and spends a step.
 fn Planner.place_rest(edit self, edit placements: List<List<Span>>, unclaimed: [Span]) -> Bool {
   if placements.all(pieces => not pieces.is_empty()) { return true }
 

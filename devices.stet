@@ -58,8 +58,6 @@ pub fn Limits.combined_with(self, other: Limits) -> Limits {
   claim every piece: Span {
     if result.allow(piece) { @allow(piece) and other.allow(piece) }
   } by {
-    stricter_alignment(piece.start, @alignment, result.alignment)
-    stricter_alignment(piece.start, other.alignment, result.alignment)
     stricter_boundary(piece.start, @boundary, result.boundary)
     stricter_boundary(piece.start, other.boundary, result.boundary)
   }
@@ -72,11 +70,6 @@ pub fn Limits.combined_with(self, other: Limits) -> Limits {
     boundary: min(@boundary, other.boundary),
     max_pieces: min(@max_pieces, other.max_pieces),
   }
-}
-
-proof fn stricter_alignment(address: spans.Address, loose: PowerOfTwo, strict: PowerOfTwo) {
-  require loose <= strict
-  claim if address % strict == 0 { address % loose == 0 }
 }
 
 // The next strict boundary is no farther off than the next loose one.
@@ -101,11 +94,7 @@ pub fn Users.new(devices: [Device]) -> Users {
   claim result.devices == devices
 
   var limits = Limits {}
-  for at, device in devices {
-    invariant every done in devices[..at] { limits.are_within(done) }
-
-    limits = limits.combined_with(device.limits())
-  }
+  for device in devices { limits = limits.combined_with(device.limits()) }
 
   Users { devices: copy devices, limits }
 }

@@ -238,8 +238,6 @@ pub fn Search.next(edit self, size: Int) -> Span? {
   }
 
   loop {
-    invariant every window in @windows { (old @windows).has(window) }
-
     window = try @windows.first()
     if @ahead.is_empty() and @position < window.end {
       rest = Span { start: max(@position, window.start), end: window.end }

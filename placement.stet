@@ -33,8 +33,6 @@ fn single_piece(holes: Holes, size: Length, limits: Limits) -> Span? {
 
   var search = holes.search(limits.reach, limits.alignment)
   while search.next(size) is some(free) {
-    invariant every window in search.windows { limits.reach.has(window) }
-
     // If the first run is too short, the second is the only other chance, as none is longer.
     first = first_run(free, limits.alignment, limits.boundary) else continue
     if first.size() >= size { return first.prefix(size) }

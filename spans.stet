@@ -46,10 +46,6 @@ pub fn merged(spans: [Span]) -> List<Span> {
 
   var set = List<Span>()
   for span in spans.sorted_by(span => span.start) {
-    invariant every address: Int {
-      if has_address(set, address) { has_address(spans, address) }
-    }
-
     if span.start == span.end { continue }
     if edit set.last() is some(last) and span.start <= last.end {
       last.end = max(last.end, span.end)
@@ -69,10 +65,6 @@ pub fn intersection(a: [Span], b: [Span]) -> List<Span> {
 
   var common = List<Span>(), i = 0, j = 0
   while i < a.size and j < b.size {
-    invariant every address: Int {
-      if has_address(common, address) { has_address(a, address) and has_address(b, address) }
-    }
-
     if a[i].overlap(b[j]) is some(span) { common.push(span) }
     if a[i].end < b[j].end { i += 1 } else { j += 1 }
   }

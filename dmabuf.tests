@@ -338,3 +338,27 @@ test "a released buffer's bytes are out of reach" {
   expect region.copy_frame(edit memory, kept, gone) fails NotAllocated {}
   expect region.copy_frame(edit memory, gone, kept) fails NotAllocated {}
 }
+
+// Memory has three slots that each hold one frame, and bit n says whether a device reaches slot n.
+type Slots = Int where 1 <= it <= 7
+
+fn slot_device(slots: Slots) -> Device {
+  reach = [0, 1, 2].filter(n => (slots >> n) & 1 == 1).map(n => span(16 * n, 16 * n + 16))
+  Device { name: "slots {slots}", reach, alignment: 16 }
+}
+
+test "a later plan replaces the first if it needs fewer copies" {
+  var region = Region(span(0, 48))
+  pipeline = [0b001, 0b100, 0b011, 0b010, 0b100].map(slots => slot_device(slots))
+  expect proposal_for(edit region, 16, pipeline).buffer_of_device == [0, 1, 2, 2, 1]
+}
+
+test "seven devices get the fewest copies and buffers" (slots: [Slots; 7]) {
+  var region = Region(span(0, 48))
+  devices = slots.map(each_slots => slot_device(each_slots))
+  best = try Memory(region.span).best_contiguous_staging(16, devices)
+  if best.0 == 0 { return }
+
+  proposal = proposal_for(edit region, 16, devices)
+  expect (proposal.copies_per_frame(), proposal.placements.size) == best
+}

@@ -18,3 +18,16 @@
    used again.
 5. A request that fails leaves nothing allocated, even if it comes with a proposal.
 6. A proposed staging copy can be carried out as it stands, and copies as many bytes as it says.
+
+## Other rules
+- A single piece goes at the lowest address where it fits. Nothing is held back for devices with a
+  narrow reach, so allocate their buffers first.
+- A buffer's pieces are in address order, which is the order of its bytes.
+- A piece may lie across two spans of a device's reach if they touch.
+- A request that names no devices has no limits.
+- A staging plan may use a buffer twice, as when a camera and a display share one and the warping
+  unit has another.
+- Accepting a proposal allocates exactly the pieces that it lists, even if memory that was released
+  since would allow fewer. Ask again for a fresh one.
+- Another region's buffer is refused, unless both regions cover the same addresses and gave out the
+  same pieces at the same turn. Then the two buffers can't be told apart.

@@ -90,6 +90,15 @@ test "a late hole that fits is chosen over several early ones" {
   expect region.allocate(10, gatherer(8)).pieces == [span(0, 6), span(10, 14)]
 }
 
+test "a 4K frame gets the one hole that holds it, though several earlier ones would do" {
+  mib = 1 << 20
+  frame_size = 3840 * 2160 * 4
+  last = span(100 * mib, 100 * mib + frame_size)
+  var region = region_with([span(0, 20 * mib), span(32 * mib, 52 * mib), last])
+  camera = Device { name: "camera", alignment: each(64, 4096, mib), max_pieces: 8 }
+  expect region.allocate(frame_size, Users([camera])).pieces == [last]
+}
+
 test "the longest holes make the shortest list" {
   var region = region_with([span(0, 2), span(4, 9), span(10, 13), span(20, 27), span(30, 34)])
   expect region.allocate(15, gatherer(2)) fails Refusal { reason: :no_room, .. }
@@ -172,6 +181,52 @@ test "a long run in fragmented memory agrees with the model" (seed: u32) {
   }
 
   expect scattered > 0 and region.free_bytes() == memory.free_bytes()
+}
+
+// Each of the model's bytes can stand for a block of 2^n real ones. The devices then align to whole
+// blocks, so a request that ends partway through a block has the same answer as one that fills it.
+type BlockBits = Int where 0 <= it <= 56
+
+fn magnified(devices: [Device], block: Int) -> List<Device> {
+  devices.map(device => Device {
+    ..device,
+    reach: device.reach.map(window => span(window.start * block, window.end * block)),
+    alignment: device.alignment * block,
+    boundary: device.boundary.map(boundary => boundary * block),
+  })
+}
+
+fn in_blocks(pieces: [Span], block: Int) -> List<Span> {
+  expect pieces.all(piece => piece.start % block == 0)
+  pieces.map(piece => span(piece.start / block, piece.end.ceil_div(block)))
+}
+
+test "requests of every magnitude agree with the model" (seed: u32, bits: BlockBits) {
+  block = 1 << bits
+  var rng = random.new(seed), memory = Memory(span(0, model.space))
+  var region = Region(span(0, model.space * block)), live = List<Buffer>()
+  for _ in 0..60 {
+    if live.size > 6 or (live.size > 0 and rng.below(3) == 0) {
+      buffer = live.remove(rng.below(live.size))
+      region.release(buffer)
+      memory.free_pieces(in_blocks(buffer.pieces, block))
+    }
+
+    devices = model.random_devices(edit rng, 1 + rng.below(2))
+    blocks = 1 + rng.below(12)
+    size = blocks * block - rng.below(2) * rng.below(block)
+    fewest = memory.fewest_pieces(blocks, devices)
+    buffer = region.allocate(size, Users(magnified(devices, block))) catch _ {
+      expect fewest is none
+      continue
+    }
+
+    expect buffer.pieces.size == fewest and buffer.pieces.sum(piece => piece.size()) == size
+    expect memory.take_pieces(in_blocks(buffer.pieces, block), blocks, devices)
+    live.push(buffer)
+  }
+
+  expect region.free_bytes() == region.span.size() - live.sum(buffer => buffer.size)
 }
 
 fn reaching(name: Str, start: Int, end: Int) -> Device {
@@ -310,6 +365,30 @@ test "proposals in fragmented memory agree with the model" (seed: u32, is_contig
     }
 
     expect region.free_bytes() == memory.free_bytes()
+  }
+}
+
+test "a proposal is the same at every magnitude" (seed: u32, bits: BlockBits) {
+  block = 1 << bits
+  var rng = random.new(seed), memory = Memory(span(0, model.space))
+  var small = Region(span(0, model.space)), large = Region(span(0, model.space * block))
+  for _ in 0..20 {
+    size = 3 + rng.below(10)
+    devices = model.random_devices(edit rng, 2 + rng.below(3))
+    if memory.fewest_pieces(size, devices) is not none { continue }
+
+    fallback = refusal_of(edit large, size * block, magnified(devices, block)).fallback
+    :staging(expected) = refusal_of(edit small, size, devices).fallback else {
+      expect fallback == :none_found
+      continue
+    }
+
+    :staging(proposal) = fallback else panic("no proposal")
+    expect proposal.buffer_of_device == expected.buffer_of_device
+    expect proposal.bytes_copied_per_frame() == expected.bytes_copied_per_frame() * block
+    buffers = large.accept(proposal)
+    expect buffers.map(buffer => in_blocks(buffer.pieces, block)) == expected.placements
+    for buffer in buffers { large.release(buffer) }
   }
 }
 

@@ -1,6 +1,6 @@
 // What a device asks of a buffer, and what several ask together.
 
-import ./spans { Span, address_limit, everywhere, has_address }
+import ./spans { Span, address_limit, everywhere, has_address, is_set }
 
 pub type PowerOfTwo = Int where 1 <= it <= address_limit and it.is_power_of_two()
 pub type PieceCount = Int where it >= 1
@@ -38,11 +38,8 @@ pub spec fn Limits.allow(self, piece: Span) -> Bool {
 }
 
 pub fn Device.limits(self) -> Limits {
-  claim every piece: Span {
-    if result.allow(piece) { @can_use(piece) }
-  }
-
-  claim result.max_pieces == @max_pieces
+  claim every piece: Span { result.allow(piece) == @can_use(piece) }
+  claim result.max_pieces == @max_pieces and is_set(result.reach)
 
   Limits {
     reach: spans.merged(@reach),
@@ -60,6 +57,12 @@ pub fn Limits.combined_with(self, other: Limits) -> Limits {
   } by {
     stricter_boundary(piece.start, @boundary, result.boundary)
     stricter_boundary(piece.start, other.boundary, result.boundary)
+  }
+
+  claim if is_set(@reach) and is_set(other.reach) {
+    is_set(result.reach) and every piece: Span {
+      if @allow(piece) and other.allow(piece) { result.allow(piece) }
+    }
   }
 
   claim result.max_pieces == min(@max_pieces, other.max_pieces)
@@ -89,6 +92,15 @@ pub spec fn Limits.are_within(self, device: Device) -> Bool {
 // combined once, here, and not for each request.
 pub type Users { pub readonly devices: List<Device>, pub readonly limits: Limits }
   claim every device in @devices { @limits.are_within(device) }
+  // The limits rule out nothing that all of the devices can take.
+  claim every piece: Span {
+    if (every device in @devices { device.can_use(piece) }) { @limits.allow(piece) }
+  }
+
+  claim @limits.max_pieces == Int.max_value()
+    or any device in @devices { device.max_pieces == @limits.max_pieces }
+
+  claim is_set(@limits.reach)
 
 pub fn Users.new(devices: [Device]) -> Users {
   claim result.devices == devices

@@ -38,14 +38,51 @@ pub spec fn has_address(spans: [Span], address: Int) -> Bool {
   any span in spans { span.start <= address < span.end }
 }
 
+pub spec fn has_all(spans: [Span], piece: Span) -> Bool {
+  every address in piece.start..piece.end { has_address(spans, address) }
+}
+
+// Whether the spans are in address order, with a gap after each.
+spec fn are_apart(spans: [Span]) -> Bool {
+  every j in 0..spans.size {
+    every i in 0..j { spans[i].end < spans[j].start }
+  }
+}
+
+pub spec fn is_set(spans: [Span]) -> Bool {
+  are_apart(spans) and every span in spans { span.start < span.end }
+}
+
+// A set's spans don't touch, so a piece can't lie across two of them.
+pub proof fn one_span_covers(set: [Span], piece: Span) {
+  require is_set(set), piece.start < piece.end, has_all(set, piece)
+  claim any span in set { span.covers(piece) }
+
+  prove has_address(set, piece.start)
+
+  if set.first_where(span => span.start <= piece.start < span.end) is some(span) {
+    prove not has_address(set, span.end)
+    prove span.covers(piece)
+  }
+}
+
 // Makes a set from spans that may be in any order, and may overlap or be empty.
 pub fn merged(spans: [Span]) -> List<Span> {
-  claim every address: Int {
-    if has_address(result, address) { has_address(spans, address) }
-  }
+  claim is_set(result)
+  claim every address: Int { has_address(result, address) == has_address(spans, address) }
 
+  sorted = spans.sorted_by(span => span.start)
   var set = List<Span>()
-  for span in spans.sorted_by(span => span.start) {
+  for at, span in sorted {
+    invariant is_set(set)
+    invariant every done in set {
+      every i in at..sorted.size { done.start <= sorted[i].start }
+    }
+
+    invariant every address: Int {
+      has_address(set, address) == has_address(sorted[..at], address)
+    }
+
     if span.start == span.end { continue }
     if edit set.last() is some(last) and span.start <= last.end {
       last.end = max(last.end, span.end)
@@ -63,8 +100,30 @@ pub fn intersection(a: [Span], b: [Span]) -> List<Span> {
     if has_address(result, address) { has_address(a, address) and has_address(b, address) }
   }
 
+  spec are_sets = are_apart(a) and are_apart(b)
+
+  claim if are_sets {
+    is_set(result) and every address: Int {
+      if has_address(a, address) and has_address(b, address) { has_address(result, address) }
+    }
+  }
+
   var common = List<Span>(), i = 0, j = 0
   while i < a.size and j < b.size {
+    invariant if are_sets { is_set(common) }
+    invariant if are_sets and i < a.size and j < b.size {
+      every span in common { span.end < max(a[i].start, b[j].start) }
+    }
+
+    invariant if are_sets {
+      every address: Int {
+        if has_address(a, address) and has_address(b, address) {
+          has_address(common, address)
+            or (has_address(a[i..], address) and has_address(b[j..], address))
+        }
+      }
+    }
+
     if a[i].overlap(b[j]) is some(span) { common.push(span) }
     if a[i].end < b[j].end { i += 1 } else { j += 1 }
   }
@@ -74,8 +133,22 @@ pub fn intersection(a: [Span], b: [Span]) -> List<Span> {
 
 // Returns the addresses of a set that aren't in any of `removed`, which needn't be a set.
 pub fn without(set: [Span], removed: [Span]) -> List<Span> {
+  claim if is_set(set) { is_set(result) }
+  claim every address: Int {
+    if has_address(result, address) {
+      has_address(set, address) and not has_address(removed, address)
+    }
+  }
+
+  cuts = merged(removed)
   var gaps = List<Span>(), start: Address = 0
-  for span in merged(removed) {
+  for at, span in cuts {
+    invariant start == if at == 0 { 0 } else { cuts[at - 1].end }
+    invariant are_apart(gaps) and every gap in gaps { gap.end < start }
+    invariant every gap in gaps {
+      every cut in cuts { gap.end <= cut.start or cut.end <= gap.start }
+    }
+
     gaps.push(Span { start, end: span.start })
     start = span.end
   }

@@ -8,20 +8,20 @@ fn holds(spans: [Span], address: Int) -> Bool {
   spans.any(span => span.start <= address < span.end)
 }
 
-fn is_set(spans: [Span]) -> Bool {
+fn has_set_form(spans: [Span]) -> Bool {
   spans.all(span => span.start < span.end)
     and every i in 1..spans.size { spans[i - 1].end < spans[i].start }
 }
 
 test "merging keeps just the given addresses" (ends: [(Small, Small)]) {
   set = merged(spans_of(ends))
-  expect is_set(set)
+  expect has_set_form(set)
   for address in 0..=24 { expect holds(set, address) == holds(spans_of(ends), address) }
 }
 
 test "an intersection has the addresses of both sets" (a: [(Small, Small)], b: [(Small, Small)]) {
   common = intersection(merged(spans_of(a)), merged(spans_of(b)))
-  expect is_set(common)
+  expect has_set_form(common)
   for address in 0..=24 {
     expect holds(common, address) == (holds(spans_of(a), address) and holds(spans_of(b), address))
   }
@@ -29,7 +29,7 @@ test "an intersection has the addresses of both sets" (a: [(Small, Small)], b: [
 
 test "removing spans leaves the other addresses" (a: [(Small, Small)], b: [(Small, Small)]) {
   rest = without(merged(spans_of(a)), spans_of(b))
-  expect is_set(rest)
+  expect has_set_form(rest)
   for address in 0..=24 {
     expect holds(rest, address) == (holds(spans_of(a), address) and not holds(spans_of(b), address))
   }

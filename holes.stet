@@ -30,30 +30,26 @@ pub type Holes { root: Node, fanout: Fanout, pub readonly total_size: Int }
 pub fn Holes.new(fanout: Fanout = 16) -> Holes { Holes { root: :leaf([]), fanout, total_size: 0 } }
 
 // Makes `piece` free. None of it may be free already.
-// allow(may-not-terminate): it recurses once at most, as no hole touches the end of `next`.
 pub fn Holes.add(edit self, piece: Span) {
   require piece.start < piece.end
 
-  var is_last_in_leaf = false
-  @edit_leaf(piece.start, (edit holes, at) => {
-    is_last_in_leaf = add_to_leaf(edit holes, at, piece) == holes.size - 1
-  })
-
+  is_at_leaf_end = @root.edit_tree(:add(piece), @fanout)
   @total_size += piece.size()
 
   // If the next leaf begins with a hole that this one touches, adding that again joins the two.
-  if is_last_in_leaf and @starting_at(piece.end) is some(next) {
-    @remove(next)
-    @add(next)
+  if is_at_leaf_end and @root.starting_at(piece.end) is some(next) {
+    _ = @root.edit_tree(:remove(next), @fanout)
+    _ = @root.edit_tree(:add(next), @fanout)
   }
 }
 
-// Returns the index of the hole that has the piece.
-fn add_to_leaf(edit holes: List<Span>, at: Int, piece: Span) -> Int {
+// Returns whether the piece went after all of the leaf's holes.
+fn add_to_leaf(edit holes: List<Span>, at: Int, piece: Span) -> Bool {
   joins_previous = at < holes.size and holes[at].end == piece.start
   next = at + Int(joins_previous)
-  joins_next = next < holes.size and holes[next].start == piece.end
-  if next < holes.size and holes[next].start < piece.end { panic("a piece was freed twice") }
+  is_at_end = next == holes.size
+  joins_next = not is_at_end and holes[next].start == piece.end
+  if not is_at_end and holes[next].start < piece.end { panic("a piece was freed twice") }
 
   if joins_previous {
     holes[at].end = if joins_next { holes.remove(next).end } else { piece.end }
@@ -63,14 +59,14 @@ fn add_to_leaf(edit holes: List<Span>, at: Int, piece: Span) -> Int {
     holes.insert(at, piece)
   }
 
-  at
+  is_at_end
 }
 
 // Takes `piece` out of its hole. All of it has to be free.
 pub fn Holes.remove(edit self, piece: Span) {
   require piece.start < piece.end
 
-  @edit_leaf(piece.end, (edit holes, at) => remove_from_leaf(edit holes, at, piece))
+  _ = @root.edit_tree(:remove(piece), @fanout)
   @total_size -= piece.size()
 }
 
@@ -95,34 +91,58 @@ pub fn Holes.covers(self, piece: Span) -> Bool {
   @root.holes_from(piece, 1, 1).first() is some(hole) and hole.covers(piece)
 }
 
-fn Holes.starting_at(self, address: spans.Address) -> Span? {
-  hole = try @root.holes_from(Span { start: address, end: spans.address_limit }, 1, 1).first()
+fn Node.starting_at(self, address: spans.Address) -> Span? {
+  hole = try @holes_from(Span { start: address, end: spans.address_limit }, 1, 1).first()
   if hole.start == address { hole } else { none }
 }
 
-// Calls `change` with a leaf, and the index there of the first hole that ends at `address` or
-// later. If there's no such hole, that's the end of the last leaf. It may add or remove one hole.
-fn Holes.edit_leaf(edit self, address: Int, change: fn(edit List<Span>, Int)) {
-  @root.edit_leaf(address, @fanout, change)
-  if @root.entry_count() > @fanout {
-    upper = @root.split()
-    lower = replace(edit @root, :leaf([]))
-    @root = :branch([child_of(lower), child_of(upper)])
-  }
+type Change = add(Span) | remove(Span)
 
-  while edit @root is :branch(children) and children.size == 1 {
-    only = children.remove(0)
-    @root = take only.node
+// A change is made at the first hole that ends here or later, or else at the end of the last leaf.
+fn Change.address(self) -> Int {
+  match self {
+    :add(piece) => piece.start
+    :remove(piece) => piece.end
   }
 }
 
-fn Node.edit_leaf(edit self, address: Int, fanout: Fanout, change: fn(edit List<Span>, Int)) {
+// Makes a change under the root. Returns whether it added a piece at the end of a leaf, where it
+// may touch a hole in the next one.
+fn Node.edit_tree(edit self, change: Change, fanout: Fanout) -> Bool {
+  is_at_leaf_end = @edit_leaf(change, fanout)
+  if @entry_count() > fanout {
+    upper = @split()
+    lower = replace(edit self, :leaf([]))
+    self = :branch([child_of(lower), child_of(upper)])
+  }
+
+  while edit self is :branch(children) and children.size == 1 {
+    only = children.remove(0)
+    self = take only.node
+  }
+
+  is_at_leaf_end
+}
+
+// Does the same under any node, and leaves it to the caller to split or drop that one.
+fn Node.edit_leaf(edit self, change: Change, fanout: Fanout) -> Bool {
+  address = change.address()
   match edit self {
-    :leaf(holes) => change(edit holes, holes.partition_point(hole => hole.end < address))
+    :leaf(holes) => {
+      at = holes.partition_point(hole => hole.end < address)
+      match change {
+        :add(piece) => add_to_leaf(edit holes, at, piece)
+        :remove(piece) => {
+          remove_from_leaf(edit holes, at, piece)
+          false
+        }
+      }
+    }
     :branch(children) => {
       at = children[..children.size - 1].partition_point(child => child.summary.end < address)
-      children[at].node.edit_leaf(address, fanout, change)
+      is_at_leaf_end = children[at].node.edit_leaf(change, fanout)
       repair(edit children, at, fanout)
+      is_at_leaf_end
     }
   }
 }

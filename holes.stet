@@ -3,7 +3,10 @@
 // They're kept in address order in a B+ tree. A branch has a summary of each child, so a search can
 // skip all the holes under one that has nothing large enough, or nothing that's aligned.
 
-import ./spans { Span }
+part proofs/holes
+
+import ./devices { PowerOfTwo }
+import ./spans { Span, are_in_order, has_address, has_all, has_none, is_set }
 
 // Devices usually ask for this alignment, so it has its own summary. It affects only speed.
 const page_size = 4096
@@ -26,25 +29,53 @@ type Summary {
 pub type Fanout = Int where it >= 3
 
 pub type Holes { root: Node, fanout: Fanout, pub readonly total_size: Int }
+  claim @root.is_summarized() and is_set(@list())
+  claim @total_size == spans.total_size(@list())
 
-pub fn Holes.new(fanout: Fanout = 16) -> Holes { Holes { root: :leaf([]), fanout, total_size: 0 } }
+// All of the holes, in address order.
+pub spec fn Holes.list(self) -> [Span] { @root.list() }
+
+spec fn Node.list(self) -> [Span] {
+  match self {
+    :leaf(holes) => holes
+    :branch(children) => children.flat_map(child => child.node.list())
+  }
+}
+
+pub fn Holes.new(fanout: Fanout = 16) -> Holes {
+  claim result.list().size == 0
+
+  Holes { root: :leaf([]), fanout, total_size: 0 }
+}
 
 // Makes `piece` free. None of it may be free already.
 pub fn Holes.add(edit self, piece: Span) {
   require piece.start < piece.end
+  proved require has_none(@list(), piece)
+  claim every address: Int {
+    has_address(@list(), address) == (has_address((old self).list(), address) or piece.has(address))
+  }
 
+  proof spans.overlaps_none(@list(), piece)
   is_at_leaf_end = @root.edit_tree(:add(piece), @fanout)
   @total_size += piece.size()
 
   // If the next leaf begins with a hole that this one touches, adding that again joins the two.
   if is_at_leaf_end and @root.starting_at(piece.end) is some(next) {
+    spec touching = @root.list()
     _ = @root.edit_tree(:remove(next), @fanout)
+    proof spans.overlaps_none(@root.list(), next)
     _ = @root.edit_tree(:add(next), @fanout)
+    prove not has_address(touching, next.end)
+    prove every hole in @root.list() { has_address(@root.list(), hole.start) }
   }
 }
 
 // Returns whether the piece went after all of the leaf's holes.
 fn add_to_leaf(edit holes: List<Span>, at: Int, piece: Span) -> Bool {
+  proved require Change.add(piece).suits(holes) and is_position(holes, at, piece.start)
+  claim Change.add(piece).turns(old holes, holes, result)
+
   joins_previous = at < holes.size and holes[at].end == piece.start
   next = at + Int(joins_previous)
   is_at_end = next == holes.size
@@ -65,12 +96,21 @@ fn add_to_leaf(edit holes: List<Span>, at: Int, piece: Span) -> Bool {
 // Takes `piece` out of its hole. All of it has to be free.
 pub fn Holes.remove(edit self, piece: Span) {
   require piece.start < piece.end
+  proved require has_all(@list(), piece)
+  claim every address: Int {
+    has_address(@list(), address)
+      == (has_address((old self).list(), address) and not piece.has(address))
+  }
 
+  proof spans.one_span_covers(@list(), piece)
   _ = @root.edit_tree(:remove(piece), @fanout)
   @total_size -= piece.size()
 }
 
 fn remove_from_leaf(edit holes: List<Span>, at: Int, piece: Span) {
+  proved require Change.remove(piece).suits(holes) and is_position(holes, at, piece.end)
+  claim Change.remove(piece).turns(old holes, holes, false)
+
   hole = holes[at]
   if not hole.covers(piece) { panic("a piece was allocated twice") }
 
@@ -88,10 +128,19 @@ fn remove_from_leaf(edit holes: List<Span>, at: Int, piece: Span) {
 
 // Whether all of `piece` is free.
 pub fn Holes.covers(self, piece: Span) -> Bool {
+  claim if piece.start < piece.end { result == has_all(@list(), piece) }
+
   @root.holes_from(piece, 1, 1).first() is some(hole) and hole.covers(piece)
 }
 
 fn Node.starting_at(self, address: spans.Address) -> Span? {
+  proved require @is_summarized() and are_in_order(@list())
+  claim if result is some(hole) {
+    @list().has(hole) and hole.start == address
+  } else {
+    every hole in @list() { hole.start != address }
+  }
+
   hole = try @holes_from(Span { start: address, end: spans.address_limit }, 1, 1).first()
   if hole.start == address { hole } else { none }
 }
@@ -109,6 +158,9 @@ fn Change.address(self) -> Int {
 // Makes a change under the root. Returns whether it added a piece at the end of a leaf, where it
 // may touch a hole in the next one.
 fn Node.edit_tree(edit self, change: Change, fanout: Fanout) -> Bool {
+  proved require @is_summarized() and change.suits(@list())
+  claim @is_summarized() and change.turns((old self).list(), @list(), result)
+
   is_at_leaf_end = @edit_leaf(change, fanout)
   if @entry_count() > fanout {
     upper = @split()
@@ -117,6 +169,8 @@ fn Node.edit_tree(edit self, change: Change, fanout: Fanout) -> Bool {
   }
 
   while edit self is :branch(children) and children.size == 1 {
+    invariant @is_summarized() and change.turns((old self).list(), @list(), is_at_leaf_end)
+
     only = children.remove(0)
     self = take only.node
   }
@@ -126,6 +180,9 @@ fn Node.edit_tree(edit self, change: Change, fanout: Fanout) -> Bool {
 
 // Does the same under any node, and leaves it to the caller to split or drop that one.
 fn Node.edit_leaf(edit self, change: Change, fanout: Fanout) -> Bool {
+  proved require @is_summarized() and change.suits(@list())
+  claim @is_summarized() and change.turns((old self).list(), @list(), result)
+
   address = change.address()
   match edit self {
     :leaf(holes) => {
@@ -140,7 +197,15 @@ fn Node.edit_leaf(edit self, change: Change, fanout: Fanout) -> Bool {
     }
     :branch(children) => {
       at = children[..children.size - 1].partition_point(child => child.summary.end < address)
+      spec lower = listed(children[..at])
+      spec upper = listed(children[at + 1..])
+      spec middle = children[at].node.list()
+      proof around_child(children, at)
+      proof finds_child(children, at, change)
+      proof suits_middle(change, lower, middle, upper)
       is_at_leaf_end = children[at].node.edit_leaf(change, fanout)
+      proof turns_whole(change, lower, middle, children[at].node.list(), upper, is_at_leaf_end)
+      proof around_child(children, at)
       repair(edit children, at, fanout)
       is_at_leaf_end
     }
@@ -149,18 +214,34 @@ fn Node.edit_leaf(edit self, change: Change, fanout: Fanout) -> Bool {
 
 // Drops, splits or summarizes a child that has just been changed.
 fn repair(edit children: List<Child>, at: Int, fanout: Fanout) {
+  proved require 0 <= at < children.size and children[at].node.is_summarized()
+  proved require every i in 0..children.size { i == at or children[i].is_summarized() }
+  claim every child in children { child.is_summarized() }
+  claim listed(children) == listed(old children)
+
+  proof around_child(children, at)
   entry_count = children[at].node.entry_count()
   if entry_count == 0 {
     children.remove(at)
+    prove children == (old children)[..at] + (old children)[at + 1..]
     return
   }
 
   if entry_count > fanout {
     upper = children[at].node.split()
     children.insert(at + 1, child_of(upper))
+    proof around_child(children, at)
+    proof around_child(children[at + 1..], 0)
+    prove children[..at] == (old children)[..at]
+    prove children[at + 1..][1..] == (old children)[at + 1..]
   }
 
+  prove listed(children) == listed(old children)
+  spec before = children
   children[at].summary = children[at].node.summary()
+  proof around_child(children, at)
+  proof around_child(before, at)
+  prove children[..at] == before[..at] and children[at + 1..] == before[at + 1..]
 }
 
 fn child_of(take node: Node) -> Child { Child { summary: node.summary(), node } }
@@ -174,6 +255,11 @@ fn Node.entry_count(self) -> Int {
 
 // Removes and returns the upper half.
 fn Node.split(edit self) -> Node {
+  proved require @is_summarized() and @entry_count() >= 2
+  claim @is_summarized() and @entry_count() > 0
+  claim result.is_summarized() and result.entry_count() > 0
+  claim @list() + result.list() == (old self).list()
+
   match edit self {
     :leaf(holes) => :leaf(holes.split_off(holes.size / 2))
     :branch(children) => :branch(children.split_off(children.size / 2))
@@ -181,10 +267,21 @@ fn Node.split(edit self) -> Node {
 }
 
 fn Node.summary(self) -> Summary {
+  claim if @is_summarized() and @entry_count() > 0 { result.describes(@list()) }
+
   var summary = Summary { end: 0, largest: 0, largest_from_page: 0, flipped_bits: 0 }
   match self {
-    :leaf(holes) => for hole in holes { summary.extend(summary_of(hole)) }
-    :branch(children) => for child in children { summary.extend(child.summary) }
+    :leaf(holes) => for at, hole in holes {
+      invariant at == 0 or summary.describes(holes[..at])
+
+      summary.extend(summary_of(hole))
+    }
+    :branch(children) => for at, child in children {
+      invariant if @is_summarized() and at > 0 { summary.describes(listed(children[..at])) }
+
+      proof around_child(children[..at + 1], at)
+      summary.extend(child.summary)
+    }
   }
 
   summary
@@ -200,27 +297,45 @@ fn summary_of(hole: Span) -> Summary {
 }
 
 fn Summary.extend(edit self, next: Summary) {
+  claim @end == next.end
+  claim every hole: Span {
+    if (old self).allows_for(hole) or next.allows_for(hole) { @allows_for(hole) }
+  }
+
   @end = next.end
   @largest = max(@largest, next.largest)
   @largest_from_page = max(@largest_from_page, next.largest_from_page)
   @flipped_bits |= next.flipped_bits
 }
 
-fn Summary.may_fit(self, size: Int, alignment: Int) -> Bool {
+fn Summary.may_fit(self, size: Int, alignment: PowerOfTwo) -> Bool {
   room = if alignment >= page_size { @largest_from_page } else { @largest }
   room >= size and (@flipped_bits & -alignment) != 0
 }
 
 // Finds the first hole that ends after `window` starts, and may fit `size` aligned bytes. Returns
 // the rest of its leaf, beginning with it. It may give up once it has passed the window.
-fn Node.holes_from(self, window: Span, size: Int, alignment: Int) -> [Span] {
+fn Node.holes_from(self, window: Span, size: Int, alignment: PowerOfTwo) -> [Span] {
+  proved require @is_summarized() and are_in_order(@list())
+  claim are_in_order(result)
+  claim every hole in result { @list().has(hole) and hole.end > window.start }
+  claim every hole in @list() {
+    if is_wanted(hole, window, size, alignment) { is_in_or_after(hole, result) }
+  }
+
   match self {
     :leaf(holes) => for at in holes.partition_point(hole => hole.end <= window.start)..holes.size {
       if summary_of(holes[at]).may_fit(size, alignment) { return holes[at..] }
     }
     :branch(children) => {
       first = children.partition_point(child => child.summary.end <= window.start)
-      for child in children[first..] {
+      proof children_in_order(children)
+      for at in first..children.size {
+        invariant every i in 0..at {
+          every hole in children[i].node.list() { not is_wanted(hole, window, size, alignment) }
+        }
+
+        child = children[at]
         if child.summary.may_fit(size, alignment) {
           found = child.node.holes_from(window, size, alignment)
           if not found.is_empty() { return found }
@@ -238,14 +353,14 @@ fn Node.holes_from(self, window: Span, size: Int, alignment: Int) -> [Span] {
 pub type Search {
   holes: read Holes,
   pub readonly windows: [Span],  // The ones that aren't finished.
-  alignment: Int,
+  alignment: PowerOfTwo,
   position: spans.Address = 0,  // Where the last hole that was visited in this window ends.
   ahead: [Span] = [],           // The rest of that hole's leaf.
 }
 
 // Starts a search, which may skip a hole that's too small from its first multiple of `alignment`
 // on.
-pub fn Holes.search(self, windows: [Span], alignment: Int) -> Search {
+pub fn Holes.search(self, windows: [Span], alignment: PowerOfTwo) -> Search {
   Search { holes: self, windows, alignment }
 }
 

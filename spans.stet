@@ -34,12 +34,27 @@ pub fn Span.overlap(self, other: Span) -> Span? {
   if start < end { Span { start, end } } else { none }
 }
 
+pub spec fn Span.has(self, address: Int) -> Bool { @start <= address < @end }
+
 pub spec fn has_address(spans: [Span], address: Int) -> Bool {
-  any span in spans { span.start <= address < span.end }
+  any span in spans { span.has(address) }
 }
 
 pub spec fn has_all(spans: [Span], piece: Span) -> Bool {
   every address in piece.start..piece.end { has_address(spans, address) }
+}
+
+pub spec fn has_none(spans: [Span], piece: Span) -> Bool {
+  every address in piece.start..piece.end { not has_address(spans, address) }
+}
+
+pub spec fn total_size(spans: [Span]) -> Int { spans.sum(span => span.size()) }
+
+// Whether the spans are in address order, and none is empty or overlaps another.
+pub spec fn are_in_order(spans: [Span]) -> Bool {
+  (every span in spans { span.start < span.end }) and every j in 0..spans.size {
+    every i in 0..j { spans[i].end <= spans[j].start }
+  }
 }
 
 // Whether the spans are in address order, with a gap after each.
@@ -63,6 +78,17 @@ pub proof fn one_span_covers(set: [Span], piece: Span) {
   if set.first_where(span => span.start <= piece.start < span.end) is some(span) {
     prove not has_address(set, span.end)
     prove span.covers(piece)
+  }
+}
+
+pub proof fn overlaps_none(spans: [Span], piece: Span) {
+  require are_in_order(spans), piece.start < piece.end, has_none(spans, piece)
+  claim every span in spans { span.end <= piece.start or piece.end <= span.start } by {
+    prove not (span.has(max(span.start, piece.start))
+      and has_address([piece], max(span.start, piece.start)))
+    prove if piece.has(max(span.start, piece.start)) {
+      not has_address(spans, max(span.start, piece.start))
+    }
   }
 }
 

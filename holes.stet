@@ -320,8 +320,12 @@ fn Node.holes_from(self, window: Span, size: Int, alignment: PowerOfTwo) -> [Spa
   claim are_in_order(result)
   claim every hole in result { @list().has(hole) and hole.end > window.start }
   claim every hole in @list() {
-    if is_wanted(hole, window, size, alignment) { is_in_or_after(hole, result) }
+    if is_wanted(hole, window, size, alignment) {
+      result.size > 0 and result[0].start <= hole.start
+    }
   }
+
+  claim result.size == 0 or has_next_holes(result, @list(), result[0].start)
 
   match self {
     :leaf(holes) => for at in holes.partition_point(hole => hole.end <= window.start)..holes.size {
@@ -351,29 +355,78 @@ fn Node.holes_from(self, window: Span, size: Int, alignment: PowerOfTwo) -> [Spa
 
 // A walk through the free addresses that are in a set of windows, from low to high.
 pub type Search {
-  holes: read Holes,
-  pub readonly windows: [Span],  // The ones that aren't finished.
-  alignment: PowerOfTwo,
+  pub readonly holes: read Holes,
+  pub readonly windows: [Span],
+  pub readonly alignment: PowerOfTwo,
+  current: Size = 0,            // The index of the first window that isn't finished.
   position: spans.Address = 0,  // Where the last hole that was visited in this window ends.
   ahead: [Span] = [],           // The rest of that hole's leaf.
+}
+  claim is_set(@windows) and @current <= @windows.size
+  claim every hole in @holes.list() { hole.end <= @position or @position <= hole.start }
+  claim are_in_order(@ahead) and every hole in @ahead {
+    @holes.list().has(hole)
+      and @position <= hole.start
+      and @current < @windows.size
+      and @windows[@current].start < hole.end
+  }
+
+  claim @ahead.size == 0 or has_next_holes(@ahead, @holes.list(), @position)
+
+// The search is done with every address below this.
+pub spec fn Search.frontier(self) -> Int {
+  window = @windows.get(@current) else return spans.address_limit
+  max(window.start, min(@position, window.end))
 }
 
 // Starts a search, which may skip a hole that's too small from its first multiple of `alignment`
 // on.
 pub fn Holes.search(self, windows: [Span], alignment: PowerOfTwo) -> Search {
+  proved require is_set(windows)
+  claim identical(result.holes, self)
+    and result.windows == windows
+    and result.alignment == alignment
+  claim every address: Int {
+    if has_address(windows, address) { result.frontier() <= address }
+  }
+
   Search { holes: self, windows, alignment }
+}
+
+// Whether a piece is free, in the windows and aligned, and the search hasn't passed it.
+pub spec fn Search.has_ahead(self, piece: Span) -> Bool {
+  @frontier() <= piece.start < piece.end
+    and piece.start % @alignment == 0
+    and has_all(@holes.list(), piece)
+    and has_all(@windows, piece)
 }
 
 // Returns the next overlap of a hole and a window that has at least `size` bytes. The ones that it
 // passes over are never returned, even if a later call asks for less.
 pub fn Search.next(edit self, size: Int) -> Span? {
-  claim every window in @windows { (old @windows).has(window) }
+  claim identical(@holes, old @holes) and @windows == old @windows and @alignment == old @alignment
   claim if result is some(free) {
-    any window in old @windows { window.covers(free) }
+    has_all(@holes.list(), free)
+      and has_all(@windows, free)
+      and (old self).frontier() <= free.start < free.end
+      and free.end == @frontier()
   }
 
+  // It passes over no piece that's large enough.
+  claim every piece: Span {
+    if (old self).has_ahead(piece) and piece.size() >= size {
+      result is some(free) and (free.covers(piece) or @has_ahead(piece))
+    }
+  }
+
+  proof pieces_have_holes(self, size)
   loop {
-    window = try @windows.first()
+    invariant (old self).frontier() <= @frontier()
+    invariant every piece: Span {
+      if (old self).has_ahead(piece) and piece.size() >= size { @frontier() <= piece.start }
+    }
+
+    window = try @windows.get(@current)
     if @ahead.is_empty() and @position < window.end {
       rest = Span { start: max(@position, window.start), end: window.end }
       @ahead = @holes.root.holes_from(rest, size, @alignment)
@@ -384,7 +437,7 @@ pub fn Search.next(edit self, size: Int) -> Span? {
       @position = hole.end
       if hole.overlap(window) is some(free) and free.size() >= size { return free }
     } else {
-      @windows = @windows[1..]
+      @current += 1
       @ahead = []
       @position = 0
     }

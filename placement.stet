@@ -58,7 +58,6 @@ fn several_pieces(holes: Holes, size: Length, limits: Limits) -> List<Span>? {
   var shortlist = Shortlist { size, max_pieces: limits.max_pieces }
   var search = holes.search(limits.reach, limits.alignment)
   while search.next(shortlist.size_to_beat() + 1) is some(free) {
-    invariant every window in search.windows { limits.reach.has(window) }
     invariant shortlist.size == size and shortlist.max_pieces == limits.max_pieces
     invariant every run in shortlist.runs.items() { limits.allow(run) }
 

@@ -168,8 +168,54 @@ spec fn is_wanted(hole: Span, window: Span, size: Int, alignment: PowerOfTwo) ->
   hole.end > window.start and hole.start < window.end and is_large_enough(hole, size, alignment)
 }
 
-spec fn is_in_or_after(hole: Span, found: [Span]) -> Bool {
-  found.size > 0 and (found.has(hole) or found[found.size - 1].end <= hole.start)
+// Whether `found` leaves out no hole between `start` and its own end.
+spec fn has_next_holes(found: [Span], holes: [Span], start: Int) -> Bool {
+  found.size > 0 and every hole in holes {
+    hole.end <= start or found.has(hole) or found[found.size - 1].end <= hole.start
+  }
+}
+
+proof fn has_room(hole: Span, piece: Span, size: Int, alignment: PowerOfTwo) {
+  require hole.covers(piece), piece.start < piece.end, piece.size() >= size
+  require piece.start % alignment == 0
+  claim is_large_enough(hole, size, alignment)
+
+  spec before = hole.start - 1
+  spec last = hole.end - 1
+  prove (before & -alignment) <= before
+  rounds_down(last, alignment)
+  devices.multiples_are_apart(last - last % alignment, piece.start, alignment)
+  prove (before & -alignment) != (last & -alignment)
+  xor_differs(before, last, -alignment)
+  if alignment >= page_size { prove piece.start % page_size == 0 }
+}
+
+proof fn xor_differs(a: Int, b: Int, mask: Int) {
+  require -1 <= a <= spans.address_limit,
+    0 <= b <= spans.address_limit,
+    -spans.address_limit <= mask < 0
+  claim if (a & mask) != (b & mask) { ((a ^ b) & mask) != 0 }
+}
+
+proof fn rounds_down(address: spans.Address, alignment: PowerOfTwo) {
+  claim (address & -alignment) == address - address % alignment
+  claim (address - address % alignment) % alignment == 0
+}
+
+proof fn pieces_have_holes(search: Search, size: Int) {
+  claim every piece: Span {
+    if search.has_ahead(piece) and piece.size() >= size {
+      (any window in search.windows { window.covers(piece) }) and any hole in search.holes.list() {
+        hole.covers(piece) and is_large_enough(hole, size, search.alignment)
+      }
+    }
+  } by {
+    spans.one_span_covers(search.windows, piece)
+    spans.one_span_covers(search.holes.list(), piece)
+    if search.holes.list().first_where(hole => hole.covers(piece)) is some(hole) {
+      has_room(hole, piece, size, search.alignment)
+    }
+  }
 }
 
 spec fn are_before(a: [Span], b: [Span], seam: Int) -> Bool {

@@ -3,15 +3,32 @@
 
 import ./devices { Limits, PowerOfTwo }
 import ./holes { Holes }
-import ./spans { Length, Span }
+import ./spans { Length, Span, are_in_order, has_all, is_set }
+
+// Whether a piece is free, and the limits allow it.
+pub spec fn is_usable(piece: Span, holes: Holes, limits: Limits) -> Bool {
+  piece.start < piece.end and has_all(holes.list(), piece) and limits.allow(piece)
+}
+
+// Whether these pieces could be given out as a buffer.
+pub spec fn is_placement(pieces: [Span], holes: Holes, size: Int, limits: Limits) -> Bool {
+  pieces.size <= limits.max_pieces
+    and spans.total_size(pieces) == size
+    and are_in_order(pieces)
+    and every piece in pieces { is_usable(piece, holes, limits) }
+}
 
 // Returns the fewest pieces that hold a buffer, in address order. Returns none if the limits allow
 // no placement in these holes.
 pub fn place(holes: Holes, size: Length, limits: Limits) -> List<Span>? {
-  claim if result is some(pieces) {
-    pieces.size <= limits.max_pieces
-      and pieces.sum(piece => piece.size()) == size
-      and every piece in pieces { limits.allow(piece) }
+  proved require is_set(limits.reach)
+  claim if result is some(pieces) { is_placement(pieces, holes, size, limits) }
+  claim every piece: Span {
+    if piece.size() == size and is_usable(piece, holes, limits) {
+      result is some(pieces) and pieces.size == 1 and pieces[0].start <= piece.start
+    }
+  } by {
+    spans.one_span_covers(holes.list(), piece)
   }
 
   if size > holes.total_size or has_too_many_boundaries(size, limits) { return none }
@@ -27,18 +44,29 @@ pub fn has_too_many_boundaries(size: Length, limits: Limits) -> Bool {
 
 // Returns the lowest piece that holds the whole buffer.
 fn single_piece(holes: Holes, size: Length, limits: Limits) -> Span? {
-  claim if result is some(piece) { piece.size() == size and limits.allow(piece) }
+  proved require is_set(limits.reach)
+  claim if result is some(piece) { piece.size() == size and is_usable(piece, holes, limits) }
+  claim every piece: Span {
+    if piece.size() == size and is_usable(piece, holes, limits) {
+      result is some(lowest) and lowest.start <= piece.start
+    }
+  }
 
   if size > limits.boundary { return none }
 
   var search = holes.search(limits.reach, limits.alignment)
   while search.next(size) is some(free) {
+    invariant every piece: Span {
+      if piece.size() == size and is_usable(piece, holes, limits) { search.has_ahead(piece) }
+    }
+
     // If the first run is too short, the second is the only other chance, as none is longer.
     first = first_run(free, limits.alignment, limits.boundary) else continue
     if first.size() >= size { return first.prefix(size) }
 
     rest = Span { start: first.end, end: free.end }
     second = first_run(rest, limits.alignment, limits.boundary) else continue
+    prove second.start % limits.boundary == 0
     if second.size() >= size { return second.prefix(size) }
   }
 
@@ -48,24 +76,25 @@ fn single_piece(holes: Holes, size: Length, limits: Limits) -> Span? {
 // Places a buffer that no single piece can hold. Runs don't overlap, and every possible piece lies
 // in one, so the fewest pieces come from taking the longest runs.
 fn several_pieces(holes: Holes, size: Length, limits: Limits) -> List<Span>? {
-  claim if result is some(pieces) {
-    pieces.size <= limits.max_pieces
-      and pieces.sum(piece => piece.size()) == size
-      and every piece in pieces { limits.allow(piece) }
-  }
+  proved require is_set(limits.reach)
+  claim if result is some(pieces) { is_placement(pieces, holes, size, limits) }
 
   fewest_possible = max(2, size.ceil_div(limits.boundary))
   var shortlist = Shortlist { size, max_pieces: limits.max_pieces }
   var search = holes.search(limits.reach, limits.alignment)
   while search.next(shortlist.size_to_beat() + 1) is some(free) {
     invariant shortlist.size == size and shortlist.max_pieces == limits.max_pieces
-    invariant every run in shortlist.runs.items() { limits.allow(run) }
+    invariant every run in shortlist.runs.items() {
+      is_usable(run, holes, limits) and run.end <= search.frontier()
+    }
 
     var rest = copy free
     while first_run(rest, limits.alignment, limits.boundary) is some(run) {
-      invariant free.covers(rest)
+      invariant free.covers(rest) and rest.end == free.end
       invariant shortlist.size == size and shortlist.max_pieces == limits.max_pieces
-      invariant every listed in shortlist.runs.items() { limits.allow(listed) }
+      invariant every listed in shortlist.runs.items() {
+        is_usable(listed, holes, limits) and listed.end <= rest.start
+      }
 
       shortlist.offer(run)
 
@@ -84,6 +113,13 @@ fn several_pieces(holes: Holes, size: Length, limits: Limits) -> List<Span>? {
 // The longest runs so far. It has no more than a buffer needs, or than its devices can take.
 type Shortlist { size: Length, max_pieces: Int, runs: Heap<Span> = Heap(), total: Int = 0 }
   claim @total == @runs.items().sum(run => run.size()) and @runs.size <= @max_pieces
+  claim are_disjoint(@runs.items())
+  claim @runs.size == 0 or @total - @runs.items()[0].size() < @size
+
+spec fn are_disjoint(runs: [Span]) -> Bool {
+  (every run in runs { run.start < run.end })
+    and every address: Int { runs.count(run => run.has(address)) <= 1 }
+}
 
 fn is_worse(a: Span, b: Span) -> Bool {
   a.size() < b.size() or (a.size() == b.size() and a.start > b.start)
@@ -97,6 +133,7 @@ fn Shortlist.size_to_beat(self) -> Int {
 }
 
 fn Shortlist.offer(edit self, run: Span) {
+  proved require every listed in @runs.items() { listed.end <= run.start }
   claim every listed in @runs.items() { listed == run or (old @runs).items().has(listed) }
 
   if run.size() <= @size_to_beat() { return }
@@ -104,6 +141,8 @@ fn Shortlist.offer(edit self, run: Span) {
   @total += run.size()
   while @runs.peek() is some(worst)
       and (@runs.size > @max_pieces or @total - worst.size() >= @size) {
+    invariant are_disjoint(@runs.items())
+
     @total -= worst.size()
     @runs.pop(is_worse)
   }
@@ -111,11 +150,20 @@ fn Shortlist.offer(edit self, run: Span) {
 
 // Returns the runs in address order, with the surplus cut from the shortest.
 fn Shortlist.pieces(take self) -> List<Span> {
+  proved require @is_enough()
+  claim result.size == @runs.size and spans.total_size(result) == @size and are_in_order(result)
+  claim every piece in result {
+    any run in @runs.items() { piece.start == run.start and piece.end <= run.end }
+  }
+
   var runs = take @runs
   shortest = runs.pop(is_worse) else panic("a shortlist that's enough has a run")
   var pieces = runs.into_list()
   pieces.push(shortest.prefix(shortest.size() - (@total - @size)))
+  prove are_disjoint(pieces)
   pieces.sort_by(piece => piece.start)
+  prove are_disjoint(pieces)
+  proof disjoint_in_order(pieces)
   pieces
 }
 
@@ -126,9 +174,44 @@ fn first_run(free: Span, alignment: PowerOfTwo, boundary: PowerOfTwo) -> Span? {
     free.covers(run)
       and run.start % alignment == 0
       and run.start % boundary + run.size() <= boundary
+      and run.start < run.end
+      and (run.end == free.end or run.end % boundary == 0)
+      and (run.end == free.end or run.size() == boundary or run.start % boundary != 0)
+      and (free.start % boundary != 0 or run.start % boundary == 0)
+  }
+
+  // No piece starts before it, or sticks out of it.
+  claim every piece: Span {
+    if free.covers(piece)
+        and piece.start < piece.end
+        and piece.start % alignment == 0
+        and piece.start % boundary + piece.size() <= boundary {
+      result is some(run) and (run.covers(piece) or run.end <= piece.start)
+    }
   }
 
   start = (free.start + (alignment - 1)) & ~(alignment - 1)
   if start >= free.end { return none }
+
+  prove if free.start % alignment == 0 { start == free.start }
+  prove if alignment <= boundary and free.start % boundary == 0 { free.start % alignment == 0 }
+  prove if boundary <= alignment { start % boundary == 0 }
   Span { start, end: min(free.end, (start & ~(boundary - 1)) + boundary) }
+}
+
+proof fn disjoint_in_order(runs: [Span]) {
+  require are_disjoint(runs)
+  require every j in 0..runs.size {
+    every i in 0..j { runs[i].start <= runs[j].start }
+  }
+
+  claim are_in_order(runs)
+
+  prove every j in 0..runs.size {
+    every i in 0..j { runs[i].end <= runs[j].start }
+  } by {
+    spec address = runs[j].start
+    prove runs[j..].count(run => run.has(address)) > 0
+    prove runs[..j].count(run => run.has(address)) == 0
+  }
 }

@@ -23,6 +23,11 @@ pub spec fn Device.can_use(self, piece: Span) -> Bool {
     and if @boundary is some(boundary) { piece.start % boundary + piece.size() <= boundary }
 }
 
+// Whether a device can use a buffer that has these pieces.
+pub spec fn Device.can_take(self, pieces: [Span]) -> Bool {
+  pieces.size <= @max_pieces and every piece in pieces { @can_use(piece) }
+}
+
 // The limits of any number of devices. The defaults allow everything.
 pub data Limits {
   reach: List<Span> = [everywhere],  // This is a set, as spans.stet describes.

@@ -48,6 +48,17 @@ pub spec fn has_none(spans: [Span], piece: Span) -> Bool {
   every address in piece.start..piece.end { not has_address(spans, address) }
 }
 
+// Whether every address of `inner` is in `outer`.
+pub spec fn are_inside(inner: [Span], outer: [Span]) -> Bool {
+  every address: Int {
+    if has_address(inner, address) { has_address(outer, address) }
+  }
+}
+
+pub spec fn share_nothing(a: [Span], b: [Span]) -> Bool {
+  every address: Int { not (has_address(a, address) and has_address(b, address)) }
+}
+
 pub spec fn total_size(spans: [Span]) -> Int { spans.sum(span => span.size()) }
 
 // Whether the spans are in address order, and none is empty or overlaps another.

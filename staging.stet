@@ -6,17 +6,38 @@
 import ./devices { Device, Limits }
 import ./holes { Holes }
 import ./placement
-import ./spans { Length, Span, everywhere }
+import ./spans { Length, Span, are_in_order, are_inside, everywhere, is_set, share_nothing }
 
 // A proposal, which holds no memory until it's accepted.
 pub type Staging {
   pub readonly size: Length,
+  pub readonly devices: List<Device>,
   // The pieces that each buffer would have.
   pub readonly placements: List<List<Span>>,
   // The index of each device's buffer. The frame is copied wherever this changes from one device to
   // the next.
   pub readonly buffer_of_device: List<Int>,
-  device_names: List<Text>,
+}
+  // Each device has a buffer that suits it.
+  claim @buffer_of_device.size == @devices.size and every at, buffer in @buffer_of_device {
+    0 <= buffer < @placements.size and @devices[at].can_take(@placements[buffer])
+  }
+
+  // Each buffer holds exactly one frame, and has no byte twice or in common with another.
+  claim every pieces in @placements { spans.total_size(pieces) == @size and are_in_order(pieces) }
+  claim are_separate(@placements)
+
+spec fn are_separate(placements: [List<Span>]) -> Bool {
+  every j in 0..placements.size {
+    every i in 0..j { share_nothing(placements[i], placements[j]) }
+  }
+}
+
+// Whether a proposal is for this request, and all of its memory is free.
+pub spec fn answers(staging: Staging, holes: Holes, size: Int, devices: [Device]) -> Bool {
+  staging.size == size
+    and staging.devices == devices
+    and every pieces in staging.placements { are_inside(pieces, holes.list()) }
 }
 
 pub Staging is Equal
@@ -24,7 +45,14 @@ pub Staging is Equal
 pub fn Staging.copies_per_frame(self) -> Int { count_copies(@buffer_of_device) }
 
 // This can be more than an Int holds, as a buffer may be copied to many times.
-pub fn Staging.bytes_copied_per_frame(self) -> i128 { i128(@size) * @copies_per_frame() }
+pub fn Staging.bytes_copied_per_frame(self) -> i128 {
+  // The frame is copied for each device whose buffer isn't the one before's.
+  claim result
+    == range_list(1, @devices.size).count(at => @buffer_of_device[at] != @buffer_of_device[at - 1])
+      * @size
+
+  i128(@size) * @copies_per_frame()
+}
 
 fn count_copies(buffer_of_device: [Int]) -> Int {
   var copies = 0
@@ -40,7 +68,7 @@ Staging is Shown {
     var handovers = List<Text>()
     for at in 1..@buffer_of_device.size {
       if @buffer_of_device[at] != @buffer_of_device[at - 1] {
-        handovers.push("from {@device_names[at - 1]} to {@device_names[at]}")
+        handovers.push("from {@devices[at - 1].name} to {@devices[at].name}")
       }
     }
 
@@ -64,6 +92,8 @@ Fallback is Shown {
 // A step is one attempt to place one buffer. The ways to group devices grow exponentially, so when
 // the steps run out, this settles for the best plan so far.
 pub fn propose(holes: Holes, size: Length, devices: [Device], max_steps: Size) -> Fallback {
+  claim if result is :staging(staging) { answers(staging, holes, size, devices) }
+
   if devices.size < 2 or size > holes.total_size / 2 { return :none_found }
 
   var planner = Planner { holes, size, devices, steps_left: max_steps }
@@ -85,14 +115,39 @@ type Planner {
   buffer_of_device: List<Int> = [],  // This covers the devices that are in a group so far.
   best: Staging? = none,
 }
+  claim every limits in @groups { is_set(limits.reach) }
+  claim @buffer_of_device.size <= @devices.size and every at, buffer in @buffer_of_device {
+    0 <= buffer < @groups.size and @groups[buffer].are_within(@devices[at])
+  }
+
+  claim if @best is some(staging) { answers(staging, @holes, @size, @devices) }
+
+// Whether `remaining` has the limits of each device that isn't in a group yet.
+spec fn Planner.has_left(self, remaining: [Limits]) -> Bool {
+  @buffer_of_device.size + remaining.size == @devices.size and every at, limits in remaining {
+    is_set(limits.reach) and limits.are_within(@devices[@buffer_of_device.size + at])
+  }
+}
+
+spec fn Planner.has_same_request(self, other: Planner) -> Bool {
+  identical(@holes, other.holes) and @size == other.size and @devices == other.devices
+}
+
+spec fn Planner.has_same_groups(self, other: Planner) -> Bool {
+  @groups == other.groups and @buffer_of_device == other.buffer_of_device
+}
 
 fn Planner.place(edit self, limits: Limits) -> List<Span>? {
+  proved require is_set(limits.reach)
+
   if @steps_left == 0 { fail OutOfSteps {} }
   @steps_left -= 1
   placement.place(@holes, @size, limits)
 }
 
 fn Planner.search(edit self) {
+  proved require @buffer_of_device.is_empty()
+
   own_limits = @devices.map(device => device.limits())
   for limits in own_limits {
     if @place(limits) is none { return }  // No copy can help this device.
@@ -104,6 +159,9 @@ fn Planner.search(edit self) {
 // Tries each way to give a buffer to the remaining devices, whose own limits are in `remaining`.
 // allow(may-not-terminate): each level takes one device, and `search` spent a step on each.
 fn Planner.assign(edit self, remaining: [Limits], copies: Int) {
+  proved require @has_left(remaining)
+  claim @has_same_request(old self) and if succeeds { @has_same_groups(old self) }
+
   if not @could_improve(copies) or @groups.size > @holes.total_size / @size { return }
   limits = remaining.first() else return @try_grouping()
 
@@ -111,6 +169,8 @@ fn Planner.assign(edit self, remaining: [Limits], copies: Int) {
   previous = @buffer_of_device.last()
   if previous is some(buffer) { @join(buffer, remaining, copies) }
   for buffer in 0..@groups.size {
+    invariant @has_same_request(old self) and @has_same_groups(old self)
+
     if buffer != previous { @join(buffer, remaining, copies + 1) }
   }
 
@@ -123,6 +183,9 @@ fn Planner.assign(edit self, remaining: [Limits], copies: Int) {
 
 // Tries the plans in which the next device shares `buffer`.
 fn Planner.join(edit self, buffer: Int, remaining: [Limits], copies: Int) {
+  proved require @has_left(remaining)
+  claim @has_same_request(old self) and if succeeds { @has_same_groups(old self) }
+
   if not @could_improve(copies) { return }
   combined = @groups[buffer].combined_with(remaining[0])
   if @place(combined) is none { return }
@@ -141,20 +204,45 @@ fn Planner.could_improve(self, copies: Int) -> Bool {
 
 // Each group's buffer is known to fit alone. This keeps the plan if they also fit together.
 fn Planner.try_grouping(edit self) {
+  proved require @has_left([])
+
   var placements = List.filled(@groups.size, List<Span>())
   if not @place_rest(edit placements, [everywhere]) { return }
 
-  device_names = @devices.map(device => device.name)
-  @best = Staging { size: @size, placements, buffer_of_device: @buffer_of_device, device_names }
+  @best = Staging {
+    size: @size,
+    devices: @devices,
+    placements,
+    buffer_of_device: @buffer_of_device,
+  }
+}
+
+// Whether each placement that isn't empty suits its group, and has none of `unclaimed`.
+spec fn Planner.has_placed(self, placements: [List<Span>], unclaimed: [Span]) -> Bool {
+  placements.size == @groups.size and are_separate(placements) and every at, pieces in placements {
+    share_nothing(pieces, unclaimed)
+      and (pieces.is_empty() or placement.is_placement(pieces, @holes, @size, @groups[at]))
+  }
 }
 
 // Fills in the empty placements, from the addresses in `unclaimed`. One buffer may take the only
 // place that suits another, so this tries them in every order.
 // allow(may-not-terminate): each level places one buffer, and spends a step.
 fn Planner.place_rest(edit self, edit placements: List<List<Span>>, unclaimed: [Span]) -> Bool {
+  proved require is_set(unclaimed) and @has_placed(placements, unclaimed)
+  claim @has_same_request(old self) and @has_same_groups(old self)
+  claim if succeeds and result {
+    @has_placed(placements, []) and every pieces in placements { not pieces.is_empty() }
+  }
+
+  claim if succeeds and not result { placements == old placements }
+
   if placements.all(pieces => not pieces.is_empty()) { return true }
 
   for buffer in 0..placements.size {
+    invariant @has_same_request(old self) and @has_same_groups(old self)
+    invariant placements == old placements
+
     if not placements[buffer].is_empty() { continue }
 
     // If it doesn't fit now, it won't after another buffer has been placed.
@@ -164,6 +252,8 @@ fn Planner.place_rest(edit self, edit placements: List<List<Span>>, unclaimed: [
     }
 
     placements[buffer] = @place(limits) else return false
+    prove placement.is_placement(placements[buffer], @holes, @size, @groups[buffer])
+    prove are_inside(placements[buffer], unclaimed)
     if @place_rest(edit placements, spans.without(unclaimed, placements[buffer])) { return true }
     placements[buffer].clear()
   }

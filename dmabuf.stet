@@ -5,7 +5,7 @@ pub module
 import ./devices
 import ./holes { Holes }
 import ./placement
-import ./spans
+import ./spans { are_in_order, has_address, share_nothing, total_size }
 import ./staging
 
 pub type Address = spans.Address
@@ -27,9 +27,42 @@ pub unique type Region {
   live: Map<Int, List<Span>>,  // The pieces of each buffer that hasn't been released, by its id.
   next_id: Int,
 }
+  // The holes are just the free bytes, so none is lost.
+  claim every address: Int { has_address(@holes.list(), address) == @is_free(address) }
+
+  // No byte is in two buffers, or outside the region.
+  claim every id, pieces in @live {
+    every other_id, others in @live { id == other_id or share_nothing(pieces, others) }
+  }
+
+  claim every id, pieces in @live {
+    id < @next_id and every address: Int {
+      if has_address(pieces, address) { @span.has(address) }
+    }
+  }
+
+// Whether an address is in the region, and in no buffer that has yet to be released.
+pub spec fn Region.is_free(self, address: Int) -> Bool {
+  @span.has(address) and every _, pieces in @live { not has_address(pieces, address) }
+}
+
+pub spec fn Region.are_free(self, pieces: [Span]) -> Bool {
+  every address: Int {
+    if has_address(pieces, address) { @is_free(address) }
+  }
+}
+
+// Whether this is the region `before` with `buffers` added, in bytes that were free there.
+pub spec fn Region.has_gained(self, before: Region, buffers: [Buffer]) -> Bool {
+  @span == before.span
+    and (every buffer in buffers { before.are_free(buffer.pieces) })
+    and (every buffer: Buffer { @has(buffer) == (before.has(buffer) or buffers.has(buffer)) })
+    and @free_bytes() == before.free_bytes() - buffers.sum(buffer => buffer.size)
+}
 
 // The pieces are in address order, which is also the order of the buffer's bytes.
 pub type Buffer { id: Int, pub readonly size: Length, pub readonly pieces: List<Span> }
+  claim total_size(@pieces) == @size and are_in_order(@pieces)
 
 Buffer is Equal
 
@@ -68,6 +101,9 @@ OutOfDate is Shown {
 
 // Manages the addresses in `span`, which are all free at first.
 pub fn Region.new(span: Span) -> Region {
+  claim result.span == span and result.free_bytes() == span.size()
+  claim every address: Int { result.is_free(address) == span.has(address) }
+
   var holes = Holes()
   if span.size() > 0 { holes.add(span) }
   Region { span, holes, live: Map(), next_id: 0 }
@@ -96,6 +132,24 @@ pub fn Region.allocate(
     }
   }
 
+  claim if succeeds { @has_gained(old self, [result]) }
+
+  // If any one piece would do, the buffer is a single piece, and at the lowest such address.
+  claim every piece: Span {
+    if piece.size() == size
+        and (old self).are_free([piece])
+        and (every device in users.devices { device.can_use(piece) }) {
+      succeeds and result.pieces.size == 1 and result.pieces[0].start <= piece.start
+    }
+  }
+
+  // A proposal is for this request, and can be accepted as it stands.
+  claim if fails refusal and refusal.fallback is :staging(proposal) {
+    proposal.size == size
+      and proposal.devices == users.devices
+      and every pieces in proposal.placements { @are_free(pieces) }
+  }
+
   if placement.place(@holes, size, users.limits) is some(pieces) { return @carve(size, pieces) }
 
   fallback = staging.propose(@holes, size, users.devices, max_staging_steps)
@@ -105,11 +159,38 @@ pub fn Region.allocate(
 // Allocates all of a proposal's buffers, or none of them. Its `buffer_of_device` has indexes into
 // the result.
 pub fn Region.accept(edit self, proposal: Staging) -> List<Buffer> fails OutOfDate {
-  claim if fails { identical(self, old self) }
+  claim succeeds == every pieces in proposal.placements { (old self).are_free(pieces) }
+  claim if fails { identical(self, old self) } else { @has_gained(old self, result) }
+  claim if succeeds {
+    result.size == proposal.placements.size and every at, buffer in result {
+      buffer.pieces == proposal.placements[at]
+        and buffer.size == proposal.size
+        and buffer.pieces.sum(piece => piece.size()) == proposal.size
+    }
+  }
+
+  claim if succeeds {
+    every at, device in proposal.devices {
+      device.can_take(result[proposal.buffer_of_device[at]].pieces)
+    }
+  }
 
   is_free = proposal.placements.all(pieces => pieces.all(piece => @holes.covers(piece)))
   if not is_free { fail OutOfDate {} }
-  proposal.placements.map(pieces => @carve(proposal.size, pieces))
+
+  var buffers = List<Buffer>()
+  for at, pieces in proposal.placements {
+    invariant @has_gained(old self, buffers) and buffers.size == at
+    invariant every i in 0..at {
+      buffers[i].pieces == proposal.placements[i] and buffers[i].size == proposal.size
+    }
+
+    invariant every i in at..proposal.placements.size { @are_free(proposal.placements[i]) }
+
+    buffers.push(@carve(proposal.size, pieces))
+  }
+
+  buffers
 }
 
 fn Region.reason(self, size: Length, limits: Limits) -> Reason {
@@ -118,7 +199,22 @@ fn Region.reason(self, size: Length, limits: Limits) -> Reason {
 }
 
 fn Region.carve(edit self, size: Length, take pieces: List<Span>) -> Buffer {
-  for piece in pieces { @holes.remove(piece) }
+  proved require @are_free(pieces) and total_size(pieces) == size and are_in_order(pieces)
+  claim result.size == size and result.pieces == pieces and @has_gained(old self, [result])
+  claim every address: Int {
+    @is_free(address) == ((old self).is_free(address) and not has_address(pieces, address))
+  }
+
+  for at, piece in pieces {
+    invariant @holes.total_size == old @holes.total_size - total_size(pieces[..at])
+    invariant every address: Int {
+      has_address(@holes.list(), address)
+        == ((old self).is_free(address) and not has_address(pieces[..at], address))
+    }
+
+    @holes.remove(piece)
+  }
+
   id = @next_id
   @next_id += 1
   @live[id] = pieces
@@ -135,9 +231,53 @@ pub fn Region.release(edit self, buffer: Buffer) fails NotAllocated {
   claim fails == not (old self).has(buffer)
   claim if fails { identical(self, old self) } else { not @has(buffer) }
 
+  // Just its bytes become free, and every other buffer stays.
+  claim if succeeds {
+    @free_bytes() == (old self).free_bytes() + buffer.size
+      and (every other: Buffer { other == buffer or @has(other) == (old self).has(other) })
+      and every address: Int {
+        @is_free(address) == ((old self).is_free(address) or has_address(buffer.pieces, address))
+      }
+  }
+
   if not @has(buffer) { fail NotAllocated {} }
   _ = @live.swap_remove(buffer.id)
-  for piece in buffer.pieces { @holes.add(piece) }
+  for at, piece in buffer.pieces {
+    invariant @holes.total_size == old @holes.total_size + total_size(buffer.pieces[..at])
+    invariant every address: Int {
+      has_address(@holes.list(), address)
+        == ((old self).is_free(address) or has_address(buffer.pieces[..at], address))
+    }
+
+    @holes.add(piece)
+  }
+}
+
+// Whatever calls have been made, nothing that's written to one buffer can land in another, or
+// outside the region.
+pub proof fn buffers_never_overlap(region: Region, a: Buffer, b: Buffer) {
+  claim if region.has(a) and region.has(b) and a != b {
+    every ours in a.pieces {
+      every theirs in b.pieces { ours.end <= theirs.start or theirs.end <= ours.start }
+    }
+  } by {
+    prove every ours in a.pieces {
+      every theirs in b.pieces {
+        not (has_address(a.pieces, max(ours.start, theirs.start))
+          and has_address(b.pieces, max(ours.start, theirs.start)))
+      }
+    }
+  }
+
+  claim if region.has(a) {
+    every piece in a.pieces {
+      region.span.start <= piece.start and piece.end <= region.span.end
+    }
+  } by {
+    prove every piece in a.pieces {
+      has_address(a.pieces, piece.start) and has_address(a.pieces, piece.end - 1)
+    }
+  }
 }
 
 // The calls below work on the region's bytes, which the caller owns and passes as `memory`. Its

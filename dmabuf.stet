@@ -143,6 +143,16 @@ pub fn Region.allocate(
     }
   }
 
+  // If any list of pieces would do, it succeeds, with a list that's no longer.
+  claim every pieces: List<Span> {
+    if total_size(pieces) == size
+        and are_in_order(pieces)
+        and (old self).are_free(pieces)
+        and (every device in users.devices { device.can_take(pieces) }) {
+      succeeds and result.pieces.size <= pieces.size
+    }
+  }
+
   // A proposal is for this request, and can be accepted as it stands.
   claim if fails refusal and refusal.fallback is :staging(proposal) {
     proposal.size == size

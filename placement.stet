@@ -1,7 +1,9 @@
 // Chooses where a buffer goes. Nothing here changes the holes, so a request that can't be met has
 // nothing to undo.
 
-import ./devices { Limits, PowerOfTwo }
+part proofs/placement
+
+import ./devices { Limits, PieceCount, PowerOfTwo }
 import ./holes { Holes }
 import ./spans { Length, Span, are_in_order, has_all, is_set }
 
@@ -29,6 +31,18 @@ pub fn place(holes: Holes, size: Length, limits: Limits) -> List<Span>? {
     }
   } by {
     spans.one_span_covers(holes.list(), piece)
+  }
+
+  claim every other: List<Span> {
+    if is_placement(other, holes, size, limits) {
+      result is some(pieces) and pieces.size <= other.size
+    }
+  } by {
+    spans.fit_inside(other, holes.list())
+    needs_pieces(other, holes, size, limits)
+    if other.size == 1 {
+      prove other[0].size() == size and is_usable(other[0], holes, limits)
+    }
   }
 
   if size > holes.total_size or has_too_many_boundaries(size, limits) { return none }
@@ -79,24 +93,53 @@ fn several_pieces(holes: Holes, size: Length, limits: Limits) -> List<Span>? {
   proved require is_set(limits.reach)
   claim if result is some(pieces) { is_placement(pieces, holes, size, limits) }
 
+  claim every other: List<Span> {
+    if is_placement(other, holes, size, limits) and other.size >= 2 {
+      result is some(pieces) and pieces.size <= other.size
+    }
+  }
+
   fewest_possible = max(2, size.ceil_div(limits.boundary))
+  prove every other: List<Span> {
+    if is_placement(other, holes, size, limits) { size.ceil_div(limits.boundary) <= other.size }
+  } by {
+    needs_pieces(other, holes, size, limits)
+  }
+
   var shortlist = Shortlist { size, max_pieces: limits.max_pieces }
   var search = holes.search(limits.reach, limits.alignment)
+  spec var seen = 0  // Where the last run that was offered ends.
+  proof rivals_at_first(shortlist, holes, limits)
   while search.next(shortlist.size_to_beat() + 1) is some(free) {
     invariant shortlist.size == size and shortlist.max_pieces == limits.max_pieces
+    invariant seen <= search.frontier() and shortlist.rivals_all_below(seen, holes, limits)
     invariant every run in shortlist.runs.items() {
-      is_usable(run, holes, limits) and run.end <= search.frontier()
+      is_usable(run, holes, limits) and run.end <= seen
+    }
+
+    invariant every piece: Span {
+      if shortlist.awaits(piece, seen, holes, limits) { search.has_ahead(piece) }
     }
 
     var rest = copy free
     while first_run(rest, limits.alignment, limits.boundary) is some(run) {
       invariant free.covers(rest) and rest.end == free.end
       invariant shortlist.size == size and shortlist.max_pieces == limits.max_pieces
+      invariant seen <= rest.start and shortlist.rivals_all_below(seen, holes, limits)
       invariant every listed in shortlist.runs.items() {
-        is_usable(listed, holes, limits) and listed.end <= rest.start
+        is_usable(listed, holes, limits) and listed.end <= seen
       }
 
+      invariant every piece: Span {
+        if shortlist.awaits(piece, seen, holes, limits) {
+          rest.covers(piece) or search.has_ahead(piece)
+        }
+      }
+
+      spec before = shortlist
       shortlist.offer(run)
+      proof rivals_after_offer(before, shortlist, run, seen, holes, limits)
+      spec seen = run.end
 
       // This also keeps a vast hole with close boundaries from being walked to its end.
       if shortlist.is_enough() and shortlist.runs.size == fewest_possible {
@@ -107,19 +150,22 @@ fn several_pieces(holes: Holes, size: Length, limits: Limits) -> List<Span>? {
     }
   }
 
+  prove every other: List<Span> {
+    if is_placement(other, holes, size, limits) {
+      shortlist.is_enough() and shortlist.runs.size <= other.size
+    }
+  } by {
+    none_is_shorter(shortlist, other, seen, holes, limits)
+  }
+
   if shortlist.is_enough() { shortlist.pieces() } else { none }
 }
 
 // The longest runs so far. It has no more than a buffer needs, or than its devices can take.
-type Shortlist { size: Length, max_pieces: Int, runs: Heap<Span> = Heap(), total: Int = 0 }
+type Shortlist { size: Length, max_pieces: PieceCount, runs: Heap<Span> = Heap(), total: Int = 0 }
   claim @total == @runs.items().sum(run => run.size()) and @runs.size <= @max_pieces
-  claim are_disjoint(@runs.items())
+  claim are_disjoint(@runs.items()) and is_heap(@runs.items(), is_worse)
   claim @runs.size == 0 or @total - @runs.items()[0].size() < @size
-
-spec fn are_disjoint(runs: [Span]) -> Bool {
-  (every run in runs { run.start < run.end })
-    and every address: Int { runs.count(run => run.has(address)) <= 1 }
-}
 
 fn is_worse(a: Span, b: Span) -> Bool {
   a.size() < b.size() or (a.size() == b.size() and a.start > b.start)
@@ -135,13 +181,31 @@ fn Shortlist.size_to_beat(self) -> Int {
 fn Shortlist.offer(edit self, run: Span) {
   proved require every listed in @runs.items() { listed.end <= run.start }
   claim every listed in @runs.items() { listed == run or (old @runs).items().has(listed) }
+  claim @has_weighed(old self, run)
 
   if run.size() <= @size_to_beat() { return }
   @runs.push(run, is_worse)
   @total += run.size()
+  spec var dropped = 0  // The size of the longest run that has been dropped.
   while @runs.peek() is some(worst)
       and (@runs.size > @max_pieces or @total - worst.size() >= @size) {
-    invariant are_disjoint(@runs.items())
+    invariant are_disjoint(@runs.items()) and is_heap(@runs.items(), is_worse)
+    invariant every listed in @runs.items() {
+      listed.size() >= (old self).size_to_beat() and listed.size() >= dropped
+    }
+
+    invariant if (old self).size_to_beat() > 0 or dropped > 0 {
+      @total >= @size or @runs.size >= @max_pieces
+    }
+
+    invariant @runs.size > 0
+    invariant every bar: Int {
+      if bar >= dropped {
+        excess(@runs.items(), bar) == excess((old @runs).items(), bar) + max(0, run.size() - bar)
+      }
+    }
+
+    spec dropped = worst.size()
 
     @total -= worst.size()
     @runs.pop(is_worse)
@@ -197,21 +261,4 @@ fn first_run(free: Span, alignment: PowerOfTwo, boundary: PowerOfTwo) -> Span? {
   prove if alignment <= boundary and free.start % boundary == 0 { free.start % alignment == 0 }
   prove if boundary <= alignment { start % boundary == 0 }
   Span { start, end: min(free.end, (start & ~(boundary - 1)) + boundary) }
-}
-
-proof fn disjoint_in_order(runs: [Span]) {
-  require are_disjoint(runs)
-  require every j in 0..runs.size {
-    every i in 0..j { runs[i].start <= runs[j].start }
-  }
-
-  claim are_in_order(runs)
-
-  prove every j in 0..runs.size {
-    every i in 0..j { runs[i].end <= runs[j].start }
-  } by {
-    spec address = runs[j].start
-    prove runs[j..].count(run => run.has(address)) > 0
-    prove runs[..j].count(run => run.has(address)) == 0
-  }
 }

@@ -103,6 +103,38 @@ pub proof fn overlaps_none(spans: [Span], piece: Span) {
   }
 }
 
+spec fn size_below(spans: [Span], end: Int) -> Int {
+  spans.sum(span => max(0, min(span.end, end) - span.start))
+}
+
+pub proof fn fit_inside(pieces: [Span], set: [Span]) {
+  require are_in_order(pieces), is_set(set), every piece in pieces { has_all(set, piece) }
+  claim total_size(pieces) <= total_size(set)
+
+  fit_below(pieces, set, address_limit)
+}
+
+proof fn fit_below(pieces: [Span], set: [Span], end: Int) {
+  require are_in_order(pieces),
+    is_set(set),
+    every piece in pieces { has_all(set, piece) and piece.end <= end }
+  claim total_size(pieces) <= size_below(set, end)
+
+  if pieces.last() is some(last) {
+    fit_below(pieces[..pieces.size - 1], set, last.start)
+    one_span_covers(set, last)
+    grows_by(set, last, end)
+  }
+}
+
+proof fn grows_by(set: [Span], piece: Span, end: Int) {
+  require piece.end <= end
+  claim size_below(set, piece.start) <= size_below(set, end)
+  claim if (any span in set { span.covers(piece) }) {
+    size_below(set, piece.start) + piece.size() <= size_below(set, end)
+  }
+}
+
 // Makes a set from spans that may be in any order, and may overlap or be empty.
 pub fn merged(spans: [Span]) -> List<Span> {
   claim is_set(result)

@@ -1,0 +1,151 @@
+// The terms and lemmas that the proofs in placement.stet use.
+//
+// Why no list is shorter than the shortlist: call the bytes that a span has beyond some length its
+// excess over that bar. Pieces that share a run have no more excess between them than the run has.
+// A run that's passed over or dropped is no longer than the shortlist's worst, so with the bar
+// there, the shortlist has at least the excess of any placement. One with fewer pieces then has
+// fewer bytes.
+
+part of placement
+
+spec fn are_disjoint(runs: [Span]) -> Bool {
+  (every run in runs { run.start < run.end })
+    and every address: Int { runs.count(run => run.has(address)) <= 1 }
+}
+
+proof fn disjoint_in_order(runs: [Span]) {
+  require are_disjoint(runs)
+  require every j in 0..runs.size {
+    every i in 0..j { runs[i].start <= runs[j].start }
+  }
+
+  claim are_in_order(runs)
+
+  prove every j in 0..runs.size {
+    every i in 0..j { runs[i].end <= runs[j].start }
+  } by {
+    spec address = runs[j].start
+    prove runs[j..].count(run => run.has(address)) > 0
+    prove runs[..j].count(run => run.has(address)) == 0
+  }
+}
+
+proof fn needs_pieces(pieces: [Span], holes: Holes, size: Length, limits: Limits) {
+  require is_placement(pieces, holes, size, limits)
+  claim pieces.size >= size.ceil_div(limits.boundary)
+
+  prove every piece in pieces { piece.size() <= limits.boundary }
+  prove size <= pieces.size * limits.boundary
+}
+
+spec fn excess(pieces: [Span], bar: Int) -> Int { pieces.sum(piece => max(0, piece.size() - bar)) }
+
+// The same, for the pieces that start below `end`.
+spec fn excess_below(pieces: [Span], end: Int, bar: Int) -> Int {
+  pieces.sum(piece => if piece.start < end { max(0, piece.size() - bar) } else { 0 })
+}
+
+spec fn Shortlist.rivals_all_below(self, end: Int, holes: Holes, limits: Limits) -> Bool {
+  opaque
+
+  every other: List<Span> {
+    every bar: Int {
+      if is_placement(other, holes, @size, limits) and bar >= @size_to_beat() {
+        excess_below(other, end, bar) <= excess(@runs.items(), bar)
+      }
+    }
+  }
+}
+
+// Whether a piece is still to come, and is long enough to matter.
+spec fn Shortlist.awaits(self, piece: Span, seen: Int, holes: Holes, limits: Limits) -> Bool {
+  is_usable(piece, holes, limits) and piece.start >= seen and piece.size() > @size_to_beat()
+}
+
+// Whether this is `before` with `run` added, less any runs that are too short to matter.
+spec fn Shortlist.has_weighed(self, before: Shortlist, run: Span) -> Bool {
+  @size == before.size and @size_to_beat() >= before.size_to_beat() and every bar: Int {
+    if bar >= @size_to_beat() {
+      excess(@runs.items(), bar) == excess(before.runs.items(), bar) + max(0, run.size() - bar)
+    }
+  }
+}
+
+proof fn rivals_at_first(shortlist: Shortlist, holes: Holes, limits: Limits) {
+  claim shortlist.rivals_all_below(0, holes, limits)
+}
+
+proof fn rivals_after_offer(
+  before: Shortlist,
+  after: Shortlist,
+  run: Span,
+  seen: Int,
+  holes: Holes,
+  limits: Limits,
+) {
+  require before.rivals_all_below(seen, holes, limits),
+    after.has_weighed(before, run),
+    seen <= run.start
+  require every piece: Span {
+    if before.awaits(piece, seen, holes, limits) { run.covers(piece) or run.end <= piece.start }
+  }
+
+  claim after.rivals_all_below(run.end, holes, limits)
+
+  prove every other: List<Span> {
+    every bar: Int {
+      if is_placement(other, holes, after.size, limits) and bar >= after.size_to_beat() {
+        excess_below(other, run.end, bar)
+          <= excess_below(other, seen, bar) + max(0, run.size() - bar)
+      }
+    }
+  } by {
+    share_a_run(other, run, seen, bar, run.end)
+  }
+}
+
+// The pieces in a run that end by `end` have no more excess than that much of the run.
+proof fn share_a_run(pieces: [Span], run: Span, seen: Int, bar: Int, end: Int) {
+  require are_in_order(pieces), bar >= 0, seen <= run.start
+  require every piece in pieces {
+    if seen <= piece.start < run.end and piece.size() > bar {
+      run.start <= piece.start and piece.end <= end
+    }
+  }
+
+  claim excess_below(pieces, run.end, bar)
+    <= excess_below(pieces, seen, bar) + max(0, end - run.start - bar)
+
+  if pieces.last() is some(last) {
+    share_a_run(pieces[..pieces.size - 1], run, seen, bar, min(end, last.start))
+  }
+}
+
+proof fn none_is_shorter(
+  shortlist: Shortlist,
+  other: List<Span>,
+  seen: Int,
+  holes: Holes,
+  limits: Limits,
+) {
+  require shortlist.rivals_all_below(seen, holes, limits), shortlist.max_pieces == limits.max_pieces
+  require is_placement(other, holes, shortlist.size, limits), other.size <= 1 << 48
+  require every piece in other { not shortlist.awaits(piece, seen, holes, limits) }
+  claim shortlist.is_enough() and shortlist.runs.size <= other.size
+
+  spec bar = shortlist.size_to_beat()
+  spec runs = shortlist.runs.items()
+  prove every run in runs { run.size() >= bar }
+  prove excess_below(other, seen, bar) == excess(other, bar)
+  prove excess(other, bar) <= excess(runs, bar)
+  splits_at_bar(other, bar)
+  splits_at_bar(runs, bar)
+  prove shortlist.size + runs.size * bar <= shortlist.total + other.size * bar
+}
+
+proof fn splits_at_bar(pieces: [Span], bar: Int) {
+  claim spans.total_size(pieces) <= pieces.size * bar + excess(pieces, bar)
+  claim if (every piece in pieces { piece.size() >= bar }) {
+    spans.total_size(pieces) == pieces.size * bar + excess(pieces, bar)
+  }
+}

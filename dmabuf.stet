@@ -120,6 +120,8 @@ pub fn Region.allocate(
   users: Users,
   max_staging_steps: Size = 10_000,
 ) -> Buffer fails Refusal {
+  claim never panics except [out_of_ids, "deep recursion"]
+  claim terminates
   claim if fails { identical(self, old self) }
   claim if succeeds {
     result.size == size and result.pieces.sum(piece => piece.size()) == size
@@ -169,6 +171,8 @@ pub fn Region.allocate(
 // Allocates all of a proposal's buffers, or none of them. Its `buffer_of_device` has indexes into
 // the result.
 pub fn Region.accept(edit self, proposal: Staging) -> List<Buffer> fails OutOfDate {
+  claim never panics except [out_of_ids, "deep recursion"]
+  claim terminates
   claim succeeds == every pieces in proposal.placements { (old self).are_free(pieces) }
   claim if fails { identical(self, old self) } else { @has_gained(old self, result) }
   claim if succeeds {
@@ -226,10 +230,12 @@ fn Region.carve(edit self, size: Length, take pieces: List<Span>) -> Buffer {
   }
 
   id = @next_id
-  @next_id += 1
+  @next_id = id.checked_add(1) else out_of_ids()
   @live[id] = pieces
   Buffer { id, size, pieces }
 }
+
+fn out_of_ids() -> never { panic("a region has given out 2^63 buffers") }
 
 // Whether the buffer came from this region, and hasn't been released.
 pub fn Region.has(self, buffer: Buffer) -> Bool {
@@ -238,6 +244,8 @@ pub fn Region.has(self, buffer: Buffer) -> Bool {
 
 // Frees a buffer's bytes. Releasing it again fails, even if another buffer has them by then.
 pub fn Region.release(edit self, buffer: Buffer) fails NotAllocated {
+  claim never panics except ["deep recursion"]
+  claim terminates
   claim fails == not (old self).has(buffer)
   claim if fails { identical(self, old self) } else { not @has(buffer) }
 

@@ -29,7 +29,7 @@ type Summary {
 pub type Fanout = Int where it >= 3
 
 pub type Holes { root: Node, fanout: Fanout, pub readonly total_size: Int }
-  claim @root.is_summarized() and is_set(@list())
+  claim @root.is_summarized() and @root.is_root() and is_set(@list())
   claim @total_size == spans.total_size(@list())
 
 // All of the holes, in address order.
@@ -58,6 +58,7 @@ pub fn Holes.add(edit self, piece: Span) {
 
   proof spans.overlaps_none(@list(), piece)
   is_at_leaf_end = @root.edit_tree(:add(piece), @fanout)
+  proof spans.fit_inside(@root.list(), [spans.everywhere])
   @total_size += piece.size()
 
   // If the next leaf begins with a hole that this one touches, adding that again joins the two.
@@ -158,8 +159,8 @@ fn Change.address(self) -> Int {
 // Makes a change under the root. Returns whether it added a piece at the end of a leaf, where it
 // may touch a hole in the next one.
 fn Node.edit_tree(edit self, change: Change, fanout: Fanout) -> Bool {
-  proved require @is_summarized() and change.suits(@list())
-  claim @is_summarized() and change.turns((old self).list(), @list(), result)
+  proved require @is_summarized() and @is_root() and change.suits(@list())
+  claim @is_summarized() and @is_root() and change.turns((old self).list(), @list(), result)
 
   is_at_leaf_end = @edit_leaf(change, fanout)
   if @entry_count() > fanout {
@@ -170,6 +171,7 @@ fn Node.edit_tree(edit self, change: Change, fanout: Fanout) -> Bool {
 
   while edit self is :branch(children) and children.size == 1 {
     invariant @is_summarized() and change.turns((old self).list(), @list(), is_at_leaf_end)
+    invariant self is :leaf(..) or @entry_count() > 0
 
     only = children.remove(0)
     self = take only.node
@@ -181,7 +183,10 @@ fn Node.edit_tree(edit self, change: Change, fanout: Fanout) -> Bool {
 // Does the same under any node, and leaves it to the caller to split or drop that one.
 fn Node.edit_leaf(edit self, change: Change, fanout: Fanout) -> Bool {
   proved require @is_summarized() and change.suits(@list())
+  proved require self is :leaf(..) or @entry_count() > 0
   claim @is_summarized() and change.turns((old self).list(), @list(), result)
+  claim self is :leaf(..)
+    or (old self is :branch(..) and @entry_count() >= (old self).entry_count() - 1)
 
   address = change.address()
   match edit self {
@@ -421,6 +426,7 @@ pub fn Search.next(edit self, size: Int) -> Span? {
 
   proof pieces_have_holes(self, size)
   loop {
+    decreases (@windows.size - @current, spans.address_limit - @position)
     invariant (old self).frontier() <= @frontier()
     invariant every piece: Span {
       if (old self).has_ahead(piece) and piece.size() >= size { @frontier() <= piece.start }

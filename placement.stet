@@ -70,6 +70,7 @@ fn single_piece(holes: Holes, size: Length, limits: Limits) -> Span? {
 
   var search = holes.search(limits.reach, limits.alignment)
   while search.next(size) is some(free) {
+    decreases spans.address_limit - search.frontier()
     invariant every piece: Span {
       if piece.size() == size and is_usable(piece, holes, limits) { search.has_ahead(piece) }
     }
@@ -111,6 +112,7 @@ fn several_pieces(holes: Holes, size: Length, limits: Limits) -> List<Span>? {
   spec var seen = 0  // Where the last run that was offered ends.
   proof rivals_at_first(shortlist, holes, limits)
   while search.next(shortlist.size_to_beat() + 1) is some(free) {
+    decreases spans.address_limit - search.frontier()
     invariant shortlist.size == size and shortlist.max_pieces == limits.max_pieces
     invariant seen <= search.frontier() and shortlist.rivals_all_below(seen, holes, limits)
     invariant every run in shortlist.runs.items() {
@@ -123,6 +125,7 @@ fn several_pieces(holes: Holes, size: Length, limits: Limits) -> List<Span>? {
 
     var rest = copy free
     while first_run(rest, limits.alignment, limits.boundary) is some(run) {
+      decreases rest.size()
       invariant free.covers(rest) and rest.end == free.end
       invariant shortlist.size == size and shortlist.max_pieces == limits.max_pieces
       invariant seen <= rest.start and shortlist.rivals_all_below(seen, holes, limits)

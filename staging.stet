@@ -157,9 +157,10 @@ fn Planner.search(edit self) {
 }
 
 // Tries each way to give a buffer to the remaining devices, whose own limits are in `remaining`.
-// allow(may-not-terminate): each level takes one device, and `search` spent a step on each.
+// allow(deep-input): each level takes one device, and `search` spent a step on each.
 fn Planner.assign(edit self, remaining: [Limits], copies: Int) {
-  proved require @has_left(remaining)
+  decreases (remaining.size, 1)
+  proved require @has_left(remaining) and 0 <= copies <= @buffer_of_device.size
   claim @has_same_request(old self) and if succeeds { @has_same_groups(old self) }
 
   if not @could_improve(copies) or @groups.size > @holes.total_size / @size { return }
@@ -183,7 +184,9 @@ fn Planner.assign(edit self, remaining: [Limits], copies: Int) {
 
 // Tries the plans in which the next device shares `buffer`.
 fn Planner.join(edit self, buffer: Int, remaining: [Limits], copies: Int) {
-  proved require @has_left(remaining)
+  decreases (remaining.size, 0)
+  proved require @has_left(remaining) and not remaining.is_empty()
+  proved require 0 <= buffer < @groups.size and 0 <= copies <= @buffer_of_device.size + 1
   claim @has_same_request(old self) and if succeeds { @has_same_groups(old self) }
 
   if not @could_improve(copies) { return }
@@ -227,8 +230,10 @@ spec fn Planner.has_placed(self, placements: [List<Span>], unclaimed: [Span]) ->
 
 // Fills in the empty placements, from the addresses in `unclaimed`. One buffer may take the only
 // place that suits another, so this tries them in every order.
-// allow(may-not-terminate): each level places one buffer, and spends a step.
+// allow(deep-input): each level places one buffer, and spends a step.
 fn Planner.place_rest(edit self, edit placements: List<List<Span>>, unclaimed: [Span]) -> Bool {
+  decreases placements.count(pieces => pieces.is_empty())
+  claim terminates
   proved require is_set(unclaimed) and @has_placed(placements, unclaimed)
   claim @has_same_request(old self) and @has_same_groups(old self)
   claim if succeeds and result {

@@ -44,6 +44,8 @@ spec fn Node.is_summarized(self) -> Bool {
   }
 }
 
+spec fn Node.is_root(self) -> Bool { self is :leaf(..) or @entry_count() >= 2 }
+
 spec fn Child.is_summarized(self) -> Bool {
   @node.is_summarized() and @summary.describes(@node.list())
 }

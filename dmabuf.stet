@@ -301,9 +301,22 @@ pub proof fn buffers_never_overlap(region: Region, a: Buffer, b: Buffer) {
 // The calls below work on the region's bytes, which the caller owns and passes as `memory`. Its
 // first byte is the one at the start of the region's span.
 
+// Whether no byte has changed outside `pieces`.
+pub spec fn Region.differs_only_in(self, memory: [u8], before: [u8], pieces: [Span]) -> Bool {
+  memory.size == before.size and every at in 0..memory.size {
+    has_address(pieces, @span.start + at) or memory[at] == before[at]
+  }
+}
+
 // Fills a buffer with a frame of the same size.
 pub fn Region.write_frame(self, edit memory: [u8], buffer: Buffer, frame: [u8]) fails NotAllocated {
   require memory.size == @span.size(), frame.size == buffer.size
+  claim succeeds == @has(buffer)
+  claim if fails {
+    memory == old memory
+  } else {
+    @differs_only_in(memory, old memory, buffer.pieces)
+  }
 
   if not @has(buffer) { fail NotAllocated {} }
   var done = 0
@@ -317,6 +330,7 @@ pub fn Region.write_frame(self, edit memory: [u8], buffer: Buffer, frame: [u8]) 
 // Returns a copy of a buffer's bytes.
 pub fn Region.read_frame(self, memory: [u8], buffer: Buffer) -> List<u8> fails NotAllocated {
   require memory.size == @span.size()
+  claim succeeds == @has(buffer)
 
   if not @has(buffer) { fail NotAllocated {} }
   var frame = List<u8>()
@@ -332,12 +346,24 @@ pub fn Region.read_frame(self, memory: [u8], buffer: Buffer) -> List<u8> fails N
 pub fn Region.copy_frame(self, edit memory: [u8], source: Buffer, target: Buffer)
     fails NotAllocated {
   require memory.size == @span.size(), source.size == target.size
+  claim succeeds == (@has(source) and @has(target))
+  claim if fails {
+    memory == old memory
+  } else {
+    @differs_only_in(memory, old memory, target.pieces)
+  }
 
   if not @has(source) or not @has(target) { fail NotAllocated {} }
   var next_target = 0, to = Span { start: 0, end: 0 }
   for piece in source.pieces {
+    invariant @differs_only_in(memory, old memory, target.pieces)
+      and spans.has_all(target.pieces, to)
+
     var rest = copy piece
     while rest.size() > 0 {
+      invariant @differs_only_in(memory, old memory, target.pieces)
+        and spans.has_all(target.pieces, to)
+
       if to.size() == 0 {
         to = target.pieces[next_target]
         next_target += 1

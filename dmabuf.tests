@@ -407,6 +407,30 @@ test "a frame survives a copy between buffers that are cut differently" (size: m
   expect memory.count(byte => byte != 0) == 2 * size
 }
 
+fn addresses_of(buffer: Buffer) -> List<Int> {
+  buffer.pieces.flat_map(piece => List.filled_by(piece.size(), at => piece.start + at))
+}
+
+test "each byte of a frame is written and copied to its own address" (seed: u32) {
+  var rng = random.new(seed)
+  for _ in 0..20 {
+    var region = Region(span(rng.below(8), model.space))
+    size = 1 + rng.below(12)
+    source = region.allocate(size, Users(model.random_devices(edit rng, 1))) catch _ { continue }
+    target = region.allocate(size, Users(model.random_devices(edit rng, 1))) catch _ { continue }
+
+    frame = List.filled_by(size, at => u8(at + 1))
+    var memory = List.filled(region.span.size(), u8(0)), expected = copy memory
+    for at, address in addresses_of(source) { expected[address - region.span.start] = frame[at] }
+    region.write_frame(edit memory, source, frame)
+    expect memory == expected
+
+    for at, address in addresses_of(target) { expected[address - region.span.start] = frame[at] }
+    region.copy_frame(edit memory, source, target)
+    expect memory == expected and region.read_frame(memory, target) == frame
+  }
+}
+
 test "a released buffer's bytes are out of reach" {
   var region = Region(span(0, 2)), memory = List.filled(2, u8(0))
   kept = region.allocate(1, anyone())

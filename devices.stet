@@ -86,11 +86,6 @@ proof fn stricter_boundary(address: spans.Address, loose: PowerOfTwo, strict: Po
   claim strict - address % strict <= loose - address % loose
 }
 
-pub proof fn multiples_are_apart(a: Int, b: Int, step: Int) {
-  require a >= 0, b >= 0, step > 0, a % step == 0, b % step == 0
-  claim a >= b or a + step <= b
-}
-
 // Whether a device can use every list of pieces that these limits allow.
 pub spec fn Limits.are_within(self, device: Device) -> Bool {
   @max_pieces <= device.max_pieces and every piece: Span {

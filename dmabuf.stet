@@ -361,9 +361,6 @@ pub fn Region.copy_frame(self, edit memory: [u8], source: Buffer, target: Buffer
 
     var rest = copy piece
     while rest.size() > 0 {
-      invariant @differs_only_in(memory, old memory, target.pieces)
-        and spans.has_all(target.pieces, to)
-
       if to.size() == 0 {
         to = target.pieces[next_target]
         next_target += 1

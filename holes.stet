@@ -68,7 +68,6 @@ pub fn Holes.add(edit self, piece: Span) {
     proof spans.overlaps_none(@root.list(), next)
     _ = @root.edit_tree(:add(next), @fanout)
     prove not has_address(touching, next.end)
-    prove every hole in @root.list() { has_address(@root.list(), hole.start) }
   }
 }
 
@@ -228,7 +227,6 @@ fn repair(edit children: List<Child>, at: Int, fanout: Fanout) {
   entry_count = children[at].node.entry_count()
   if entry_count == 0 {
     children.remove(at)
-    prove children == (old children)[..at] + (old children)[at + 1..]
     return
   }
 
@@ -236,17 +234,9 @@ fn repair(edit children: List<Child>, at: Int, fanout: Fanout) {
     upper = children[at].node.split()
     children.insert(at + 1, child_of(upper))
     proof around_child(children, at)
-    proof around_child(children[at + 1..], 0)
-    prove children[..at] == (old children)[..at]
-    prove children[at + 1..][1..] == (old children)[at + 1..]
   }
 
-  prove listed(children) == listed(old children)
-  spec before = children
   children[at].summary = children[at].node.summary()
-  proof around_child(children, at)
-  proof around_child(before, at)
-  prove children[..at] == before[..at] and children[at + 1..] == before[at + 1..]
 }
 
 fn child_of(take node: Node) -> Child { Child { summary: node.summary(), node } }
@@ -284,7 +274,6 @@ fn Node.summary(self) -> Summary {
     :branch(children) => for at, child in children {
       invariant if @is_summarized() and at > 0 { summary.describes(listed(children[..at])) }
 
-      proof around_child(children[..at + 1], at)
       summary.extend(child.summary)
     }
   }

@@ -40,9 +40,6 @@ pub fn place(holes: Holes, size: Length, limits: Limits) -> List<Span>? {
   } by {
     spans.fit_inside(other, holes.list())
     needs_pieces(other, holes, size, limits)
-    if other.size == 1 {
-      prove other[0].size() == size and is_usable(other[0], holes, limits)
-    }
   }
 
   if size > holes.total_size or has_too_many_boundaries(size, limits) { return none }
@@ -81,7 +78,7 @@ fn single_piece(holes: Holes, size: Length, limits: Limits) -> Span? {
 
     rest = Span { start: first.end, end: free.end }
     second = first_run(rest, limits.alignment, limits.boundary) else continue
-    prove second.start % limits.boundary == 0
+    prove second.start % limits.boundary == 0  // That's why no later run is longer.
     if second.size() >= size { return second.prefix(size) }
   }
 
@@ -110,10 +107,8 @@ fn several_pieces(holes: Holes, size: Length, limits: Limits) -> List<Span>? {
   var shortlist = Shortlist { size, max_pieces: limits.max_pieces }
   var search = holes.search(limits.reach, limits.alignment)
   spec var seen = 0  // Where the last run that was offered ends.
-  proof rivals_at_first(shortlist, holes, limits)
   while search.next(shortlist.size_to_beat() + 1) is some(free) {
     decreases spans.address_limit - search.frontier()
-    invariant shortlist.size == size and shortlist.max_pieces == limits.max_pieces
     invariant seen <= search.frontier() and shortlist.rivals_all_below(seen, holes, limits)
     invariant every run in shortlist.runs.items() {
       is_usable(run, holes, limits) and run.end <= seen
@@ -127,7 +122,6 @@ fn several_pieces(holes: Holes, size: Length, limits: Limits) -> List<Span>? {
     while first_run(rest, limits.alignment, limits.boundary) is some(run) {
       decreases rest.size()
       invariant free.covers(rest) and rest.end == free.end
-      invariant shortlist.size == size and shortlist.max_pieces == limits.max_pieces
       invariant seen <= rest.start and shortlist.rivals_all_below(seen, holes, limits)
       invariant every listed in shortlist.runs.items() {
         is_usable(listed, holes, limits) and listed.end <= seen

@@ -84,22 +84,16 @@ pub proof fn one_span_covers(set: [Span], piece: Span) {
   require is_set(set), piece.start < piece.end, has_all(set, piece)
   claim any span in set { span.covers(piece) }
 
-  prove has_address(set, piece.start)
-
   if set.first_where(span => span.start <= piece.start < span.end) is some(span) {
     prove not has_address(set, span.end)
-    prove span.covers(piece)
   }
 }
 
 pub proof fn overlaps_none(spans: [Span], piece: Span) {
   require are_in_order(spans), piece.start < piece.end, has_none(spans, piece)
   claim every span in spans { span.end <= piece.start or piece.end <= span.start } by {
-    prove not (span.has(max(span.start, piece.start))
-      and has_address([piece], max(span.start, piece.start)))
-    prove if piece.has(max(span.start, piece.start)) {
-      not has_address(spans, max(span.start, piece.start))
-    }
+    spec later_start = max(span.start, piece.start)
+    prove not (span.has(later_start) and piece.has(later_start))
   }
 }
 
@@ -123,15 +117,6 @@ proof fn fit_below(pieces: [Span], set: [Span], end: Int) {
   if pieces.last() is some(last) {
     fit_below(pieces[..pieces.size - 1], set, last.start)
     one_span_covers(set, last)
-    grows_by(set, last, end)
-  }
-}
-
-proof fn grows_by(set: [Span], piece: Span, end: Int) {
-  require piece.end <= end
-  claim size_below(set, piece.start) <= size_below(set, end)
-  claim if (any span in set { span.covers(piece) }) {
-    size_below(set, piece.start) + piece.size() <= size_below(set, end)
   }
 }
 
@@ -143,7 +128,6 @@ pub fn merged(spans: [Span]) -> List<Span> {
   sorted = spans.sorted_by(span => span.start)
   var set = List<Span>()
   for at, span in sorted {
-    invariant is_set(set)
     invariant every done in set {
       every i in at..sorted.size { done.start <= sorted[i].start }
     }
@@ -179,18 +163,8 @@ pub fn intersection(a: [Span], b: [Span]) -> List<Span> {
 
   var common = List<Span>(), i = 0, j = 0
   while i < a.size and j < b.size {
-    invariant if are_sets { is_set(common) }
     invariant if are_sets and i < a.size and j < b.size {
       every span in common { span.end < max(a[i].start, b[j].start) }
-    }
-
-    invariant if are_sets {
-      every address: Int {
-        if has_address(a, address) and has_address(b, address) {
-          has_address(common, address)
-            or (has_address(a[i..], address) and has_address(b[j..], address))
-        }
-      }
     }
 
     if a[i].overlap(b[j]) is some(span) { common.push(span) }

@@ -170,8 +170,6 @@ fn Planner.assign(edit self, remaining: [Limits], copies: Int) {
   previous = @buffer_of_device.last()
   if previous is some(buffer) { @join(buffer, remaining, copies) }
   for buffer in 0..@groups.size {
-    invariant @has_same_request(old self) and @has_same_groups(old self)
-
     if buffer != previous { @join(buffer, remaining, copies + 1) }
   }
 
@@ -245,7 +243,6 @@ fn Planner.place_rest(edit self, edit placements: List<List<Span>>, unclaimed: [
   if placements.all(pieces => not pieces.is_empty()) { return true }
 
   for buffer in 0..placements.size {
-    invariant @has_same_request(old self) and @has_same_groups(old self)
     invariant placements == old placements
 
     if not placements[buffer].is_empty() { continue }

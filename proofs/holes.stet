@@ -113,9 +113,6 @@ proof fn finds_child(children: [Child], at: Int, change: Change) {
     children[at].node.list(),
     listed(children[at + 1..]),
   )
-
-  around_child(children, at)
-  if at > 0 { around_child(children[..at], at - 1) }
 }
 
 proof fn suits_middle(change: Change, lower: [Span], middle: [Span], upper: [Span]) {
@@ -135,21 +132,10 @@ proof fn turns_whole(
   require change.turns(before, after, is_at_leaf_end)
   claim change.turns(lower + before + upper, lower + after + upper, is_at_leaf_end)
 
-  spec seam = match change {
-    :add(piece) => -1
-    :remove(piece) => piece.start
-  }
-
-  joined(lower, before, upper, seam)
   prove every hole in after {
     has_address(after, hole.start) and has_address(after, hole.end - 1)
   }
 
-  prove every hole in after {
-    every low in lower { low.end < hole.start }
-  }
-
-  joined(lower, after, upper, -1)
   if change is :add(piece) {
     prove every high in upper { piece.end <= high.start }
     prove every hole in after {
@@ -185,9 +171,6 @@ proof fn has_room(hole: Span, piece: Span, size: Int, alignment: PowerOfTwo) {
   spec before = hole.start - 1
   spec last = hole.end - 1
   prove (before & -alignment) <= before
-  rounds_down(last, alignment)
-  devices.multiples_are_apart(last - last % alignment, piece.start, alignment)
-  prove (before & -alignment) != (last & -alignment)
   xor_differs(before, last, -alignment)
   if alignment >= page_size { prove piece.start % page_size == 0 }
 }
@@ -197,11 +180,6 @@ proof fn xor_differs(a: Int, b: Int, mask: Int) {
     0 <= b <= spans.address_limit,
     -spans.address_limit <= mask < 0
   claim if (a & mask) != (b & mask) { ((a ^ b) & mask) != 0 }
-}
-
-proof fn rounds_down(address: spans.Address, alignment: PowerOfTwo) {
-  claim (address & -alignment) == address - address % alignment
-  claim (address - address % alignment) % alignment == 0
 }
 
 proof fn pieces_have_holes(search: Search, size: Int) {
@@ -244,8 +222,6 @@ proof fn children_in_order(children: [Child]) {
 
   claim every at in 0..children.size {
     every hole in children[at].node.list() { hole.end <= children[at].summary.end }
-  } by {
-    around_child(children, at)
   }
 
   claim every at in 0..children.size {
@@ -258,8 +234,6 @@ proof fn children_in_order(children: [Child]) {
 
   claim every at in 0..children.size {
     every i in 0..at { children[i].summary.end <= children[at].summary.end }
-  } by {
-    after_earlier(children, at)
   }
 }
 
@@ -269,7 +243,6 @@ proof fn after_earlier(children: [Child], at: Int) {
   claim every i in 0..at {
     every hole in children[at].node.list() { children[i].summary.end <= hole.start }
   } by {
-    around_child(children, at)
     around_child(children[..at], i)
   }
 }

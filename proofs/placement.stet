@@ -34,7 +34,6 @@ proof fn needs_pieces(pieces: [Span], holes: Holes, size: Length, limits: Limits
   require is_placement(pieces, holes, size, limits)
   claim pieces.size >= size.ceil_div(limits.boundary)
 
-  prove every piece in pieces { piece.size() <= limits.boundary }
   prove size <= pieces.size * limits.boundary
 }
 
@@ -69,10 +68,6 @@ spec fn Shortlist.has_weighed(self, before: Shortlist, run: Span) -> Bool {
       excess(@runs.items(), bar) == excess(before.runs.items(), bar) + max(0, run.size() - bar)
     }
   }
-}
-
-proof fn rivals_at_first(shortlist: Shortlist, holes: Holes, limits: Limits) {
-  claim shortlist.rivals_all_below(0, holes, limits)
 }
 
 proof fn rivals_after_offer(
@@ -135,11 +130,12 @@ proof fn none_is_shorter(
 
   spec bar = shortlist.size_to_beat()
   spec runs = shortlist.runs.items()
-  prove every run in runs { run.size() >= bar }
   prove excess_below(other, seen, bar) == excess(other, bar)
-  prove excess(other, bar) <= excess(runs, bar)
   splits_at_bar(other, bar)
   splits_at_bar(runs, bar)
+
+  // Each piece that `other` does without costs it `bar` bytes, and the shortlist has fewer to
+  // spare.
   prove shortlist.size + runs.size * bar <= shortlist.total + other.size * bar
 }
 

@@ -203,7 +203,6 @@ fn Shortlist.offer(edit self, run: Span) {
     }
 
     spec dropped = worst.size()
-
     @total -= worst.size()
     @runs.pop(is_worse)
   }

@@ -2,6 +2,8 @@
 //
 // A set is a list of spans in address order, in which no span is empty or touches another.
 
+part proofs/spans
+
 // The end of the address space. It leaves room in an Int to round any address up.
 pub const address_limit = 1 << 62
 
@@ -77,47 +79,6 @@ spec fn are_apart(spans: [Span]) -> Bool {
 
 pub spec fn is_set(spans: [Span]) -> Bool {
   are_apart(spans) and every span in spans { span.start < span.end }
-}
-
-// A set's spans don't touch, so a piece can't lie across two of them.
-pub proof fn one_span_covers(set: [Span], piece: Span) {
-  require is_set(set), piece.start < piece.end, has_all(set, piece)
-  claim any span in set { span.covers(piece) }
-
-  if set.first_where(span => span.start <= piece.start < span.end) is some(span) {
-    prove not has_address(set, span.end)
-  }
-}
-
-pub proof fn overlaps_none(spans: [Span], piece: Span) {
-  require are_in_order(spans), piece.start < piece.end, has_none(spans, piece)
-  claim every span in spans { span.end <= piece.start or piece.end <= span.start } by {
-    spec later_start = max(span.start, piece.start)
-    prove not (span.has(later_start) and piece.has(later_start))
-  }
-}
-
-spec fn size_below(spans: [Span], end: Int) -> Int {
-  spans.sum(span => max(0, min(span.end, end) - span.start))
-}
-
-pub proof fn fit_inside(pieces: [Span], set: [Span]) {
-  require are_in_order(pieces), is_set(set), every piece in pieces { has_all(set, piece) }
-  claim total_size(pieces) <= total_size(set)
-
-  fit_below(pieces, set, address_limit)
-}
-
-proof fn fit_below(pieces: [Span], set: [Span], end: Int) {
-  require are_in_order(pieces),
-    is_set(set),
-    every piece in pieces { has_all(set, piece) and piece.end <= end }
-  claim total_size(pieces) <= size_below(set, end)
-
-  if pieces.last() is some(last) {
-    fit_below(pieces[..pieces.size - 1], set, last.start)
-    one_span_covers(set, last)
-  }
 }
 
 // Makes a set from spans that may be in any order, and may overlap or be empty.

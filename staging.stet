@@ -3,6 +3,8 @@
 // It tries ways to divide the devices into groups that each share a buffer, and keeps the one with
 // the fewest copies, and then the fewest buffers.
 
+part proofs/staging
+
 import ./devices { Device, Limits }
 import ./holes { Holes }
 import ./placement
@@ -122,21 +124,6 @@ type Planner {
 
   claim if @best is some(staging) { answers(staging, @holes, @size, @devices) }
 
-// Whether `remaining` has the limits of each device that isn't in a group yet.
-spec fn Planner.has_left(self, remaining: [Limits]) -> Bool {
-  @buffer_of_device.size + remaining.size == @devices.size and every at, limits in remaining {
-    is_set(limits.reach) and limits.are_within(@devices[@buffer_of_device.size + at])
-  }
-}
-
-spec fn Planner.has_same_request(self, other: Planner) -> Bool {
-  identical(@holes, other.holes) and @size == other.size and @devices == other.devices
-}
-
-spec fn Planner.has_same_groups(self, other: Planner) -> Bool {
-  @groups == other.groups and @buffer_of_device == other.buffer_of_device
-}
-
 fn Planner.place(edit self, limits: Limits) -> List<Span>? {
   proved require is_set(limits.reach)
 
@@ -215,14 +202,6 @@ fn Planner.try_grouping(edit self) {
     devices: @devices,
     placements,
     buffer_of_device: @buffer_of_device,
-  }
-}
-
-// Whether each placement that isn't empty suits its group, and has none of `unclaimed`.
-spec fn Planner.has_placed(self, placements: [List<Span>], unclaimed: [Span]) -> Bool {
-  placements.size == @groups.size and are_separate(placements) and every at, pieces in placements {
-    share_nothing(pieces, unclaimed)
-      and (pieces.is_empty() or placement.is_placement(pieces, @holes, @size, @groups[at]))
   }
 }
 

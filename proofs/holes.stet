@@ -1,4 +1,7 @@
 // The terms and lemmas that the proofs in holes.stet use.
+//
+// A tree stands for the list of its holes. A change is proved right for one leaf, and `turns_whole`
+// carries that up a level at a time. Splitting, dropping and summarizing leave the list as it is.
 
 part of holes
 
@@ -152,6 +155,7 @@ proof fn turns_whole(
   }
 }
 
+// Whether `holes_from` mustn't pass over a hole.
 spec fn is_wanted(hole: Span, window: Span, size: Int, alignment: PowerOfTwo) -> Bool {
   hole.end > window.start and hole.start < window.end and is_large_enough(hole, size, alignment)
 }
@@ -163,6 +167,8 @@ spec fn has_next_holes(found: [Span], holes: [Span], start: Int) -> Bool {
   }
 }
 
+// A hole with an aligned piece in it passes `may_fit`. Its bits flip as it reaches the piece's
+// start.
 proof fn has_room(hole: Span, piece: Span, size: Int, alignment: PowerOfTwo) {
   require hole.covers(piece), piece.start < piece.end, piece.size() >= size
   require piece.start % alignment == 0
@@ -214,6 +220,7 @@ proof fn joined(a: [Span], b: [Span], c: [Span], seam: Int) {
       and are_before(b, c, seam))
 }
 
+// The summaries' ends divide the holes among the children.
 proof fn children_in_order(children: [Child]) {
   require are_in_order(listed(children)), every child in children { child.is_summarized() }
   claim every at in 0..children.size { are_in_order(children[at].node.list()) } by {

@@ -8,6 +8,7 @@
 
 part of placement
 
+// This counts, so that it's plainly kept when a heap or a sort reorders the runs.
 spec fn are_disjoint(runs: [Span]) -> Bool {
   (every run in runs { run.start < run.end })
     and every address: Int { runs.count(run => run.has(address)) <= 1 }
@@ -44,6 +45,8 @@ spec fn excess_below(pieces: [Span], end: Int, bar: Int) -> Int {
   pieces.sum(piece => if piece.start < end { max(0, piece.size() - bar) } else { 0 })
 }
 
+// Whether the shortlist has at least the excess of any placement's pieces below `end`, wherever the
+// bar may yet rise to.
 spec fn Shortlist.rivals_all_below(self, end: Int, holes: Holes, limits: Limits) -> Bool {
   opaque
 

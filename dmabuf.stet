@@ -58,6 +58,11 @@ pub spec fn Region.has_gained(self, before: Region, buffers: [Buffer]) -> Bool {
     and (every buffer in buffers { before.are_free(buffer.pieces) })
     and (every buffer: Buffer { @has(buffer) == (before.has(buffer) or buffers.has(buffer)) })
     and @free_bytes() == before.free_bytes() - buffers.sum(buffer => buffer.size)
+    and every address: Int {
+      @is_free(address)
+        == (before.is_free(address)
+          and every buffer in buffers { not has_address(buffer.pieces, address) })
+    }
 }
 
 // The pieces are in address order, which is also the order of the buffer's bytes.
@@ -215,9 +220,6 @@ fn Region.reason(self, size: Length, limits: Limits) -> Reason {
 fn Region.carve(edit self, size: Length, take pieces: List<Span>) -> Buffer {
   proved require @are_free(pieces) and total_size(pieces) == size and are_in_order(pieces)
   claim result.size == size and result.pieces == pieces and @has_gained(old self, [result])
-  claim every address: Int {
-    @is_free(address) == ((old self).is_free(address) and not has_address(pieces, address))
-  }
 
   for at, piece in pieces {
     invariant @holes.total_size == old @holes.total_size - total_size(pieces[..at])

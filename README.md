@@ -63,8 +63,8 @@ panics, so test one from outside with `PowerOfTwo.of(n)`, `PieceCount.of(n)`, `A
 
 ## Staging
 
-A proposal gives each device one of several buffers, and holds no memory until you accept it. The
-frame is copied wherever the buffer changes from one device to the next, and
+A proposal gives each of its `devices` one of several buffers, and holds no memory until you accept
+it. The frame is copied wherever the buffer changes from one device to the next, and
 `bytes_copied_per_frame()` is the total. The search prefers fewer copies, and then fewer buffers.
 
 It isn't exhaustive, in two ways:
@@ -89,20 +89,46 @@ every hole that the devices can reach. These times are from test/scale.stet, on 
 
 ## What's proved
 
-- Every piece that `allocate` returns is within each named device's reach, is aligned for it and
-  crosses none of its boundaries, and there are no more pieces than it can take.
-- Those pieces' lengths total the request exactly.
-- An `allocate`, `accept` or `release` that fails leaves the region exactly as it was.
+These hold for every size, address and list of devices, after any calls before them.
+
+- **Pieces suit their devices.** Every piece from `allocate` or `accept` is within the reach of each
+  device that's named for it, is aligned for it and crosses none of its boundaries, and there are no
+  more pieces than it can take.
+- **The lengths total the request** exactly, in each buffer, and its pieces are in address order.
+- **`allocate` returns a single piece whenever one fits,** at the lowest address where it does.
+  Otherwise it returns as few as possible, and it refuses only if no shared placement exists.
+- **No byte is in two buffers, or outside the region.** A new buffer's bytes were all free, and it
+  takes no others. Releasing it frees just those bytes, which can then be allocated again.
+  `free_bytes()` goes down and up by its size.
+- **A failure changes nothing.** An `allocate`, `accept` or `release` that fails leaves the region
+  exactly as it was. `release` fails just when the region doesn't have the buffer.
+- **A proposal can be carried out.** It's for the size and devices that were asked for, and its
+  buffers are free and don't overlap. `accept` gives exactly those pieces, and fails just when some
+  of their bytes aren't free. `bytes_copied_per_frame()` is the size times the number of times that
+  the buffer changes from one device to the next.
+- **Writing or copying a frame changes no byte outside the buffer that it goes to.** Those calls and
+  `read_frame` fail just when the region doesn't have a buffer, and then they change nothing.
+- **`allocate`, `accept` and `release` always end, and don't panic,** unless memory or the stack
+  runs out, or a region has given out 2^63 buffers. That doesn't say how long they take.
+
+The claims are in dmabuf.stet and staging.stet, and `stet prove --list-claims` lists them. They take
+`Device.can_use`, in devices.stet, as what a device's limits mean.
 
 ## What's only tested
 
-These are compared with a model that works a byte at a time (model.tests):
-- A single piece is used whenever one fits, a list is as short as possible, and a request is refused
-  only when no shared placement exists.
-- No byte is in two buffers or outside the region, and released bytes can be used again. The tree
-  also checks, on every call, that the bytes it gives out were free.
-- A proposal's buffers suit their devices, total the request and don't overlap, and it states the
-  right number of bytes. Unless the steps run out, it's at least as good as any plan of contiguous
-  buffers.
+- **That a proposal is found, and is a good one.** The proofs would hold if none were ever made.
+  Tests compare proposals with a model that works a byte at a time in 48 bytes (model.tests). Unless
+  the steps run out, a proposal is at least as good as any plan of contiguous buffers, and each of
+  its buffers is used and has as few pieces as the others leave room for. It's also the same when
+  all the sizes are multiplied by a power of two, up to 2^56.
+- That a frame's bytes arrive, in the right order, when it's written, read or copied.
+- A refusal's `reason` and wording, and the limit on staging steps, by a few examples.
+- That the other calls end and don't panic.
 
-Writing, reading and copying frames have tests of their own. That no call panics is only tested.
+The model checks allocation too, at each of those magnitudes, and shares no code with the claims.
+The times above are only measured.
+
+## What's checked at run time
+
+A call panics if a number is outside its type's range, if a span ends before it starts, if `memory`
+isn't the size of the region, or if a frame and its buffers differ in size.

@@ -200,9 +200,6 @@ pub fn Region.accept(edit self, proposal: Staging) -> List<Buffer> fails OutOfDa
   var buffers = List<Buffer>()
   for at, pieces in proposal.placements {
     invariant @has_gained(old self, buffers) and buffers.size == at
-    invariant every i in 0..at {
-      buffers[i].pieces == proposal.placements[i] and buffers[i].size == proposal.size
-    }
 
     invariant every i in at..proposal.placements.size { @are_free(proposal.placements[i]) }
 

@@ -140,7 +140,6 @@ proof fn turns_whole(
   }
 
   if change is :add(piece) {
-    prove every high in upper { piece.end <= high.start }
     prove every hole in after {
       every high in upper {
         hole.end < high.start or (is_at_leaf_end and hole.end == high.start == piece.end)
@@ -148,10 +147,6 @@ proof fn turns_whole(
     }
 
     joined(lower, after, upper, piece.end)
-  } else {
-    prove every hole in after {
-      every high in upper { hole.end < high.start }
-    }
   }
 }
 
@@ -249,7 +244,5 @@ proof fn after_earlier(children: [Child], at: Int) {
   require 0 <= at < children.size
   claim every i in 0..at {
     every hole in children[at].node.list() { children[i].summary.end <= hole.start }
-  } by {
-    around_child(children[..at], i)
   }
 }

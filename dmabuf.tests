@@ -57,6 +57,15 @@ test "another region's buffer can't be released" {
   expect ours.free_bytes() == 56
 }
 
+test "a buffer from a region of another size doesn't stand for one with the same pieces" {
+  var small = Region(span(0, 64)), large = Region(span(0, 128))
+  theirs = small.allocate(8, anyone())
+  ours = large.allocate(8, anyone())
+  expect theirs.pieces == ours.pieces
+  expect large.release(theirs) fails NotAllocated {}
+  expect large.has(ours) and large.free_bytes() == 120
+}
+
 test "the largest numbers don't overflow" {
   var region = Region(spans.everywhere)
   strict = Users([Device { name: "strict", alignment: address_limit, boundary: address_limit }])

@@ -297,6 +297,11 @@ pub proof fn buffers_never_overlap(region: Region, a: Buffer, b: Buffer) {
   }
 }
 
+// A buffer can't be released to, or written in, a region that covers other addresses than its own.
+pub proof fn buffers_have_one_home(a: Region, b: Region, buffer: Buffer) {
+  claim if a.has(buffer) and b.has(buffer) { a.span == b.span }
+}
+
 // The calls below work on the region's bytes, which the caller owns and passes as `memory`. Its
 // first byte is the one at the start of the region's span.
 

@@ -66,7 +66,12 @@ pub spec fn Region.has_gained(self, before: Region, buffers: [Buffer]) -> Bool {
 }
 
 // The pieces are in address order, which is also the order of the buffer's bytes.
-pub type Buffer { id: Int, pub readonly size: Length, pub readonly pieces: List<Span> }
+pub type Buffer {
+  region: Span,
+  id: Int,
+  pub readonly size: Length,
+  pub readonly pieces: List<Span>,
+}
   claim total_size(@pieces) == @size and are_in_order(@pieces)
 
 Buffer is Equal
@@ -231,14 +236,15 @@ fn Region.carve(edit self, size: Length, take pieces: List<Span>) -> Buffer {
   id = @next_id
   @next_id = id.checked_add(1) else out_of_ids()
   @live[id] = pieces
-  Buffer { id, size, pieces }
+  Buffer { region: @span, id, size, pieces }
 }
 
 fn out_of_ids() -> never { panic("a region has given out 2^63 buffers") }
 
-// Whether the buffer came from this region, and hasn't been released.
+// Whether the buffer came from this region, and hasn't been released. A region is known by its
+// span, so this can mistake a buffer from another one that has the same span.
 pub fn Region.has(self, buffer: Buffer) -> Bool {
-  @live.get(buffer.id) is some(pieces) and pieces == buffer.pieces
+  buffer.region == @span and @live.get(buffer.id) is some(pieces) and pieces == buffer.pieces
 }
 
 // Frees a buffer's bytes. Releasing it again fails, even if another buffer has them by then.

@@ -312,6 +312,17 @@ test "a proposal that's out of date allocates neither buffer" {
   expect region.accept(proposal) fails OutOfDate {}
 }
 
+test "a proposal's list becomes a single piece if one fits by the time that it's accepted" {
+  var region = Region(span(0, 32))
+  blocker = region.allocate(1, Users([reaching("audio", 6, 7)]))
+  camera = Device { ..reaching("camera", 0, 16), max_pieces: 2 }
+  proposal = proposal_for(edit region, 10, [camera, reaching("display", 16, 32)])
+  expect proposal.placements[0] == [span(0, 1), span(7, 16)]
+
+  region.release(blocker)
+  expect region.accept(proposal).map(buffer => buffer.pieces) == [[span(0, 10)], [span(16, 26)]]
+}
+
 test "a long pipeline gets a proposal, unless its steps run out first" {
   half = address_limit / 2
   var region = Region(spans.everywhere)

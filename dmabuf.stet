@@ -52,6 +52,13 @@ pub spec fn Region.are_free(self, pieces: [Span]) -> Bool {
   }
 }
 
+// Whether `pieces` would be free if the buffer were released.
+pub spec fn Region.could_move(self, buffer: Buffer, pieces: [Span]) -> Bool {
+  every address: Int {
+    if has_address(pieces, address) { @is_free(address) or has_address(buffer.pieces, address) }
+  }
+}
+
 // Whether this is the region `before` with `buffers` added, in bytes that were free there.
 pub spec fn Region.has_gained(self, before: Region, buffers: [Buffer]) -> Bool {
   @span == before.span
@@ -196,6 +203,18 @@ pub fn Region.accept(edit self, proposal: Staging) -> List<Buffer> fails OutOfDa
   claim if succeeds {
     every at, device in proposal.devices {
       device.can_take(result[proposal.buffer_of_device[at]].pieces)
+    }
+  }
+
+  // No buffer could have fewer pieces, from its own bytes and those that are still free. So it's a
+  // single piece whenever one fits.
+  claim if succeeds {
+    every at, buffer in result {
+      every pieces: List<Span> {
+        if proposal.could_use(at, pieces) and @could_move(buffer, pieces) {
+          buffer.pieces.size <= pieces.size
+        }
+      }
     }
   }
 

@@ -35,6 +35,13 @@ spec fn are_separate(placements: [List<Span>]) -> Bool {
   }
 }
 
+// Whether these pieces hold a frame, and suit every device that has the buffer at this index.
+pub spec fn Staging.could_use(self, buffer: Int, pieces: [Span]) -> Bool {
+  spans.total_size(pieces) == @size and are_in_order(pieces) and every at, device in @devices {
+    if @buffer_of_device[at] == buffer { device.can_take(pieces) }
+  }
+}
+
 // Whether a proposal is for this request, and all of its memory is free.
 pub spec fn answers(staging: Staging, holes: Holes, size: Int, devices: [Device]) -> Bool {
   staging.size == size

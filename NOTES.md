@@ -27,7 +27,7 @@
 - A request that names no devices has no limits.
 - A staging plan may use a buffer twice, as when a camera and a display share one and the warping
   unit has another.
-- Accepting a proposal allocates exactly the pieces that it lists, even if memory that was released
-  since would allow fewer. Ask again for a fresh one.
+- Accepting a proposal keeps its copies, even if memory that was released since would let the
+  devices share a buffer. Ask again for that.
 - Another region's buffer is refused, unless both regions cover the same addresses and gave out the
   same pieces at the same turn. Then the two buffers can't be told apart.

@@ -56,7 +56,7 @@ panics, so test one from outside with `PowerOfTwo.of(n)`, `PieceCount.of(n)`, `A
 | `Users(devices)` | Combines the devices' limits. List them in the order that a frame passes through them. |
 | `Region(span)` | Manages a span of addresses. It keeps nothing in the bytes themselves. |
 | `region.allocate(size, users)` | Returns a `Buffer`, or fails with a `Refusal` that has a `reason` and a `fallback`. |
-| `region.accept(proposal)` | Allocates all of a proposal's buffers, or fails with `OutOfDate` if any of that memory has been taken. |
+| `region.accept(proposal)` | Allocates all of a proposal's buffers, or fails with `OutOfDate` if any of that memory has been taken. Use the pieces of the buffers that it returns, since a release may have made room for fewer. |
 | `region.release(buffer)` | Frees a buffer, or fails with `NotAllocated` if that's been done. |
 | `region.has(buffer)`, `region.free_bytes()` | Say what's in use. |
 | `region.write_frame`, `read_frame`, `copy_frame` | Move a whole frame into, out of or between buffers, in a slice of the region's bytes that you own. |
@@ -103,9 +103,12 @@ These hold for every size, address and list of devices, after any calls before t
 - **A failure changes nothing.** An `allocate`, `accept` or `release` that fails leaves the region
   exactly as it was. `release` fails just when the region doesn't have the buffer.
 - **A proposal can be carried out.** It's for the size and devices that were asked for, and its
-  buffers are free and don't overlap. `accept` gives exactly those pieces, and fails just when some
-  of their bytes aren't free. `bytes_copied_per_frame()` is the size times the number of times that
-  the buffer changes from one device to the next.
+  buffers are free and don't overlap. `accept` fails just when some of their bytes aren't free.
+  `bytes_copied_per_frame()` is the size times the number of times that the buffer changes from one
+  device to the next.
+- **Each buffer from `accept` has as few pieces as the others leave room for,** so it's a single
+  piece if one fits beside them. It has the proposed pieces or else fewer, and just those if nothing
+  has changed since the proposal was made.
 - **Writing or copying a frame changes no byte outside the buffer that it goes to.** Those calls and
   `read_frame` fail just when the region doesn't have a buffer, and then they change nothing.
 - **`allocate`, `accept` and `release` always end, and don't panic,** unless memory or the stack
@@ -119,8 +122,8 @@ The claims are in dmabuf.stet and staging.stet, and `stet prove --list-claims` l
 - **That a proposal is found, and is a good one.** The proofs would hold if none were ever made.
   Tests compare proposals with a model that works a byte at a time in 48 bytes (model.tests). Unless
   the steps run out, a proposal is at least as good as any plan of contiguous buffers, and each of
-  its buffers is used and has as few pieces as the others leave room for. It's also the same when
-  all the sizes are multiplied by a power of two, up to 2^56.
+  its buffers is used. It's also the same when all the sizes are multiplied by a power of two, up to
+  2^56.
 - That a frame's bytes arrive, in the right order, when it's written, read or copied.
 - A refusal's `reason` and wording, and the limit on staging steps, by a few examples.
 - That the other calls end and don't panic.

@@ -59,6 +59,11 @@ pub spec fn Region.could_move(self, buffer: Buffer, pieces: [Span]) -> Bool {
   }
 }
 
+// Whether one of a proposal's buffers could have fewer pieces, beside the others.
+pub spec fn Region.could_shorten(self, proposal: Staging) -> Bool {
+  not staging.is_shortest(proposal, @holes)
+}
+
 // Whether this is the region `before` with `buffers` added, in bytes that were free there.
 pub spec fn Region.has_gained(self, before: Region, buffers: [Buffer]) -> Bool {
   @span == before.span
@@ -176,6 +181,7 @@ pub fn Region.allocate(
   claim if fails refusal and refusal.fallback is :staging(proposal) {
     proposal.size == size
       and proposal.devices == users.devices
+      and not @could_shorten(proposal)
       and every pieces in proposal.placements { @are_free(pieces) }
   }
 
@@ -186,7 +192,7 @@ pub fn Region.allocate(
 }
 
 // Allocates all of a proposal's buffers, or none of them. Its `buffer_of_device` has indexes into
-// the result.
+// the result. A buffer has the pieces that were proposed, unless a release has made room for fewer.
 pub fn Region.accept(edit self, proposal: Staging) -> List<Buffer> fails OutOfDate {
   claim never panics except [out_of_ids, "deep recursion"]
   claim terminates
@@ -194,7 +200,8 @@ pub fn Region.accept(edit self, proposal: Staging) -> List<Buffer> fails OutOfDa
   claim if fails { identical(self, old self) } else { @has_gained(old self, result) }
   claim if succeeds {
     result.size == proposal.placements.size and every at, buffer in result {
-      buffer.pieces == proposal.placements[at]
+      (buffer.pieces == proposal.placements[at]
+          or buffer.pieces.size < proposal.placements[at].size)
         and buffer.size == proposal.size
         and buffer.pieces.sum(piece => piece.size()) == proposal.size
     }
@@ -204,6 +211,10 @@ pub fn Region.accept(edit self, proposal: Staging) -> List<Buffer> fails OutOfDa
     every at, device in proposal.devices {
       device.can_take(result[proposal.buffer_of_device[at]].pieces)
     }
+  }
+
+  claim if succeeds and not (old self).could_shorten(proposal) {
+    every at, buffer in result { buffer.pieces == proposal.placements[at] }
   }
 
   // No buffer could have fewer pieces, from its own bytes and those that are still free. So it's a
@@ -221,11 +232,12 @@ pub fn Region.accept(edit self, proposal: Staging) -> List<Buffer> fails OutOfDa
   is_free = proposal.placements.all(pieces => pieces.all(piece => @holes.covers(piece)))
   if not is_free { fail OutOfDate {} }
 
+  plan = staging.shortened(proposal, @holes)
   var buffers = List<Buffer>()
-  for at, pieces in proposal.placements {
+  for at, pieces in plan.placements {
     invariant @has_gained(old self, buffers) and buffers.size == at
 
-    invariant every i in at..proposal.placements.size { @are_free(proposal.placements[i]) }
+    invariant every i in at..plan.placements.size { @are_free(plan.placements[i]) }
 
     buffers.push(@carve(proposal.size, pieces))
   }

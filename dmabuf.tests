@@ -323,6 +323,18 @@ test "a proposal's list becomes a single piece if one fits by the time that it's
   expect region.accept(proposal).map(buffer => buffer.pieces) == [[span(0, 10)], [span(16, 26)]]
 }
 
+test "a buffer that's shortened leaves room to shorten an earlier one" {
+  var region = Region(span(0, 40))
+  blocker = region.allocate(1, Users([reaching("audio", 34, 35)]))
+  camera = Device { name: "camera", reach: [span(0, 6), span(8, 12), span(16, 26)], max_pieces: 2 }
+  display = Device { name: "display", reach: [span(19, 26), span(30, 40)], max_pieces: 2 }
+  proposal = proposal_for(edit region, 10, [camera, display])
+  expect proposal.placements.all(pieces => pieces.size == 2)
+
+  region.release(blocker)
+  expect region.accept(proposal).map(buffer => buffer.pieces) == [[span(16, 26)], [span(30, 40)]]
+}
+
 test "a long pipeline gets a proposal, unless its steps run out first" {
   half = address_limit / 2
   var region = Region(spans.everywhere)

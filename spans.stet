@@ -144,6 +144,14 @@ pub fn without(set: [Span], removed: [Span]) -> List<Span> {
     }
   }
 
+  claim if is_set(set) {
+    every address: Int {
+      if has_address(set, address) and not has_address(removed, address) {
+        has_address(result, address)
+      }
+    }
+  }
+
   cuts = merged(removed)
   var gaps = List<Span>(), start: Address = 0
   for at, span in cuts {
@@ -152,6 +160,8 @@ pub fn without(set: [Span], removed: [Span]) -> List<Span> {
     invariant every gap in gaps {
       every cut in cuts { gap.end <= cut.start or cut.end <= gap.start }
     }
+
+    invariant every address in 0..start { has_address(gaps, address) or has_address(cuts, address) }
 
     gaps.push(Span { start, end: span.start })
     start = span.end

@@ -5,10 +5,12 @@
 
 part proofs/staging
 
-import ./devices { Device, Limits }
+import ./devices { Device, Limits, PieceCount, Users }
 import ./holes { Holes }
 import ./placement
-import ./spans { Length, Span, are_in_order, are_inside, everywhere, is_set, share_nothing }
+import ./spans {
+  Length, Span, are_in_order, are_inside, everywhere, has_address, is_set, share_nothing,
+}
 
 // A proposal, which holds no memory until it's accepted.
 pub type Staging {
@@ -42,11 +44,35 @@ pub spec fn Staging.could_use(self, buffer: Int, pieces: [Span]) -> Bool {
   }
 }
 
+// Whether this is the same plan as `proposal`, apart from buffers that now have fewer pieces.
+pub spec fn Staging.follows(self, proposal: Staging) -> Bool {
+  @buffer_of_device == proposal.buffer_of_device
+    and @placements.size == proposal.placements.size
+    and every at, pieces in @placements {
+      pieces == proposal.placements[at] or pieces.size < proposal.placements[at].size
+    }
+}
+
 // Whether a proposal is for this request, and all of its memory is free.
 pub spec fn answers(staging: Staging, holes: Holes, size: Int, devices: [Device]) -> Bool {
   staging.size == size
     and staging.devices == devices
     and every pieces in staging.placements { are_inside(pieces, holes.list()) }
+}
+
+// Whether a buffer could have these pieces in place of its own, and then have fewer.
+pub spec fn would_shorten(staging: Staging, buffer: Int, pieces: [Span], holes: Holes) -> Bool {
+  0 <= buffer < staging.placements.size
+    and pieces.size < staging.placements[buffer].size
+    and staging.could_use(buffer, pieces)
+    and are_inside(pieces, holes.list())
+    and every at, others in staging.placements { at == buffer or share_nothing(pieces, others) }
+}
+
+pub spec fn is_shortest(staging: Staging, holes: Holes) -> Bool {
+  every buffer in 0..staging.placements.size {
+    every pieces: List<Span> { not would_shorten(staging, buffer, pieces, holes) }
+  }
 }
 
 pub Staging is Equal
@@ -85,6 +111,78 @@ Staging is Shown {
   }
 }
 
+// Gives each buffer as few pieces as the others leave room for.
+pub fn shortened(proposal: Staging, holes: Holes) -> Staging {
+  proved require answers(proposal, holes, proposal.size, proposal.devices)
+  claim answers(result, holes, proposal.size, proposal.devices) and is_shortest(result, holes)
+  claim result.follows(proposal)
+  claim if is_shortest(proposal, holes) { result.placements == proposal.placements }
+
+  var staging = copy proposal, buffer = 0
+  while buffer < staging.placements.size {
+    decreases (staging.placements.sum(pieces => pieces.size), staging.placements.size - buffer)
+    invariant answers(staging, holes, proposal.size, proposal.devices) and staging.follows(proposal)
+    invariant if is_shortest(proposal, holes) { staging.placements == proposal.placements }
+    invariant every done in 0..buffer {
+      every pieces: List<Span> { not would_shorten(staging, done, pieces, holes) }
+    }
+
+    if staging.shorter_list(buffer, holes) is some(pieces) {
+      staging.placements[buffer] = pieces
+      buffer = 0  // The bytes that it left may help an earlier buffer.
+    } else {
+      buffer += 1
+    }
+  }
+
+  staging
+}
+
+fn Staging.shorter_list(self, buffer: Int, holes: Holes) -> List<Span>? {
+  proved require 0 <= buffer < @placements.size
+  claim if result is some(pieces) {
+    would_shorten(self, buffer, pieces, holes)
+  } else {
+    every pieces: List<Span> { not would_shorten(self, buffer, pieces, holes) }
+  }
+
+  fewer = try PieceCount.of(@placements[buffer].size - 1)
+  limits = @users_of(buffer).limits
+  var reach = copy limits.reach
+  for at, others in @placements {
+    invariant is_set(reach) and every address: Int {
+      has_address(reach, address)
+        == (has_address(limits.reach, address)
+          and every i in 0..at { i == buffer or not has_address(@placements[i], address) })
+    }
+
+    if at != buffer { reach = spans.without(reach, others) }
+  }
+
+  placement.place(holes, @size, Limits {
+    ..limits,
+    reach,
+    max_pieces: min(limits.max_pieces, fewer),
+  })
+}
+
+fn Staging.users_of(self, buffer: Int) -> Users {
+  claim every at, device in @devices {
+    if @buffer_of_device[at] == buffer { result.devices.has(device) }
+  }
+
+  claim every user in result.devices {
+    any at, device in @devices { @buffer_of_device[at] == buffer and device == user }
+  }
+
+  var users = List<Device>()
+  for at, device in @devices {
+    if @buffer_of_device[at] == buffer { users.push(device) }
+  }
+
+  Users(users)
+}
+
 // What can be done in place of sharing a buffer.
 pub type Fallback = staging(Staging) | none_found | out_of_steps
 
@@ -101,7 +199,9 @@ Fallback is Shown {
 // A step is one attempt to place one buffer. The ways to group devices grow exponentially, so when
 // the steps run out, this settles for the best plan so far.
 pub fn propose(holes: Holes, size: Length, devices: [Device], max_steps: Size) -> Fallback {
-  claim if result is :staging(staging) { answers(staging, holes, size, devices) }
+  claim if result is :staging(staging) {
+    answers(staging, holes, size, devices) and is_shortest(staging, holes)
+  }
 
   if devices.size < 2 or size > holes.total_size / 2 { return :none_found }
 
@@ -110,7 +210,7 @@ pub fn propose(holes: Holes, size: Length, devices: [Device], max_steps: Size) -
     if planner.best is none { return :out_of_steps }
   }
 
-  if planner.best is some(staging) { :staging(staging) } else { :none_found }
+  if planner.best is some(staging) { :staging(shortened(staging, holes)) } else { :none_found }
 }
 
 type OutOfSteps {}

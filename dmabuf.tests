@@ -286,6 +286,19 @@ test "the first buffer leaves the only place that suits the second" {
   expect proposal_for(edit region, 16, pipeline).placements == [[span(16, 32)], [span(0, 16)]]
 }
 
+test "the first buffer doesn't scatter the second, if both can be single pieces" {
+  var region = Region(span(0, 48))
+  display = Device {
+    name: "display",
+    reach: [span(0, 16), span(32, 47)],
+    alignment: 32,
+    max_pieces: 2,
+  }
+
+  proposal = proposal_for(edit region, 16, [reaching("camera", 1, 32), display])
+  expect proposal.placements == [[span(16, 32)], [span(0, 16)]]
+}
+
 test "the copy moves earlier if the later one's buffers would collide" {
   var region = Region(span(0, 100))
   camera = Device { name: "camera", reach: [span(0, 10), span(50, 60)] }

@@ -405,6 +405,9 @@ test "proposals in fragmented memory agree with the model" (seed: u32, is_contig
       // Where a device can take several pieces, a plan may be better than any contiguous one.
       cost = (proposal.copies_per_frame(), proposal.placements.size)
       if is_contiguous { expect cost == best } else if best is some(bound) { expect cost <= bound }
+
+      // But it has no list unless that saves a copy or a buffer.
+      if cost == best { expect proposal.placements.all(pieces => pieces.size == 1) }
     } else {
       expect fallback == :none_found and best is none
     }

@@ -65,7 +65,8 @@ panics, so test one from outside with `PowerOfTwo.of(n)`, `PieceCount.of(n)`, `A
 
 A proposal gives each of its `devices` one of several buffers, and holds no memory until you accept
 it. The frame is copied wherever the buffer changes from one device to the next, and
-`bytes_copied_per_frame()` is the total. The search prefers fewer copies, and then fewer buffers.
+`bytes_copied_per_frame()` is the total. The search prefers fewer copies, then fewer buffers, and
+then more buffers that are a single piece.
 
 It isn't exhaustive, in two ways:
 - It tries to place a buffer at most `max_staging_steps` times (an argument of `allocate`, 10,000 by

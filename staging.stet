@@ -1,7 +1,7 @@
 // Plans how a frame can be copied between buffers, for devices that can't share one.
 //
 // It tries ways to divide the devices into groups that each share a buffer, and keeps the one with
-// the fewest copies, and then the fewest buffers.
+// the fewest copies, then the fewest buffers, and then the fewest that aren't a single piece.
 
 part proofs/staging
 
@@ -223,6 +223,7 @@ type Planner {
   groups: List<Limits> = [],         // The combined limits of each buffer's devices so far.
   buffer_of_device: List<Int> = [],  // This covers the devices that are in a group so far.
   best: Staging? = none,
+  is_thorough: Bool = false,  // Whether it's in the second pass of `search`.
 }
   claim every limits in @groups { is_set(limits.reach) }
   claim @buffer_of_device.size <= @devices.size and every at, buffer in @buffer_of_device {
@@ -248,6 +249,13 @@ fn Planner.search(edit self) {
   }
 
   @assign(own_limits, 0)
+
+  // Buffers that can be lists have more ways to fit together. Trying those takes many steps, so it
+  // waits for a second pass, where it can't keep a simple plan from being found.
+  if own_limits.any(limits => limits.max_pieces > 1) {
+    @is_thorough = true
+    @assign(own_limits, 0)
+  }
 }
 
 // Tries each way to give a buffer to the remaining devices, whose own limits are in `remaining`.
@@ -258,7 +266,7 @@ fn Planner.assign(edit self, remaining: [Limits], copies: Int) {
   claim @has_same_request(old self) and if succeeds { @has_same_groups(old self) }
 
   if not @could_improve(copies) or @groups.size > @holes.total_size / @size { return }
-  limits = remaining.first() else return @try_grouping()
+  limits = remaining.first() else return @try_grouping(copies)
 
   // The previous device's buffer comes first, as it needs no copy, and a new buffer comes last.
   previous = @buffer_of_device.last()
@@ -292,46 +300,64 @@ fn Planner.join(edit self, buffer: Int, remaining: [Limits], copies: Int) {
   @groups[buffer] = before
 }
 
-fn Planner.could_improve(self, copies: Int) -> Bool {
+// Whether a plan with these groups could beat the best. Only the second pass breaks a tie, by how
+// many buffers are scattered.
+fn Planner.could_improve(self, copies: Int, scattered: Int = 0) -> Bool {
   best = @best else return true
-  (copies, @groups.size) < (best.copies_per_frame(), best.placements.size)
+  to_beat = if @is_thorough { count_scattered(best.placements) } else { 0 }
+  (copies, @groups.size, scattered) < (best.copies_per_frame(), best.placements.size, to_beat)
 }
+
+fn count_scattered(placements: [List<Span>]) -> Int { placements.count(pieces => pieces.size > 1) }
 
 // Each group's buffer is known to fit alone. This keeps the plan if they also fit together.
-fn Planner.try_grouping(edit self) {
+fn Planner.try_grouping(edit self, copies: Int) {
   proved require @has_left([])
 
-  var placements = List.filled(@groups.size, List<Span>())
-  if not @place_rest(edit placements, [everywhere]) { return }
+  // A buffer that's scattered when it's alone will be scattered in any plan.
+  if @is_thorough {
+    var scattered = 0
+    for buffer in 0..@groups.size {
+      if @place(@groups[buffer]) is some(pieces) and pieces.size > 1 { scattered += 1 }
+    }
 
-  @best = Staging {
-    size: @size,
-    devices: @devices,
-    placements,
-    buffer_of_device: @buffer_of_device,
+    if not @could_improve(copies, scattered) { return }
   }
+
+  var placements = List.filled(@groups.size, List<Span>())
+  @place_rest(edit placements, [everywhere], copies)
 }
 
-// Fills in the empty placements, from the addresses in `unclaimed`. One buffer may take the only
-// place that suits another, so this tries them in every order.
+// Tries ways to fill in the empty placements from the addresses in `unclaimed`, and keeps the best.
+// One buffer may take the only place that suits another, so this tries them in every order.
 // allow(deep-input): each level places one buffer, and spends a step.
-fn Planner.place_rest(edit self, edit placements: List<List<Span>>, unclaimed: [Span]) -> Bool {
+fn Planner.place_rest(
+  edit self,
+  edit placements: List<List<Span>>,
+  unclaimed: [Span],
+  copies: Int,
+) {
   decreases placements.count(pieces => pieces.is_empty())
   claim terminates
-  proved require is_set(unclaimed) and @has_placed(placements, unclaimed)
+  proved require @has_left([]) and is_set(unclaimed) and @has_placed(placements, unclaimed)
   claim @has_same_request(old self) and @has_same_groups(old self)
-  claim if succeeds and result {
-    @has_placed(placements, []) and every pieces in placements { not pieces.is_empty() }
+  claim if succeeds { placements == old placements }
+
+  scattered = count_scattered(placements)
+  if placements.all(pieces => not pieces.is_empty()) and @could_improve(copies, scattered) {
+    @best = Staging {
+      size: @size,
+      devices: @devices,
+      placements,
+      buffer_of_device: @buffer_of_device,
+    }
   }
-
-  claim if succeeds and not result { placements == old placements }
-
-  if placements.all(pieces => not pieces.is_empty()) { return true }
 
   for buffer in 0..placements.size {
     invariant placements == old placements
 
     if not placements[buffer].is_empty() { continue }
+    if not @could_improve(copies, scattered) { return }
 
     // If it doesn't fit now, it won't after another buffer has been placed.
     limits = Limits {
@@ -339,12 +365,10 @@ fn Planner.place_rest(edit self, edit placements: List<List<Span>>, unclaimed: [
       reach: spans.intersection(@groups[buffer].reach, unclaimed),
     }
 
-    placements[buffer] = @place(limits) else return false
+    placements[buffer] = @place(limits) else return
     prove placement.is_placement(placements[buffer], @holes, @size, @groups[buffer])
     prove are_inside(placements[buffer], unclaimed)
-    if @place_rest(edit placements, spans.without(unclaimed, placements[buffer])) { return true }
+    @place_rest(edit placements, spans.without(unclaimed, placements[buffer]), copies)
     placements[buffer].clear()
   }
-
-  false
 }

@@ -306,6 +306,22 @@ test "the copy moves earlier if the later one's buffers would collide" {
   expect proposal_for(edit region, 10, pipeline).buffer_of_device == [0, 1, 1]
 }
 
+test "two lists divide a hole that both devices need" {
+  var region = Region(span(0, 22))
+  camera = Device { name: "camera", reach: [span(0, 6), span(7, 15)], max_pieces: 8 }
+  display = Device { name: "display", reach: [span(7, 15), span(16, 22)], max_pieces: 8 }
+  expect proposal_for(edit region, 10, [camera, display]).placements
+    == [[span(0, 6), span(7, 11)], [span(11, 15), span(16, 22)]]
+}
+
+test "a list makes room for a buffer between its pieces" {
+  var region = Region(span(0, 48))
+  camera = Device { name: "camera", reach: [span(0, 8), span(40, 48)], max_pieces: 4 }
+  display = Device { name: "display", reach: [span(0, 16), span(40, 48)] }
+  expect proposal_for(edit region, 12, [camera, display]).placements
+    == [[span(0, 4), span(40, 48)], [span(4, 16)]]
+}
+
 test "no copy is proposed if a device has no room of its own" {
   var region = Region(span(0, 200))
   refusal = refusal_of(edit region, 40, [reaching("camera", 0, 100), reaching("display", 100, 139)])

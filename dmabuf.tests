@@ -432,6 +432,22 @@ test "proposals in fragmented memory agree with the model" (seed: u32, is_contig
   }
 }
 
+test "a proposal is at least as good as a plan that's known to exist" (seed: u32) {
+  var rng = random.new(seed)
+  for _ in 0..100 {
+    size = 3 + rng.below(10)
+    count = 2 + rng.below(2)
+    planted = model.plant(edit rng, size, count)
+    var region = Region(span(0, planted.end))
+    _ = region.allocate(size, Users(planted.devices)) catch refusal {
+      :staging(proposal) = refusal.fallback else panic("no proposal for {planted}")
+      lists = proposal.placements.count(pieces => pieces.size > 1)
+      expect (model.copies_in(proposal.buffer_of_device), proposal.placements.size, lists)
+        <= (count - 1, count, planted.lists)
+    }
+  }
+}
+
 test "a proposal is the same at every magnitude" (seed: u32, bits: BlockBits) {
   block = 1 << bits
   var rng = random.new(seed), memory = Memory(span(0, model.space))

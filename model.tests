@@ -171,3 +171,46 @@ pub fn Memory.best_contiguous_staging(self, size: Int, devices: [Device]) -> (In
 
   choices.map(starts => (copies_in(starts), Set.of(starts).size)).min()
 }
+
+// Devices that can have a buffer each below `end`, and how many of those buffers are lists.
+pub data Planted { devices: List<Device>, end: Int, lists: Int }
+
+// Lays out `count` buffers, and then makes up devices that have little room to spare. Pieces that
+// only their own device reaches go anywhere. The other pieces are in order of their buffers.
+pub fn plant(edit rng: random.Rng, size: Int, count: Int) -> Planted {
+  var layout = List<(Int, Int, Bool)>()  // Each piece's buffer and size, and if it's private.
+  for buffer in 0..count {
+    var left = size
+    while left > 0 {
+      length = min(left, 1 + rng.below(size + 1))
+      is_private = rng.below(2) == 0
+      at = if is_private { rng.below(layout.size + 1) } else { layout.size }
+      layout.insert(at, (buffer, length, is_private))
+      left -= length
+    }
+  }
+
+  var devices = List.filled_by(count, _ => Device {
+    name: "planted",
+    reach: [],
+    alignment: 1 << rng.below(1 + rng.below(3)),
+  })
+
+  var piece_counts = List.filled(count, 0), end = 0
+  for (buffer, length, is_private) in layout {
+    start = (end + rng.below(2)).round_up(devices[buffer].alignment)
+    gap = Span { start: end, end: start }
+    piece = Span { start, end: start + length }
+    for at, edit device in devices {
+      if rng.below(8) == 0 { device.reach.push(gap) }
+      if at == buffer or (not is_private and rng.below(8) > 0) { device.reach.push(piece) }
+    }
+
+    piece_counts[buffer] += 1
+    end = piece.end
+  }
+
+  for at, edit device in devices { device.max_pieces = piece_counts[at] + rng.below(3) }
+  rng.shuffle(edit devices)
+  Planted { devices, end, lists: piece_counts.count(pieces => pieces > 1) }
+}

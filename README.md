@@ -70,9 +70,11 @@ then more buffers that are a single piece.
 
 It isn't exhaustive, in two ways:
 - It tries to place a buffer at most `max_staging_steps` times (an argument of `allocate`, 10,000 by
-  default). Then it returns its best plan so far, or `:out_of_steps`.
-- It places buffers one after another, in every order. That finds any plan of contiguous buffers,
-  but can miss one in which scattered buffers have to divide the same free memory between them.
+  default). Then it returns its best plan so far, or `:out_of_steps`. That's rare below five
+  devices, but nine can run out although a simple plan exists.
+- It places buffers one after another, in every order, and tries packing each list low in the memory
+  that the others can reach too. That finds any plan whose buffers follow one another in that
+  memory, as contiguous ones always do. It can miss one whose lists have to alternate there.
 
 ## Speed
 
@@ -86,7 +88,7 @@ every hole that the devices can reach. These times are from test/scale.stet, on 
 | A scattered 4K frame, in a million holes of random sizes | 60 µs |
 | The same, when each hole is larger than the last, so all are visited | 15 ms |
 | A 4K frame as 8,100 separate pages | 0.5 ms |
-| A proposal for three devices, in a million holes | 0.3 ms |
+| A proposal for three devices, in a million holes | 0.5 ms |
 
 ## What's proved
 

@@ -457,7 +457,10 @@ test "a proposal is the same at every magnitude" (seed: u32, bits: BlockBits) {
     devices = model.random_devices(edit rng, 2 + rng.below(3))
     if memory.fewest_pieces(size, devices) is not none { continue }
 
-    fallback = refusal_of(edit large, size * block, magnified(devices, block)).fallback
+    // A bisection takes a step for each address bit, so four devices may need more than the
+    // default.
+    steps = if devices.size <= 3 { 10_000 } else { 100_000 }
+    fallback = refusal_of(edit large, size * block, magnified(devices, block), steps).fallback
     :staging(expected) = refusal_of(edit small, size, devices).fallback else {
       expect fallback == :none_found
       continue

@@ -314,16 +314,6 @@ fn count_scattered(placements: [List<Span>]) -> Int { placements.count(pieces =>
 fn Planner.try_grouping(edit self, copies: Int) {
   proved require @has_left([])
 
-  // A buffer that's scattered when it's alone will be scattered in any plan.
-  if @is_thorough {
-    var scattered = 0
-    for buffer in 0..@groups.size {
-      if @place(@groups[buffer]) is some(pieces) and pieces.size > 1 { scattered += 1 }
-    }
-
-    if not @could_improve(copies, scattered) { return }
-  }
-
   var placements = List.filled(@groups.size, List<Span>())
   @place_rest(edit placements, [everywhere], copies)
 }
@@ -343,7 +333,15 @@ fn Planner.place_rest(
   claim @has_same_request(old self) and @has_same_groups(old self)
   claim if succeeds { placements == old placements }
 
-  scattered = count_scattered(placements)
+  // The second pass looks ahead, since a buffer never needs fewer pieces after another is placed.
+  var scattered = count_scattered(placements)
+  for buffer, pieces in placements {
+    if @is_thorough and pieces.is_empty() {
+      shortest = @place(@limits_within(buffer, unclaimed)) else return
+      if shortest.size > 1 { scattered += 1 }
+    }
+  }
+
   if placements.all(pieces => not pieces.is_empty()) and @could_improve(copies, scattered) {
     @best = Staging {
       size: @size,
@@ -359,16 +357,88 @@ fn Planner.place_rest(
     if not placements[buffer].is_empty() { continue }
     if not @could_improve(copies, scattered) { return }
 
-    // If it doesn't fit now, it won't after another buffer has been placed.
-    limits = Limits {
-      ..@groups[buffer],
-      reach: spans.intersection(@groups[buffer].reach, unclaimed),
-    }
+    choices = @choices_for(buffer, placements, unclaimed)
+    if choices.is_empty() { return }  // It won't fit after another buffer has been placed either.
+    for pieces in choices {
+      invariant placements == old placements
 
-    placements[buffer] = @place(limits) else return
-    prove placement.is_placement(placements[buffer], @holes, @size, @groups[buffer])
-    prove are_inside(placements[buffer], unclaimed)
-    @place_rest(edit placements, spans.without(unclaimed, placements[buffer]), copies)
-    placements[buffer].clear()
+      placements[buffer] = pieces
+      @place_rest(edit placements, spans.without(unclaimed, pieces), copies)
+      placements[buffer].clear()
+    }
   }
+}
+
+fn Planner.limits_within(self, buffer: Int, addresses: [Span]) -> Limits {
+  Limits { ..@groups[buffer], reach: spans.intersection(@groups[buffer].reach, addresses) }
+}
+
+// Returns the placements that are worth trying for a buffer. The shortest list may take memory that
+// another buffer needs, so the second pass adds lists that leave it more.
+fn Planner.choices_for(
+  edit self,
+  buffer: Int,
+  placements: [List<Span>],
+  unclaimed: [Span],
+) -> List<List<Span>> {
+  proved require 0 <= buffer < @groups.size
+    and placements.size == @groups.size
+    and is_set(unclaimed)
+  claim if succeeds {
+    every pieces in result {
+      placement.is_placement(pieces, @holes, @size, @groups[buffer])
+        and are_inside(pieces, unclaimed)
+    }
+  }
+
+  limits = @limits_within(buffer, unclaimed)
+  shortest = @place(limits) else return []
+  var choices: List<List<Span>> = [shortest]
+  if not @is_thorough or limits.max_pieces == 1 { return choices }
+
+  var wanted = List<Span>()
+  for at, pieces in placements {
+    if at != buffer and pieces.is_empty() { wanted.extend(@groups[at].reach) }
+  }
+
+  contested = spans.intersection(@groups[buffer].reach, spans.merged(wanted))
+  choices.push_unique(@pack_low(shortest, limits, contested))
+  if contested.size > 1 {
+    for window in contested {
+      invariant every pieces in choices { placement.is_placement(pieces, @holes, @size, limits) }
+
+      choices.push_unique(@pack_low(shortest, limits, [window]))
+    }
+  }
+
+  choices
+}
+
+// Moves a buffer's pieces so that they end as low as they can in the `contested` addresses. It
+// finds that address by bisection, so it takes a step for each bit.
+fn Planner.pack_low(
+  edit self,
+  take pieces: List<Span>,
+  limits: Limits,
+  contested: [Span],
+) -> List<Span> {
+  proved require is_set(limits.reach) and placement.is_placement(pieces, @holes, @size, limits)
+  claim if succeeds { placement.is_placement(result, @holes, @size, limits) }
+
+  highest = spans.intersection(pieces, contested).last() else return pieces
+  var low: spans.Address = 0, high = highest.end
+  while low < high {
+    invariant placement.is_placement(pieces, @holes, @size, limits)
+
+    middle = low + (high - low) / 2
+    ceded = spans.intersection(contested, [Span { start: middle, end: spans.address_limit }])
+    if @place(Limits { ..limits, reach: spans.without(limits.reach, ceded) }) is some(lower) {
+      pieces = lower
+      high = middle
+    } else {
+      low = middle + 1
+    }
+  }
+
+  pieces
 }

@@ -103,6 +103,7 @@ These hold for every size, address and list of devices, after any calls before t
 - **No byte is in two buffers, or outside the region.** A new buffer's bytes were all free, and it
   takes no others. Releasing it frees just those bytes, which can then be allocated again.
   `free_bytes()` goes down and up by its size.
+- **A released buffer stays released,** even when a later one has the same pieces.
 - **A failure changes nothing.** An `allocate`, `accept` or `release` that fails leaves the region
   exactly as it was. `release` fails just when the region doesn't have the buffer.
 - **A proposal can be carried out.** It's for the size and devices that were asked for, and its

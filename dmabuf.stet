@@ -41,6 +41,18 @@ pub unique type Region {
     }
   }
 
+  // A released buffer never comes back, so it can't stand for the one that takes its place.
+  claim every pub method {
+    every buffer: Buffer {
+      if (old self).has_retired(buffer) { @has_retired(buffer) }
+    }
+  }
+
+// Whether a buffer's turn has passed, and the region doesn't have it.
+pub spec fn Region.has_retired(self, buffer: Buffer) -> Bool {
+  buffer.id < @next_id and not @has(buffer)
+}
+
 // Whether an address is in the region, and in no buffer that has yet to be released.
 pub spec fn Region.is_free(self, address: Int) -> Bool {
   @span.has(address) and every _, pieces in @live { not has_address(pieces, address) }
@@ -67,7 +79,10 @@ pub spec fn Region.could_shorten(self, proposal: Staging) -> Bool {
 // Whether this is the region `before` with `buffers` added, in bytes that were free there.
 pub spec fn Region.has_gained(self, before: Region, buffers: [Buffer]) -> Bool {
   @span == before.span
-    and (every buffer in buffers { before.are_free(buffer.pieces) })
+    and @next_id >= before.next_id
+    and (every buffer in buffers {
+      buffer.id >= before.next_id and before.are_free(buffer.pieces)
+    })
     and (every buffer: Buffer { @has(buffer) == (before.has(buffer) or buffers.has(buffer)) })
     and @free_bytes() == before.free_bytes() - buffers.sum(buffer => buffer.size)
     and every address: Int {
@@ -283,7 +298,7 @@ pub fn Region.release(edit self, buffer: Buffer) fails NotAllocated {
   claim never panics except ["deep recursion"]
   claim terminates
   claim fails == not (old self).has(buffer)
-  claim if fails { identical(self, old self) } else { not @has(buffer) }
+  claim if fails { identical(self, old self) } else { @has_retired(buffer) and not @has(buffer) }
 
   // Just its bytes become free, and every other buffer stays.
   claim if succeeds {

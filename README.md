@@ -89,6 +89,7 @@ every hole that the devices can reach. These times are from test/scale.stet, on 
 | The same, when each hole is larger than the last, so all are visited | 15 ms |
 | A 4K frame as 8,100 separate pages | 0.5 ms |
 | A proposal for three devices, in a million holes | 0.5 ms |
+| Proposing and accepting two 8,100-page lists that compete for memory | 10 ms |
 
 ## What's proved
 

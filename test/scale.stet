@@ -108,6 +108,32 @@ fn proposals(device_count: Int, count: Int, take region: Region) {
   })
 }
 
+// Either device would take all of the low pages, which would leave the other too few.
+fn divided_pages() {
+  var region = Region(terabyte)
+  low = Span { start: 0, end: frame_size * 3 / 4 }
+  users = Users([1, 2].map(n => Device {
+    name: "device {n}",
+    reach: [low, Span { start: n << 30, end: (n << 30) + frame_size * 3 / 4 }],
+    boundary: page,
+    max_pieces: million,
+  }))
+
+  timed("propose staging for two lists of pages that compete", 10, _ => {
+    _ = region.allocate(frame_size, users) catch refusal {
+      :staging(proposal) = refusal.fallback else panic("expected a proposal")
+      for buffer in region.accept(proposal) {
+        check(buffer.pieces.size == frame_size / page, "each piece is a page")
+        region.release(buffer)
+      }
+
+      return
+    }
+
+    panic("expected a refusal")
+  })
+}
+
 fn main() {
   churn(100)
   churn(million)
@@ -119,6 +145,7 @@ fn main() {
   scattered_frames("ever larger", 5, fragmented(at => (1 << 20) + at))
   paged("a 4K frame as 8,100 pages", 100, frame_size)
   paged("a million pages", 1, million * page)
+  divided_pages()
   proposals(3, 5, fragmented(_ => 1 + rng.below(1 << 21)))
   proposals(40, 1, fragmented(_ => 1 + rng.below(1 << 21)))
 }

@@ -121,8 +121,8 @@ pub fn shortened(proposal: Staging, holes: Holes) -> Staging {
   var staging = copy proposal, buffer = 0
   while buffer < staging.placements.size {
     decreases (staging.placements.sum(pieces => pieces.size), staging.placements.size - buffer)
-    invariant answers(staging, holes, proposal.size, proposal.devices) and staging.follows(proposal)
-    invariant if is_shortest(proposal, holes) { staging.placements == proposal.placements }
+
+    // The earlier buffers are as short as they can be, until one of the others moves.
     invariant every done in 0..buffer {
       every pieces: List<Span> { not would_shorten(staging, done, pieces, holes) }
     }
@@ -360,8 +360,6 @@ fn Planner.place_rest(
     choices = @choices_for(buffer, placements, unclaimed)
     if choices.is_empty() { return }  // It won't fit after another buffer has been placed either.
     for pieces in choices {
-      invariant placements == old placements
-
       placements[buffer] = pieces
       @place_rest(edit placements, spans.without(unclaimed, pieces), copies)
       placements[buffer].clear()

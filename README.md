@@ -105,6 +105,8 @@ These hold for every size, address and list of devices, after any calls before t
   takes no others. Releasing it frees just those bytes, which can then be allocated again.
   `free_bytes()` goes down and up by its size.
 - **A released buffer stays released,** even when a later one has the same pieces.
+- **A region refuses a buffer from one with a different span.** It may not if their spans are the
+  same, so don't keep a buffer after you've replaced its region.
 - **A failure changes nothing.** An `allocate`, `accept` or `release` that fails leaves the region
   exactly as it was. `release` fails just when the region doesn't have the buffer.
 - **A proposal can be carried out.** It's for the size and devices that were asked for, and its
@@ -120,15 +122,16 @@ These hold for every size, address and list of devices, after any calls before t
   runs out, or a region has given out 2^63 buffers. That doesn't say how long they take.
 
 The claims are in dmabuf.stet and staging.stet, and `stet prove --list-claims` lists them. They take
-`Device.can_use`, in devices.stet, as what a device's limits mean.
+`Device.can_use`, in devices.stet, as what a device's limits mean, `Span.size` as a piece's length,
+and `Region.has` as whether a buffer is in use.
 
 ## What's only tested
 
 - **That a proposal is found, and is a good one.** The proofs would hold if none were ever made.
-  Tests compare proposals with a model that works a byte at a time in 48 bytes (model.tests). Unless
-  the steps run out, a proposal is at least as good as any plan of contiguous buffers, and each of
-  its buffers is used. It's also the same when all the sizes are multiplied by a power of two, up to
-  2^56.
+  Tests compare proposals with a model that works a byte at a time in 48 bytes, and with plans of
+  lists that are planted in tight memory (model.tests). Unless the steps run out, a proposal is at
+  least as good as any plan of contiguous buffers and any planted one, each of its buffers is used,
+  and it's the same when all the sizes are multiplied by a power of two, up to 2^56.
 - That a frame's bytes arrive, in the right order, when it's written, read or copied.
 - A refusal's `reason` and wording, and the limit on staging steps, by a few examples.
 - That the other calls end and don't panic.

@@ -269,16 +269,7 @@ fn Region.carve(edit self, size: Length, take pieces: List<Span>) -> Buffer {
   proved require @are_free(pieces) and total_size(pieces) == size and are_in_order(pieces)
   claim result.size == size and result.pieces == pieces and @has_gained(old self, [result])
 
-  for at, piece in pieces {
-    invariant @holes.total_size == old @holes.total_size - total_size(pieces[..at])
-    invariant every address: Int {
-      has_address(@holes.list(), address)
-        == ((old self).is_free(address) and not has_address(pieces[..at], address))
-    }
-
-    @holes.remove(piece)
-  }
-
+  @holes.remove_all(pieces)
   id = @next_id
   @next_id = id.checked_add(1) else out_of_ids()
   @live[id] = pieces
@@ -311,15 +302,7 @@ pub fn Region.release(edit self, buffer: Buffer) fails NotAllocated {
 
   if not @has(buffer) { fail NotAllocated {} }
   _ = @live.swap_remove(buffer.id)
-  for at, piece in buffer.pieces {
-    invariant @holes.total_size == old @holes.total_size + total_size(buffer.pieces[..at])
-    invariant every address: Int {
-      has_address(@holes.list(), address)
-        == ((old self).is_free(address) or has_address(buffer.pieces[..at], address))
-    }
-
-    @holes.add(piece)
-  }
+  @holes.add_all(buffer.pieces)
 }
 
 // Whatever calls have been made, nothing that's written to one buffer can land in another, or

@@ -126,6 +126,46 @@ fn remove_from_leaf(edit holes: List<Span>, at: Int, piece: Span) {
   }
 }
 
+// Makes a buffer's pieces free.
+pub fn Holes.add_all(edit self, pieces: [Span]) {
+  proved require are_in_order(pieces) and spans.share_nothing(pieces, @list())
+  claim @total_size == old @total_size + spans.total_size(pieces)
+  claim every address: Int {
+    has_address(@list(), address)
+      == (has_address((old self).list(), address) or has_address(pieces, address))
+  }
+
+  for at, piece in pieces {
+    invariant @total_size == old @total_size + spans.total_size(pieces[..at])
+    invariant every address: Int {
+      has_address(@list(), address)
+        == (has_address((old self).list(), address) or has_address(pieces[..at], address))
+    }
+
+    @add(piece)
+  }
+}
+
+// Takes a buffer's pieces out of their holes.
+pub fn Holes.remove_all(edit self, pieces: [Span]) {
+  proved require are_in_order(pieces) and spans.are_inside(pieces, @list())
+  claim @total_size == old @total_size - spans.total_size(pieces)
+  claim every address: Int {
+    has_address(@list(), address)
+      == (has_address((old self).list(), address) and not has_address(pieces, address))
+  }
+
+  for at, piece in pieces {
+    invariant @total_size == old @total_size - spans.total_size(pieces[..at])
+    invariant every address: Int {
+      has_address(@list(), address)
+        == (has_address((old self).list(), address) and not has_address(pieces[..at], address))
+    }
+
+    @remove(piece)
+  }
+}
+
 // Whether all of `piece` is free.
 pub fn Holes.covers(self, piece: Span) -> Bool {
   claim if piece.start < piece.end { result == has_all(@list(), piece) }

@@ -2,11 +2,14 @@
 
 pub module
 
+part rings
+
 import ./devices
 import ./holes { Holes }
 import ./placement
 import ./spans { are_in_order, has_address, share_nothing, total_size }
 import ./staging
+import ./turns
 
 pub type Address = spans.Address
 pub type Length = spans.Length
@@ -25,6 +28,7 @@ pub unique type Region {
   pub readonly span: Span,
   holes: Holes,
   live: Map<Int, List<Span>>,  // The pieces of each buffer that hasn't been released, by its id.
+  ring_of: Map<Int, Ids>,  // For each of those that's in a ring, the ids of that ring's buffers.
   next_id: Int,
 }
   // The holes are just the free bytes, so none is lost.
@@ -40,6 +44,8 @@ pub unique type Region {
       if has_address(pieces, address) { @span.has(address) }
     }
   }
+
+  claim every id, _ in @ring_of { id < @next_id }
 
   // A released buffer never comes back, so it can't stand for the one that takes its place.
   claim every pub method {
@@ -108,8 +114,11 @@ pub type Reason = no_common_address | too_many_boundaries | no_room
 
 pub data Refusal { reason: Reason, fallback: Fallback }
 
-// The buffer was already released, or came from another region.
+// The buffer or the ring was already released, or came from another region.
 pub data NotAllocated {}
+
+// The buffer can only be released with the rest of its ring.
+pub data BelongsToRing {}
 
 // Some of the memory that a proposal needs is no longer free in this region.
 pub data OutOfDate {}
@@ -132,6 +141,10 @@ NotAllocated is Shown {
   fn text(self) -> Text { "the buffer isn't allocated in this region" }
 }
 
+BelongsToRing is Shown {
+  fn text(self) -> Text { "the buffer belongs to a ring, which is released as a whole" }
+}
+
 OutOfDate is Shown {
   fn text(self) -> Text { "the memory for the staging copy is no longer free" }
 }
@@ -143,7 +156,7 @@ pub fn Region.new(span: Span) -> Region {
 
   var holes = Holes()
   if span.size() > 0 { holes.add(span) }
-  Region { span, holes, live: Map(), next_id: 0 }
+  Region { span, holes, live: Map(), ring_of: Map(), next_id: 0 }
 }
 
 pub fn Region.free_bytes(self) -> Int { @holes.total_size }
@@ -171,7 +184,7 @@ pub fn Region.allocate(
     }
   }
 
-  claim if succeeds { @has_gained(old self, [result]) }
+  claim if succeeds { @has_gained(old self, [result]) and not @is_in_ring(result) }
 
   // If any one piece would do, the buffer is a single piece, and at the lowest such address.
   claim every piece: Span {
@@ -219,6 +232,7 @@ pub fn Region.accept(edit self, proposal: Staging) -> List<Buffer> fails OutOfDa
           or buffer.pieces.size < proposal.placements[at].size)
         and buffer.size == proposal.size
         and buffer.pieces.sum(piece => piece.size()) == proposal.size
+        and not @is_in_ring(buffer)
     }
   }
 
@@ -248,16 +262,7 @@ pub fn Region.accept(edit self, proposal: Staging) -> List<Buffer> fails OutOfDa
   if not is_free { fail OutOfDate {} }
 
   plan = staging.shortened(proposal, @holes)
-  var buffers = List<Buffer>()
-  for at, pieces in plan.placements {
-    invariant @has_gained(old self, buffers) and buffers.size == at
-
-    invariant every i in at..plan.placements.size { @are_free(plan.placements[i]) }
-
-    buffers.push(@carve(proposal.size, pieces))
-  }
-
-  buffers
+  @carve_all(proposal.size, plan.placements)
 }
 
 fn Region.reason(self, size: Length, limits: Limits) -> Reason {
@@ -276,6 +281,18 @@ fn Region.carve(edit self, size: Length, take pieces: List<Span>) -> Buffer {
   Buffer { region: @span, id, size, pieces }
 }
 
+fn Region.carve_all(edit self, size: Length, placements: [List<Span>]) -> List<Buffer> {
+  var buffers = List<Buffer>()
+  for at, pieces in placements {
+    invariant @has_gained(old self, buffers) and buffers.size == at
+    invariant every i in at..placements.size { @are_free(placements[i]) }
+
+    buffers.push(@carve(size, pieces))
+  }
+
+  buffers
+}
+
 fn out_of_ids() -> never { panic("a region has given out 2^63 buffers") }
 
 // Whether the buffer came from this region, and hasn't been released. A region is known by its
@@ -285,10 +302,17 @@ pub fn Region.has(self, buffer: Buffer) -> Bool {
 }
 
 // Frees a buffer's bytes. Releasing it again fails, even if another buffer has them by then.
-pub fn Region.release(edit self, buffer: Buffer) fails NotAllocated {
+pub fn Region.release(edit self, buffer: Buffer) fails NotAllocated | BelongsToRing {
   claim never panics except ["deep recursion"]
   claim terminates
-  claim fails == not (old self).has(buffer)
+  claim if not (old self).has(buffer) {
+    fails NotAllocated
+  } else if (old self).is_in_ring(buffer) {
+    fails BelongsToRing
+  } else {
+    succeeds
+  }
+
   claim if fails { identical(self, old self) } else { @has_retired(buffer) and not @has(buffer) }
 
   // Just its bytes become free, and every other buffer stays.
@@ -301,6 +325,13 @@ pub fn Region.release(edit self, buffer: Buffer) fails NotAllocated {
   }
 
   if not @has(buffer) { fail NotAllocated {} }
+  if @ring_of.has(buffer.id) { fail BelongsToRing {} }
+  @free(buffer)
+}
+
+fn Region.free(edit self, buffer: Buffer) {
+  proved require @has(buffer)
+
   _ = @live.swap_remove(buffer.id)
   @holes.add_all(buffer.pieces)
 }

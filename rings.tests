@@ -1,0 +1,135 @@
+import random
+import ./dmabuf {
+  BelongsToRing, Buffer, Device, NotAllocated, Region, Ring, RingRefusal, Span, Users,
+}
+import ./model { Memory }
+import ./spans { address_limit }
+
+const mib = 1 << 20
+
+fn span(start: Int, end: Int) -> Span { Span { start, end } }
+
+fn reaching(name: Str, start: Int, end: Int) -> Device {
+  Device { name, reach: [span(start, end)] }
+}
+
+fn aligned() -> Users { Users([Device { name: "aligned", alignment: 16 }]) }
+
+// The pieces of one of each frame's buffers.
+fn pieces_of(ring: Ring, buffer: Int = 0) -> List<List<Span>> {
+  ring.frames.map(buffers => buffers[buffer].pieces)
+}
+
+test "a ring is allocated and released as a whole" {
+  var region = Region(span(0, 100))
+  ring = region.allocate_ring(3, 20, aligned())
+  expect pieces_of(ring) == [[span(0, 20)], [span(32, 52)], [span(64, 84)]]
+  expect region.free_bytes() == 40
+
+  expect region.release(ring.frames[1][0]) fails BelongsToRing {}
+  expect region.has_ring(ring) and region.free_bytes() == 40
+  region.release_ring(ring)
+  expect region.free_bytes() == 100
+
+  again = region.allocate_ring(3, 20, aligned())
+  expect region.release_ring(ring) fails NotAllocated {}
+  expect region.release(ring.frames[1][0]) fails NotAllocated {}
+  expect region.has_ring(again) and region.free_bytes() == 40
+}
+
+test "a refused ring says how many frames could be shared" {
+  var region = Region(span(0, 100))
+  expect region.allocate_ring(4, 20, aligned()) fails RingRefusal {
+    reason: :no_room,
+    shared_count: 3,
+  }
+
+  paged = Users([Device { name: "paged", boundary: 16 }])
+  expect region.allocate_ring(2, 20, paged) fails RingRefusal {
+    reason: :too_many_boundaries,
+    shared_count: 0,
+  }
+
+  expect region.free_bytes() == 100
+}
+
+test "a ring's buffers may be lists" {
+  var region = Region(span(0, 40))
+  ring = region.allocate_ring(3, 12, Users([Device { name: "paged", boundary: 8, max_pieces: 2 }]))
+  expect pieces_of(ring)
+    == [[span(0, 8), span(8, 12)], [span(12, 16), span(16, 24)], [span(24, 32), span(32, 36)]]
+}
+
+test "the longest ring fills its region, and the largest doesn't overflow" {
+  users = Users([Device { name: "any" }])
+  var small = Region(span(0, 4 * mib)), large = Region(spans.everywhere)
+  expect small.allocate_ring(1024, 4096, users).frames.size == 1024 and small.free_bytes() == 0
+  expect large.allocate_ring(1024, 1 << 61, users) fails RingRefusal {
+    reason: :no_room,
+    shared_count: 2,
+  }
+
+  expect large.free_bytes() == address_limit
+}
+
+test "a ring from a region with another span can't be released" {
+  var ours = Region(span(0, 100)), theirs = Region(span(0, 128))
+  ring = ours.allocate_ring(3, 20, aligned())
+  expect ours.release_ring(theirs.allocate_ring(3, 20, aligned())) fails NotAllocated {}
+  expect ours.has_ring(ring) and ours.free_bytes() == 40
+}
+
+test "nothing from a region with the same span frees part of a ring" {
+  var ours = Region(span(0, 100)), with_ring = Region(span(0, 100)), other = Region(span(0, 100))
+  ring = ours.allocate_ring(3, 20, aligned())
+  expect ours.release_ring(with_ring.allocate_ring(2, 20, aligned())) fails NotAllocated {}
+  expect ours.release(other.allocate(20, aligned())) fails BelongsToRing {}
+  expect ours.has_ring(ring) and ours.free_bytes() == 40
+}
+
+// Makes single requests until one is refused or there are `count` buffers.
+fn singles(edit region: Region, count: Int, size: Int, users: Users) -> List<Buffer> {
+  var buffers = List<Buffer>()
+  for _ in 0..count {
+    buffers.push(region.allocate(size, users, 0) catch _ { break })
+  }
+
+  buffers
+}
+
+test "a ring has the buffers that single requests get in another region" (seed: u32) {
+  var rng = random.new(seed), memory = Memory(span(0, model.space))
+  var region = Region(span(0, model.space)), twin = Region(region.span)
+  var live = List<(Ring, List<Buffer>)>()
+  for _ in 0..60 {
+    if live.size > 0 and rng.below(3) == 0 {
+      (ring, buffers) = live.remove(rng.below(live.size))
+      region.release_ring(ring)
+      for buffer in buffers {
+        twin.release(buffer)
+        memory.free_pieces(buffer.pieces)
+      }
+    }
+
+    count = 1 + rng.below(5)
+    size = 1 + rng.below(8)
+    users = Users(model.random_devices(edit rng, rng.below(3)))
+    buffers = singles(edit twin, count, size, users)
+    ring = region.allocate_ring(count, size, users) catch refusal {
+      expect refusal.shared_count == buffers.size and buffers.size < count
+      expect twin.allocate(size, users, 0) fails dmabuf.Refusal { reason, .. }
+        and reason == refusal.reason
+      for buffer in buffers { twin.release(buffer) }
+      expect region.free_bytes() == memory.free_bytes()
+      continue
+    }
+
+    expect pieces_of(ring) == buffers.map(buffer => buffer.pieces) and buffers.size == count
+    for buffer in buffers {
+      expect memory.take_pieces(buffer.pieces, size, users.devices)
+    }
+
+    live.push((ring, buffers))
+    expect region.free_bytes() == memory.free_bytes()
+  }
+}

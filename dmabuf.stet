@@ -19,8 +19,10 @@ pub type Limits = devices.Limits
 pub type PieceCount = devices.PieceCount
 pub type PowerOfTwo = devices.PowerOfTwo
 pub type Users = devices.Users
-pub type Fallback = staging.Fallback
+pub type Fallback = staging.Fallback<Staging>
 pub type Staging = staging.Staging
+
+const default_staging_steps = 10_000
 
 // A region's record of which bytes are in use. It's kept apart from those bytes, so no device can
 // damage it. It's unique, since a copy would hand out the same bytes again.
@@ -168,7 +170,7 @@ pub fn Region.allocate(
   edit self,
   size: Length,
   users: Users,
-  max_staging_steps: Size = 10_000,
+  max_staging_steps: Size = default_staging_steps,
 ) -> Buffer fails Refusal {
   claim never panics except [out_of_ids, "deep recursion"]
   claim terminates

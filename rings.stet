@@ -2,7 +2,9 @@
 
 part of dmabuf
 
-pub type FrameCount = Int where 1 <= it <= 1024
+pub type FrameCount = staging.FrameCount
+pub type RingStaging = staging.RingStaging
+pub type RingFallback = staging.Fallback<RingStaging>
 
 // A ring's buffers have the ids from `first` up to `end`, which isn't included.
 data Ids { first: Int, end: Int }
@@ -19,11 +21,12 @@ pub data RingRefusal {
   reason: Reason,
   // How many single requests in a row would have got a buffer. A ring that long can be shared.
   shared_count: Int,
+  fallback: RingFallback,
 }
 
 RingRefusal is Shown {
   fn text(self) -> Text {
-    "{@reason}; {@shared_count.with_noun("frame", "frames")} could be shared"
+    "{@reason}; {@shared_count.with_noun("frame", "frames")} could be shared; {@fallback}"
   }
 }
 
@@ -32,13 +35,20 @@ pub spec fn Region.is_in_ring(self, buffer: Buffer) -> Bool {
 }
 
 // Allocates the buffers that `count` calls of `allocate` would, if they'd all succeed. Otherwise it
-// fails, and nothing has changed.
-pub fn Region.allocate_ring(edit self, count: FrameCount, size: Length, users: Users) -> Ring
-    fails RingRefusal {
+// fails, nothing has changed, and the refusal may propose a staged ring. Only the search for that
+// spends `max_staging_steps`.
+pub fn Region.allocate_ring(
+  edit self,
+  count: FrameCount,
+  size: Length,
+  users: Users,
+  max_staging_steps: Size = default_staging_steps,
+) -> Ring fails RingRefusal {
   placed = turns.place(edit @holes, size, [users.limits], List.filled(count, 0))
   if placed.size == count { return @carve_ring(size, placed.map(pieces => [pieces])) }
 
-  fail RingRefusal { reason: @reason(size, users.limits), shared_count: placed.size }
+  fallback = staging.propose_ring(@holes, count, size, users.devices, max_staging_steps)
+  fail RingRefusal { reason: @reason(size, users.limits), shared_count: placed.size, fallback }
 }
 
 fn Region.carve_ring(edit self, size: Length, placements: [List<List<Span>>]) -> Ring {

@@ -1,6 +1,6 @@
 import random
 import ./dmabuf {
-  BelongsToRing, Buffer, Device, NotAllocated, Region, Ring, RingRefusal, Span, Users,
+  BelongsToRing, Buffer, Device, NotAllocated, Region, Ring, RingRefusal, RingStaging, Span, Users,
 }
 import ./model { Memory }
 import ./spans { address_limit }
@@ -42,12 +42,14 @@ test "a refused ring says how many frames could be shared" {
   expect region.allocate_ring(4, 20, aligned()) fails RingRefusal {
     reason: :no_room,
     shared_count: 3,
+    fallback: :none_found,
   }
 
   paged = Users([Device { name: "paged", boundary: 16 }])
   expect region.allocate_ring(2, 20, paged) fails RingRefusal {
     reason: :too_many_boundaries,
     shared_count: 0,
+    fallback: :none_found,
   }
 
   expect region.free_bytes() == 100
@@ -67,6 +69,7 @@ test "the longest ring fills its region, and the largest doesn't overflow" {
   expect large.allocate_ring(1024, 1 << 61, users) fails RingRefusal {
     reason: :no_room,
     shared_count: 2,
+    fallback: :none_found,
   }
 
   expect large.free_bytes() == address_limit
@@ -132,4 +135,59 @@ test "a ring has the buffers that single requests get in another region" (seed: 
     live.push((ring, buffers))
     expect region.free_bytes() == memory.free_bytes()
   }
+}
+
+fn refusal_of(
+  edit region: Region,
+  count: Int,
+  size: Int,
+  devices: [Device],
+  steps: Size = 10_000,
+) -> RingRefusal {
+  _ = region.allocate_ring(count, size, Users(devices), steps) catch refusal { return refusal }
+  panic("the devices could share a ring")
+}
+
+fn proposal_for(edit region: Region, count: Int, size: Int, devices: [Device]) -> RingStaging {
+  :staging(proposal) =
+    refusal_of(edit region, count, size, devices).fallback else panic("no proposal")
+  proposal
+}
+
+// The pieces that one of each frame's buffers would have.
+fn proposed_for(proposal: RingStaging, buffer: Int) -> List<List<Span>> {
+  proposal.frames.map(frame => frame.placements[buffer])
+}
+
+test "a staged ring has lists for the group that needs them" {
+  var region = Region(span(0, 64))
+  camera = Device { ..reaching("camera", 0, 32), boundary: 8, max_pieces: 2 }
+  pipeline = [camera, reaching("display", 32, 64)]
+  expect "{refusal_of(edit region, 2, 12, pipeline)}"
+    == "the region has no address that every device can reach; 0 frames could be shared; "
+      + "a staging copy from camera to display would copy 12 bytes per frame, "
+      + "and the ring would occupy 48 bytes"
+
+  proposal = proposal_for(edit region, 2, 12, pipeline)
+  expect proposal.bytes_copied_per_frame() == 12 and proposal.bytes_occupied() == 48
+  expect proposed_for(proposal, 0) == [[span(0, 8), span(8, 12)], [span(12, 16), span(16, 24)]]
+  expect proposed_for(proposal, 1) == [[span(32, 44)], [span(44, 56)]]
+  expect region.free_bytes() == 64
+}
+
+test "the later group goes first if that's the only way to fit" {
+  var region = Region(span(0, 48))
+  camera = Device { ..reaching("camera", 0, 48), boundary: 8, max_pieces: 2 }
+  proposal = proposal_for(edit region, 2, 12, [camera, reaching("display", 0, 24)])
+  expect proposed_for(proposal, 1) == [[span(0, 12)], [span(12, 24)]]
+}
+
+test "the longest ring gets a simple plan, at a step for each buffer" {
+  var region = Region(span(0, 8 * mib))
+  pipeline = [reaching("camera", 0, 4 * mib), reaching("display", 4 * mib, 8 * mib)]
+  expect proposal_for(edit region, 1024, 4096, pipeline).bytes_occupied() == 8 * mib
+
+  // Three more steps try each device alone, and the two together.
+  expect refusal_of(edit region, 1024, 4096, pipeline, 2051).fallback is :staging(_)
+  expect refusal_of(edit region, 1024, 4096, pipeline, 2050).fallback == :out_of_steps
 }

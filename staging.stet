@@ -3,7 +3,7 @@
 // It tries ways to divide the devices into groups that each share a buffer, and keeps the one with
 // the fewest copies, then the fewest buffers, and then the fewest that aren't a single piece.
 
-part proofs/staging
+part ring_staging, proofs/staging
 
 import ./devices { Device, Limits, PieceCount, Users }
 import ./holes { Holes }
@@ -11,6 +11,7 @@ import ./placement
 import ./spans {
   Length, Span, are_in_order, are_inside, everywhere, has_address, is_set, share_nothing,
 }
+import ./turns
 
 // A proposal, which holds no memory until it's accepted.
 pub type Staging {
@@ -184,9 +185,9 @@ fn Staging.users_of(self, buffer: Int) -> Users {
 }
 
 // What can be done in place of sharing a buffer.
-pub type Fallback = staging(Staging) | none_found | out_of_steps
+pub type Fallback<Plan> = staging(Plan) | none_found | out_of_steps
 
-Fallback is Shown {
+Fallback<Plan: Shown> is Shown {
   fn text(self) -> Text {
     match self {
       :staging(staging) => "{staging}"
@@ -196,33 +197,55 @@ Fallback is Shown {
   }
 }
 
-// A step is one attempt to place one buffer. The ways to group devices grow exponentially, so when
-// the steps run out, this settles for the best plan so far.
-pub fn propose(holes: Holes, size: Length, devices: [Device], max_steps: Size) -> Fallback {
+pub fn propose(
+  holes: Holes,
+  size: Length,
+  devices: [Device],
+  max_steps: Size,
+) -> Fallback<Staging> {
   claim if result is :staging(staging) {
     answers(staging, holes, size, devices) and is_shortest(staging, holes)
   }
 
-  if devices.size < 2 or size > holes.total_size / 2 { return :none_found }
+  match best_plan(holes, 1, size, devices, max_steps) {
+    :staging(plan) => :staging(shortened(plan.frames[0], holes))
+    :none_found => :none_found
+    :out_of_steps => :out_of_steps
+  }
+}
 
-  var planner = Planner { holes, size, devices, steps_left: max_steps }
+// Searches for a plan for `count` frames. A step is one attempt to place one buffer. The ways to
+// group devices grow exponentially, so when the steps run out, this settles for the best plan so
+// far.
+fn best_plan(
+  holes: Holes,
+  count: FrameCount,
+  size: Length,
+  devices: [Device],
+  max_steps: Size,
+) -> Fallback<RingStaging> {
+  if devices.size < 2 or size > holes.total_size / 2 / count { return :none_found }
+
+  var planner = Planner { holes, count, size, devices, steps_left: max_steps }
   planner.search() catch _ {
     if planner.best is none { return :out_of_steps }
   }
 
-  if planner.best is some(staging) { :staging(shortened(staging, holes)) } else { :none_found }
+  if planner.best is some(plan) { :staging(plan) } else { :none_found }
 }
 
 type OutOfSteps {}
 
 type Planner {
   holes: read Holes,
+  count: FrameCount,
   size: Length,
   devices: [Device],
   steps_left: Size,
   groups: List<Limits> = [],         // The combined limits of each buffer's devices so far.
   buffer_of_device: List<Int> = [],  // This covers the devices that are in a group so far.
-  best: Staging? = none,
+  best: RingStaging? = none,
+  spare: Holes? = none,       // A copy of the holes, which a ring's search can change and put back.
   is_thorough: Bool = false,  // Whether it's in the second pass of `search`.
 }
   claim every limits in @groups { is_set(limits.reach) }
@@ -230,14 +253,18 @@ type Planner {
     0 <= buffer < @groups.size and @groups[buffer].are_within(@devices[at])
   }
 
-  claim if @best is some(staging) { answers(staging, @holes, @size, @devices) }
+  claim if @best is some(plan) { answers_ring(plan, @holes, @count, @size, @devices) }
 
 fn Planner.place(edit self, limits: Limits) -> List<Span>? {
   proved require is_set(limits.reach)
 
-  if @steps_left == 0 { fail OutOfSteps {} }
-  @steps_left -= 1
+  @spend(1)
   placement.place(@holes, @size, limits)
+}
+
+fn Planner.spend(edit self, steps: Size) {
+  if steps > @steps_left { fail OutOfSteps {} }
+  @steps_left -= steps
 }
 
 fn Planner.search(edit self) {
@@ -265,7 +292,7 @@ fn Planner.assign(edit self, remaining: [Limits], copies: Int) {
   proved require @has_left(remaining) and 0 <= copies <= @buffer_of_device.size
   claim @has_same_request(old self) and if succeeds { @has_same_groups(old self) }
 
-  if not @could_improve(copies) or @groups.size > @holes.total_size / @size { return }
+  if not @could_improve(copies) or @groups.size > @holes.total_size / @size / @count { return }
   limits = remaining.first() else return @try_grouping(copies)
 
   // The previous device's buffer comes first, as it needs no copy, and a new buffer comes last.
@@ -303,9 +330,13 @@ fn Planner.join(edit self, buffer: Int, remaining: [Limits], copies: Int) {
 // Whether a plan with these groups could beat the best. Only the second pass breaks a tie, by how
 // many buffers are scattered.
 fn Planner.could_improve(self, copies: Int, scattered: Int = 0) -> Bool {
-  best = @best else return true
-  to_beat = if @is_thorough { count_scattered(best.placements) } else { 0 }
-  (copies, @groups.size, scattered) < (best.copies_per_frame(), best.placements.size, to_beat)
+  frames = (@best else return true).frames
+  rank = (copies, @groups.size)
+  best_rank = (frames[0].copies_per_frame(), frames[0].placements.size)
+  rank < best_rank
+    or (rank == best_rank
+      and @is_thorough
+      and scattered < frames.sum(frame => count_scattered(frame.placements)))
 }
 
 fn count_scattered(placements: [List<Span>]) -> Int { placements.count(pieces => pieces.size > 1) }
@@ -313,6 +344,8 @@ fn count_scattered(placements: [List<Span>]) -> Int { placements.count(pieces =>
 // Each group's buffer is known to fit alone. This keeps the plan if they also fit together.
 fn Planner.try_grouping(edit self, copies: Int) {
   proved require @has_left([])
+
+  if @count > 1 { return @try_ring(copies) }
 
   var placements = List.filled(@groups.size, List<Span>())
   @place_rest(edit placements, [everywhere], copies)
@@ -343,12 +376,7 @@ fn Planner.place_rest(
   }
 
   if placements.all(pieces => not pieces.is_empty()) and @could_improve(copies, scattered) {
-    @best = Staging {
-      size: @size,
-      devices: @devices,
-      placements,
-      buffer_of_device: @buffer_of_device,
-    }
+    @best = RingStaging { frames: [@staging_of(placements)] }
   }
 
   for buffer in 0..placements.size {
@@ -365,6 +393,10 @@ fn Planner.place_rest(
       placements[buffer].clear()
     }
   }
+}
+
+fn Planner.staging_of(self, take placements: List<List<Span>>) -> Staging {
+  Staging { size: @size, devices: @devices, placements, buffer_of_device: @buffer_of_device }
 }
 
 fn Planner.limits_within(self, buffer: Int, addresses: [Span]) -> Limits {

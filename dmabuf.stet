@@ -260,11 +260,14 @@ pub fn Region.accept(edit self, proposal: Staging) -> List<Buffer> fails OutOfDa
     }
   }
 
-  is_free = proposal.placements.all(pieces => pieces.all(piece => @holes.covers(piece)))
-  if not is_free { fail OutOfDate {} }
+  if not @has_room_for(proposal) { fail OutOfDate {} }
 
   plan = staging.shortened(proposal, @holes)
   @carve_all(proposal.size, plan.placements)
+}
+
+fn Region.has_room_for(self, proposal: Staging) -> Bool {
+  proposal.placements.all(pieces => pieces.all(piece => @holes.covers(piece)))
 }
 
 fn Region.reason(self, size: Length, limits: Limits) -> Reason {

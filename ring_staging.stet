@@ -50,13 +50,49 @@ RingStaging is Shown {
 }
 
 pub fn propose_ring(
-  holes: Holes,
+  edit holes: Holes,
   count: FrameCount,
   size: Length,
   devices: [Device],
   max_steps: Size,
 ) -> Fallback<RingStaging> {
-  best_plan(holes, count, size, devices, max_steps)
+  fallback = best_plan(holes, count, size, devices, max_steps)
+  if fallback is :staging(plan) { :staging(shortened_ring(plan, edit holes)) } else { fallback }
+}
+
+// Gives each buffer as few pieces as the others leave room for. While it works on one frame, the
+// rest are out of the holes, and they're all put back at the end.
+pub fn shortened_ring(proposal: RingStaging, edit holes: Holes) -> RingStaging {
+  var frames = copy proposal.frames
+  for frame in frames { frame.remove_from(edit holes) }
+
+  // The bytes that one frame leaves may help an earlier one.
+  while shorten_each(edit frames, edit holes) {}
+
+  for frame in frames { frame.add_to(edit holes) }
+  RingStaging { frames }
+}
+
+// Returns whether any buffer moved.
+fn shorten_each(edit frames: List<Staging>, edit holes: Holes) -> Bool {
+  var has_moved = false
+  for at in 0..frames.size {
+    frames[at].add_to(edit holes)
+    shorter = shortened(frames[at], holes)
+    shorter.remove_from(edit holes)
+    if shorter.placements != frames[at].placements { has_moved = true }
+    frames[at] = shorter
+  }
+
+  has_moved
+}
+
+fn Staging.remove_from(self, edit holes: Holes) {
+  for pieces in @placements { holes.remove_all(pieces) }
+}
+
+fn Staging.add_to(self, edit holes: Holes) {
+  for pieces in @placements { holes.add_all(pieces) }
 }
 
 // Keeps a plan for the current groups, if it can fit all of their buffers.
@@ -65,6 +101,9 @@ fn Planner.try_ring(edit self, copies: Int) {
 
   var order = List<Int>()
   _ = @try_group_orders(edit order, copies)
+  if @is_thorough and @could_improve(copies) and @single_piece_turns() is some(wanted) {
+    _ = @try_turns(wanted, copies)
+  }
 }
 
 // Tries asking for all of one group's buffers and then all of the next's, in each order that begins
@@ -86,6 +125,52 @@ fn Planner.try_group_orders(edit self, edit order: List<Int>, copies: Int) -> In
   }
 
   order.size
+}
+
+// Some single pieces, from low to high: the group that each is for, and where the last one ends.
+type Packing { turns: List<Int>, end: Address }
+
+// Finds an order of turns in which every buffer gets a single piece, if there's any such plan.
+//
+// It packs pieces upward, one more in each round. Of the packings that give each group the same
+// number, the one that ends lowest leaves the most room, so only that one is kept. That's about
+// 2,000 steps for three groups and eight frames. In `try_turns` a piece may slip into a gap below
+// its place here, which only leaves more room for the rest.
+fn Planner.single_piece_turns(edit self) -> List<Int>? {
+  // The key is how many buffers each group still needs.
+  var packings = Map<List<Int>, Packing>()
+  packings[List.filled(@groups.size, Int(@count))] = Packing { turns: [], end: 0 }
+  for _ in 0..@groups.size * @count {
+    var longer = Map<List<Int>, Packing>()
+    for needs, packing in packings {
+      for (group, end) in @next_ends(needs, packing.end) {
+        var left = copy needs
+        left[group] -= 1
+        if longer.get(left) is some(rival) and rival.end <= end { continue }
+        longer[left] = Packing { turns: packing.turns + [group], end }
+      }
+    }
+
+    if longer.is_empty() { return none }
+    packings = longer
+  }
+
+  (try packings.values().first()).turns
+}
+
+// Returns each group that needs a buffer, with the end of its lowest single piece from `start` on.
+// If one of them has no room there, this is a dead end, and it returns nothing.
+fn Planner.next_ends(edit self, needs: [Int], start: Address) -> List<(Int, Address)> {
+  var ends = List<(Int, Address)>()
+  for group, need in needs {
+    if need == 0 { continue }
+
+    limits = @limits_within(group, [Span { start, end: spans.address_limit }])
+    pieces = @place(Limits { ..limits, max_pieces: 1 }) else return []
+    ends.push((group, pieces[0].end))
+  }
+
+  ends
 }
 
 // Places a buffer for each turn's group, as single requests would, and keeps the plan if it's whole

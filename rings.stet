@@ -47,8 +47,17 @@ pub fn Region.allocate_ring(
   placed = turns.place(edit @holes, size, [users.limits], List.filled(count, 0))
   if placed.size == count { return @carve_ring(size, placed.map(pieces => [pieces])) }
 
-  fallback = staging.propose_ring(@holes, count, size, users.devices, max_staging_steps)
+  fallback = staging.propose_ring(edit @holes, count, size, users.devices, max_staging_steps)
   fail RingRefusal { reason: @reason(size, users.limits), shared_count: placed.size, fallback }
+}
+
+// Allocates all of a proposal's buffers, or none of them. A buffer has the pieces that were
+// proposed, unless a release has made room for fewer.
+pub fn Region.accept_ring(edit self, proposal: RingStaging) -> Ring fails OutOfDate {
+  if not proposal.frames.all(frame => @has_room_for(frame)) { fail OutOfDate {} }
+
+  plan = staging.shortened_ring(proposal, edit @holes)
+  @carve_ring(plan.frames[0].size, plan.frames.map(frame => frame.placements))
 }
 
 fn Region.carve_ring(edit self, size: Length, placements: [List<List<Span>>]) -> Ring {

@@ -1,6 +1,7 @@
 import random
 import ./dmabuf {
-  BelongsToRing, Buffer, Device, NotAllocated, Region, Ring, RingRefusal, RingStaging, Span, Users,
+  BelongsToRing, Buffer, Device, NotAllocated, OutOfDate, Region, Ring, RingRefusal, RingStaging,
+  Span, Users,
 }
 import ./model { Memory }
 import ./spans { address_limit }
@@ -190,4 +191,84 @@ test "the longest ring gets a simple plan, at a step for each buffer" {
   // Three more steps try each device alone, and the two together.
   expect refusal_of(edit region, 1024, 4096, pipeline, 2051).fallback is :staging(_)
   expect refusal_of(edit region, 1024, 4096, pipeline, 2050).fallback == :out_of_steps
+}
+
+test "a ring's proposal is out of date if any one byte of it has been taken" {
+  var region = Region(span(0, 12))
+  proposal = proposal_for(edit region, 3, 2, [reaching("camera", 0, 6), reaching("display", 6, 12)])
+  taken = each(0..12)
+  intruder = region.allocate(1, Users([reaching("audio", taken, taken + 1)]))
+  expect region.accept_ring(proposal) fails OutOfDate {}
+  expect region.free_bytes() == 11
+
+  region.release(intruder)
+  ring = region.accept_ring(proposal)
+  expect [0, 1].all(buffer => pieces_of(ring, buffer) == proposed_for(proposal, buffer))
+  expect region.accept_ring(proposal) fails OutOfDate {}
+  expect region.release(ring.frames[2][1]) fails BelongsToRing {}
+  expect region.free_bytes() == 0
+
+  region.release_ring(ring)
+  expect region.free_bytes() == 12
+}
+
+test "a frame that's shortened leaves room to shorten an earlier one" {
+  var region = Region(span(0, 70))
+  blocker = region.allocate(1, Users([reaching("audio", 36, 37)]))
+  low = [span(0, 4), span(16, 26), span(42, 47), span(48, 53)]
+  high = [span(22, 26), span(30, 40), span(60, 70)]
+  proposal = proposal_for(edit region, 2, 10, [
+    Device { name: "camera", reach: low, max_pieces: 2 },
+    Device { name: "display", reach: high, max_pieces: 2 },
+  ])
+
+  expect proposal.frames[0].placements[0] == [span(0, 4), span(16, 22)]
+  expect proposal.frames[1].placements[1] == [span(22, 26), span(30, 36)]
+
+  region.release(blocker)
+  ring = region.accept_ring(proposal)
+  expect pieces_of(ring, 0) == [[span(16, 26)], [span(42, 47), span(48, 53)]]
+  expect pieces_of(ring, 1) == [[span(60, 70)], [span(30, 40)]]
+}
+
+test "two groups divide the memory that both can reach" {
+  var region = Region(span(0, 48))
+  display = Device { name: "display", reach: [span(0, 16), span(32, 48)] }
+  refusal = refusal_of(edit region, 3, 8, [reaching("camera", 0, 32), display])
+  expect refusal.reason == :no_room and refusal.shared_count == 2
+  :staging(proposal) = refusal.fallback else panic("no proposal")
+  expect proposal.bytes_copied_per_frame() == 8 and proposal.bytes_occupied() == 48
+  expect proposed_for(proposal, 0) == [[span(0, 8)], [span(16, 24)], [span(24, 32)]]
+  expect proposed_for(proposal, 1) == [[span(8, 16)], [span(32, 40)], [span(40, 48)]]
+
+  intruder = region.allocate(1, Users([]))
+  expect region.accept_ring(proposal) fails OutOfDate {}
+  expect region.free_bytes() == 47
+  region.release(intruder)
+  expect region.has_ring(region.accept_ring(proposal)) and region.free_bytes() == 0
+}
+
+fn headset() -> List<Device> {
+  display = Device { name: "display", reach: [span(0, 32 * mib), span(80 * mib, 128 * mib)] }
+  [reaching("camera", 0, 80 * mib), Device { name: "warp" }, display]
+}
+
+test "a headset's eight frames are staged, and only that spends steps" {
+  var region = Region(span(0, 128 * mib))
+  expect refusal_of(edit region, 8, 8 * mib, headset()).shared_count == 4
+  proposal = proposal_for(edit region, 8, 8 * mib, headset())
+  expect proposal.bytes_copied_per_frame() == 8 * mib and proposal.bytes_occupied() == 128 * mib
+
+  expect refusal_of(edit region, 8, 8 * mib, headset(), 0)
+    == RingRefusal { reason: :no_room, shared_count: 4, fallback: :out_of_steps }
+  ring = region.allocate_ring(4, 8 * mib, Users(headset()), 0)
+  expect ring.frames.map(buffers => buffers.size) == [1, 1, 1, 1]
+}
+
+test "the default steps are enough when three groups of eight all compete" {
+  // Each device has six slots of its own, above six that all three need a third of.
+  var region = Region(span(0, 24))
+  devices = [6, 12, 18].map(own => Device { name: "", reach: [span(0, 6), span(own, own + 6)] })
+  proposal = proposal_for(edit region, 8, 1, devices)
+  expect proposal.bytes_copied_per_frame() == 2 and proposal.bytes_occupied() == 24
 }

@@ -9,7 +9,7 @@ import ./devices { Device, Limits, PieceCount, Users }
 import ./holes { Holes }
 import ./placement
 import ./spans {
-  Length, Span, are_in_order, are_inside, everywhere, has_address, is_set, share_nothing,
+  Address, Length, Span, are_in_order, are_inside, everywhere, has_address, is_set, share_nothing,
 }
 import ./turns
 
@@ -277,9 +277,10 @@ fn Planner.search(edit self) {
 
   @assign(own_limits, 0)
 
-  // Buffers that can be lists have more ways to fit together. Trying those takes many steps, so it
-  // waits for a second pass, where it can't keep a simple plan from being found.
-  if own_limits.any(limits => limits.max_pieces > 1) {
+  // A ring's buffers, and those that can be lists, have more ways to fit together. Trying those
+  // takes many steps, so it waits for a second pass, where it can't keep a simple plan from being
+  // found.
+  if @count > 1 or own_limits.any(limits => limits.max_pieces > 1) {
     @is_thorough = true
     @assign(own_limits, 0)
   }
@@ -456,7 +457,7 @@ fn Planner.pack_low(
   claim if succeeds { placement.is_placement(result, @holes, @size, limits) }
 
   highest = spans.intersection(pieces, contested).last() else return pieces
-  var low: spans.Address = 0, high = highest.end
+  var low: Address = 0, high = highest.end
   while low < high {
     invariant placement.is_placement(pieces, @holes, @size, limits)
 

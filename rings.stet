@@ -3,6 +3,7 @@
 part of dmabuf
 
 pub type FrameCount = staging.FrameCount
+pub type FrameNumber = Int where it >= 0
 pub type RingStaging = staging.RingStaging
 pub type RingFallback = staging.Fallback<RingStaging>
 
@@ -11,11 +12,23 @@ data Ids { first: Int, end: Int }
 
 pub type Ring {
   ids: Ids,
-  // Each frame's buffers.
+  // Each frame's buffers. A shared ring has one for each frame, and a staged ring has several.
   pub readonly frames: List<List<Buffer>>,
+  // The index of each device's buffer among a frame's.
+  pub readonly buffer_of_device: List<Int>,
 }
 
 Ring is Equal
+
+// A frame's buffers. Frame numbers wrap round the ring.
+pub fn Ring.buffers(self, frame: FrameNumber) -> [Buffer] { @frames[frame % @frames.size] }
+
+// A frame's buffer for the device at `position` in the list that the ring was asked for with.
+pub fn Ring.buffer(self, frame: FrameNumber, position: Int) -> read Buffer {
+  require 0 <= position < @buffer_of_device.size
+
+  @buffers(frame)[@buffer_of_device[position]]
+}
 
 pub data RingRefusal {
   reason: Reason,
@@ -45,7 +58,9 @@ pub fn Region.allocate_ring(
   max_staging_steps: Size = default_staging_steps,
 ) -> Ring fails RingRefusal {
   placed = turns.place(edit @holes, size, [users.limits], List.filled(count, 0))
-  if placed.size == count { return @carve_ring(size, placed.map(pieces => [pieces])) }
+  if placed.size == count {
+    return @carve_ring(size, placed.map(pieces => [pieces]), List.filled(users.devices.size, 0))
+  }
 
   fallback = staging.propose_ring(edit @holes, count, size, users.devices, max_staging_steps)
   fail RingRefusal { reason: @reason(size, users.limits), shared_count: placed.size, fallback }
@@ -57,17 +72,23 @@ pub fn Region.accept_ring(edit self, proposal: RingStaging) -> Ring fails OutOfD
   if not proposal.frames.all(frame => @has_room_for(frame)) { fail OutOfDate {} }
 
   plan = staging.shortened_ring(proposal, edit @holes)
-  @carve_ring(plan.frames[0].size, plan.frames.map(frame => frame.placements))
+  first = plan.frames[0]
+  @carve_ring(first.size, plan.frames.map(frame => frame.placements), first.buffer_of_device)
 }
 
-fn Region.carve_ring(edit self, size: Length, placements: [List<List<Span>>]) -> Ring {
+fn Region.carve_ring(
+  edit self,
+  size: Length,
+  placements: [List<List<Span>>],
+  take buffer_of_device: List<Int>,
+) -> Ring {
   first = @next_id
   var frames = List<List<Buffer>>()
   for frame in placements { frames.push(@carve_all(size, frame)) }
 
   ids = Ids { first, end: @next_id }
   for id in ids.first..ids.end { @ring_of[id] = ids }
-  Ring { ids, frames }
+  Ring { ids, frames, buffer_of_device }
 }
 
 // Whether the ring came from this region, and hasn't been released. Like `has`, this can mistake
@@ -87,4 +108,25 @@ pub fn Region.release_ring(edit self, ring: Ring) fails NotAllocated {
       @free(buffer)
     }
   }
+}
+
+// Hands a frame from the device at `position` to the next one, which copies it if their buffers
+// differ. Returns how many bytes it copied.
+pub fn Region.hand_over(
+  self,
+  edit memory: [u8],
+  ring: Ring,
+  frame: FrameNumber,
+  position: Int,
+) -> Int fails NotAllocated {
+  require memory.size == @span.size(), 0 <= position < ring.buffer_of_device.size - 1
+
+  // A ring is whole or gone, so these buffers stand for the rest.
+  source = ring.buffer(frame, position)
+  target = ring.buffer(frame, position + 1)
+  if not @has(source) { fail NotAllocated {} }
+  if source.id == target.id { return 0 }
+
+  @copy_frame(edit memory, source, target)
+  source.size
 }

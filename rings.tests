@@ -1,4 +1,6 @@
 import random
+import sim
+import tasks
 import ./dmabuf {
   BelongsToRing, Buffer, Device, NotAllocated, OutOfDate, Region, Ring, RingRefusal, RingStaging,
   Span, Users,
@@ -27,7 +29,8 @@ test "a ring is allocated and released as a whole" {
   expect pieces_of(ring) == [[span(0, 20)], [span(32, 52)], [span(64, 84)]]
   expect region.free_bytes() == 40
 
-  expect region.release(ring.frames[1][0]) fails BelongsToRing {}
+  expect ring.buffer(4, 0).pieces == [span(32, 52)] and ring.buffers(4) == ring.frames[1]
+  expect region.release(ring.buffer(4, 0)) fails BelongsToRing {}
   expect region.has_ring(ring) and region.free_bytes() == 40
   region.release_ring(ring)
   expect region.free_bytes() == 100
@@ -263,6 +266,13 @@ test "a headset's eight frames are staged, and only that spends steps" {
     == RingRefusal { reason: :no_room, shared_count: 4, fallback: :out_of_steps }
   ring = region.allocate_ring(4, 8 * mib, Users(headset()), 0)
   expect ring.frames.map(buffers => buffers.size) == [1, 1, 1, 1]
+
+  var memory = List.filled(128 * mib, u8(0))
+  for frame in 0..5 {
+    for position in 0..2 {
+      expect region.hand_over(edit memory, ring, frame, position) == 0
+    }
+  }
 }
 
 test "the default steps are enough when three groups of eight all compete" {
@@ -271,4 +281,74 @@ test "the default steps are enough when three groups of eight all compete" {
   devices = [6, 12, 18].map(own => Device { name: "", reach: [span(0, 6), span(own, own + 6)] })
   proposal = proposal_for(edit region, 8, 1, devices)
   expect proposal.bytes_copied_per_frame() == 2 and proposal.bytes_occupied() == 24
+}
+
+test "a frame is handed to an odd device in the middle, and back" {
+  var region = Region(span(0, 64)), memory = List.filled_by(64, at => u8(at))
+  pipeline = [reaching("camera", 0, 32), reaching("warp", 32, 64), reaching("display", 0, 32)]
+  proposal = proposal_for(edit region, 2, 16, pipeline)
+  expect proposal.bytes_copied_per_frame() == 32 and proposal.bytes_occupied() == 64
+  ring = region.accept_ring(proposal)
+  earlier = ring.buffers(4).map(buffer => region.read_frame(memory, buffer))
+
+  picture = List.filled_by(16, at => u8(100 + at))
+  region.write_frame(edit memory, ring.buffer(5, 0), picture)
+  expect region.hand_over(edit memory, ring, 5, 0) == 16
+  expect region.read_frame(memory, ring.buffer(5, 1)) == picture
+
+  warped = List.filled_by(16, at => u8(200 + at))
+  region.write_frame(edit memory, ring.buffer(5, 1), warped)
+  expect region.hand_over(edit memory, ring, 5, 1) == 16
+  expect region.read_frame(memory, ring.buffer(5, 2)) == warped
+  expect ring.buffers(4).map(buffer => region.read_frame(memory, buffer)) == earlier
+
+  region.release_ring(ring)
+  before = copy memory
+  expect region.hand_over(edit memory, ring, 4, 0) fails NotAllocated {}
+  expect memory == before
+}
+
+test "a handover that would copy nothing still fails in a released or foreign ring" {
+  var ours = Region(span(0, 8)), theirs = Region(span(0, 16)), memory = List.filled(8, u8(0))
+  users = Users([Device { name: "camera" }, Device { name: "display" }])
+  released = ours.allocate_ring(2, 4, users)
+  ours.release_ring(released)
+  ring = ours.allocate_ring(2, 4, users)
+  expect ours.hand_over(edit memory, ring, Int.max_value(), 0) == 0
+  expect ours.hand_over(edit memory, released, 0, 0) fails NotAllocated {}
+  expect ours.hand_over(edit memory, theirs.allocate_ring(2, 4, users), 0, 0) fails NotAllocated {}
+}
+
+type Use = look_up | hand_over
+
+// Whether using a ring for two devices in this way panics.
+fn is_mistake(use: Use, count: Int, frame: Int, position: Int) -> Bool {
+  sim.allow_panics(1)
+  tasks.isolated(() => {
+    var region = Region(span(0, 2000)), memory = List.filled(2000, u8(0))
+    users = Users([Device { name: "camera" }, Device { name: "display" }])
+    ring = region.allocate_ring(count, 1, users)
+    match use {
+      :look_up => _ = ring.buffer(frame, position)
+      :hand_over => _ = region.hand_over(edit memory, ring, frame, position)
+    }
+  }) catch tasks.StopReport(_) {
+    return true
+  }
+
+  false
+}
+
+test is_mistake {
+  :look_up, 1, 0, 0    => false
+  :look_up, 1024, 0, 1 => false
+  :look_up, 0, 0, 0    => true
+  :look_up, 1025, 0, 0 => true
+  :look_up, 1, -1, 0   => true
+  :look_up, 1, 0, -1   => true
+  :look_up, 1, 0, 2    => true
+  :hand_over, 1, 0, 0  => false
+  :hand_over, 1, -1, 0 => true
+  :hand_over, 1, 0, -1 => true
+  :hand_over, 1, 0, 1  => true
 }

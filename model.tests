@@ -47,6 +47,23 @@ pub fn random_devices(edit rng: random.Rng, count: Int) -> List<Device> {
   devices_of(sketches)
 }
 
+// Returns devices that each reach a different mix of short stretches, so that a ring's groups
+// compete for some and have others to themselves.
+pub fn rival_devices(edit rng: random.Rng, count: Int) -> List<Device> {
+  var devices = random_devices(edit rng, count), start = 0
+  for edit device in devices { device.reach.clear() }
+  while start < space {
+    stretch = Span { start, end: min(space, start + 1 + rng.below(12)) }
+    for edit device in devices {
+      if rng.below(5) < 3 { device.reach.push(stretch) }
+    }
+
+    start = stretch.end
+  }
+
+  devices
+}
+
 // Lists single bytes, and backward, which is the least tidy way to give a reach.
 fn reach_of(sketch: Sketch) -> List<Span> {
   var reach = List<Span>()
@@ -213,4 +230,46 @@ pub fn plant(edit rng: random.Rng, size: Int, count: Int) -> Planted {
   for at, edit device in devices { device.max_pieces = piece_counts[at] + rng.below(3) }
   rng.shuffle(edit devices)
   Planted { devices, end, lists: piece_counts.count(pieces => pieces > 1) }
+}
+
+// Every way to divide `count` devices into groups, as each device's group.
+pub fn groupings(count: Int) -> List<List<Int>> {
+  var all: List<List<Int>> = [[]]
+  for _ in 0..count {
+    all = all.flat_map(groups => List.filled_by(Set.of(groups).size + 1, next => groups + [next]))
+  }
+
+  all
+}
+
+// Every order of the numbers below `count`.
+pub fn orders(count: Int) -> List<List<Int>> {
+  if count == 0 { return [[]] }
+  orders(count - 1).flat_map(rest => {
+    List.filled_by(count, at => rest[..at] + [count - 1] + rest[at..])
+  })
+}
+
+// Whether each group can have `count` single pieces. At each address, it tries skipping that byte,
+// and starting a piece there for each group.
+pub fn Memory.fits_single_pieces(self, count: Int, size: Int, groups: [List<Device>]) -> Bool {
+  // needs[at] has each list of what the groups may still need, from address `at` on.
+  var needs = List.filled_by(space + 1, _ => Set<List<Int>>())
+  needs[0].add(List.filled(groups.size, count))
+  for start in 0..space {
+    piece = Span { start, end: start + size }
+    is_free = piece.end <= space and @is_free[start..piece.end].all(is_free => is_free)
+    suits = groups.map(devices => is_free and devices.all(device => can_use(device, piece)))
+    for before in needs[start].keys() {
+      needs[start + 1].add(before)
+      for group, need in before {
+        if need == 0 or not suits[group] { continue }
+        var after = copy before
+        after[group] -= 1
+        needs[piece.end].add(after)
+      }
+    }
+  }
+
+  needs[space].has(List.filled(groups.size, 0))
 }

@@ -152,9 +152,15 @@ fn refusal_of(
   panic("the devices could share a ring")
 }
 
+// Asks with the default steps. Returns none if the devices can share a ring.
+fn try_ring(edit region: Region, count: Int, size: Int, devices: [Device]) -> RingRefusal? {
+  _ = region.allocate_ring(count, size, Users(devices)) catch refusal { return refusal }
+  none
+}
+
 fn proposal_for(edit region: Region, count: Int, size: Int, devices: [Device]) -> RingStaging {
-  :staging(proposal) =
-    refusal_of(edit region, count, size, devices).fallback else panic("no proposal")
+  refusal = try_ring(edit region, count, size, devices) else panic("no refusal")
+  :staging(proposal) = refusal.fallback else panic("no proposal")
   proposal
 }
 
@@ -323,7 +329,6 @@ type Use = look_up | hand_over
 
 // Whether using a ring for two devices in this way panics.
 fn is_mistake(use: Use, count: Int, frame: Int, position: Int) -> Bool {
-  sim.allow_panics(1)
   tasks.isolated(() => {
     var region = Region(span(0, 2000)), memory = List.filled(2000, u8(0))
     users = Users([Device { name: "camera" }, Device { name: "display" }])
@@ -339,16 +344,161 @@ fn is_mistake(use: Use, count: Int, frame: Int, position: Int) -> Bool {
   false
 }
 
-test is_mistake {
-  :look_up, 1, 0, 0    => false
-  :look_up, 1024, 0, 1 => false
-  :look_up, 0, 0, 0    => true
-  :look_up, 1025, 0, 0 => true
-  :look_up, 1, -1, 0   => true
-  :look_up, 1, 0, -1   => true
-  :look_up, 1, 0, 2    => true
-  :hand_over, 1, 0, 0  => false
-  :hand_over, 1, -1, 0 => true
-  :hand_over, 1, 0, -1 => true
-  :hand_over, 1, 0, 1  => true
+test "a number that's out of range panics" {
+  sim.allow_panics(8)
+  expect not is_mistake(:look_up, count: 1024, frame: 0, position: 1)
+  expect not is_mistake(:hand_over, count: 1, frame: 0, position: 0)
+  for count in [0, 1025] { expect is_mistake(:look_up, count, frame: 0, position: 0) }
+  for use in Use.all { expect is_mistake(use, count: 1, frame: -1, position: 0) }
+  for position in [-1, 2] { expect is_mistake(:look_up, 1, 0, position) }
+  for position in [-1, 1] { expect is_mistake(:hand_over, 1, 0, position) }
+}
+
+// A plan's copies, groups and scattered buffers. Lower is better.
+type Rank = (Int, Int, Int)
+
+fn rank_of(proposal: RingStaging) -> Rank {
+  first = proposal.frames[0]
+  scattered = proposal.frames.sum(frame => frame.placements.count(pieces => pieces.size > 1))
+  (model.copies_in(first.buffer_of_device), first.placements.size, scattered)
+}
+
+// The best plan that has only single pieces, or that can be built by asking for one group's buffers
+// after another's.
+fn rank_to_match(
+  edit region: Region,
+  memory: Memory,
+  count: Int,
+  size: Int,
+  devices: [Device],
+) -> Rank? {
+  var ranks = List<Rank>()
+  for grouping in model.groupings(devices.size) {
+    copies = model.copies_in(grouping)
+    groups = List.filled_by(Set.of(grouping).size, at => model.users_of(at, grouping, devices))
+    if memory.fits_single_pieces(count, size, groups) { ranks.push((copies, groups.size, 0)) }
+
+    for order in model.orders(groups.size) {
+      var buffers = List<Buffer>()
+      for group in order {
+        buffers.append(singles(edit region, count, size, Users(groups[group])))
+      }
+
+      if buffers.size == count * groups.size {
+        ranks.push((copies, groups.size, buffers.count(buffer => buffer.pieces.size > 1)))
+      }
+
+      for buffer in buffers { region.release(buffer) }
+    }
+  }
+
+  ranks.min()
+}
+
+// Checks a ring's buffers against the model, in which they're all free.
+fn check_buffers(ring: Ring, take memory: Memory, size: Int, devices: [Device]) {
+  var held = List<(List<Span>, List<Device>)>()
+  for buffers in ring.frames {
+    for at, buffer in buffers {
+      users = model.users_of(at, ring.buffer_of_device, devices)
+      expect not users.is_empty() and memory.take_pieces(buffer.pieces, size, users)
+      held.push((buffer.pieces, users))
+    }
+  }
+
+  // Each has as few pieces as the others leave room for.
+  for (pieces, users) in held {
+    var without_it = copy memory
+    without_it.free_pieces(pieces)
+    expect without_it.fewest_pieces(size, users) == pieces.size
+  }
+}
+
+// Hands a frame through every device, each of which writes it anew. Returns the bytes copied.
+fn make_trip(region: Region, ring: Ring, frame: Int) -> Int {
+  var bytes = List.filled_by(region.span.size(), at => u8(at)), copied = 0
+  for position in 0..ring.buffer_of_device.size - 1 {
+    source = ring.buffer(frame, position)
+    expect source == ring.frames[frame % ring.frames.size][ring.buffer_of_device[position]]
+    picture = List.filled_by(source.size, at => u8(100 + 20 * position + at))
+    region.write_frame(edit bytes, source, picture)
+
+    var expected = copy bytes
+    region.write_frame(edit expected, ring.buffer(frame, position + 1), picture)
+    copied += region.hand_over(edit bytes, ring, frame, position)
+    expect bytes == expected
+  }
+
+  copied
+}
+
+// Takes a few single bytes, in both the region and the model.
+fn block_some(edit rng: random.Rng, edit region: Region, edit memory: Memory) -> List<Buffer> {
+  var blockers = List<Buffer>()
+  for _ in 0..rng.below(8) {
+    at = rng.below(model.space)
+    blockers.append(singles(edit region, 1, 1, Users([reaching("blocker", at, at + 1)])))
+  }
+
+  for blocker in blockers { expect memory.take_pieces(blocker.pieces, 1, []) }
+  blockers
+}
+
+test "staged rings in fragmented memory agree with the model" (seed: u32) {
+  var rng = random.new(seed)
+  for _ in 0..15 {
+    var region = Region(span(0, model.space)), memory = Memory(region.span)
+    blockers = block_some(edit rng, edit region, edit memory)
+    count = 1 + rng.below(8)
+    size = 1 + rng.below(20 / count)
+    devices = model.rival_devices(edit rng, 2 + rng.below(2))
+    refusal = try_ring(edit region, count, size, devices) else continue
+    expect region.free_bytes() == memory.free_bytes()
+
+    to_match = rank_to_match(edit region, memory, count, size, devices)
+    :staging(proposal) = refusal.fallback else {
+      expect refusal.fallback == :none_found and to_match is none
+      continue
+    }
+
+    expect to_match is none or rank_of(proposal) <= (try to_match)
+    is_fresh = rng.below(2) == 0
+    if not is_fresh {
+      for blocker in blockers {
+        region.release(blocker)
+        memory.free_pieces(blocker.pieces)
+      }
+    }
+
+    ring = region.accept_ring(proposal)
+    expect ring.frames.size == count
+    expect region.free_bytes() == memory.free_bytes() - proposal.bytes_occupied()
+    if is_fresh {
+      expect ring.frames.map(buffers => buffers.map(buffer => buffer.pieces))
+        == proposal.frames.map(frame => frame.placements)
+    }
+
+    check_buffers(ring, memory, size, devices)
+    expect make_trip(region, ring, rng.below(100)) == proposal.bytes_copied_per_frame()
+    region.release_ring(ring)
+    expect region.free_bytes() == memory.free_bytes()
+  }
+}
+
+test "a ring of one gets a single request's proposal" (seed: u32, is_hurried: Bool) {
+  var rng = random.new(seed)
+  for _ in 0..50 {
+    size = 3 + rng.below(10)
+    steps = if is_hurried { rng.below(40) } else { 10_000 }
+    planted = model.plant(edit rng, size, 2 + rng.below(2))
+    var region = Region(span(0, planted.end - rng.below(2)))
+    _ = region.allocate(size, Users(planted.devices), steps) catch single {
+      fallback = refusal_of(edit region, 1, size, planted.devices, steps).fallback
+      match single.fallback {
+        :staging(expected) => expect fallback is :staging(ring) and ring.frames == [expected]
+        :none_found => expect fallback == :none_found
+        :out_of_steps => expect fallback == :out_of_steps
+      }
+    }
+  }
 }

@@ -1,7 +1,8 @@
 // Passes a frame through a simulated headset's camera, warping unit and display: first with plenty
-// of memory, then with fragmented memory, and then with a display that can't share a buffer.
+// of memory, then with fragmented memory, and then with a display that can't share a buffer. Last,
+// it streams frames through a ring, in which each device works on a different one.
 
-import dmabuf { Buffer, Device, Region, Span, Users }
+import dmabuf { Buffer, Device, Region, Ring, Span, Users }
 
 const kib = 1024
 const mib = 1024 * kib
@@ -41,7 +42,7 @@ fn show_frame(region: Region, devices: [Device; 3], buffers: [Buffer]) {
   }
 
   var memory = List.filled(ram.size(), u8(0))
-  picture = List.filled_by(frame_size, at => u8(at % 251))
+  picture = picture_for(0)
   region.write_frame(edit memory, buffers[0], picture)
 
   if buffers[1] != buffers[0] { region.copy_frame(edit memory, buffers[0], buffers[1]) }
@@ -51,6 +52,51 @@ fn show_frame(region: Region, devices: [Device; 3], buffers: [Buffer]) {
   is_intact = region.read_frame(memory, buffers[2]) == mirrored(picture)
   Console.print(if is_intact { "  the frame arrived intact" } else { "  the frame was damaged" })
 }
+
+// Allocates a ring of three frames, with staging copies if it has to, and streams six through it.
+fn run_ring(edit region: Region, devices: [Device; 3]) {
+  ring = region.allocate_ring(3, frame_size, Users(devices)) catch refusal {
+    :staging(proposal) = refusal.fallback else fail refusal
+    Console.print("  only {refusal.shared_count} frames could be shared, but")
+    Console.print("  {proposal}")
+    region.accept_ring(proposal)
+  }
+
+  for frame, buffers in ring.frames {
+    for at, device in devices { check_limits(device, ring.buffer(frame, at)) }
+    Console.print("  frame {frame} {buffers.map(buffer => buffer.pieces)}")
+  }
+
+  stream(region, ring, 6)
+  region.release_ring(ring)
+}
+
+// At each tick the camera fills a frame, the warping unit mirrors the one before, and the display
+// checks the one before that.
+fn stream(region: Region, ring: Ring, frame_count: Int) {
+  var memory = List.filled(ram.size(), u8(0)), intact = 0, copied = 0
+  for tick in 0..frame_count + 2 {
+    if tick < frame_count {
+      region.write_frame(edit memory, ring.buffer(tick, 0), picture_for(tick))
+      copied += region.hand_over(edit memory, ring, tick, 0)
+    }
+
+    if 1 <= tick <= frame_count {
+      buffer = ring.buffer(tick - 1, 1)
+      region.write_frame(edit memory, buffer, mirrored(region.read_frame(memory, buffer)))
+      copied += region.hand_over(edit memory, ring, tick - 1, 1)
+    }
+
+    if tick >= 2 {
+      shown = region.read_frame(memory, ring.buffer(tick - 2, 2))
+      if shown == mirrored(picture_for(tick - 2)) { intact += 1 }
+    }
+  }
+
+  Console.print("  {intact} of {frame_count} frames arrived intact, with {copied} bytes copied")
+}
+
+fn picture_for(frame: Int) -> List<u8> { List.filled_by(frame_size, at => u8((frame + at) % 251)) }
 
 fn mirrored(take frame: List<u8>) -> List<u8> {
   for row in 0..frame_size by width { frame[row..row + width].reverse() }
@@ -88,4 +134,10 @@ fn main() {
 
   Console.print("With a display that reaches only high memory:")
   run_pipeline(edit region, [camera, warp, far_display])
+
+  Console.print("A ring of three frames, which all of the devices share:")
+  run_ring(edit region, [camera, warp, display])
+
+  Console.print("The same ring, with the display that reaches only high memory:")
+  run_ring(edit region, [camera, warp, far_display])
 }

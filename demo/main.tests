@@ -1,6 +1,6 @@
 import system { FakeLog, FakeStdout }
 
-test "the frame arrives by one piece, by a list and by a staging copy" {
+test "the frame arrives by one piece, by a list, by a staging copy and round a ring" {
   var stdout = FakeStdout.new()
   code = with Console = edit stdout, Log = FakeLog.new() { main() }
   printed = stdout.out.utf8_lossy()
@@ -10,4 +10,7 @@ test "the frame arrives by one piece, by a list and by a staging copy" {
     "[0x80050000..0x800c0000, 0x80150000..0x801c0000, 0x80250000..0x80251000]"
   )
   expect printed.contains("from warp to display would copy 921600 bytes per frame")
+  expect printed.contains("6 of 6 frames arrived intact, with 0 bytes copied")
+  expect printed.contains("the ring would occupy 5529600 bytes")
+  expect printed.contains("6 of 6 frames arrived intact, with 5529600 bytes copied")
 }

@@ -1,6 +1,6 @@
 // Runs large loads through the built package, checks their outcomes and prints their times.
 
-import dmabuf { Buffer, Device, Region, Span, Users }
+import dmabuf { Buffer, Device, Region, RingStaging, Span, Users }
 import random
 
 const page = 4096
@@ -88,15 +88,19 @@ fn paged(label: Str, count: Int, size: Int) {
   })
 }
 
-fn proposals(device_count: Int, count: Int, take region: Region) {
+// Devices that reach the low and the high half of the region in turn.
+fn alternating(device_count: Int, region: Region) -> Users {
   half = region.span.end / 2
-  users = Users(List.filled_by(device_count, at => Device {
+  Users(List.filled_by(device_count, at => Device {
     name: "device {at}",
     reach: [Span { start: at % 2 * half, end: (at % 2 + 1) * half }],
     alignment: page,
     max_pieces: 32,
   }))
+}
 
+fn proposals(device_count: Int, count: Int, take region: Region) {
+  users = alternating(device_count, region)
   timed("propose staging for {device_count} devices, in a million holes", count, _ => {
     _ = region.allocate(frame_size, users) catch refusal {
       :staging(proposal) = refusal.fallback else panic("expected a proposal")
@@ -134,6 +138,66 @@ fn divided_pages() {
   })
 }
 
+fn shared_rings(label: Str, count: Int, size: Int, users: Users, take region: Region) {
+  free_before = region.free_bytes()
+  timed("allocate and release a ring of {label}", max(1, 1024 / count), _ => {
+    ring = region.allocate_ring(count, size, users)
+    check(region.free_bytes() == free_before - count * size, "the ring holds all of its frames")
+    region.release_ring(ring)
+  })
+}
+
+fn ring_proposal(
+  edit region: Region,
+  count: Int,
+  size: Int,
+  users: Users,
+  steps: Size,
+) -> RingStaging {
+  _ = region.allocate_ring(count, size, users, steps) catch refusal {
+    :staging(proposal) = refusal.fallback else panic("expected a proposal")
+    return proposal
+  }
+
+  panic("expected a refusal")
+}
+
+fn staged_rings(label: Str, count: Int, size: Int, users: Users, steps: Size, take region: Region) {
+  free_before = region.free_bytes()
+  timed("propose, accept and release a ring of {label}", 1, _ => {
+    proposal = ring_proposal(edit region, count, size, users, steps)
+    ring = region.accept_ring(proposal)
+    check(region.free_bytes() == free_before - proposal.bytes_occupied(), "it's as proposed")
+    region.release_ring(ring)
+  })
+}
+
+fn rings() {
+  var rng = random.new(3)
+  pages = Users([Device { name: "paged", boundary: page, max_pieces: million }])
+  shared_rings("1,024 pages", 1024, page, headset(), Region(terabyte))
+  shared_rings("1,024 4K frames, as 8,100 pages each", 1024, frame_size, pages, Region(terabyte))
+  for count in [3, 1024] {
+    label = "{count.with_commas()} 4K frames, in a million holes"
+    shared_rings(label, count, frame_size, headset(), fragmented(_ => 1 + rng.below(1 << 21)))
+
+    region = fragmented(_ => 1 + rng.below(1 << 21))
+    staged_rings(label, count, frame_size, alternating(3, region), 10_000, region)
+  }
+
+  // Each device has to leave the other half of the low memory, which takes two steps for every
+  // pair of counts.
+  rivals = Users([1, 2].map(n => Device {
+    name: "device {n}",
+    reach: [
+      Span { start: 0, end: 1000 * page },
+      Span { start: n << 30, end: (n << 30) + 524 * page },
+    ],
+  }))
+
+  staged_rings("1,024 pages that interleave", 1024, page, rivals, 3 * million, Region(terabyte))
+}
+
 fn main() {
   churn(100)
   churn(million)
@@ -148,4 +212,5 @@ fn main() {
   divided_pages()
   proposals(3, 5, fragmented(_ => 1 + rng.below(1 << 21)))
   proposals(40, 1, fragmented(_ => 1 + rng.below(1 << 21)))
+  rings()
 }

@@ -35,6 +35,8 @@ None.
   devices share a buffer. Ask again for that.
 - A refused ring has the reason that the first refused single request would have had.
 - A staged ring has at least two groups, so a ring for one device never gets a proposal.
+- A ring of one runs both a ring's search and a single request's, and each gets the whole limit on
+  steps.
 - Releasing a ring's buffer alone says that it belongs to a ring only while the region has that
   ring. After that, it says that the buffer isn't allocated.
 - A handover doesn't track where a frame is, so I can repeat or skip one.

@@ -43,6 +43,13 @@ pub fn RingStaging.bytes_occupied(self) -> Int {
   @frames.size * @frames[0].placements.size * @frames[0].size
 }
 
+// Its copies for each frame, its groups, and its buffers that aren't a single piece. Lower is
+// better.
+fn RingStaging.rank(self) -> (Int, Int, Int) {
+  scattered = @frames.sum(frame => count_scattered(frame.placements))
+  (@frames[0].copies_per_frame(), @frames[0].placements.size, scattered)
+}
+
 RingStaging is Shown {
   fn text(self) -> Text {
     "{@frames[0]}, and the ring would occupy {@bytes_occupied()} bytes"
@@ -56,8 +63,26 @@ pub fn propose_ring(
   devices: [Device],
   max_steps: Size,
 ) -> Fallback<RingStaging> {
-  fallback = best_plan(holes, count, size, devices, max_steps)
-  if fallback is :staging(plan) { :staging(shortened_ring(plan, edit holes)) } else { fallback }
+  var fallback =
+    Planner { holes, size, devices, steps_left: max_steps, is_ring: true, count }.best_plan()
+  if fallback is :staging(plan) { fallback = :staging(shortened_ring(plan, edit holes)) }
+
+  if count > 1 { return fallback }
+
+  // A single request's search packs lists better, but that can use up its steps before it finds
+  // single pieces. So a ring of one gets the better plan of the two.
+  match propose(holes, size, devices, max_steps) {
+    :staging(single) => {
+      rival = RingStaging { frames: [single] }
+      if fallback is :staging(plan) and plan.rank() < rival.rank() {
+        fallback
+      } else {
+        :staging(rival)
+      }
+    }
+    :out_of_steps => if fallback is :staging(_) { fallback } else { :out_of_steps }
+    :none_found => fallback
+  }
 }
 
 // Gives each buffer as few pieces as the others leave room for. While it works on one frame, the

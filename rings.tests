@@ -485,7 +485,10 @@ test "staged rings in fragmented memory agree with the model" (seed: u32) {
   }
 }
 
-test "a ring of one gets a single request's proposal" (seed: u32, is_hurried: Bool) {
+test "a ring of one gets a single request's proposal, or a better one" (
+  seed: u32,
+  is_hurried: Bool,
+) {
   var rng = random.new(seed)
   for _ in 0..50 {
     size = 3 + rng.below(10)
@@ -494,11 +497,32 @@ test "a ring of one gets a single request's proposal" (seed: u32, is_hurried: Bo
     var region = Region(span(0, planted.end - rng.below(2)))
     _ = region.allocate(size, Users(planted.devices), steps) catch single {
       fallback = refusal_of(edit region, 1, size, planted.devices, steps).fallback
-      match single.fallback {
-        :staging(expected) => expect fallback is :staging(ring) and ring.frames == [expected]
-        :none_found => expect fallback == :none_found
-        :out_of_steps => expect fallback == :out_of_steps
+      :staging(expected) = single.fallback else {
+        expect is_hurried or fallback == :none_found
+        expect single.fallback == :none_found or fallback != :none_found
+        continue
       }
+
+      :staging(proposal) = fallback else panic("no proposal")
+      lists = expected.placements.count(pieces => pieces.size > 1)
+      is_better = rank_of(proposal) < (expected.copies_per_frame(), expected.placements.size, lists)
+      expect proposal.frames == [expected] or (is_hurried and is_better)
     }
   }
+}
+
+test "a ring of one gets single pieces, though a single request's search runs out of steps first" {
+  // The warping unit and the display could share the crumbs, which would leave the camera no room.
+  // Trying to pack that list takes about 40 steps for each crumb.
+  base = 1 << 40
+  crumbs = List.filled_by(400, at => span(base + 2 * at + 1, base + 2 * at + 2))
+  warp_reach = crumbs + [span(0, 399), span(base, base + 400)]
+  var region = Region(spans.everywhere)
+  proposal = proposal_for(edit region, 1, 400, [
+    reaching("camera", base + 1, base + 800),
+    Device { name: "warp", reach: warp_reach, max_pieces: 400 },
+    Device { name: "display", reach: crumbs + [span(400, 800)], max_pieces: 400 },
+  ])
+
+  expect rank_of(proposal) == (2, 3, 0)
 }

@@ -207,41 +207,22 @@ pub fn propose(
     answers(staging, holes, size, devices) and is_shortest(staging, holes)
   }
 
-  match best_plan(holes, 1, size, devices, max_steps) {
+  match Planner { holes, size, devices, steps_left: max_steps }.best_plan() {
     :staging(plan) => :staging(shortened(plan.frames[0], holes))
     :none_found => :none_found
     :out_of_steps => :out_of_steps
   }
 }
 
-// Searches for a plan for `count` frames. A step is one attempt to place one buffer. The ways to
-// group devices grow exponentially, so when the steps run out, this settles for the best plan so
-// far.
-fn best_plan(
-  holes: Holes,
-  count: FrameCount,
-  size: Length,
-  devices: [Device],
-  max_steps: Size,
-) -> Fallback<RingStaging> {
-  if devices.size < 2 or size > holes.total_size / 2 / count { return :none_found }
-
-  var planner = Planner { holes, count, size, devices, steps_left: max_steps }
-  planner.search() catch _ {
-    if planner.best is none { return :out_of_steps }
-  }
-
-  if planner.best is some(plan) { :staging(plan) } else { :none_found }
-}
-
 type OutOfSteps {}
 
 type Planner {
   holes: read Holes,
-  count: FrameCount,
   size: Length,
   devices: [Device],
   steps_left: Size,
+  is_ring: Bool = false,
+  count: FrameCount = 1,
   groups: List<Limits> = [],         // The combined limits of each buffer's devices so far.
   buffer_of_device: List<Int> = [],  // This covers the devices that are in a group so far.
   best: RingStaging? = none,
@@ -254,6 +235,18 @@ type Planner {
   }
 
   claim if @best is some(plan) { answers_ring(plan, @holes, @count, @size, @devices) }
+
+// A step is one attempt to place one buffer. The ways to group devices grow exponentially, so when
+// the steps run out, this settles for the best plan so far.
+fn Planner.best_plan(take self) -> Fallback<RingStaging> {
+  if @devices.size < 2 or @size > @holes.total_size / 2 / @count { return :none_found }
+
+  @search() catch _ {
+    if @best is none { return :out_of_steps }
+  }
+
+  if @best is some(plan) { :staging(plan) } else { :none_found }
+}
 
 fn Planner.place(edit self, limits: Limits) -> List<Span>? {
   proved require is_set(limits.reach)
@@ -280,7 +273,7 @@ fn Planner.search(edit self) {
   // A ring's buffers, and those that can be lists, have more ways to fit together. Trying those
   // takes many steps, so it waits for a second pass, where it can't keep a simple plan from being
   // found.
-  if @count > 1 or own_limits.any(limits => limits.max_pieces > 1) {
+  if @is_ring or own_limits.any(limits => limits.max_pieces > 1) {
     @is_thorough = true
     @assign(own_limits, 0)
   }
@@ -331,13 +324,10 @@ fn Planner.join(edit self, buffer: Int, remaining: [Limits], copies: Int) {
 // Whether a plan with these groups could beat the best. Only the second pass breaks a tie, by how
 // many buffers are scattered.
 fn Planner.could_improve(self, copies: Int, scattered: Int = 0) -> Bool {
-  frames = (@best else return true).frames
-  rank = (copies, @groups.size)
-  best_rank = (frames[0].copies_per_frame(), frames[0].placements.size)
-  rank < best_rank
-    or (rank == best_rank
-      and @is_thorough
-      and scattered < frames.sum(frame => count_scattered(frame.placements)))
+  best = @best else return true
+  (best_copies, best_groups, best_scattered) = best.rank()
+  to_beat = if @is_thorough { best_scattered } else { 0 }
+  (copies, @groups.size, scattered) < (best_copies, best_groups, to_beat)
 }
 
 fn count_scattered(placements: [List<Span>]) -> Int { placements.count(pieces => pieces.size > 1) }
@@ -346,7 +336,7 @@ fn count_scattered(placements: [List<Span>]) -> Int { placements.count(pieces =>
 fn Planner.try_grouping(edit self, copies: Int) {
   proved require @has_left([])
 
-  if @count > 1 { return @try_ring(copies) }
+  if @is_ring { return @try_ring(copies) }
 
   var placements = List.filled(@groups.size, List<Span>())
   @place_rest(edit placements, [everywhere], copies)

@@ -6,7 +6,7 @@
 part proofs/holes
 
 import ./devices { PowerOfTwo }
-import ./spans { Span, are_in_order, has_address, has_all, has_none, is_set }
+import ./spans { Span, are_in_order, has_address, has_all, has_none, is_in_any, is_set }
 
 // Devices usually ask for this alignment, so it has its own summary. It affects only speed.
 const page_size = 4096
@@ -34,6 +34,13 @@ pub type Holes { root: Node, fanout: Fanout, pub readonly total_size: Int }
 
 // All of the holes, in address order.
 pub spec fn Holes.list(self) -> [Span] { @root.list() }
+
+// Whether the same bytes are free. The trees may have different shapes.
+pub spec fn Holes.is_like(self, other: Holes) -> Bool {
+  every address: Int {
+    has_address(@list(), address) == has_address(other.list(), address)
+  }
+}
 
 spec fn Node.list(self) -> [Span] {
   match self {
@@ -163,6 +170,50 @@ pub fn Holes.remove_all(edit self, pieces: [Span]) {
     }
 
     @remove(piece)
+  }
+}
+
+// Makes several buffers free.
+pub fn Holes.add_buffers(edit self, placements: [List<Span>]) {
+  proved require spans.are_separate(placements)
+  proved require every pieces in placements {
+    are_in_order(pieces) and spans.share_nothing(pieces, @list())
+  }
+
+  claim every address: Int {
+    has_address(@list(), address)
+      == (has_address((old self).list(), address) or is_in_any(placements, address))
+  }
+
+  for at, pieces in placements {
+    invariant every address: Int {
+      has_address(@list(), address)
+        == (has_address((old self).list(), address) or is_in_any(placements[..at], address))
+    }
+
+    @add_all(pieces)
+  }
+}
+
+// Takes several buffers out of their holes.
+pub fn Holes.remove_buffers(edit self, placements: [List<Span>]) {
+  proved require spans.are_separate(placements)
+  proved require every pieces in placements {
+    are_in_order(pieces) and spans.are_inside(pieces, @list())
+  }
+
+  claim every address: Int {
+    has_address(@list(), address)
+      == (has_address((old self).list(), address) and not is_in_any(placements, address))
+  }
+
+  for at, pieces in placements {
+    invariant every address: Int {
+      has_address(@list(), address)
+        == (has_address((old self).list(), address) and not is_in_any(placements[..at], address))
+    }
+
+    @remove_all(pieces)
   }
 }
 

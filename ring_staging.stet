@@ -6,22 +6,62 @@ pub type FrameCount = Int where 1 <= it <= 1024
 
 // A proposal for a ring, which holds no memory until it's accepted.
 pub type RingStaging { pub readonly frames: List<Staging> }
-  claim @frames.size >= 1 and every frame in @frames {
+  claim 1 <= @frames.size <= 1024 and every frame in @frames {
     frame.size == @frames[0].size
       and frame.devices == @frames[0].devices
       and frame.buffer_of_device == @frames[0].buffer_of_device
       and frame.placements.size == @frames[0].placements.size
   }
 
-  // No byte is in two frames.
-  claim every j in 0..@frames.size {
+  claim are_apart(@frames)
+
+// Whether no byte is in two frames.
+spec fn are_apart(frames: [Staging]) -> Bool {
+  every j in 0..frames.size {
     every i in 0..j {
-      every address: Int { not (@frames[i].has(address) and @frames[j].has(address)) }
+      every address: Int {
+        not (is_in_any(frames[i].placements, address) and is_in_any(frames[j].placements, address))
+      }
     }
   }
+}
 
-pub spec fn Staging.has(self, address: Int) -> Bool {
-  any pieces in @placements { has_address(pieces, address) }
+pub spec fn is_in_ring(frames: [Staging], address: Int) -> Bool {
+  any frame in frames { is_in_any(frame.placements, address) }
+}
+
+// Whether one of a frame's buffers could have fewer pieces, from its own bytes and the free ones
+// that the ring doesn't need.
+pub spec fn could_shrink(frame: Staging, frames: [Staging], holes: Holes) -> Bool {
+  any buffer, own in frame.placements {
+    any pieces: List<Span> {
+      pieces.size < own.size and frame.could_use(buffer, pieces) and every address: Int {
+        if has_address(pieces, address) {
+          has_address(own, address)
+            or (has_address(holes.list(), address) and not is_in_ring(frames, address))
+        }
+      }
+    }
+  }
+}
+
+pub spec fn are_shortest(frames: [Staging], holes: Holes) -> Bool {
+  every frame in frames { not could_shrink(frame, frames, holes) }
+}
+
+// Whether these are the same frames as `proposed`, apart from buffers that now have fewer pieces.
+pub spec fn follow(frames: [Staging], proposed: [Staging]) -> Bool {
+  frames.size == proposed.size and every at, frame in frames {
+    frame.follows(proposed[at])
+      and frame.size == proposed[at].size
+      and frame.devices == proposed[at].devices
+  }
+}
+
+pub spec fn are_free(frames: [Staging], holes: Holes) -> Bool {
+  every frame in frames {
+    every pieces in frame.placements { are_inside(pieces, holes.list()) }
+  }
 }
 
 // Whether a proposal is for this request, and all of its memory is free.
@@ -37,9 +77,15 @@ pub spec fn answers_ring(
 
 pub RingStaging is Equal
 
-pub fn RingStaging.bytes_copied_per_frame(self) -> i128 { @frames[0].bytes_copied_per_frame() }
+pub fn RingStaging.bytes_copied_per_frame(self) -> i128 {
+  claim every frame in @frames { result == frame.bytes_copied_per_frame() }
+
+  @frames[0].bytes_copied_per_frame()
+}
 
 pub fn RingStaging.bytes_occupied(self) -> Int {
+  claim result == @frames.sum(frame => frame.placements.size * frame.size)
+
   @frames.size * @frames[0].placements.size * @frames[0].size
 }
 
@@ -63,6 +109,11 @@ pub fn propose_ring(
   devices: [Device],
   max_steps: Size,
 ) -> Fallback<RingStaging> {
+  claim holes.is_like(old holes)
+  claim if result is :staging(plan) {
+    answers_ring(plan, holes, count, size, devices) and are_shortest(plan.frames, holes)
+  }
+
   var fallback =
     Planner { holes, size, devices, steps_left: max_steps, is_ring: true, count }.best_plan()
   if fallback is :staging(plan) { fallback = :staging(shortened_ring(plan, edit holes)) }
@@ -74,6 +125,7 @@ pub fn propose_ring(
   match propose(holes, size, devices, max_steps) {
     :staging(single) => {
       rival = RingStaging { frames: [single] }
+      proof shortest_alone(rival.frames, holes)
       if fallback is :staging(plan) and plan.rank() < rival.rank() {
         fallback
       } else {
@@ -88,40 +140,111 @@ pub fn propose_ring(
 // Gives each buffer as few pieces as the others leave room for. While it works on one frame, the
 // rest are out of the holes, and they're all put back at the end.
 pub fn shortened_ring(proposal: RingStaging, edit holes: Holes) -> RingStaging {
+  proved require are_free(proposal.frames, holes)
+  claim holes.is_like(old holes) and follow(result.frames, proposal.frames)
+  claim are_free(result.frames, holes) and are_shortest(result.frames, holes)
+  claim if are_shortest(proposal.frames, old holes) { result == proposal }
+
   var frames = copy proposal.frames
-  for frame in frames { frame.remove_from(edit holes) }
+  remove_frames(frames, edit holes)
 
   // The bytes that one frame leaves may help an earlier one.
-  while shorten_each(edit frames, edit holes) {}
+  loop {
+    decreases count_pieces(frames)
+    invariant are_apart(frames) and are_out_of(frames, holes) and follow(frames, proposal.frames)
+    invariant have_same_bytes(frames, holes, [], old holes)
+    invariant if are_shortest(proposal.frames, old holes) { frames == proposal.frames }
 
-  for frame in frames { frame.add_to(edit holes) }
+    proof shortest_either_way(frames, holes, old holes)
+    if not shorten_each(edit frames, edit holes) { break }
+  }
+
+  spec without_frames = holes
+  add_frames(frames, edit holes)
+  proof shortest_either_way(frames, without_frames, holes)
   RingStaging { frames }
 }
 
 // Returns whether any buffer moved.
 fn shorten_each(edit frames: List<Staging>, edit holes: Holes) -> Bool {
+  proved require are_apart(frames) and are_out_of(frames, holes)
+  claim are_apart(frames) and are_out_of(frames, holes) and follow(frames, old frames)
+  claim have_same_bytes(frames, holes, old frames, old holes)
+  claim if result {
+    count_pieces(frames) < count_pieces(old frames) and not are_shortest(old frames, old holes)
+  } else {
+    frames == old frames and are_shortest(frames, holes)
+  }
+
   var has_moved = false
   for at in 0..frames.size {
-    frames[at].add_to(edit holes)
-    shorter = shortened(frames[at], holes)
-    shorter.remove_from(edit holes)
-    if shorter.placements != frames[at].placements { has_moved = true }
-    frames[at] = shorter
+    invariant are_apart(frames) and are_out_of(frames, holes) and follow(frames, old frames)
+    invariant have_same_bytes(frames, holes, old frames, old holes)
+    invariant if has_moved {
+      count_pieces(frames) < count_pieces(old frames) and not are_shortest(old frames, old holes)
+    } else {
+      frames == old frames
+        and holes.is_like(old holes)
+        and every i in 0..at { not could_shrink(frames[i], frames, old holes) }
+    }
+
+    if shorten_frame(edit frames, at, edit holes) { has_moved = true }
   }
 
   has_moved
 }
 
-fn Staging.remove_from(self, edit holes: Holes) {
-  for pieces in @placements { holes.remove_all(pieces) }
+fn shorten_frame(edit frames: List<Staging>, at: Int, edit holes: Holes) -> Bool {
+  proved require 0 <= at < frames.size and are_apart(frames) and are_out_of(frames, holes)
+  claim are_apart(frames) and are_out_of(frames, holes) and follow(frames, old frames)
+  claim have_same_bytes(frames, holes, old frames, old holes)
+  claim result == could_shrink((old frames)[at], old frames, old holes)
+  claim if result {
+    count_pieces(frames) < count_pieces(old frames)
+  } else {
+    frames == old frames and holes.is_like(old holes)
+  }
+
+  holes.add_buffers(frames[at].placements)
+  shorter = shortened(frames[at], holes)
+  prove is_shortest(frames[at], holes) == not could_shrink(frames[at], frames, old holes)
+  holes.remove_buffers(shorter.placements)
+  if shorter.placements == frames[at].placements { return false }
+
+  frames[at] = shorter
+  true
 }
 
-fn Staging.add_to(self, edit holes: Holes) {
-  for pieces in @placements { holes.add_all(pieces) }
+fn remove_frames(frames: [Staging], edit holes: Holes) {
+  proved require are_apart(frames) and are_free(frames, holes)
+  claim are_out_of(frames, holes) and have_same_bytes(frames, holes, [], old holes)
+
+  for at, frame in frames {
+    invariant every address: Int {
+      has_address(holes.list(), address)
+        == (has_address((old holes).list(), address) and not is_in_ring(frames[..at], address))
+    }
+
+    holes.remove_buffers(frame.placements)
+  }
+}
+
+fn add_frames(frames: [Staging], edit holes: Holes) {
+  proved require are_apart(frames) and are_out_of(frames, holes)
+  claim have_same_bytes(frames, old holes, [], holes)
+
+  for at, frame in frames {
+    invariant have_same_bytes(frames[..at], old holes, [], holes)
+
+    holes.add_buffers(frame.placements)
+  }
 }
 
 // Keeps a plan for the current groups, if it can fit all of their buffers.
 fn Planner.try_ring(edit self, copies: Int) {
+  proved require @has_left([])
+  claim @has_same_request(old self) and @has_same_groups(old self)
+
   if @groups.size < 2 { return }  // That's the shared ring, which was refused.
 
   var order = List<Int>()
@@ -136,11 +259,19 @@ fn Planner.try_ring(edit self, copies: Int) {
 // didn't.
 // allow(deep-input): each level takes one group, and `search` spent a step on each device.
 fn Planner.try_group_orders(edit self, edit order: List<Int>, copies: Int) -> Int {
+  decreases @groups.size - order.size
+  claim terminates
+  proved require @has_left([]) and @are_groups(order) and order.size <= @groups.size
+  claim @has_same_request(old self) and @has_same_groups(old self)
+  claim if succeeds { order == old order }
+
   if order.size == @groups.size {
     return @try_turns(order.flat_map(group => List.filled(@count, group)), copies) / @count
   }
 
   for group in 0..@groups.size {
+    invariant order == old order and @has_same_request(old self) and @has_same_groups(old self)
+
     if order.has(group) or not @could_improve(copies) { continue }
 
     order.push(group)
@@ -162,13 +293,22 @@ type Packing { turns: List<Int>, end: Address }
 // 2,000 steps for three groups and eight frames. In `try_turns` a piece may slip into a gap below
 // its place here, which only leaves more room for the rest.
 fn Planner.single_piece_turns(edit self) -> List<Int>? {
+  claim @has_same_request(old self) and @has_same_groups(old self)
+  claim if succeeds and result is some(wanted) { @are_groups(wanted) }
+
   // The key is how many buffers each group still needs.
   var packings = Map<List<Int>, Packing>()
   packings[List.filled(@groups.size, Int(@count))] = Packing { turns: [], end: 0 }
   for _ in 0..@groups.size * @count {
+    invariant @has_same_request(old self) and @has_same_groups(old self) and @are_packings(packings)
+
     var longer = Map<List<Int>, Packing>()
     for needs, packing in packings {
+      invariant @has_same_request(old self) and @has_same_groups(old self) and @are_packings(longer)
+
       for (group, end) in @next_ends(needs, packing.end) {
+        invariant @are_packings(longer)
+
         var left = copy needs
         left[group] -= 1
         if longer.get(left) is some(rival) and rival.end <= end { continue }
@@ -186,9 +326,15 @@ fn Planner.single_piece_turns(edit self) -> List<Int>? {
 // Returns each group that needs a buffer, with the end of its lowest single piece from `start` on.
 // If one of them has no room there, this is a dead end, and it returns nothing.
 fn Planner.next_ends(edit self, needs: [Int], start: Address) -> List<(Int, Address)> {
+  proved require needs.size == @groups.size
+  claim @has_same_request(old self) and @has_same_groups(old self)
+  claim if succeeds {
+    every next in result { 0 <= next.0 < needs.size and needs[next.0] > 0 }
+  }
+
   var ends = List<(Int, Address)>()
   for group, need in needs {
-    if need == 0 { continue }
+    if need <= 0 { continue }
 
     limits = @limits_within(group, [Span { start, end: spans.address_limit }])
     pieces = @place(Limits { ..limits, max_pieces: 1 }) else return []
@@ -201,13 +347,26 @@ fn Planner.next_ends(edit self, needs: [Int], start: Address) -> List<(Int, Addr
 // Places a buffer for each turn's group, as single requests would, and keeps the plan if it's whole
 // and the best so far. Returns how many fitted.
 fn Planner.try_turns(edit self, wanted: [Int], copies: Int) -> Int {
+  proved require @has_left([]) and @are_groups(wanted)
+  claim @has_same_request(old self) and @has_same_groups(old self)
+
   var spare = @spare.take() else copy @holes
   placed = turns.place(edit spare, @size, @groups, wanted.first_items(@steps_left))
   @spare = spare
   @spend(min(placed.size + 1, wanted.size))
 
   var by_group = List.filled(@groups.size, List<List<Span>>())
-  for at, pieces in placed { by_group[wanted[at]].push(pieces) }
+  for at, pieces in placed {
+    invariant by_group.size == @groups.size and are_dealt_apart(by_group)
+    invariant every group, buffers in by_group {
+      every dealt in buffers {
+        placement.is_placement(dealt, @holes, @size, @groups[group])
+          and every i in at..placed.size { share_nothing(dealt, placed[i]) }
+      }
+    }
+
+    by_group[wanted[at]].push(pieces)
+  }
 
   is_whole = by_group.all(buffers => buffers.size == @count)
   if is_whole and @could_improve(copies, count_scattered(placed)) {

@@ -61,6 +61,16 @@ pub spec fn share_nothing(a: [Span], b: [Span]) -> Bool {
   every address: Int { not (has_address(a, address) and has_address(b, address)) }
 }
 
+pub spec fn are_separate(placements: [List<Span>]) -> Bool {
+  every j in 0..placements.size {
+    every i in 0..j { share_nothing(placements[i], placements[j]) }
+  }
+}
+
+pub spec fn is_in_any(placements: [List<Span>], address: Int) -> Bool {
+  any pieces in placements { has_address(pieces, address) }
+}
+
 pub spec fn total_size(spans: [Span]) -> Int { spans.sum(span => span.size()) }
 
 // Whether the spans are in address order, and none is empty or overlaps another.

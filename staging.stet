@@ -9,7 +9,8 @@ import ./devices { Device, Limits, PieceCount, Users }
 import ./holes { Holes }
 import ./placement
 import ./spans {
-  Address, Length, Span, are_in_order, are_inside, everywhere, has_address, is_set, share_nothing,
+  Address, Length, Span, are_in_order, are_inside, are_separate, everywhere, has_address, is_in_any,
+  is_set, share_nothing,
 }
 import ./turns
 
@@ -31,12 +32,6 @@ pub type Staging {
   // Each buffer holds exactly one frame, and has no byte twice or in common with another.
   claim every pieces in @placements { spans.total_size(pieces) == @size and are_in_order(pieces) }
   claim are_separate(@placements)
-
-spec fn are_separate(placements: [List<Span>]) -> Bool {
-  every j in 0..placements.size {
-    every i in 0..j { share_nothing(placements[i], placements[j]) }
-  }
-}
 
 // Whether these pieces hold a frame, and suit every device that has the buffer at this index.
 pub spec fn Staging.could_use(self, buffer: Int, pieces: [Span]) -> Bool {
@@ -75,6 +70,8 @@ pub spec fn is_shortest(staging: Staging, holes: Holes) -> Bool {
     every pieces: List<Span> { not would_shorten(staging, buffer, pieces, holes) }
   }
 }
+
+pub spec fn Staging.piece_count(self) -> Int { @placements.sum(pieces => pieces.size) }
 
 pub Staging is Equal
 
@@ -118,10 +115,13 @@ pub fn shortened(proposal: Staging, holes: Holes) -> Staging {
   claim answers(result, holes, proposal.size, proposal.devices) and is_shortest(result, holes)
   claim result.follows(proposal)
   claim if is_shortest(proposal, holes) { result.placements == proposal.placements }
+  claim result.placements == proposal.placements or result.piece_count() < proposal.piece_count()
 
   var staging = copy proposal, buffer = 0
   while buffer < staging.placements.size {
-    decreases (staging.placements.sum(pieces => pieces.size), staging.placements.size - buffer)
+    decreases (staging.piece_count(), staging.placements.size - buffer)
+    invariant staging.placements == proposal.placements
+      or staging.piece_count() < proposal.piece_count()
 
     // The earlier buffers are as short as they can be, until one of the others moves.
     invariant every done in 0..buffer {
@@ -235,10 +235,17 @@ type Planner {
   }
 
   claim if @best is some(plan) { answers_ring(plan, @holes, @count, @size, @devices) }
+  claim @is_ring or @count == 1
+  claim if @spare is some(spare) { spare.is_like(@holes) }
 
 // A step is one attempt to place one buffer. The ways to group devices grow exponentially, so when
 // the steps run out, this settles for the best plan so far.
 fn Planner.best_plan(take self) -> Fallback<RingStaging> {
+  proved require @buffer_of_device.is_empty()
+  claim if result is :staging(plan) {
+    answers_ring(plan, old @holes, old @count, old @size, old @devices)
+  }
+
   if @devices.size < 2 or @size > @holes.total_size / 2 / @count { return :none_found }
 
   @search() catch _ {
@@ -354,6 +361,7 @@ fn Planner.place_rest(
   decreases placements.count(pieces => pieces.is_empty())
   claim terminates
   proved require @has_left([]) and is_set(unclaimed) and @has_placed(placements, unclaimed)
+  proved require not @is_ring
   claim @has_same_request(old self) and @has_same_groups(old self)
   claim if succeeds { placements == old placements }
 
@@ -387,6 +395,14 @@ fn Planner.place_rest(
 }
 
 fn Planner.staging_of(self, take placements: List<List<Span>>) -> Staging {
+  proved require @has_left([]) and placements.size == @groups.size and are_separate(placements)
+  proved require every at, pieces in placements {
+    placement.is_placement(pieces, @holes, @size, @groups[at])
+  }
+
+  claim answers(result, @holes, @size, @devices)
+  claim result.placements == placements and result.buffer_of_device == @buffer_of_device
+
   Staging { size: @size, devices: @devices, placements, buffer_of_device: @buffer_of_device }
 }
 

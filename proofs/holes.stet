@@ -246,3 +246,11 @@ proof fn after_earlier(children: [Child], at: Int) {
     every hole in children[at].node.list() { children[i].summary.end <= hole.start }
   }
 }
+
+pub proof fn like_holes_have_one_size(a: Holes, b: Holes) {
+  require a.is_like(b)
+  claim a.total_size == b.total_size
+
+  spans.fit_inside(a.list(), b.list())
+  spans.fit_inside(b.list(), a.list())
+}

@@ -10,7 +10,11 @@ spec fn Planner.has_left(self, remaining: [Limits]) -> Bool {
 }
 
 spec fn Planner.has_same_request(self, other: Planner) -> Bool {
-  identical(@holes, other.holes) and @size == other.size and @devices == other.devices
+  identical(@holes, other.holes)
+    and @size == other.size
+    and @devices == other.devices
+    and @count == other.count
+    and @is_ring == other.is_ring
 }
 
 spec fn Planner.has_same_groups(self, other: Planner) -> Bool {
@@ -23,4 +27,64 @@ spec fn Planner.has_placed(self, placements: [List<Span>], unclaimed: [Span]) ->
     share_nothing(pieces, unclaimed)
       and (pieces.is_empty() or placement.is_placement(pieces, @holes, @size, @groups[at]))
   }
+}
+
+// Whether no byte is in two of the buffers that some groups have.
+spec fn are_dealt_apart(by_group: [List<List<Span>>]) -> Bool {
+  every group, buffers in by_group {
+    every at, pieces in buffers {
+      every other_group, other_buffers in by_group {
+        every other_at, others in other_buffers {
+          (group == other_group and at == other_at) or share_nothing(pieces, others)
+        }
+      }
+    }
+  }
+}
+
+// Whether no frame has a byte that's in the holes.
+spec fn are_out_of(frames: [Staging], holes: Holes) -> Bool {
+  every address: Int {
+    not (is_in_ring(frames, address) and has_address(holes.list(), address))
+  }
+}
+
+// Whether some frames and holes have the same bytes between them as others.
+spec fn have_same_bytes(
+  frames: [Staging],
+  holes: Holes,
+  other_frames: [Staging],
+  other_holes: Holes,
+) -> Bool {
+  every address: Int {
+    (is_in_ring(frames, address) or has_address(holes.list(), address))
+      == (is_in_ring(other_frames, address) or has_address(other_holes.list(), address))
+  }
+}
+
+spec fn count_pieces(frames: [Staging]) -> Int { frames.sum(frame => frame.piece_count()) }
+
+// It makes no difference whether the holes include the frames' own bytes.
+proof fn shortest_either_way(frames: [Staging], without: Holes, including: Holes) {
+  require have_same_bytes(frames, without, [], including)
+  claim are_shortest(frames, without) == are_shortest(frames, including)
+}
+
+spec fn Planner.are_groups(self, indexes: [Int]) -> Bool {
+  every group in indexes { 0 <= group < @groups.size }
+}
+
+spec fn Planner.are_packings(self, packings: Map<List<Int>, Packing>) -> Bool {
+  every needs, packing in packings { needs.size == @groups.size and @are_groups(packing.turns) }
+}
+
+proof fn shortest_alone(frames: [Staging], holes: Holes) {
+  require frames.size == 1, are_free(frames, holes), is_shortest(frames[0], holes)
+  claim are_shortest(frames, holes)
+
+  prove every address: Int {
+    is_in_ring(frames, address) == is_in_any(frames[0].placements, address)
+  }
+
+  prove not could_shrink(frames[0], frames, holes)
 }

@@ -2,12 +2,12 @@
 
 pub module
 
-part rings
+part rings, proofs/rings
 
 import ./devices
 import ./holes { Holes }
 import ./placement
-import ./spans { are_in_order, has_address, share_nothing, total_size }
+import ./spans { are_in_order, are_separate, has_address, is_in_any, share_nothing, total_size }
 import ./staging
 import ./turns
 
@@ -56,6 +56,24 @@ pub unique type Region {
     }
   }
 
+  // A buffer never joins or leaves a ring, so one that came alone can always be released alone.
+  claim every pub method {
+    every buffer: Buffer {
+      if (old self).has(buffer) and @has(buffer) {
+        @is_in_ring(buffer) == (old self).is_in_ring(buffer)
+      }
+    }
+  }
+
+  // A ring is whole or gone, whatever is called and however it ends.
+  claim every pub method {
+    every ring: Ring {
+      if (old self).has_ring(ring) {
+        @has_ring(ring) or every buffer in ring.all_buffers() { @has_retired(buffer) }
+      }
+    }
+  }
+
 // Whether a buffer's turn has passed, and the region doesn't have it.
 pub spec fn Region.has_retired(self, buffer: Buffer) -> Bool {
   buffer.id < @next_id and not @has(buffer)
@@ -98,6 +116,30 @@ pub spec fn Region.has_gained(self, before: Region, buffers: [Buffer]) -> Bool {
         == (before.is_free(address)
           and every buffer in buffers { not has_address(buffer.pieces, address) })
     }
+}
+
+// Whether this is the region `before` without `buffers`, and just their bytes have become free.
+pub spec fn Region.has_lost(self, before: Region, buffers: [Buffer]) -> Bool {
+  @span == before.span
+    and @next_id == before.next_id
+    and (every buffer: Buffer {
+      @has(buffer) == (before.has(buffer) and not buffers.has(buffer))
+    })
+    and @free_bytes() == before.free_bytes() + buffers.sum(buffer => buffer.size)
+    and every address: Int {
+      @is_free(address)
+        == (before.is_free(address)
+          or any buffer in buffers { has_address(buffer.pieces, address) })
+    }
+}
+
+// Whether nothing has changed, except perhaps the shape of the tree that holds the free bytes.
+pub spec fn Region.is_unchanged(self, before: Region) -> Bool {
+  @span == before.span
+    and identical(@live, before.live)
+    and identical(@ring_of, before.ring_of)
+    and @next_id == before.next_id
+    and @free_bytes() == before.free_bytes()
 }
 
 // The pieces are in address order, which is also the order of the buffer's bytes.
@@ -267,6 +309,8 @@ pub fn Region.accept(edit self, proposal: Staging) -> List<Buffer> fails OutOfDa
 }
 
 fn Region.has_room_for(self, proposal: Staging) -> Bool {
+  claim result == every pieces in proposal.placements { @are_free(pieces) }
+
   proposal.placements.all(pieces => pieces.all(piece => @holes.covers(piece)))
 }
 
@@ -278,6 +322,9 @@ fn Region.reason(self, size: Length, limits: Limits) -> Reason {
 fn Region.carve(edit self, size: Length, take pieces: List<Span>) -> Buffer {
   proved require @are_free(pieces) and total_size(pieces) == size and are_in_order(pieces)
   claim result.size == size and result.pieces == pieces and @has_gained(old self, [result])
+  claim result.id == old @next_id
+    and @next_id == result.id + 1
+    and identical(@ring_of, old @ring_of)
 
   @holes.remove_all(pieces)
   id = @next_id
@@ -287,9 +334,15 @@ fn Region.carve(edit self, size: Length, take pieces: List<Span>) -> Buffer {
 }
 
 fn Region.carve_all(edit self, size: Length, placements: [List<Span>]) -> List<Buffer> {
+  proved require @could_carve(size, placements)
+  claim @has_gained(old self, result) and are_made_of(result, size, placements)
+  claim are_numbered(result, old @next_id, @next_id) and identical(@ring_of, old @ring_of)
+
   var buffers = List<Buffer>()
   for at, pieces in placements {
     invariant @has_gained(old self, buffers) and buffers.size == at
+    invariant are_made_of(buffers, size, placements[..at])
+    invariant are_numbered(buffers, old @next_id, @next_id) and identical(@ring_of, old @ring_of)
     invariant every i in at..placements.size { @are_free(placements[i]) }
 
     buffers.push(@carve(size, pieces))
@@ -336,6 +389,7 @@ pub fn Region.release(edit self, buffer: Buffer) fails NotAllocated | BelongsToR
 
 fn Region.free(edit self, buffer: Buffer) {
   proved require @has(buffer)
+  claim @has_lost(old self, [buffer]) and identical(@ring_of, old @ring_of)
 
   _ = @live.swap_remove(buffer.id)
   @holes.add_all(buffer.pieces)

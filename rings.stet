@@ -17,15 +17,40 @@ pub type Ring {
   // The index of each device's buffer among a frame's.
   pub readonly buffer_of_device: List<Int>,
 }
+  claim @frames.size >= 1 and every buffers in @frames {
+    buffers.size >= 1 and every buffer in buffers { buffer.size == buffers[0].size }
+  }
+
+  claim every buffers in @frames {
+    every index in @buffer_of_device { 0 <= index < buffers.size }
+  }
+
+  claim are_numbered(@all_buffers(), @ids.first, @ids.end)
 
 Ring is Equal
 
+pub spec fn Ring.all_buffers(self) -> [Buffer] { joined(@frames) }
+
+// Whether the ring has `count` frames, and in each of them every device has a buffer that it can
+// take, of exactly `size` bytes.
+pub spec fn Ring.suits(self, count: Int, size: Int, devices: [Device]) -> Bool {
+  @frames.size == count and @buffer_of_device.size == devices.size and every buffers in @frames {
+    (every buffer in buffers { buffer.size == size and total_size(buffer.pieces) == size })
+      and every at, device in devices { device.can_take(buffers[@buffer_of_device[at]].pieces) }
+  }
+}
+
 // A frame's buffers. Frame numbers wrap round the ring.
-pub fn Ring.buffers(self, frame: FrameNumber) -> [Buffer] { @frames[frame % @frames.size] }
+pub fn Ring.buffers(self, frame: FrameNumber) -> [Buffer] {
+  claim never panics
+
+  @frames[frame % @frames.size]
+}
 
 // A frame's buffer for the device at `position` in the list that the ring was asked for with.
 pub fn Ring.buffer(self, frame: FrameNumber, position: Int) -> read Buffer {
   require 0 <= position < @buffer_of_device.size
+  claim never panics
 
   @buffers(frame)[@buffer_of_device[position]]
 }
@@ -47,6 +72,43 @@ pub spec fn Region.is_in_ring(self, buffer: Buffer) -> Bool {
   @has(buffer) and @ring_of.has(buffer.id)
 }
 
+// Whether a request could have these pieces, once those in `taken` have been given out.
+pub spec fn Region.could_give(
+  self,
+  pieces: [Span],
+  taken: [List<Span>],
+  size: Int,
+  users: Users,
+) -> Bool {
+  total_size(pieces) == size
+    and are_in_order(pieces)
+    and @are_free(pieces)
+    and (every device in users.devices { device.can_take(pieces) })
+    and every earlier in taken { share_nothing(pieces, earlier) }
+}
+
+// Whether each of these is what `allocate` promises after the earlier ones: as few pieces as can
+// be, and the lowest if it's a single piece.
+pub spec fn Region.gives_in_turn(self, placed: [List<Span>], size: Int, users: Users) -> Bool {
+  every at, pieces in placed {
+    @could_give(pieces, placed[..at], size, users) and every other: List<Span> {
+      if @could_give(other, placed[..at], size, users) { turns.is_as_good(pieces, other) }
+    }
+  }
+}
+
+// Whether a plan's memory is all free.
+pub spec fn Region.could_accept(self, proposal: RingStaging) -> Bool {
+  every frame in proposal.frames {
+    every pieces in frame.placements { @are_free(pieces) }
+  }
+}
+
+// Whether one of a proposal's buffers could have fewer pieces, beside the others.
+pub spec fn Region.could_shorten_ring(self, proposal: RingStaging) -> Bool {
+  not staging.are_shortest(proposal.frames, @holes)
+}
+
 // Allocates the buffers that `count` calls of `allocate` would, if they'd all succeed. Otherwise it
 // fails, nothing has changed, and the refusal may propose a staged ring. Only the search for that
 // spends `max_staging_steps`.
@@ -57,23 +119,126 @@ pub fn Region.allocate_ring(
   users: Users,
   max_staging_steps: Size = default_staging_steps,
 ) -> Ring fails RingRefusal {
+  claim never panics except [out_of_ids, "deep recursion"]
+  claim terminates
+  claim if fails {
+    @is_unchanged(old self)
+  } else {
+    @has_ring(result) and @has_gained(old self, result.all_buffers())
+  }
+
+  claim if succeeds {
+    result.suits(count, size, users.devices)
+      and every buffers in result.frames { buffers.size == 1 }
+  }
+
+  claim if succeeds {
+    (old self).gives_in_turn(result.frames.map(buffers => buffers[0].pieces), size, users)
+  }
+
+  // It's refused only if fewer requests in a row would leave no room for the next.
+  claim if fails refusal {
+    refusal.shared_count < count and any placed: List<List<Span>> {
+      placed.size == refusal.shared_count
+        and (old self).gives_in_turn(placed, size, users)
+        and every pieces: List<Span> { not (old self).could_give(pieces, placed, size, users) }
+    }
+  }
+
+  // A proposal is for this request, and can be accepted as it stands.
+  claim if fails refusal and refusal.fallback is :staging(proposal) {
+    proposal.frames.size == count
+      and (every frame in proposal.frames { frame.size == size and frame.devices == users.devices })
+      and @could_accept(proposal)
+      and not @could_shorten_ring(proposal)
+  }
+
   placed = turns.place(edit @holes, size, [users.limits], List.filled(count, 0))
+  proof holes.like_holes_have_one_size(@holes, (old self).holes)
+  proof turns_are_requests(old self, placed, count, size, users)
   if placed.size == count {
     return @carve_ring(size, placed.map(pieces => [pieces]), List.filled(users.devices.size, 0))
   }
 
   fallback = staging.propose_ring(edit @holes, count, size, users.devices, max_staging_steps)
+  proof holes.like_holes_have_one_size(@holes, (old self).holes)
   fail RingRefusal { reason: @reason(size, users.limits), shared_count: placed.size, fallback }
 }
 
 // Allocates all of a proposal's buffers, or none of them. A buffer has the pieces that were
 // proposed, unless a release has made room for fewer.
 pub fn Region.accept_ring(edit self, proposal: RingStaging) -> Ring fails OutOfDate {
+  claim never panics except [out_of_ids, "deep recursion"]
+  claim terminates
+  claim succeeds == (old self).could_accept(proposal)
+  claim if fails {
+    identical(self, old self)
+  } else {
+    @has_ring(result) and @has_gained(old self, result.all_buffers())
+  }
+
+  claim if succeeds {
+    result.suits(proposal.frames.size, proposal.frames[0].size, proposal.frames[0].devices)
+      and result.buffer_of_device == proposal.frames[0].buffer_of_device
+  }
+
+  claim if succeeds {
+    @free_bytes()
+      == (old self).free_bytes() - proposal.frames.sum(frame => frame.placements.size * frame.size)
+  }
+
+  claim if succeeds {
+    every number, frame in proposal.frames {
+      result.frames[number].size == frame.placements.size
+        and every at, buffer in result.frames[number] {
+          buffer.pieces == frame.placements[at]
+            or ((old self).could_shorten_ring(proposal)
+              and buffer.pieces.size < frame.placements[at].size)
+        }
+    }
+  }
+
+  // No buffer could have fewer pieces, from its own bytes and those that are still free.
+  claim if succeeds {
+    every number, frame in proposal.frames {
+      every at, buffer in result.frames[number] {
+        every pieces: List<Span> {
+          if frame.could_use(at, pieces) and @could_move(buffer, pieces) {
+            buffer.pieces.size <= pieces.size
+          }
+        }
+      }
+    }
+  }
+
   if not proposal.frames.all(frame => @has_room_for(frame)) { fail OutOfDate {} }
 
   plan = staging.shortened_ring(proposal, edit @holes)
+  proof holes.like_holes_have_one_size(@holes, (old self).holes)
   first = plan.frames[0]
-  @carve_ring(first.size, plan.frames.map(frame => frame.placements), first.buffer_of_device)
+  spec holes_before = @holes
+  ring = @carve_ring(first.size, plan.frames.map(frame => frame.placements), first.buffer_of_device)
+  prove every address: Int {
+    if @is_free(address) {
+      has_address(holes_before.list(), address) and not staging.is_in_ring(plan.frames, address)
+    }
+  }
+
+  prove every number, frame in proposal.frames {
+    every at, buffer in ring.frames[number] {
+      every pieces: List<Span> {
+        if frame.could_use(at, pieces) and @could_move(buffer, pieces) {
+          buffer.pieces.size <= pieces.size
+        }
+      }
+    }
+  } by {
+    prove plan.frames[number].could_use(at, pieces)
+      and buffer.pieces == plan.frames[number].placements[at]
+    prove not staging.could_shrink(plan.frames[number], plan.frames, holes_before)
+  }
+
+  ring
 }
 
 fn Region.carve_ring(
@@ -82,18 +247,65 @@ fn Region.carve_ring(
   placements: [List<List<Span>>],
   take buffer_of_device: List<Int>,
 ) -> Ring {
+  proved require placements.size >= 1 and share_no_byte(placements)
+  proved require every frame in placements {
+    frame.size >= 1
+      and @could_carve(size, frame)
+      and every index in buffer_of_device { 0 <= index < frame.size }
+  }
+
+  claim @has_ring(result)
+    and @has_gained(old self, result.all_buffers())
+    and @has_same_rings(old self)
+  claim result.buffer_of_device == old buffer_of_device and result.frames.size == placements.size
+  claim every at, buffers in result.frames { are_made_of(buffers, size, placements[at]) }
+  claim @free_bytes() == (old self).free_bytes() - placements.sum(frame => frame.size * size)
+  claim every address: Int {
+    if @is_free(address) {
+      every frame in placements { not is_in_any(frame, address) }
+    }
+  }
+
   first = @next_id
   var frames = List<List<Buffer>>()
-  for frame in placements { frames.push(@carve_all(size, frame)) }
+  for at, frame in placements {
+    invariant @has_gained(old self, joined(frames)) and frames.size == at
+    invariant are_numbered(joined(frames), first, @next_id) and identical(@ring_of, old @ring_of)
+    invariant every i, buffers in frames { are_made_of(buffers, size, placements[i]) }
+    invariant every i in at..placements.size { @could_carve(size, placements[i]) }
+    invariant @free_bytes()
+      == (old self).free_bytes() - placements[..at].sum(done => done.size * size)
+    invariant every address: Int {
+      if @is_free(address) {
+        every i in 0..at { not is_in_any(placements[i], address) }
+      }
+    }
+
+    spec before = self
+    buffers = @carve_all(size, frame)
+    proof gains_add_up(old self, before, self, joined(frames), buffers)
+    prove joined(frames + [buffers]) == joined(frames) + buffers
+    frames.push(buffers)
+  }
 
   ids = Ids { first, end: @next_id }
-  for id in ids.first..ids.end { @ring_of[id] = ids }
+  for id in ids.first..ids.end {
+    invariant every other: Int {
+      @ring_of.get(other) == if first <= other < id { some(ids) } else { (old @ring_of).get(other) }
+    }
+
+    @ring_of[id] = ids
+  }
+
   Ring { ids, frames, buffer_of_device }
 }
 
 // Whether the ring came from this region, and hasn't been released. Like `has`, this can mistake
 // one from another region that has the same span, but never for just part of a ring.
 pub fn Region.has_ring(self, ring: Ring) -> Bool {
+  claim result
+    == every buffer in ring.all_buffers() { @has(buffer) and @ring_of.get(buffer.id) == ring.ids }
+
   ring.frames.all(buffers => {
     buffers.all(buffer => @has(buffer) and @ring_of.get(buffer.id) == ring.ids)
   })
@@ -101,12 +313,62 @@ pub fn Region.has_ring(self, ring: Ring) -> Bool {
 
 // Frees all of a ring's buffers.
 pub fn Region.release_ring(edit self, ring: Ring) fails NotAllocated {
+  claim never panics except ["deep recursion"]
+  claim terminates
+  claim fails == not (old self).has_ring(ring)
+  claim if fails {
+    identical(self, old self)
+  } else {
+    @has_lost(old self, ring.all_buffers()) and not @has_ring(ring)
+  }
+
   if not @has_ring(ring) { fail NotAllocated {} }
-  for buffers in ring.frames {
-    for buffer in buffers {
-      _ = @ring_of.swap_remove(buffer.id)
-      @free(buffer)
+  for at, buffers in ring.frames {
+    invariant @has_lost(old self, joined(ring.frames[..at])) and identical(@ring_of, old @ring_of)
+
+    proof around_frame(ring.frames, at)
+    spec before = self
+    @free_all(buffers)
+    proof losses_add_up(old self, before, self, joined(ring.frames[..at]), buffers)
+  }
+
+  prove @has_lost(old self, ring.all_buffers())
+  spec freed = self
+  for id in ring.ids.first..ring.ids.end {
+    invariant every other: Int {
+      ring.ids.first <= other < id or @ring_of.get(other) == (old @ring_of).get(other)
     }
+
+    _ = @ring_of.swap_remove(id)
+  }
+
+  prove every buffer: Buffer { @has(buffer) == freed.has(buffer) }
+  prove every address: Int { @is_free(address) == freed.is_free(address) }
+  prove @has_lost(old self, ring.all_buffers())
+  proof around_frame(ring.frames, 0)
+  prove not @has(ring.all_buffers()[0])
+  proof ids_are_the_rings(old self, ring)
+  prove every buffer: Buffer {
+    if @has(buffer) { @ring_of.get(buffer.id) == (old @ring_of).get(buffer.id) }
+  }
+
+  prove every other: Ring {
+    if (old self).has_ring(other) {
+      @has_ring(other) or every buffer in other.all_buffers() { @has_retired(buffer) }
+    }
+  } by {
+    whole_or_gone(old self, self, ring, other)
+  }
+}
+
+fn Region.free_all(edit self, buffers: [Buffer]) {
+  proved require every at, buffer in buffers { @has(buffer) and buffer.id == buffers[0].id + at }
+  claim @has_lost(old self, buffers) and identical(@ring_of, old @ring_of)
+
+  for at, buffer in buffers {
+    invariant @has_lost(old self, buffers[..at]) and identical(@ring_of, old @ring_of)
+
+    @free(buffer)
   }
 }
 
@@ -120,12 +382,28 @@ pub fn Region.hand_over(
   position: Int,
 ) -> Int fails NotAllocated {
   require memory.size == @span.size(), 0 <= position < ring.buffer_of_device.size - 1
+  claim if @has_ring(ring) { succeeds }
+  claim if (every buffer in ring.all_buffers() { not @has(buffer) }) { fails }
+
+  spec buffers = ring.frames[frame % ring.frames.size]
+  spec next = ring.buffer_of_device[position + 1]
+  spec differs = ring.buffer_of_device[position] != next
+
+  claim if succeeds {
+    result == if differs { buffers[next].size } else { 0 }
+  }
+
+  claim if succeeds and differs {
+    @differs_only_in(memory, old memory, buffers[next].pieces)
+  } else {
+    memory == old memory
+  }
 
   // A ring is whole or gone, so these buffers stand for the rest.
   source = ring.buffer(frame, position)
   target = ring.buffer(frame, position + 1)
   if not @has(source) { fail NotAllocated {} }
-  if source.id == target.id { return 0 }
+  if ring.buffer_of_device[position] == ring.buffer_of_device[position + 1] { return 0 }
 
   @copy_frame(edit memory, source, target)
   source.size

@@ -24,6 +24,8 @@ pub type Staging {
   // the next.
   pub readonly buffer_of_device: List<Int>,
 }
+  claim @devices.size >= 2
+
   // Each device has a buffer that suits it.
   claim @buffer_of_device.size == @devices.size and every at, buffer in @buffer_of_device {
     0 <= buffer < @placements.size and @devices[at].can_take(@placements[buffer])
@@ -268,7 +270,7 @@ fn Planner.spend(edit self, steps: Size) {
 }
 
 fn Planner.search(edit self) {
-  proved require @buffer_of_device.is_empty()
+  proved require @buffer_of_device.is_empty() and @devices.size >= 2
 
   own_limits = @devices.map(device => device.limits())
   for limits in own_limits {

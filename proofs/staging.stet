@@ -4,9 +4,11 @@ part of staging
 
 // Whether `remaining` has the limits of each device that isn't in a group yet.
 spec fn Planner.has_left(self, remaining: [Limits]) -> Bool {
-  @buffer_of_device.size + remaining.size == @devices.size and every at, limits in remaining {
-    is_set(limits.reach) and limits.are_within(@devices[@buffer_of_device.size + at])
-  }
+  @devices.size >= 2
+    and @buffer_of_device.size + remaining.size == @devices.size
+    and every at, limits in remaining {
+      is_set(limits.reach) and limits.are_within(@devices[@buffer_of_device.size + at])
+    }
 }
 
 spec fn Planner.has_same_request(self, other: Planner) -> Bool {

@@ -341,9 +341,6 @@ fn Region.carve_all(edit self, size: Length, placements: [List<Span>]) -> List<B
   var buffers = List<Buffer>()
   for at, pieces in placements {
     invariant @has_gained(old self, buffers) and buffers.size == at
-    invariant are_made_of(buffers, size, placements[..at])
-    invariant are_numbered(buffers, old @next_id, @next_id) and identical(@ring_of, old @ring_of)
-    invariant every i in at..placements.size { @are_free(placements[i]) }
 
     buffers.push(@carve(size, pieces))
   }

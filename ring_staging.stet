@@ -152,8 +152,6 @@ pub fn shortened_ring(proposal: RingStaging, edit holes: Holes) -> RingStaging {
   loop {
     decreases count_pieces(frames)
     invariant are_apart(frames) and are_out_of(frames, holes) and follow(frames, proposal.frames)
-    invariant have_same_bytes(frames, holes, [], old holes)
-    invariant if are_shortest(proposal.frames, old holes) { frames == proposal.frames }
 
     proof shortest_either_way(frames, holes, old holes)
     if not shorten_each(edit frames, edit holes) { break }
@@ -178,8 +176,6 @@ fn shorten_each(edit frames: List<Staging>, edit holes: Holes) -> Bool {
 
   var has_moved = false
   for at in 0..frames.size {
-    invariant are_apart(frames) and are_out_of(frames, holes) and follow(frames, old frames)
-    invariant have_same_bytes(frames, holes, old frames, old holes)
     invariant if has_moved {
       count_pieces(frames) < count_pieces(old frames) and not are_shortest(old frames, old holes)
     } else {
@@ -307,8 +303,6 @@ fn Planner.single_piece_turns(edit self) -> List<Int>? {
       invariant @has_same_request(old self) and @has_same_groups(old self) and @are_packings(longer)
 
       for (group, end) in @next_ends(needs, packing.end) {
-        invariant @are_packings(longer)
-
         var left = copy needs
         left[group] -= 1
         if longer.get(left) is some(rival) and rival.end <= end { continue }

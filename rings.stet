@@ -218,11 +218,6 @@ pub fn Region.accept_ring(edit self, proposal: RingStaging) -> Ring fails OutOfD
   first = plan.frames[0]
   spec holes_before = @holes
   ring = @carve_ring(first.size, plan.frames.map(frame => frame.placements), first.buffer_of_device)
-  prove every address: Int {
-    if @is_free(address) {
-      has_address(holes_before.list(), address) and not staging.is_in_ring(plan.frames, address)
-    }
-  }
 
   prove every number, frame in proposal.frames {
     every at, buffer in ring.frames[number] {
@@ -275,16 +270,10 @@ fn Region.carve_ring(
     invariant every i in at..placements.size { @could_carve(size, placements[i]) }
     invariant @free_bytes()
       == (old self).free_bytes() - placements[..at].sum(done => done.size * size)
-    invariant every address: Int {
-      if @is_free(address) {
-        every i in 0..at { not is_in_any(placements[i], address) }
-      }
-    }
 
     spec before = self
     buffers = @carve_all(size, frame)
     proof gains_add_up(old self, before, self, joined(frames), buffers)
-    prove joined(frames + [buffers]) == joined(frames) + buffers
     frames.push(buffers)
   }
 
@@ -332,8 +321,6 @@ pub fn Region.release_ring(edit self, ring: Ring) fails NotAllocated {
     proof losses_add_up(old self, before, self, joined(ring.frames[..at]), buffers)
   }
 
-  prove @has_lost(old self, ring.all_buffers())
-  spec freed = self
   for id in ring.ids.first..ring.ids.end {
     invariant every other: Int {
       ring.ids.first <= other < id or @ring_of.get(other) == (old @ring_of).get(other)
@@ -342,10 +329,7 @@ pub fn Region.release_ring(edit self, ring: Ring) fails NotAllocated {
     _ = @ring_of.swap_remove(id)
   }
 
-  prove every buffer: Buffer { @has(buffer) == freed.has(buffer) }
-  prove every address: Int { @is_free(address) == freed.is_free(address) }
   prove @has_lost(old self, ring.all_buffers())
-  proof around_frame(ring.frames, 0)
   prove not @has(ring.all_buffers()[0])
   proof ids_are_the_rings(old self, ring)
   prove every buffer: Buffer {

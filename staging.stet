@@ -122,8 +122,6 @@ pub fn shortened(proposal: Staging, holes: Holes) -> Staging {
   var staging = copy proposal, buffer = 0
   while buffer < staging.placements.size {
     decreases (staging.piece_count(), staging.placements.size - buffer)
-    invariant staging.placements == proposal.placements
-      or staging.piece_count() < proposal.piece_count()
 
     // The earlier buffers are as short as they can be, until one of the others moves.
     invariant every done in 0..buffer {

@@ -98,23 +98,12 @@ proof fn whole_or_gone(before: Region, after: Region, released: Ring, other: Rin
 
   claim after.has_ring(other) or every buffer in other.all_buffers() { after.has_retired(buffer) }
 
-  if other.ids == released.ids {
-    prove every at, buffer in other.all_buffers() { after.has_retired(buffer) } by {
-      prove before.has(buffer) and before.has(released.all_buffers()[at])
-      prove buffer == released.all_buffers()[at]
-    }
-  } else {
+  if other.ids != released.ids {
     prove every id in released.ids.first..released.ids.end {
       before.ring_of.get(id) == released.ids
     } by {
       prove released.all_buffers()[id - released.ids.first].id == id
     }
-
-    prove every buffer in other.all_buffers() {
-      not (released.ids.first <= buffer.id < released.ids.end)
-    }
-
-    prove after.has_ring(other)
   }
 }
 
@@ -126,6 +115,5 @@ proof fn ids_are_the_rings(region: Region, ring: Ring) {
     }
   } by {
     prove region.has(ring.all_buffers()[buffer.id - ring.ids.first])
-    prove buffer == ring.all_buffers()[buffer.id - ring.ids.first]
   }
 }

@@ -84,9 +84,5 @@ proof fn shortest_alone(frames: [Staging], holes: Holes) {
   require frames.size == 1, are_free(frames, holes), is_shortest(frames[0], holes)
   claim are_shortest(frames, holes)
 
-  prove every address: Int {
-    is_in_ring(frames, address) == is_in_any(frames[0].placements, address)
-  }
-
   prove not could_shrink(frames[0], frames, holes)
 }

@@ -3,6 +3,7 @@
 An allocator for buffers that several devices share. It meets all of their address, alignment and
 boundary limits at once, with one contiguous piece if one fits, and otherwise with as few as
 possible. If the devices can't share a buffer, it proposes a staging copy and says what that costs.
+It can also allocate a whole ring of frames in one request.
 
 Add it to a Stet program with `stet add PATH/TO/THIS/FOLDER headset/dmabuf`.
 
@@ -33,8 +34,8 @@ fn main() {
 }
 ```
 
-demo/main.stet passes a frame through a simulated camera, warping unit and display. Build and run it
-with `stet build demo/main.stet -o tmp/demo && tmp/demo`.
+demo/main.stet passes a frame, and then a ring of them, through a simulated camera, warping unit and
+display. Build and run it with `stet build demo/main.stet -o tmp/demo && tmp/demo`.
 
 ## Devices
 
@@ -57,7 +58,7 @@ panics, so test one from outside with `PowerOfTwo.of(n)`, `PieceCount.of(n)`, `A
 | `Region(span)` | Manages a span of addresses. It keeps nothing in the bytes themselves. |
 | `region.allocate(size, users)` | Returns a `Buffer`, or fails with a `Refusal` that has a `reason` and a `fallback`. |
 | `region.accept(proposal)` | Allocates all of a proposal's buffers, or fails with `OutOfDate` if any of that memory has been taken. Use the pieces of the buffers that it returns, since a release may have made room for fewer. |
-| `region.release(buffer)` | Frees a buffer, or fails with `NotAllocated` if that's been done. |
+| `region.release(buffer)` | Frees a buffer, or fails with `NotAllocated` if that's been done, or with `BelongsToRing`. |
 | `region.has(buffer)`, `region.free_bytes()` | Say what's in use. |
 | `region.write_frame`, `read_frame`, `copy_frame` | Move a whole frame into, out of or between buffers, in a slice of the region's bytes that you own. |
 
@@ -76,6 +77,54 @@ It isn't exhaustive, in two ways:
   that the others can reach too. That finds any plan whose buffers follow one another in that
   memory, as contiguous ones always do. It can miss one whose lists have to alternate there.
 
+## Rings
+
+A ring has 1 to 1,024 frames of one size, so that each device can work on a different one. It's
+allocated and released as a whole, and is used in the same way whether it's shared or staged.
+
+```stet
+ring = region.allocate_ring(3, 0x18_0000, Users([camera, warp, display])) catch refusal {
+  :staging(proposal) = refusal.fallback else fail refusal
+  Console.print("{refusal.shared_count} frames could be shared, but {proposal}")
+  region.accept_ring(proposal)
+}
+
+region.write_frame(edit memory, ring.buffer(7, 0), picture)  // The camera fills frame 7.
+copied = region.hand_over(edit memory, ring, 7, 0)           // It goes to the warping unit.
+region.release_ring(ring)
+```
+
+| Call | What it does |
+|-|-|
+| `region.allocate_ring(count, size, users)` | Returns a `Ring` of the buffers that `count` calls of `allocate` would get. If one of those would be refused, it fails with a `RingRefusal` that has its `reason`, the `shared_count` of calls before it, and a `fallback`. |
+| `region.accept_ring(proposal)` | Allocates all of a staged ring, or fails with `OutOfDate`. As with `accept`, a release may have made room for fewer pieces. |
+| `ring.frames`, `ring.buffers(frame)` | List every frame's buffers, or one frame's. Frame numbers count up from 0, and wrap round the ring. |
+| `ring.buffer(frame, position)` | Returns a frame's buffer for the device at that position in `users`, counting from 0. |
+| `region.hand_over(edit memory, ring, frame, position)` | Hands a frame from that device to the next, and returns the bytes copied, which is 0 if they share a buffer. It fails with `NotAllocated` if the ring is gone. |
+| `region.release_ring(ring)`, `region.has_ring(ring)` | Free a ring, or fail with `NotAllocated`, and say whether it's in use. |
+
+A ring's proposal divides the devices into the same groups for every frame, and gives each group a
+buffer for each frame. It has `bytes_copied_per_frame()`, `bytes_occupied()`, and each frame's plan
+in `frames`. Plans are ranked as above. Unless the steps run out, it's at least as good as:
+- any plan of single pieces;
+- any plan that comes from asking for all of one group's buffers, then all of the next's, and so on;
+- for a ring of one, the proposal that `allocate` makes.
+
+`allocate_ring` takes `max_staging_steps` too, and only staging spends them. The default is enough
+for all of that with up to three devices and eight frames.
+
+These can be missed:
+- **A shared ring of lists.** Each frame takes the shortest list that's left, which may leave the
+  last one scraps, where other lists would all have fitted. A shared ring of single pieces is never
+  missed.
+- **A staged ring with lists,** if its groups have to take turns in the memory that they compete
+  for, or a list has to be cut differently than `allocate` would cut it. Then the proposal may have
+  more copies, buffers or lists than it needs, or there may be none.
+- **Any plan that needs more steps.** Each order of the groups takes a step for each buffer, so the
+  default can't place ten groups of 1,024. Finding single pieces for groups that have to take turns
+  takes up to `groups × (count + 1)^groups` steps, so the default covers at least 65 frames for two
+  devices.
+
 ## Speed
 
 Free memory is in a B+ tree, which lets a search skip what's too small. At worst, a search visits
@@ -90,6 +139,12 @@ every hole that the devices can reach. These times are from test/scale.stet, on 
 | A 4K frame as 8,100 separate pages | 0.5 ms |
 | A proposal for three devices, in a million holes | 0.5 ms |
 | Proposing and accepting two 8,100-page lists that compete for memory | 10 ms |
+| Allocating and releasing a ring of 1,024 pages | 0.3 ms |
+| The same for 3 scattered 4K frames, in a million holes | 0.15 ms |
+| The same for 1,024 of them | 0.25 s |
+| Proposing, accepting and releasing a staged ring of those 3, whose search copies the holes | 30 ms |
+| The same for 1,024 of them | 1.3 s |
+| The same for 1,024 pages in two groups that take turns, with a limit of 3 million steps | 2.5 s |
 
 ## What's proved
 
@@ -108,7 +163,8 @@ These hold for every size, address and list of devices, after any calls before t
 - **A region refuses a buffer from one with a different span.** It may not if their spans are the
   same, so don't keep a buffer after you've replaced its region.
 - **A failure changes nothing.** An `allocate`, `accept` or `release` that fails leaves the region
-  exactly as it was. `release` fails just when the region doesn't have the buffer.
+  exactly as it was. `release` fails just when the region doesn't have the buffer, or it belongs to
+  a ring, and says which.
 - **A proposal can be carried out.** It's for the size and devices that were asked for, and its
   buffers are free and don't overlap. `accept` fails just when some of their bytes aren't free.
   `bytes_copied_per_frame()` is the size times the number of times that the buffer changes from one
@@ -121,9 +177,35 @@ These hold for every size, address and list of devices, after any calls before t
 - **`allocate`, `accept` and `release` always end, and don't panic,** unless memory or the stack
   runs out, or a region has given out 2^63 buffers. That doesn't say how long they take.
 
-The claims are in dmabuf.stet and staging.stet, and `stet prove --list-claims` lists them. They take
-`Device.can_use`, in devices.stet, as what a device's limits mean, `Span.size` as a piece's length,
-and `Region.has` as whether a buffer is in use.
+And for rings:
+
+- **A ring is whole or gone.** After any call, the region has all of a ring that it had, or else
+  none of its buffers, for good. A buffer never joins or leaves a ring.
+- **A ring's buffers keep the rules above.** It has the frames that were asked for, and in each one
+  every device has a buffer of exactly that size that suits it. Their bytes were all free, and
+  releasing the ring frees just those.
+- **Each frame of a shared ring has as few pieces as the earlier ones leave room for,** and is at
+  the lowest address if it's a single piece. A ring is refused only if `shared_count` frames, chosen
+  in that way, leave no room for another.
+- **A ring's proposal can be carried out.** It's for the count, size and devices that were asked
+  for, every frame has the same groups, and its buffers are free and don't overlap. `accept_ring`
+  fails just when some of their bytes aren't free, and otherwise takes `bytes_occupied()` bytes.
+- **Each buffer from `accept_ring` has as few pieces as the others leave room for.** It has the
+  proposed pieces or else fewer, and just those if nothing has changed since the proposal was made.
+- **A handover changes no byte outside the next device's buffer,** and none at all if it fails or
+  the two devices share one. It returns the frame's size if their buffers differ, and otherwise 0.
+  It succeeds if the region has the ring, and fails if it has none of its buffers.
+- **A failure changes nothing.** A refused ring leaves the same buffers in use and the same bytes
+  free, though it may rearrange the tree that lists them. An `accept_ring` or a `release_ring` that
+  fails leaves the region exactly as it was, and the second fails just when the region doesn't have
+  the ring.
+- **`allocate_ring`, `accept_ring` and `release_ring` always end, and don't panic,** with the same
+  exceptions as above.
+
+The claims are in dmabuf.stet, rings.stet, staging.stet and ring_staging.stet, and
+`stet prove --list-claims` lists them. They take `Device.can_use`, in devices.stet, as what a
+device's limits mean, `Span.size` as a piece's length, and `Region.has` as whether a buffer is in
+use.
 
 ## What's only tested
 
@@ -132,7 +214,13 @@ and `Region.has` as whether a buffer is in use.
   lists that are planted in tight memory (model.tests). Unless the steps run out, a proposal is at
   least as good as any plan of contiguous buffers and any planted one, each of its buffers is used,
   and it's the same when all the sizes are multiplied by a power of two, up to 2^56.
-- That a frame's bytes arrive, in the right order, when it's written, read or copied.
+- **That a ring's proposal is found, and is as good as Rings says.** Tests compare it with every
+  plan of single pieces in the model, with single requests for every grouping and order, and with
+  `allocate`'s proposal, for up to three devices and eight frames (rings.tests).
+- That a shared ring's lists are the very ones that single requests get, where several are equally
+  short, and so that `shared_count` is just what those would reach.
+- That a frame's bytes arrive, in the right order, when it's written, read, copied or handed over,
+  and that `ring.buffer` and `ring.buffers` pick the right frame and device.
 - A refusal's `reason` and wording, and the limit on staging steps, by a few examples.
 - That the other calls end and don't panic.
 
@@ -142,4 +230,6 @@ The times above are only measured.
 ## What's checked at run time
 
 A call panics if a number is outside its type's range, if a span ends before it starts, if `memory`
-isn't the size of the region, or if a frame and its buffers differ in size.
+isn't the size of the region, or if a frame and its buffers differ in size. For a ring, that
+includes a count outside 1 to 1,024, a negative frame number, a position with no device, and handing
+on from the last device. `FrameCount.of(n)` and `FrameNumber.of(n)` test the first two.

@@ -1,7 +1,9 @@
 # Notes
 
 ## Open questions
-None.
+1. Should a buffer take more pieces to keep out of the scarce range? For now it doesn't, since rule
+   3 and SPEC.md promise a single piece whenever one fits. So "keeps out when it can" means with no
+   more pieces, and a single scarce piece is chosen over a list that would keep out.
 
 ## Rules that must always hold
 1. Every device that I named can use every piece of my buffer, and can take that many pieces.
@@ -17,9 +19,21 @@ None.
    leave room for.
 9. If as many single requests in a row would each get a shared buffer, my ring has exactly those
    buffers, in that order.
+10. I'm never refused a buffer or a ring that the same free memory would give me with nothing
+    marked as scarce.
+11. A region with nothing marked answers as it did before ranges could be marked, and as fast.
 
 ## Other rules
-- Nothing is held back for devices with a narrow reach, so allocate their buffers first.
+- Nothing is held back for devices with a narrow reach. Marking their memory as scarce only steers
+  other buffers away from it.
+- A buffer keeps wholly out of the scarce range if it can with no more pieces. One that can't is
+  placed as though nothing were marked, and doesn't try to take fewer scarce bytes.
+- If single requests in a row would fall short, a ring gets the buffers that it would with nothing
+  marked. A refusal counts the longer of the two runs.
+- A proposal is found as though nothing were marked. Then its buffers leave the range one at a time,
+  so a ring's frames may not be in address order, and two never move to make room for each other.
+- Accepting moves a buffer only to give it fewer pieces. One that it moves keeps out if it can,
+  beside the others as they end up.
 - Lists are preferred to a copy, so a staging plan may have lists where one with more copies or
   buffers would have single pieces.
 - A buffer's pieces are in address order, which is the order of its bytes.

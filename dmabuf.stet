@@ -7,7 +7,9 @@ part rings, proofs/rings
 import ./devices
 import ./holes { Holes }
 import ./placement
-import ./spans { are_in_order, are_separate, has_address, is_in_any, share_nothing, total_size }
+import ./spans {
+  are_in_order, are_separate, has_address, is_in_any, keep_out, nowhere, share_nothing, total_size,
+}
 import ./staging
 import ./turns
 
@@ -28,6 +30,7 @@ const default_staging_steps = 10_000
 // damage it. It's unique, since a copy would hand out the same bytes again.
 pub unique type Region {
   pub readonly span: Span,
+  pub readonly scarce: Span,  // The part that buffers keep out of when they can. It may be empty.
   holes: Holes,
   live: Map<Int, List<Span>>,  // The pieces of each buffer that hasn't been released, by its id.
   ring_of: Map<Int, Ids>,  // For each of those that's in a ring, the ids of that ring's buffers.
@@ -48,6 +51,9 @@ pub unique type Region {
   }
 
   claim every id, _ in @ring_of { id < @next_id }
+
+  // The range is marked for the region's life.
+  claim every pub method { @scarce == (old self).scarce }
 
   // A released buffer never comes back, so it can't stand for the one that takes its place.
   claim every pub method {
@@ -193,14 +199,25 @@ OutOfDate is Shown {
   fn text(self) -> Text { "the memory for the staging copy is no longer free" }
 }
 
-// Manages the addresses in `span`, which are all free at first.
-pub fn Region.new(span: Span) -> Region {
+// Manages the addresses in `span`, which are all free at first. Buffers keep out of those that are
+// also in `scarce`, when that takes no more pieces.
+pub fn Region.new(span: Span, scarce: Span = nowhere) -> Region {
   claim result.span == span and result.free_bytes() == span.size()
   claim every address: Int { result.is_free(address) == span.has(address) }
+  claim every address: Int {
+    result.scarce.has(address) == (scarce.has(address) and span.has(address))
+  }
 
   var holes = Holes()
   if span.size() > 0 { holes.add(span) }
-  Region { span, holes, live: Map(), ring_of: Map(), next_id: 0 }
+  Region {
+    span,
+    scarce: scarce.overlap(span) else nowhere,
+    holes,
+    live: Map(),
+    ring_of: Map(),
+    next_id: 0,
+  }
 }
 
 pub fn Region.free_bytes(self) -> Int { @holes.total_size }
@@ -230,22 +247,34 @@ pub fn Region.allocate(
 
   claim if succeeds { @has_gained(old self, [result]) and not @is_in_ring(result) }
 
-  // If any one piece would do, the buffer is a single piece, and at the lowest such address.
+  // If any one piece would do, the buffer is a single piece. It's the lowest that keeps out of the
+  // scarce range, or the lowest of all if none does.
   claim every piece: Span {
     if piece.size() == size
         and (old self).are_free([piece])
         and (every device in users.devices { device.can_use(piece) }) {
-      succeeds and result.pieces.size == 1 and result.pieces[0].start <= piece.start
+      succeeds
+        and result.pieces.size == 1
+        and if keep_out([piece], @scarce) {
+          keep_out(result.pieces, @scarce) and result.pieces[0].start <= piece.start
+        } else {
+          keep_out(result.pieces, @scarce) or result.pieces[0].start <= piece.start
+        }
     }
   }
 
-  // If any list of pieces would do, it succeeds, with a list that's no longer.
+  // If any list of pieces would do, it succeeds, with a list that's no longer. So the range never
+  // causes a refusal. And it takes no scarce byte, unless that makes the list shorter.
   claim every pieces: List<Span> {
     if total_size(pieces) == size
         and are_in_order(pieces)
         and (old self).are_free(pieces)
         and (every device in users.devices { device.can_take(pieces) }) {
-      succeeds and result.pieces.size <= pieces.size
+      succeeds
+        and result.pieces.size <= pieces.size
+        and if keep_out(pieces, @scarce) {
+          keep_out(result.pieces, @scarce) or result.pieces.size < pieces.size
+        }
     }
   }
 
@@ -257,7 +286,9 @@ pub fn Region.allocate(
       and every pieces in proposal.placements { @are_free(pieces) }
   }
 
-  if placement.place(@holes, size, users.limits) is some(pieces) { return @carve(size, pieces) }
+  if placement.place_sparing(@holes, @scarce, size, users.limits) is some(pieces) {
+    return @carve(size, pieces)
+  }
 
   fallback = staging.propose(@holes, size, users.devices, max_staging_steps)
   fail Refusal { reason: @reason(size, users.limits), fallback }

@@ -2,6 +2,8 @@ import random
 import ./model { Memory, Sketch }
 import ./spans { address_limit }
 
+const mib = 1 << 20
+
 fn span(start: Int, end: Int) -> Span { Span { start, end } }
 
 fn anyone() -> Users { Users([]) }
@@ -100,7 +102,6 @@ test "a late hole that fits is chosen over several early ones" {
 }
 
 test "a 4K frame gets the one hole that holds it, though several earlier ones would do" {
-  mib = 1 << 20
   frame_size = 3840 * 2160 * 4
   last = span(100 * mib, 100 * mib + frame_size)
   var region = region_with([span(0, 20 * mib), span(32 * mib, 52 * mib), last])
@@ -547,4 +548,93 @@ test "seven devices get the fewest copies and buffers" (slots: [Slots; 7]) {
 
   proposal = proposal_for(edit region, 16, devices)
   expect (proposal.copies_per_frame(), proposal.placements.size) == best
+}
+
+test "a buffer that can go anywhere leaves the camera's memory alone" {
+  camera = Users([reaching("camera", 0, 64 * mib)])
+  var region = Region(span(0, 1024 * mib), scarce: span(0, 64 * mib))
+  expect region.allocate(60 * mib, gatherer(1)).pieces == [span(64 * mib, 124 * mib)]
+  expect region.allocate(8 * mib, camera).pieces == [span(0, 8 * mib)]
+
+  var unmarked = Region(region.span)
+  expect unmarked.allocate(60 * mib, gatherer(1)).pieces == [span(0, 60 * mib)]
+  expect unmarked.allocate(8 * mib, camera) fails Refusal { reason: :no_room, .. }
+}
+
+test "buffers go on both sides of the scarce range, and then into it" {
+  var region = Region(span(0, 100), scarce: span(20, 50))
+  users = Users([Device { name: "aligned", alignment: 16 }])
+  expect region.allocate(20, users).pieces == [span(0, 20)]
+  second = region.allocate(20, users)
+  third = region.allocate(20, users)
+  expect second.pieces == [span(64, 84)] and third.pieces == [span(32, 52)]
+  expect region.allocate(20, users) fails Refusal { reason: :no_room, .. }
+  expect region.free_bytes() == 40
+
+  region.release(second)
+  region.release(third)
+  expect region.allocate(20, users).pieces == [span(64, 84)]
+}
+
+test "a list keeps out of the scarce range" {
+  var region = Region(span(0, 64), scarce: span(0, 16))
+  paged = Users([Device { name: "paged", boundary: 8, max_pieces: 2 }])
+  expect region.allocate(12, paged).pieces == [span(16, 24), span(24, 28)]
+}
+
+test "a buffer never takes more pieces to keep out" {
+  var region = Region(span(0, 20), scarce: span(6, 14))
+  expect region.allocate(10, gatherer(2)).pieces == [span(0, 10)]
+
+  // Three pieces would keep out.
+  var paged = Region(span(4, 28), scarce: span(8, 20))
+  expect paged.allocate(12, Users([Device { name: "paged", boundary: 8, max_pieces: 3 }])).pieces
+    == [span(4, 8), span(8, 16)]
+}
+
+test "only the part of a range that's in the region is scarce" {
+  var region = Region(span(100, 200), scarce: span(0, 120))
+  expect region.scarce == span(100, 120)
+  expect region.allocate(10, gatherer(1)).pieces == [span(120, 130)]
+
+  scarce = each(span(105, 105), span(300, 400), span(0, address_limit))
+  var other = Region(span(100, 200), scarce)
+  expect other.allocate(10, gatherer(1)).pieces == [span(100, 110)]
+}
+
+// Returns a region with nothing marked, that has the same free memory.
+fn unmarked_twin(region: Region) -> Region {
+  var twin = Region(region.span)
+  twin.holes = region.holes
+  twin
+}
+
+test "requests beside a scarce range agree with the model" (seed: u32) {
+  var rng = random.new(seed), memory = Memory(span(0, model.space)), live = List<Buffer>()
+  scarce = model.random_range(edit rng)
+  var region = Region(span(0, model.space), scarce)
+  for _ in 0..80 {
+    if live.size > 6 or (live.size > 0 and rng.below(3) == 0) {
+      release(edit region, edit memory, live.remove(rng.below(live.size)))
+    }
+
+    size = 1 + rng.below(12)
+    devices = model.random_devices(edit rng, 1 + rng.below(2))
+    outside = memory.outside(scarce)
+    var twin = unmarked_twin(region)
+    buffer = request(edit region, edit memory, size, devices) else {
+      expect refusal_of(edit region, size, devices, 0) == refusal_of(edit twin, size, devices, 0)
+      continue
+    }
+
+    live.push(buffer)
+    if outside.fewest_pieces(size, devices) == buffer.pieces.size {
+      expect not model.has_byte_in(buffer.pieces, scarce)
+      if buffer.pieces is [piece] { expect outside.lowest_piece(size, devices) == piece }
+    } else {
+      expect buffer.pieces == twin.allocate(size, Users(devices)).pieces
+    }
+
+    expect region.free_bytes() == memory.free_bytes()
+  }
 }

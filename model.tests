@@ -124,6 +124,34 @@ pub fn Memory.fewest_pieces(self, size: Int, devices: [Device]) -> Int? {
   none
 }
 
+// The lowest free piece that suits all the devices.
+pub fn Memory.lowest_piece(self, size: Int, devices: [Device]) -> Span? {
+  for start in 0..=space - size {
+    piece = Span { start, end: start + size }
+    is_free = @is_free[start..piece.end].all(is_free => is_free)
+    if is_free and devices.all(device => can_use(device, piece)) { return piece }
+  }
+
+  none
+}
+
+// Returns a range to mark as scarce, which may be empty or run past the end of memory.
+pub fn random_range(edit rng: random.Rng) -> Span {
+  start = rng.below(2) * rng.below(space)
+  Span { start, end: start + rng.below(30) }
+}
+
+pub fn has_byte_in(pieces: [Span], range: Span) -> Bool {
+  pieces.any(piece => any address in piece.start..piece.end { range.start <= address < range.end })
+}
+
+// The same memory, as though all of a range were in use.
+pub fn Memory.outside(self, range: Span) -> Memory {
+  Memory {
+    is_free: List.filled_by(space, at => @is_free[at] and not (range.start <= at < range.end)),
+  }
+}
+
 // Marks the pieces as used. Returns false if they break any rule.
 pub fn Memory.take_pieces(edit self, pieces: [Span], size: Int, devices: [Device]) -> Bool {
   var taken = List<Int>()

@@ -5,7 +5,7 @@ part proofs/placement
 
 import ./devices { Limits, PieceCount, PowerOfTwo }
 import ./holes { Holes }
-import ./spans { Length, Span, are_in_order, has_all, is_set }
+import ./spans { Length, Span, are_in_order, has_all, is_set, keep_out }
 
 // Whether a piece is free, and the limits allow it.
 pub spec fn is_usable(piece: Span, holes: Holes, limits: Limits) -> Bool {
@@ -46,6 +46,43 @@ pub fn place(holes: Holes, size: Length, limits: Limits) -> List<Span>? {
   if single_piece(holes, size, limits) is some(piece) { return [piece] }
   if limits.max_pieces == 1 { return none }
   several_pieces(holes, size, limits)
+}
+
+// Whether a list is as good as another. Fewer pieces count first, then keeping out of the scarce
+// range, and then a single piece's address.
+pub spec fn is_as_good(pieces: [Span], other: [Span], scarce: Span) -> Bool {
+  0 < pieces.size <= other.size
+    and if pieces.size == other.size {
+      if keep_out(pieces, scarce) == keep_out(other, scarce) {
+        pieces.size > 1 or pieces[0].start <= other[0].start
+      } else {
+        keep_out(pieces, scarce)
+      }
+    }
+}
+
+// Does what `place` does, but keeps out of the scarce range if that takes no more pieces.
+pub fn place_sparing(holes: Holes, scarce: Span, size: Length, limits: Limits) -> List<Span>? {
+  proved require is_set(limits.reach)
+  claim if result is some(pieces) { is_placement(pieces, holes, size, limits) }
+  claim every other: List<Span> {
+    if is_placement(other, holes, size, limits) {
+      result is some(pieces) and is_as_good(pieces, other, scarce)
+    }
+  }
+
+  // The range makes no difference, except to move a buffer out of it.
+  claim result == place(holes, size, limits)
+    or (result is some(pieces)
+      and keep_out(pieces, scarce)
+      and place(holes, size, limits) is some(unmarked)
+      and not keep_out(unmarked, scarce))
+
+  pieces = try place(holes, size, limits)
+  if not scarce.overlaps_any(pieces) { return pieces }
+
+  reach = spans.without(limits.reach, [scarce])
+  place(holes, size, Limits { ..limits, reach, max_pieces: pieces.size }) else pieces
 }
 
 // Whether the boundaries would cut a buffer into too many pieces, wherever it went.

@@ -14,6 +14,7 @@ pub type Length = Int where 1 <= it <= address_limit
 pub data Span { start: Address, end: Address } where start <= end
 
 pub const everywhere = Span { start: 0, end: address_limit }
+pub const nowhere = Span { start: 0, end: 0 }
 
 Span is Shown {
   fn text(self) -> Text { "0x{@start.hex(1)}..0x{@end.hex(1)}" }
@@ -59,6 +60,17 @@ pub spec fn are_inside(inner: [Span], outer: [Span]) -> Bool {
 
 pub spec fn share_nothing(a: [Span], b: [Span]) -> Bool {
   every address: Int { not (has_address(a, address) and has_address(b, address)) }
+}
+
+// Whether no piece has a byte in `range`.
+pub spec fn keep_out(pieces: [Span], range: Span) -> Bool {
+  every address in range.start..range.end { not has_address(pieces, address) }
+}
+
+pub fn Span.overlaps_any(self, pieces: [Span]) -> Bool {
+  claim result == not keep_out(pieces, self)
+
+  @size() > 0 and pieces.any(piece => @overlap(piece) is not none)
 }
 
 pub spec fn are_separate(placements: [List<Span>]) -> Bool {

@@ -345,7 +345,7 @@ fn Planner.try_turns(edit self, wanted: [Int], copies: Int) -> Int {
   claim @has_same_request(old self) and @has_same_groups(old self)
 
   var spare = @spare.take() else copy @holes
-  placed = turns.place(edit spare, @size, @groups, wanted.first_items(@steps_left))
+  placed = turns.place(edit spare, nowhere, @size, @groups, wanted.first_items(@steps_left))
   @spare = spare
   @spend(min(placed.size + 1, wanted.size))
 

@@ -57,7 +57,8 @@ pub fn Ring.buffer(self, frame: FrameNumber, position: Int) -> read Buffer {
 
 pub data RingRefusal {
   reason: Reason,
-  // How many single requests in a row would have got a buffer. A ring that long can be shared.
+  // How many single requests in a row would have got a buffer, with the scarce range marked or
+  // without, whichever is more. A ring that long can be shared.
   shared_count: Int,
   fallback: RingFallback,
 }
@@ -87,13 +88,30 @@ pub spec fn Region.could_give(
     and every earlier in taken { share_nothing(pieces, earlier) }
 }
 
-// Whether each of these is what `allocate` promises after the earlier ones: as few pieces as can
-// be, and the lowest if it's a single piece.
-pub spec fn Region.gives_in_turn(self, placed: [List<Span>], size: Int, users: Users) -> Bool {
+// Whether each of these is what `allocate` promises after the earlier ones, if `scarce` is
+// marked: as few pieces as can be, then out of that range, and then the lowest single piece.
+pub spec fn Region.gives_in_turn(
+  self,
+  scarce: Span,
+  placed: [List<Span>],
+  size: Int,
+  users: Users,
+) -> Bool {
   every at, pieces in placed {
     @could_give(pieces, placed[..at], size, users) and every other: List<Span> {
-      if @could_give(other, placed[..at], size, users) { turns.is_as_good(pieces, other) }
+      if @could_give(other, placed[..at], size, users) {
+        placement.is_as_good(pieces, other, scarce)
+      }
     }
+  }
+}
+
+// Whether `count` requests in a row could leave no room for the next, if `scarce` is marked.
+pub spec fn Region.runs_out_after(self, scarce: Span, count: Int, size: Int, users: Users) -> Bool {
+  any placed: List<List<Span>> {
+    placed.size == count
+      and @gives_in_turn(scarce, placed, size, users)
+      and every pieces: List<Span> { not @could_give(pieces, placed, size, users) }
   }
 }
 
@@ -109,9 +127,9 @@ pub spec fn Region.could_shorten_ring(self, proposal: RingStaging) -> Bool {
   not staging.are_shortest(proposal.frames, @holes)
 }
 
-// Allocates the buffers that `count` calls of `allocate` would, if they'd all succeed. Otherwise it
-// fails, nothing has changed, and the refusal may propose a staged ring. Only the search for that
-// spends `max_staging_steps`.
+// Allocates the buffers that `count` calls of `allocate` would, if they'd all succeed, or else
+// those that they would with nothing marked as scarce. Otherwise it fails, nothing has changed, and
+// the refusal may propose a staged ring. Only the search for that spends `max_staging_steps`.
 pub fn Region.allocate_ring(
   edit self,
   count: FrameCount,
@@ -132,16 +150,23 @@ pub fn Region.allocate_ring(
       and every buffers in result.frames { buffers.size == 1 }
   }
 
+  // It ignores the scarce range only if requests that heed it would fall short.
   claim if succeeds {
-    (old self).gives_in_turn(result.frames.map(buffers => buffers[0].pieces), size, users)
+    spec given = result.frames.map(buffers => buffers[0].pieces)
+    (old self).gives_in_turn(@scarce, given, size, users)
+      or ((old self).gives_in_turn(nowhere, given, size, users)
+        and any fewer in 0..count { (old self).runs_out_after(@scarce, fewer, size, users) })
   }
 
-  // It's refused only if fewer requests in a row would leave no room for the next.
+  // It's refused only if fewer requests in a row would leave no room for the next, both with the
+  // range marked and without.
   claim if fails refusal {
-    refusal.shared_count < count and any placed: List<List<Span>> {
-      placed.size == refusal.shared_count
-        and (old self).gives_in_turn(placed, size, users)
-        and every pieces: List<Span> { not (old self).could_give(pieces, placed, size, users) }
+    refusal.shared_count < count and any marked in 0..count {
+      any unmarked in 0..count {
+        refusal.shared_count == max(marked, unmarked)
+          and (old self).runs_out_after(@scarce, marked, size, users)
+          and (old self).runs_out_after(nowhere, unmarked, size, users)
+      }
     }
   }
 
@@ -153,9 +178,13 @@ pub fn Region.allocate_ring(
       and not @could_shorten_ring(proposal)
   }
 
-  placed = turns.place(edit @holes, size, [users.limits], List.filled(count, 0))
-  proof holes.like_holes_have_one_size(@holes, (old self).holes)
-  proof turns_are_requests(old self, placed, count, size, users)
+  var placed = @place_in_turn(@scarce, count, size, users)
+  if placed.size < count and @scarce != nowhere {
+    // Keeping out may leave gaps that are too small for the later frames.
+    unmarked = @place_in_turn(nowhere, count, size, users)
+    if unmarked.size > placed.size { placed = unmarked }
+  }
+
   if placed.size == count {
     return @carve_ring(size, placed.map(pieces => [pieces]), List.filled(users.devices.size, 0))
   }
@@ -163,6 +192,24 @@ pub fn Region.allocate_ring(
   fallback = staging.propose_ring(edit @holes, count, size, users.devices, max_staging_steps)
   proof holes.like_holes_have_one_size(@holes, (old self).holes)
   fail RingRefusal { reason: @reason(size, users.limits), shared_count: placed.size, fallback }
+}
+
+// Returns what up to `count` requests in a row would get if `scarce` were marked.
+fn Region.place_in_turn(
+  edit self,
+  scarce: Span,
+  count: FrameCount,
+  size: Length,
+  users: Users,
+) -> List<List<Span>> {
+  claim @is_unchanged(old self) and @holes.is_like((old self).holes)
+  claim result.size <= count and (old self).gives_in_turn(scarce, result, size, users)
+  claim result.size == count or (old self).runs_out_after(scarce, result.size, size, users)
+
+  placed = turns.place(edit @holes, scarce, size, [users.limits], List.filled(count, 0))
+  proof holes.like_holes_have_one_size(@holes, (old self).holes)
+  proof turns_are_requests(old self, scarce, placed, count, size, users)
+  placed
 }
 
 // Allocates all of a proposal's buffers, or none of them. A buffer has the pieces that were

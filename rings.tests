@@ -526,3 +526,72 @@ test "a ring of one gets single pieces, though a single request's search runs ou
 
   expect rank_of(proposal) == (2, 3, 0)
 }
+
+fn anywhere() -> Users { Users([Device { name: "any" }]) }
+
+test "a ring uses the scarce range last" {
+  var region = Region(span(0, 64), scarce: span(0, 32))
+  expect pieces_of(region.allocate_ring(3, 16, anywhere()))
+    == [[span(32, 48)], [span(48, 64)], [span(0, 16)]]
+}
+
+test "a ring ignores the scarce range if keeping out would leave it short" {
+  var region = Region(span(0, 30), scarce: span(0, 5))
+  two = region.allocate_ring(2, 10, anywhere())
+  expect pieces_of(two) == [[span(5, 15)], [span(15, 25)]]
+  region.release_ring(two)
+
+  three = region.allocate_ring(3, 10, anywhere())
+  expect pieces_of(three) == [[span(0, 10)], [span(10, 20)], [span(20, 30)]]
+  region.release_ring(three)
+
+  expect refusal_of(edit region, 4, 10, anywhere().devices)
+    == RingRefusal { reason: :no_room, shared_count: 3, fallback: :none_found }
+  expect region.free_bytes() == 30
+}
+
+test "a refusal counts the frames that keep out, if more of those fit" {
+  // With nothing marked, the first frame takes both of the long windows, and leaves only scraps.
+  reach = [span(0, 6), span(8, 14), span(16, 20), span(24, 28)]
+  gatherer = Device { name: "gatherer", reach, max_pieces: 2 }
+  var unmarked = Region(span(0, 32)), region = Region(span(0, 32), scarce: span(8, 14))
+  expect refusal_of(edit unmarked, 3, 10, [gatherer]).shared_count == 1
+  expect refusal_of(edit region, 3, 10, [gatherer]).shared_count == 2
+  expect pieces_of(region.allocate_ring(2, 10, Users([gatherer])))
+    == [[span(0, 6), span(16, 20)], [span(8, 14), span(24, 28)]]
+}
+
+// Returns a region in which these buffers' bytes are in use.
+fn region_holding(buffers: [Buffer], scarce: Span) -> Region {
+  var region = Region(span(0, model.space), scarce)
+  for piece in buffers.flat_map(buffer => buffer.pieces) {
+    _ = region.allocate(piece.size(), Users([Device { name: "blocker", reach: [piece] }]))
+  }
+
+  region
+}
+
+test "a ring has what single requests get, with the range marked or else without" (seed: u32) {
+  var rng = random.new(seed)
+  for _ in 0..40 {
+    var unmarked = Region(span(0, model.space)), memory = Memory(unmarked.span)
+    blockers = block_some(edit rng, edit unmarked, edit memory)
+    scarce = model.random_range(edit rng)
+    var region = region_holding(blockers, scarce), marked = region_holding(blockers, scarce)
+
+    count = 1 + rng.below(6)
+    size = 1 + rng.below(10)
+    users = Users(model.random_devices(edit rng, 1))
+    heeding = singles(edit marked, count, size, users)
+    ignoring = singles(edit unmarked, count, size, users)
+    ring = region.allocate_ring(count, size, users) catch refusal {
+      expect refusal.shared_count == max(heeding.size, ignoring.size) < count
+      expect region.free_bytes() == memory.free_bytes()
+      continue
+    }
+
+    expected = if heeding.size == count { heeding } else { ignoring }
+    expect pieces_of(ring) == expected.map(buffer => buffer.pieces)
+    check_buffers(ring, memory, size, users.devices)
+  }
+}

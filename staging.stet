@@ -10,7 +10,7 @@ import ./holes { Holes }
 import ./placement
 import ./spans {
   Address, Length, Span, are_in_order, are_inside, are_separate, everywhere, has_address, is_in_any,
-  is_set, share_nothing,
+  is_set, nowhere, share_nothing,
 }
 import ./turns
 

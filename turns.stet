@@ -2,7 +2,7 @@
 
 import ./devices { Limits }
 import ./holes { Holes }
-import ./placement
+import ./placement { is_as_good }
 import ./spans { Length, Span, are_separate, has_address, is_in_any, is_set, share_nothing }
 
 // Whether these pieces could be given out as a buffer, once those in `taken` have been.
@@ -17,15 +17,16 @@ pub spec fn fits_beside(
     and every earlier in taken { share_nothing(pieces, earlier) }
 }
 
-// Whether a list has no more pieces than another, and is no higher if both are a single piece.
-pub spec fn is_as_good(pieces: [Span], other: [Span]) -> Bool {
-  0 < pieces.size <= other.size and if other.size == 1 { pieces[0].start <= other[0].start }
-}
-
 // Places a buffer for each turn, which is an index into `groups`, and stops at the first that
 // doesn't fit. Each is taken out of the holes so that the next can't have it, and all are put back
 // at the end. Narrowing the reach instead would make each search walk past all the earlier pieces.
-pub fn place(edit holes: Holes, size: Length, groups: [Limits], turns: [Int]) -> List<List<Span>> {
+pub fn place(
+  edit holes: Holes,
+  scarce: Span,
+  size: Length,
+  groups: [Limits],
+  turns: [Int],
+) -> List<List<Span>> {
   proved require every limits in groups { is_set(limits.reach) }
   proved require every group in turns { 0 <= group < groups.size }
   claim holes.is_like(old holes) and result.size <= turns.size and are_separate(result)
@@ -37,7 +38,7 @@ pub fn place(edit holes: Holes, size: Length, groups: [Limits], turns: [Int]) ->
   claim every at in 0..min(result.size + 1, turns.size) {
     every other: List<Span> {
       if fits_beside(other, result[..at], old holes, size, groups[turns[at]]) {
-        at < result.size and is_as_good(result[at], other)
+        at < result.size and is_as_good(result[at], other, scarce)
       }
     }
   }
@@ -57,7 +58,7 @@ pub fn place(edit holes: Holes, size: Length, groups: [Limits], turns: [Int]) ->
     invariant every at in 0..turn {
       every other: List<Span> {
         if fits_beside(other, placed[..at], old holes, size, groups[turns[at]]) {
-          is_as_good(placed[at], other)
+          is_as_good(placed[at], other, scarce)
         }
       }
     }
@@ -68,7 +69,7 @@ pub fn place(edit holes: Holes, size: Length, groups: [Limits], turns: [Int]) ->
       }
     }
 
-    pieces = placement.place(holes, size, groups[group]) else break
+    pieces = placement.place_sparing(holes, scarce, size, groups[group]) else break
     holes.remove_all(pieces)
     placed.push(pieces)
   }

@@ -57,6 +57,7 @@ proof fn losses_add_up(a: Region, b: Region, c: Region, first: [Buffer], second:
 // devices.
 proof fn turns_are_requests(
   region: Region,
+  scarce: Span,
   placed: [List<Span>],
   count: Int,
   size: Length,
@@ -70,14 +71,13 @@ proof fn turns_are_requests(
   require every at in 0..min(placed.size + 1, count) {
     every other: List<Span> {
       if turns.fits_beside(other, placed[..at], region.holes, size, users.limits) {
-        at < placed.size and turns.is_as_good(placed[at], other)
+        at < placed.size and placement.is_as_good(placed[at], other, scarce)
       }
     }
   }
 
-  claim region.gives_in_turn(placed, size, users)
-  claim placed.size == count
-    or every pieces: List<Span> { not region.could_give(pieces, placed, size, users) }
+  claim region.gives_in_turn(scarce, placed, size, users)
+  claim placed.size == count or region.runs_out_after(scarce, placed.size, size, users)
 
   prove every other: List<Span> {
     region.could_give(other, [], size, users)

@@ -103,9 +103,20 @@ pub spec fn Region.could_move(self, buffer: Buffer, pieces: [Span]) -> Bool {
   }
 }
 
+// Whether `pieces` keep out of the scarce range, if `other` shows that as many pieces can.
+pub spec fn Region.spares_as_well(self, pieces: [Span], other: [Span]) -> Bool {
+  if other.size <= pieces.size and keep_out(other, @scarce) { keep_out(pieces, @scarce) }
+}
+
 // Whether one of a proposal's buffers could have fewer pieces, beside the others.
 pub spec fn Region.could_shorten(self, proposal: Staging) -> Bool {
   not staging.is_shortest(proposal, @holes)
+}
+
+// Whether none of a proposal's buffers could have fewer pieces, beside the others, or leave the
+// scarce range with as many.
+pub spec fn Region.is_sparing(self, proposal: Staging) -> Bool {
+  staging.is_settled(proposal, @holes, @scarce, [])
 }
 
 // Whether this is the region `before` with `buffers` added, in bytes that were free there.
@@ -270,11 +281,7 @@ pub fn Region.allocate(
         and are_in_order(pieces)
         and (old self).are_free(pieces)
         and (every device in users.devices { device.can_take(pieces) }) {
-      succeeds
-        and result.pieces.size <= pieces.size
-        and if keep_out(pieces, @scarce) {
-          keep_out(result.pieces, @scarce) or result.pieces.size < pieces.size
-        }
+      succeeds and result.pieces.size <= pieces.size and @spares_as_well(result.pieces, pieces)
     }
   }
 
@@ -283,6 +290,7 @@ pub fn Region.allocate(
     proposal.size == size
       and proposal.devices == users.devices
       and not @could_shorten(proposal)
+      and @is_sparing(proposal)
       and every pieces in proposal.placements { @are_free(pieces) }
   }
 
@@ -290,7 +298,7 @@ pub fn Region.allocate(
     return @carve(size, pieces)
   }
 
-  fallback = staging.propose(@holes, size, users.devices, max_staging_steps)
+  fallback = staging.propose(@holes, @scarce, size, users.devices, max_staging_steps)
   fail Refusal { reason: @reason(size, users.limits), fallback }
 }
 
@@ -322,12 +330,13 @@ pub fn Region.accept(edit self, proposal: Staging) -> List<Buffer> fails OutOfDa
   }
 
   // No buffer could have fewer pieces, from its own bytes and those that are still free. So it's a
-  // single piece whenever one fits.
+  // single piece whenever one fits. And one that has moved keeps out of the scarce range if it can.
   claim if succeeds {
     every at, buffer in result {
       every pieces: List<Span> {
         if proposal.could_use(at, pieces) and @could_move(buffer, pieces) {
           buffer.pieces.size <= pieces.size
+            and (buffer.pieces == proposal.placements[at] or @spares_as_well(buffer.pieces, pieces))
         }
       }
     }
@@ -335,7 +344,7 @@ pub fn Region.accept(edit self, proposal: Staging) -> List<Buffer> fails OutOfDa
 
   if not @has_room_for(proposal) { fail OutOfDate {} }
 
-  plan = staging.shortened(proposal, @holes)
+  plan = staging.settled(proposal, @holes, @scarce, proposal.placements)
   @carve_all(proposal.size, plan.placements)
 }
 

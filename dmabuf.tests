@@ -638,3 +638,96 @@ test "requests beside a scarce range agree with the model" (seed: u32) {
     expect region.free_bytes() == memory.free_bytes()
   }
 }
+
+test "a proposal keeps out of the scarce range" {
+  var region = Region(span(0, 96), scarce: span(0, 16))
+  pipeline = [reaching("camera", 0, 48), reaching("display", 48, 96)]
+  expect refusal_of(edit region, 16, pipeline).reason == :no_common_address
+  proposal = proposal_for(edit region, 16, pipeline)
+  expect proposal.bytes_copied_per_frame() == 16
+  expect proposal.placements == [[span(16, 32)], [span(48, 64)]]
+}
+
+test "accepting doesn't move a buffer just to keep it out" {
+  var region = Region(span(0, 96), scarce: span(0, 16))
+  pipeline = [reaching("camera", 0, 48), reaching("display", 48, 96)]
+  blocker = region.allocate(32, Users(pipeline[..1]))
+  expect blocker.pieces == [span(16, 48)]
+  proposal = proposal_for(edit region, 16, pipeline)
+  expect proposal.placements[0] == [span(0, 16)]
+
+  region.release(blocker)
+  expect region.accept(proposal)[0].pieces == [span(0, 16)]
+}
+
+test "a buffer that accepting shortens keeps out, even if it has to wait for another to move" {
+  var region = Region(span(0, 60), scarce: span(0, 10))
+  blockers = [5, 44].map(at => region.allocate(1, Users([reaching("audio", at, at + 1)])))
+  camera = Device { name: "camera", reach: [span(0, 10), span(16, 26)], max_pieces: 2 }
+  display = Device { name: "display", reach: [span(19, 26), span(40, 50)], max_pieces: 2 }
+  proposal = proposal_for(edit region, 10, [camera, display])
+  expect proposal.placements.all(pieces => pieces.size == 2)
+
+  for blocker in blockers { region.release(blocker) }
+  expect region.accept(proposal).map(buffer => buffer.pieces) == [[span(16, 26)], [span(40, 50)]]
+}
+
+test "a proposal beside a scarce range is the unmarked one, with buffers moved out" (seed: u32) {
+  var rng = random.new(seed)
+  for _ in 0..30 {
+    scarce = model.random_range(edit rng)
+    var region = Region(span(0, model.space), scarce), memory = Memory(region.span)
+    var blockers = List<Buffer>()
+    for _ in 0..rng.below(10) {
+      at = rng.below(model.space)
+      blockers.push(request(edit region, edit memory, 1, [reaching("", at, at + 1)]) else continue)
+    }
+
+    size = 3 + rng.below(8)
+    devices = model.rival_devices(edit rng, 2 + rng.below(2))
+    if memory.fewest_pieces(size, devices) is not none { continue }
+
+    var twin = unmarked_twin(region)
+    steps = if rng.below(3) == 0 { rng.below(20) } else { 10_000 }
+    refusal = refusal_of(edit region, size, devices, steps)
+    unmarked = refusal_of(edit twin, size, devices, steps)
+    :staging(expected) = unmarked.fallback else {
+      expect refusal == unmarked
+      continue
+    }
+
+    :staging(proposal) = refusal.fallback else panic("no proposal")
+    expect refusal.reason == unmarked.reason
+    expect proposal.buffer_of_device == expected.buffer_of_device
+    expect every at, pieces in proposal.placements { pieces.size <= expected.placements[at].size }
+    try_out(edit region, edit memory, proposal, devices)
+    expect_sparing(proposal.placements, [], proposal, memory, scarce)
+
+    for blocker in blockers { release(edit region, edit memory, blocker) }
+    accepted = region.accept(proposal).map(buffer => buffer.pieces)
+    expect_sparing(accepted, proposal.placements, proposal, memory, scarce)
+  }
+}
+
+// Checks that each buffer is as `promised`, or else has fewer pieces and keeps out if it can.
+fn expect_sparing(
+  placements: [List<Span>],
+  promised: [List<Span>],
+  proposal: Staging,
+  take memory: Memory,
+  scarce: Span,
+) {
+  users = List.filled_by(
+    placements.size,
+    at => model.users_of(at, proposal.buffer_of_device, proposal.devices),
+  )
+  for at, pieces in placements { expect memory.take_pieces(pieces, proposal.size, users[at]) }
+  for at, pieces in placements {
+    if promised.get(at) is some(before) {
+      if pieces == before { continue }
+      expect pieces.size < before.size
+    }
+
+    expect not memory.could_spare(pieces, scarce, users[at])
+  }
+}

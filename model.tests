@@ -152,6 +152,13 @@ pub fn Memory.outside(self, range: Span) -> Memory {
   }
 }
 
+// Whether a buffer that's in use has a scarce byte, though as many pieces could keep out.
+pub fn Memory.could_spare(take self, pieces: [Span], scarce: Span, devices: [Device]) -> Bool {
+  @free_pieces(pieces)
+  fewest = @outside(scarce).fewest_pieces(pieces.sum(piece => piece.end - piece.start), devices)
+  has_byte_in(pieces, scarce) and fewest is some(count) and count <= pieces.size
+}
+
 // Marks the pieces as used. Returns false if they break any rule.
 pub fn Memory.take_pieces(edit self, pieces: [Span], size: Int, devices: [Device]) -> Bool {
   var taken = List<Int>()

@@ -52,7 +52,7 @@ pub spec fn are_shortest(frames: [Staging], holes: Holes) -> Bool {
 // Whether these are the same frames as `proposed`, apart from buffers that now have fewer pieces.
 pub spec fn follow(frames: [Staging], proposed: [Staging]) -> Bool {
   frames.size == proposed.size and every at, frame in frames {
-    frame.follows(proposed[at])
+    frame.follows(proposed[at], nowhere, [])
       and frame.size == proposed[at].size
       and frame.devices == proposed[at].devices
   }
@@ -122,7 +122,7 @@ pub fn propose_ring(
 
   // A single request's search packs lists better, but that can use up its steps before it finds
   // single pieces. So a ring of one gets the better plan of the two.
-  match propose(holes, size, devices, max_steps) {
+  match propose(holes, nowhere, size, devices, max_steps) {
     :staging(single) => {
       rival = RingStaging { frames: [single] }
       proof shortest_alone(rival.frames, holes)
@@ -202,7 +202,7 @@ fn shorten_frame(edit frames: List<Staging>, at: Int, edit holes: Holes) -> Bool
   }
 
   holes.add_buffers(frames[at].placements)
-  shorter = shortened(frames[at], holes)
+  shorter = settled(frames[at], holes, nowhere, [])
   prove is_shortest(frames[at], holes) == not could_shrink(frames[at], frames, old holes)
   holes.remove_buffers(shorter.placements)
   if shorter.placements == frames[at].placements { return false }

@@ -10,7 +10,7 @@ import ./holes { Holes }
 import ./placement
 import ./spans {
   Address, Length, Span, are_in_order, are_inside, are_separate, everywhere, has_address, is_in_any,
-  is_set, nowhere, share_nothing,
+  is_set, keep_out, nowhere, share_nothing,
 }
 import ./turns
 
@@ -42,12 +42,30 @@ pub spec fn Staging.could_use(self, buffer: Int, pieces: [Span]) -> Bool {
   }
 }
 
-// Whether this is the same plan as `proposal`, apart from buffers that now have fewer pieces.
-pub spec fn Staging.follows(self, proposal: Staging) -> Bool {
+// Whether it's worth moving a buffer to these pieces. It is if they're fewer, or if they're as many
+// and get it out of the scarce range. But a buffer that still has the pieces that are `promised`
+// for its index isn't moved just for the range's sake.
+pub spec fn Staging.is_worth_moving(
+  self,
+  buffer: Int,
+  pieces: [Span],
+  scarce: Span,
+  promised: [List<Span>],
+) -> Bool {
+  own = @placements[buffer]
+  pieces.size < own.size
+    or (pieces.size == own.size
+      and keep_out(pieces, scarce)
+      and not keep_out(own, scarce)
+      and not (buffer < promised.size and promised[buffer] == own))
+}
+
+// Whether this is the same plan as `proposal`, apart from moves that were worth making.
+pub spec fn Staging.follows(self, proposal: Staging, scarce: Span, promised: [List<Span>]) -> Bool {
   @buffer_of_device == proposal.buffer_of_device
     and @placements.size == proposal.placements.size
     and every at, pieces in @placements {
-      pieces == proposal.placements[at] or pieces.size < proposal.placements[at].size
+      pieces == proposal.placements[at] or proposal.is_worth_moving(at, pieces, scarce, promised)
     }
 }
 
@@ -58,22 +76,36 @@ pub spec fn answers(staging: Staging, holes: Holes, size: Int, devices: [Device]
     and every pieces in staging.placements { are_inside(pieces, holes.list()) }
 }
 
-// Whether a buffer could have these pieces in place of its own, and then have fewer.
-pub spec fn would_shorten(staging: Staging, buffer: Int, pieces: [Span], holes: Holes) -> Bool {
-  0 <= buffer < staging.placements.size
-    and pieces.size < staging.placements[buffer].size
-    and staging.could_use(buffer, pieces)
+// Whether a buffer could have these pieces in place of its own, with the others where they are.
+pub spec fn could_have(staging: Staging, buffer: Int, pieces: [Span], holes: Holes) -> Bool {
+  staging.could_use(buffer, pieces)
     and are_inside(pieces, holes.list())
     and every at, others in staging.placements { at == buffer or share_nothing(pieces, others) }
 }
 
-pub spec fn is_shortest(staging: Staging, holes: Holes) -> Bool {
+// Whether no buffer has a place that's worth moving to.
+pub spec fn is_settled(
+  staging: Staging,
+  holes: Holes,
+  scarce: Span,
+  promised: [List<Span>],
+) -> Bool {
   every buffer in 0..staging.placements.size {
-    every pieces: List<Span> { not would_shorten(staging, buffer, pieces, holes) }
+    every pieces: List<Span> {
+      not (could_have(staging, buffer, pieces, holes)
+        and staging.is_worth_moving(buffer, pieces, scarce, promised))
+    }
   }
 }
 
-pub spec fn Staging.piece_count(self) -> Int { @placements.sum(pieces => pieces.size) }
+pub spec fn is_shortest(staging: Staging, holes: Holes) -> Bool {
+  is_settled(staging, holes, nowhere, [])
+}
+
+// Every move lowers this, since one piece outweighs a buffer's being in the scarce range.
+pub spec fn Staging.cost(self, scarce: Span) -> Int {
+  @placements.sum(pieces => 2 * pieces.size + Int(not keep_out(pieces, scarce)))
+}
 
 pub Staging is Equal
 
@@ -111,24 +143,32 @@ Staging is Shown {
   }
 }
 
-// Gives each buffer as few pieces as the others leave room for.
-pub fn shortened(proposal: Staging, holes: Holes) -> Staging {
+// Gives each buffer as few pieces as the others leave room for, and moves it out of the scarce
+// range if that takes no more. One that has the pieces `promised` for its index only moves to have
+// fewer.
+pub fn settled(proposal: Staging, holes: Holes, scarce: Span, promised: [List<Span>]) -> Staging {
   proved require answers(proposal, holes, proposal.size, proposal.devices)
-  claim answers(result, holes, proposal.size, proposal.devices) and is_shortest(result, holes)
-  claim result.follows(proposal)
-  claim if is_shortest(proposal, holes) { result.placements == proposal.placements }
-  claim result.placements == proposal.placements or result.piece_count() < proposal.piece_count()
+  claim answers(result, holes, proposal.size, proposal.devices)
+  claim is_settled(result, holes, scarce, promised) and result.follows(proposal, scarce, promised)
+  claim if is_settled(proposal, holes, scarce, promised) {
+    result.placements == proposal.placements
+  }
+
+  claim result.placements == proposal.placements or result.cost(scarce) < proposal.cost(scarce)
 
   var staging = copy proposal, buffer = 0
   while buffer < staging.placements.size {
-    decreases (staging.piece_count(), staging.placements.size - buffer)
+    decreases (staging.cost(scarce), staging.placements.size - buffer)
 
-    // The earlier buffers are as short as they can be, until one of the others moves.
+    // The earlier buffers have nowhere better to go, until one of the others moves.
     invariant every done in 0..buffer {
-      every pieces: List<Span> { not would_shorten(staging, done, pieces, holes) }
+      every pieces: List<Span> {
+        not (could_have(staging, done, pieces, holes)
+          and staging.is_worth_moving(done, pieces, scarce, promised))
+      }
     }
 
-    if staging.shorter_list(buffer, holes) is some(pieces) {
+    if staging.better_list(buffer, holes, scarce, promised) is some(pieces) {
       staging.placements[buffer] = pieces
       buffer = 0  // The bytes that it left may help an earlier buffer.
     } else {
@@ -139,15 +179,26 @@ pub fn shortened(proposal: Staging, holes: Holes) -> Staging {
   staging
 }
 
-fn Staging.shorter_list(self, buffer: Int, holes: Holes) -> List<Span>? {
+fn Staging.better_list(
+  self,
+  buffer: Int,
+  holes: Holes,
+  scarce: Span,
+  promised: [List<Span>],
+) -> List<Span>? {
   proved require 0 <= buffer < @placements.size
   claim if result is some(pieces) {
-    would_shorten(self, buffer, pieces, holes)
+    could_have(self, buffer, pieces, holes) and @is_worth_moving(buffer, pieces, scarce, promised)
   } else {
-    every pieces: List<Span> { not would_shorten(self, buffer, pieces, holes) }
+    every pieces: List<Span> {
+      not (could_have(self, buffer, pieces, holes)
+        and @is_worth_moving(buffer, pieces, scarce, promised))
+    }
   }
 
-  fewer = try PieceCount.of(@placements[buffer].size - 1)
+  own = @placements[buffer]
+  should_leave = scarce.overlaps_any(own) and promised.get(buffer) != own
+  most = try PieceCount.of(if should_leave { own.size } else { own.size - 1 })
   limits = @users_of(buffer).limits
   var reach = copy limits.reach
   for at, others in @placements {
@@ -160,11 +211,9 @@ fn Staging.shorter_list(self, buffer: Int, holes: Holes) -> List<Span>? {
     if at != buffer { reach = spans.without(reach, others) }
   }
 
-  placement.place(holes, @size, Limits {
-    ..limits,
-    reach,
-    max_pieces: min(limits.max_pieces, fewer),
-  })
+  max_pieces = min(limits.max_pieces, most)
+  pieces = try placement.place_sparing(holes, scarce, @size, Limits { ..limits, reach, max_pieces })
+  if pieces.size < own.size or not scarce.overlaps_any(pieces) { pieces } else { none }
 }
 
 fn Staging.users_of(self, buffer: Int) -> Users {
@@ -197,18 +246,24 @@ Fallback<Plan: Shown> is Shown {
   }
 }
 
+// The scarce range plays no part until a plan has been chosen and shortened. So it can't change the
+// groups or the steps, or give any buffer more pieces.
 pub fn propose(
   holes: Holes,
+  scarce: Span,
   size: Length,
   devices: [Device],
   max_steps: Size,
 ) -> Fallback<Staging> {
   claim if result is :staging(staging) {
-    answers(staging, holes, size, devices) and is_shortest(staging, holes)
+    answers(staging, holes, size, devices) and is_settled(staging, holes, scarce, [])
   }
 
   match Planner { holes, size, devices, steps_left: max_steps }.best_plan() {
-    :staging(plan) => :staging(shortened(plan.frames[0], holes))
+    :staging(plan) => {
+      shortest = settled(plan.frames[0], holes, nowhere, [])
+      :staging(if scarce == nowhere { shortest } else { settled(shortest, holes, scarce, []) })
+    }
     :none_found => :none_found
     :out_of_steps => :out_of_steps
   }

@@ -64,7 +64,7 @@ spec fn have_same_bytes(
   }
 }
 
-spec fn count_pieces(frames: [Staging]) -> Int { frames.sum(frame => frame.piece_count()) }
+spec fn count_pieces(frames: [Staging]) -> Int { frames.sum(frame => frame.cost(nowhere)) }
 
 // It makes no difference whether the holes include the frames' own bytes.
 proof fn shortest_either_way(frames: [Staging], without: Holes, including: Holes) {

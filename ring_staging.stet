@@ -30,29 +30,55 @@ pub spec fn is_in_ring(frames: [Staging], address: Int) -> Bool {
   any frame in frames { is_in_any(frame.placements, address) }
 }
 
-// Whether one of a frame's buffers could have fewer pieces, from its own bytes and the free ones
-// that the ring doesn't need.
-pub spec fn could_shrink(frame: Staging, frames: [Staging], holes: Holes) -> Bool {
-  any buffer, own in frame.placements {
+// Whether one of a frame's buffers has a place that's worth moving to, in its own bytes and the
+// free ones that the ring doesn't need.
+pub spec fn has_better_place(
+  frames: [Staging],
+  at: Int,
+  holes: Holes,
+  scarce: Span,
+  promised: [Staging],
+) -> Bool {
+  any buffer, own in frames[at].placements {
     any pieces: List<Span> {
-      pieces.size < own.size and frame.could_use(buffer, pieces) and every address: Int {
-        if has_address(pieces, address) {
-          has_address(own, address)
-            or (has_address(holes.list(), address) and not is_in_ring(frames, address))
+      frames[at].is_worth_moving(buffer, pieces, scarce, promised_for(promised, at))
+        and frames[at].could_use(buffer, pieces)
+        and every address: Int {
+          if has_address(pieces, address) {
+            has_address(own, address)
+              or (has_address(holes.list(), address) and not is_in_ring(frames, address))
+          }
         }
-      }
     }
   }
 }
 
-pub spec fn are_shortest(frames: [Staging], holes: Holes) -> Bool {
-  every frame in frames { not could_shrink(frame, frames, holes) }
+pub spec fn promised_for(promised: [Staging], at: Int) -> [List<Span>] {
+  if at < promised.size { promised[at].placements } else { [] }
 }
 
-// Whether these are the same frames as `proposed`, apart from buffers that now have fewer pieces.
-pub spec fn follow(frames: [Staging], proposed: [Staging]) -> Bool {
+pub spec fn are_settled(
+  frames: [Staging],
+  holes: Holes,
+  scarce: Span,
+  promised: [Staging],
+) -> Bool {
+  every at in 0..frames.size { not has_better_place(frames, at, holes, scarce, promised) }
+}
+
+pub spec fn are_shortest(frames: [Staging], holes: Holes) -> Bool {
+  are_settled(frames, holes, nowhere, [])
+}
+
+// Whether these are the same frames as `proposed`, apart from moves that were worth making.
+pub spec fn follow(
+  frames: [Staging],
+  proposed: [Staging],
+  scarce: Span,
+  promised: [Staging],
+) -> Bool {
   frames.size == proposed.size and every at, frame in frames {
-    frame.follows(proposed[at], nowhere, [])
+    frame.follows(proposed[at], scarce, promised_for(promised, at))
       and frame.size == proposed[at].size
       and frame.devices == proposed[at].devices
   }
@@ -102,7 +128,30 @@ RingStaging is Shown {
   }
 }
 
+// As in `propose`, the scarce range plays no part until a plan has been chosen and shortened.
 pub fn propose_ring(
+  edit holes: Holes,
+  scarce: Span,
+  count: FrameCount,
+  size: Length,
+  devices: [Device],
+  max_steps: Size,
+) -> Fallback<RingStaging> {
+  claim holes.is_like(old holes)
+  claim if result is :staging(plan) {
+    answers_ring(plan, holes, count, size, devices) and are_settled(plan.frames, holes, scarce, [])
+  }
+
+  fallback = unmarked_ring(edit holes, count, size, devices, max_steps)
+  if scarce != nowhere and fallback is :staging(plan) {
+    :staging(settled_ring(plan, edit holes, scarce, []))
+  } else {
+    fallback
+  }
+}
+
+// Returns what's proposed for a ring if nothing is marked.
+fn unmarked_ring(
   edit holes: Holes,
   count: FrameCount,
   size: Length,
@@ -116,7 +165,9 @@ pub fn propose_ring(
 
   var fallback =
     Planner { holes, size, devices, steps_left: max_steps, is_ring: true, count }.best_plan()
-  if fallback is :staging(plan) { fallback = :staging(shortened_ring(plan, edit holes)) }
+  if fallback is :staging(plan) {
+    fallback = :staging(settled_ring(plan, edit holes, nowhere, []))
+  }
 
   if count > 1 { return fallback }
 
@@ -137,77 +188,103 @@ pub fn propose_ring(
   }
 }
 
-// Gives each buffer as few pieces as the others leave room for. While it works on one frame, the
-// rest are out of the holes, and they're all put back at the end.
-pub fn shortened_ring(proposal: RingStaging, edit holes: Holes) -> RingStaging {
+// Does what `settled` does, for every frame. While it works on one, the rest are out of the holes,
+// and they're all put back at the end.
+pub fn settled_ring(
+  proposal: RingStaging,
+  edit holes: Holes,
+  scarce: Span,
+  promised: [Staging],
+) -> RingStaging {
   proved require are_free(proposal.frames, holes)
-  claim holes.is_like(old holes) and follow(result.frames, proposal.frames)
-  claim are_free(result.frames, holes) and are_shortest(result.frames, holes)
-  claim if are_shortest(proposal.frames, old holes) { result == proposal }
+  claim holes.is_like(old holes) and follow(result.frames, proposal.frames, scarce, promised)
+  claim are_free(result.frames, holes) and are_settled(result.frames, holes, scarce, promised)
+  claim if are_settled(proposal.frames, old holes, scarce, promised) { result == proposal }
 
   var frames = copy proposal.frames
   remove_frames(frames, edit holes)
 
   // The bytes that one frame leaves may help an earlier one.
   loop {
-    decreases count_pieces(frames)
-    invariant are_apart(frames) and are_out_of(frames, holes) and follow(frames, proposal.frames)
+    decreases total_cost(frames, scarce)
+    invariant are_apart(frames)
+      and are_out_of(frames, holes)
+      and follow(frames, proposal.frames, scarce, promised)
 
-    proof shortest_either_way(frames, holes, old holes)
-    if not shorten_each(edit frames, edit holes) { break }
+    proof settled_either_way(frames, holes, old holes, scarce, promised)
+    if not settle_each(edit frames, edit holes, scarce, promised) { break }
   }
 
   spec without_frames = holes
   add_frames(frames, edit holes)
-  proof shortest_either_way(frames, without_frames, holes)
+  proof settled_either_way(frames, without_frames, holes, scarce, promised)
   RingStaging { frames }
 }
 
 // Returns whether any buffer moved.
-fn shorten_each(edit frames: List<Staging>, edit holes: Holes) -> Bool {
+fn settle_each(
+  edit frames: List<Staging>,
+  edit holes: Holes,
+  scarce: Span,
+  promised: [Staging],
+) -> Bool {
   proved require are_apart(frames) and are_out_of(frames, holes)
-  claim are_apart(frames) and are_out_of(frames, holes) and follow(frames, old frames)
+  claim are_apart(frames)
+    and are_out_of(frames, holes)
+    and follow(frames, old frames, scarce, promised)
   claim have_same_bytes(frames, holes, old frames, old holes)
   claim if result {
-    count_pieces(frames) < count_pieces(old frames) and not are_shortest(old frames, old holes)
+    total_cost(frames, scarce) < total_cost(old frames, scarce)
+      and not are_settled(old frames, old holes, scarce, promised)
   } else {
-    frames == old frames and are_shortest(frames, holes)
+    frames == old frames and are_settled(frames, holes, scarce, promised)
   }
 
   var has_moved = false
   for at in 0..frames.size {
     invariant if has_moved {
-      count_pieces(frames) < count_pieces(old frames) and not are_shortest(old frames, old holes)
+      total_cost(frames, scarce) < total_cost(old frames, scarce)
+        and not are_settled(old frames, old holes, scarce, promised)
     } else {
       frames == old frames
         and holes.is_like(old holes)
-        and every i in 0..at { not could_shrink(frames[i], frames, old holes) }
+        and every i in 0..at { not has_better_place(frames, i, old holes, scarce, promised) }
     }
 
-    if shorten_frame(edit frames, at, edit holes) { has_moved = true }
+    if settle_frame(edit frames, at, edit holes, scarce, promised) { has_moved = true }
   }
 
   has_moved
 }
 
-fn shorten_frame(edit frames: List<Staging>, at: Int, edit holes: Holes) -> Bool {
+fn settle_frame(
+  edit frames: List<Staging>,
+  at: Int,
+  edit holes: Holes,
+  scarce: Span,
+  promised: [Staging],
+) -> Bool {
   proved require 0 <= at < frames.size and are_apart(frames) and are_out_of(frames, holes)
-  claim are_apart(frames) and are_out_of(frames, holes) and follow(frames, old frames)
+  claim are_apart(frames)
+    and are_out_of(frames, holes)
+    and follow(frames, old frames, scarce, promised)
   claim have_same_bytes(frames, holes, old frames, old holes)
-  claim result == could_shrink((old frames)[at], old frames, old holes)
+  claim result == has_better_place(old frames, at, old holes, scarce, promised)
   claim if result {
-    count_pieces(frames) < count_pieces(old frames)
+    total_cost(frames, scarce) < total_cost(old frames, scarce)
   } else {
     frames == old frames and holes.is_like(old holes)
   }
 
+  kept: [List<Span>] = if promised.get(at) is some(frame) { frame.placements } else { [] }
   holes.add_buffers(frames[at].placements)
-  shorter = settled(frames[at], holes, nowhere, [])
-  prove is_shortest(frames[at], holes) == not could_shrink(frames[at], frames, old holes)
-  holes.remove_buffers(shorter.placements)
-  if shorter.placements == frames[at].placements { return false }
+  better = settled(frames[at], holes, scarce, kept)
+  prove is_settled(frames[at], holes, scarce, kept)
+    == not has_better_place(frames, at, old holes, scarce, promised)
+  holes.remove_buffers(better.placements)
+  if better.placements == frames[at].placements { return false }
 
-  frames[at] = shorter
+  frames[at] = better
   true
 }
 

@@ -127,6 +127,12 @@ pub spec fn Region.could_shorten_ring(self, proposal: RingStaging) -> Bool {
   not staging.are_shortest(proposal.frames, @holes)
 }
 
+// Whether none of a proposal's buffers could have fewer pieces, beside the others, or leave the
+// scarce range with as many.
+pub spec fn Region.is_sparing_ring(self, proposal: RingStaging) -> Bool {
+  staging.are_settled(proposal.frames, @holes, @scarce, [])
+}
+
 // Allocates the buffers that `count` calls of `allocate` would, if they'd all succeed, or else
 // those that they would with nothing marked as scarce. Otherwise it fails, nothing has changed, and
 // the refusal may propose a staged ring. Only the search for that spends `max_staging_steps`.
@@ -176,6 +182,7 @@ pub fn Region.allocate_ring(
       and (every frame in proposal.frames { frame.size == size and frame.devices == users.devices })
       and @could_accept(proposal)
       and not @could_shorten_ring(proposal)
+      and @is_sparing_ring(proposal)
   }
 
   var placed = @place_in_turn(@scarce, count, size, users)
@@ -189,7 +196,8 @@ pub fn Region.allocate_ring(
     return @carve_ring(size, placed.map(pieces => [pieces]), List.filled(users.devices.size, 0))
   }
 
-  fallback = staging.propose_ring(edit @holes, count, size, users.devices, max_staging_steps)
+  fallback =
+    staging.propose_ring(edit @holes, @scarce, count, size, users.devices, max_staging_steps)
   proof holes.like_holes_have_one_size(@holes, (old self).holes)
   fail RingRefusal { reason: @reason(size, users.limits), shared_count: placed.size, fallback }
 }
@@ -245,13 +253,15 @@ pub fn Region.accept_ring(edit self, proposal: RingStaging) -> Ring fails OutOfD
     }
   }
 
-  // No buffer could have fewer pieces, from its own bytes and those that are still free.
+  // No buffer could have fewer pieces, from its own bytes and those that are still free. And one
+  // that has moved keeps out of the scarce range if it can.
   claim if succeeds {
     every number, frame in proposal.frames {
       every at, buffer in result.frames[number] {
         every pieces: List<Span> {
           if frame.could_use(at, pieces) and @could_move(buffer, pieces) {
             buffer.pieces.size <= pieces.size
+              and (buffer.pieces == frame.placements[at] or @spares_as_well(buffer.pieces, pieces))
           }
         }
       }
@@ -260,7 +270,7 @@ pub fn Region.accept_ring(edit self, proposal: RingStaging) -> Ring fails OutOfD
 
   if not proposal.frames.all(frame => @has_room_for(frame)) { fail OutOfDate {} }
 
-  plan = staging.shortened_ring(proposal, edit @holes)
+  plan = staging.settled_ring(proposal, edit @holes, @scarce, proposal.frames)
   proof holes.like_holes_have_one_size(@holes, (old self).holes)
   first = plan.frames[0]
   spec holes_before = @holes
@@ -271,13 +281,14 @@ pub fn Region.accept_ring(edit self, proposal: RingStaging) -> Ring fails OutOfD
       every pieces: List<Span> {
         if frame.could_use(at, pieces) and @could_move(buffer, pieces) {
           buffer.pieces.size <= pieces.size
+            and (buffer.pieces == frame.placements[at] or @spares_as_well(buffer.pieces, pieces))
         }
       }
     }
   } by {
     prove plan.frames[number].could_use(at, pieces)
       and buffer.pieces == plan.frames[number].placements[at]
-    prove not staging.could_shrink(plan.frames[number], plan.frames, holes_before)
+    prove not staging.has_better_place(plan.frames, number, holes_before, @scarce, proposal.frames)
   }
 
   ring

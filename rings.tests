@@ -595,3 +595,107 @@ test "a ring has what single requests get, with the range marked or else without
     check_buffers(ring, memory, size, users.devices)
   }
 }
+
+fn split_pipeline() -> List<Device> { [reaching("camera", 0, 48), reaching("display", 48, 96)] }
+
+test "a staged ring keeps out of the scarce range, unless it needs that memory" {
+  var region = Region(span(0, 96), scarce: span(0, 16))
+  two = proposal_for(edit region, 2, 16, split_pipeline())
+  expect proposed_for(two, 0).sorted_by(pieces => pieces[0].start)
+    == [[span(16, 32)], [span(32, 48)]]
+
+  three = proposal_for(edit region, 3, 16, split_pipeline())
+  expect three.bytes_copied_per_frame() == 16 and three.bytes_occupied() == 96
+}
+
+test "accepting a ring doesn't move a buffer just to keep it out" {
+  var region = Region(span(0, 96), scarce: span(0, 16))
+  blocker = region.allocate(16, Users(split_pipeline()[..1]))
+  proposal = proposal_for(edit region, 2, 16, split_pipeline())
+  expect proposed_for(proposal, 0) == [[span(0, 16)], [span(32, 48)]]
+
+  region.release(blocker)
+  expect pieces_of(region.accept_ring(proposal)) == proposed_for(proposal, 0)
+}
+
+test "a frame that accepting shortens keeps out, even if it has to wait for a later one to move" {
+  var region = Region(span(0, 70), scarce: span(0, 10))
+  blockers = [4, 7, 36, 47].map(at => region.allocate(1, Users([reaching("audio", at, at + 1)])))
+  low = [span(0, 10), span(16, 26), span(42, 53)]
+  high = [span(22, 26), span(30, 40), span(60, 70)]
+  proposal = proposal_for(edit region, 2, 10, [
+    Device { name: "camera", reach: low, max_pieces: 2 },
+    Device { name: "display", reach: high, max_pieces: 2 },
+  ])
+
+  expect proposal.frames[0].placements[0] == [span(0, 4), span(16, 22)]
+  expect proposal.frames[1].placements[1] == [span(22, 26), span(30, 36)]
+
+  for blocker in blockers { region.release(blocker) }
+  expect pieces_of(region.accept_ring(proposal), 0) == [[span(16, 26)], [span(42, 52)]]
+}
+
+// Every buffer's pieces, frame by frame.
+fn all_proposed(proposal: RingStaging) -> List<List<Span>> {
+  proposal.frames.flat_map(frame => frame.placements)
+}
+
+// Checks that each buffer is as `promised`, or else has fewer pieces and keeps out if it can.
+fn expect_sparing(
+  ring: Ring,
+  promised: [List<Span>],
+  take memory: Memory,
+  scarce: Span,
+  devices: [Device],
+) {
+  buffers = ring.frames.flat_map(frame => frame)
+  check_buffers(ring, memory, buffers[0].size, devices)
+  for buffer in buffers { expect memory.take_pieces(buffer.pieces, buffer.size, []) }
+  for at, buffer in buffers {
+    if promised.get(at) is some(before) {
+      if buffer.pieces == before { continue }
+      expect buffer.pieces.size < before.size
+    }
+
+    users = model.users_of(at % ring.frames[0].size, ring.buffer_of_device, devices)
+    expect not memory.could_spare(buffer.pieces, scarce, users)
+  }
+}
+
+test "a ring's proposal beside a scarce range is the unmarked one, with buffers moved out" (
+  seed: u32,
+) {
+  var rng = random.new(seed)
+  for _ in 0..30 {
+    var unmarked = Region(span(0, model.space)), memory = Memory(unmarked.span)
+    blockers = block_some(edit rng, edit unmarked, edit memory)
+    scarce = model.random_range(edit rng)
+    var region = region_holding(blockers, scarce)
+
+    count = 1 + rng.below(4)
+    size = 1 + rng.below(12 / count)
+    devices = model.rival_devices(edit rng, 2 + rng.below(2))
+    steps = if rng.below(3) == 0 { rng.below(40) } else { 10_000 }
+    _ = region.allocate_ring(count, size, Users(devices), steps) catch refusal {
+      before = refusal_of(edit unmarked, count, size, devices, steps)
+      expect refusal.reason == before.reason
+      :staging(expected) = before.fallback else {
+        expect refusal.fallback == before.fallback
+        continue
+      }
+
+      :staging(proposal) = refusal.fallback else panic("no proposal")
+      expect proposal.frames[0].buffer_of_device == expected.frames[0].buffer_of_device
+      proposed = all_proposed(proposal)
+      expect every at, pieces in all_proposed(expected) { proposed[at].size <= pieces.size }
+
+      fresh = region.accept_ring(proposal)
+      expect fresh.frames.flat_map(buffers => buffers.map(buffer => buffer.pieces)) == proposed
+      expect_sparing(fresh, [], memory, scarce, devices)
+
+      var emptied = Region(region.span, scarce)
+      expect_sparing(emptied.accept_ring(proposal), proposed, Memory(region.span), scarce, devices)
+      continue
+    }
+  }
+}

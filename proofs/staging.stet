@@ -64,12 +64,21 @@ spec fn have_same_bytes(
   }
 }
 
-spec fn count_pieces(frames: [Staging]) -> Int { frames.sum(frame => frame.cost(nowhere)) }
+spec fn total_cost(frames: [Staging], scarce: Span) -> Int {
+  frames.sum(frame => frame.cost(scarce))
+}
 
 // It makes no difference whether the holes include the frames' own bytes.
-proof fn shortest_either_way(frames: [Staging], without: Holes, including: Holes) {
+proof fn settled_either_way(
+  frames: [Staging],
+  without: Holes,
+  including: Holes,
+  scarce: Span,
+  promised: [Staging],
+) {
   require have_same_bytes(frames, without, [], including)
-  claim are_shortest(frames, without) == are_shortest(frames, including)
+  claim are_settled(frames, without, scarce, promised)
+    == are_settled(frames, including, scarce, promised)
 }
 
 spec fn Planner.are_groups(self, indexes: [Int]) -> Bool {
@@ -84,5 +93,5 @@ proof fn shortest_alone(frames: [Staging], holes: Holes) {
   require frames.size == 1, are_free(frames, holes), is_shortest(frames[0], holes)
   claim are_shortest(frames, holes)
 
-  prove not could_shrink(frames[0], frames, holes)
+  prove not has_better_place(frames, 0, holes, nowhere, [])
 }

@@ -7,6 +7,7 @@ const page = 4096
 const frame_size = 3840 * 2160 * 4
 const million = 1_000_000
 const terabyte = Span { start: 0, end: 1 << 40 }
+const nowhere = Span { start: 0, end: 0 }
 
 fn check(is_true: Bool, what: Str) {
   if not is_true { panic("expected that {what}") }
@@ -27,8 +28,8 @@ fn headset() -> Users {
   ])
 }
 
-fn churn(live_count: Int) {
-  var region = Region(terabyte), rng = random.new(1), live = List<Buffer>()
+fn churn(live_count: Int, scarce: Span = nowhere) {
+  var region = Region(terabyte, scarce), rng = random.new(1), live = List<Buffer>()
   users = headset()
   for _ in 0..live_count { live.push(region.allocate(1 + rng.below(16 * page), users)) }
   timed("release and allocate, among {live_count.with_commas()} buffers", 200_000, _ => {
@@ -37,6 +38,7 @@ fn churn(live_count: Int) {
     live[at] = region.allocate(1 + rng.below(16 * page), users)
   })
 
+  check(live.all(buffer => buffer.pieces[0].start >= scarce.end), "every buffer kept out")
   for buffer in live { region.release(buffer) }
   whole = region.allocate(terabyte.size(), Users([]))
   check(whole.pieces == [terabyte], "all the memory came back")
@@ -52,14 +54,14 @@ fn small_aligned_buffers() {
 }
 
 // Returns a region with a million holes, each followed by one byte that's in use.
-fn fragmented(hole_size: fn(Int) -> Int) -> Region {
+fn fragmented(hole_size: fn(Int) -> Int, scarce: Span = nowhere) -> Region {
   var ends = List<Int>(), end = 0
   for at in 0..million {
     end += hole_size(at) + 1
     ends.push(end)
   }
 
-  var region = Region(Span { start: 0, end })
+  var region = Region(Span { start: 0, end }, scarce)
   for each_end in ends {
     reach = Span { start: each_end - 1, end: each_end }
     _ = region.allocate(1, Users([Device { name: "blocker", reach: [reach] }]))
@@ -198,6 +200,32 @@ fn rings() {
   staged_rings("1,024 pages that interleave", 1024, page, rivals, 3 * million, Region(terabyte))
 }
 
+// Buffers would go in the lowest memory if it weren't marked, so each has to be searched for twice.
+fn scarce_memory() {
+  var rng = random.new(4)
+  scarce = Span { start: 0, end: 1 << 38 }
+  Console.print("With the lowest quarter marked as scarce:")
+  churn(100, scarce)
+  churn(million, scarce)
+  scattered_frames("random", 20, fragmented(_ => 1 + rng.below(1 << 21), scarce))
+
+  label = "1,024 4K frames, in a million holes"
+  shared_rings(label, 1024, frame_size, headset(), fragmented(_ => 1 + rng.below(1 << 21), scarce))
+
+  region = fragmented(_ => 1 + rng.below(1 << 21), scarce)
+  staged_rings(label, 1024, frame_size, alternating(3, region), 10_000, region)
+
+  // The frames that keep out start a page late, so the last doesn't fit.
+  tight = Region(Span { start: 0, end: 1024 * frame_size }, Span { start: 0, end: page })
+  shared_rings(
+    "1,024 4K frames that can't keep out",
+    1024,
+    frame_size,
+    Users([Device { name: "any" }]),
+    tight,
+  )
+}
+
 fn main() {
   churn(100)
   churn(million)
@@ -213,4 +241,5 @@ fn main() {
   proposals(3, 5, fragmented(_ => 1 + rng.below(1 << 21)))
   proposals(40, 1, fragmented(_ => 1 + rng.below(1 << 21)))
   rings()
+  scarce_memory()
 }

@@ -285,6 +285,12 @@ pub fn Region.allocate(
     }
   }
 
+  // A buffer that can't keep out, or that has nothing to keep out of, is placed by the search that
+  // knows nothing of the range.
+  claim if succeeds and (@scarce == nowhere or not keep_out(result.pieces, @scarce)) {
+    placement.place((old self).holes, size, users.limits) == result.pieces
+  }
+
   // A proposal is for this request, and can be accepted as it stands.
   claim if fails refusal and refusal.fallback is :staging(proposal) {
     proposal.size == size

@@ -188,7 +188,9 @@ pub fn Region.allocate_ring(
   var placed = @place_in_turn(@scarce, count, size, users)
   if placed.size < count and @scarce != nowhere {
     // Keeping out may leave gaps that are too small for the later frames.
+    spec before = self
     unmarked = @place_in_turn(nowhere, count, size, users)
+    proof same_turns(before, old self, nowhere, unmarked, size, users)
     if unmarked.size > placed.size { placed = unmarked }
   }
 

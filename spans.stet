@@ -70,6 +70,10 @@ pub spec fn keep_out(pieces: [Span], range: Span) -> Bool {
 pub fn Span.overlaps_any(self, pieces: [Span]) -> Bool {
   claim result == not keep_out(pieces, self)
 
+  prove every piece in pieces {
+    if @overlap(piece) is some(common) { @has(common.start) and has_address(pieces, common.start) }
+  }
+
   @size() > 0 and pieces.any(piece => @overlap(piece) is not none)
 }
 

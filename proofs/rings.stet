@@ -85,6 +85,22 @@ proof fn turns_are_requests(
   }
 }
 
+// What requests would get doesn't depend on the shape of the tree of holes.
+proof fn same_turns(
+  a: Region,
+  b: Region,
+  scarce: Span,
+  placed: [List<Span>],
+  size: Int,
+  users: Users,
+) {
+  require a.is_unchanged(b), a.gives_in_turn(scarce, placed, size, users)
+  claim b.gives_in_turn(scarce, placed, size, users)
+  claim if a.runs_out_after(scarce, placed.size, size, users) {
+    b.runs_out_after(scarce, placed.size, size, users)
+  }
+}
+
 // Two rings in a region have all of their buffers in common, or none.
 proof fn whole_or_gone(before: Region, after: Region, released: Ring, other: Ring) {
   require before.has_ring(released), before.has_ring(other), after.next_id == before.next_id

@@ -3,7 +3,7 @@
 An allocator for buffers that several devices share. It meets all of their address, alignment and
 boundary limits at once, with one contiguous piece if one fits, and otherwise with as few as
 possible. If the devices can't share a buffer, it proposes a staging copy and says what that costs.
-It can also allocate a whole ring of frames in one request.
+It can also allocate a whole ring of frames in one request, and spare memory that's scarce.
 
 Add it to a Stet program with `stet add PATH/TO/THIS/FOLDER headset/dmabuf`.
 
@@ -55,7 +55,7 @@ panics, so test one from outside with `PowerOfTwo.of(n)`, `PieceCount.of(n)`, `A
 | Call | What it does |
 |-|-|
 | `Users(devices)` | Combines the devices' limits. List them in the order that a frame passes through them. |
-| `Region(span)` | Manages a span of addresses. It keeps nothing in the bytes themselves. |
+| `Region(span)`, `Region(span, scarce)` | Manages a span of addresses, of which one range may be marked as scarce. It keeps nothing in the bytes themselves. |
 | `region.allocate(size, users)` | Returns a `Buffer`, or fails with a `Refusal` that has a `reason` and a `fallback`. |
 | `region.accept(proposal)` | Allocates all of a proposal's buffers, or fails with `OutOfDate` if any of that memory has been taken. Use the pieces of the buffers that it returns, since a release may have made room for fewer. |
 | `region.release(buffer)` | Frees a buffer, or fails with `NotAllocated` if that's been done, or with `BelongsToRing`. |
@@ -96,7 +96,7 @@ region.release_ring(ring)
 
 | Call | What it does |
 |-|-|
-| `region.allocate_ring(count, size, users)` | Returns a `Ring` of the buffers that `count` calls of `allocate` would get. If one of those would be refused, it fails with a `RingRefusal` that has its `reason`, the `shared_count` of calls before it, and a `fallback`. |
+| `region.allocate_ring(count, size, users)` | Returns a `Ring` of the buffers that `count` calls of `allocate` would get. If one of those would be refused, and would be with nothing marked as scarce too, it fails with a `RingRefusal` that has its `reason`, the `shared_count` of frames that could be shared, and a `fallback`. |
 | `region.accept_ring(proposal)` | Allocates all of a staged ring, or fails with `OutOfDate`. As with `accept`, a release may have made room for fewer pieces. |
 | `ring.frames`, `ring.buffers(frame)` | List every frame's buffers, or one frame's. Frame numbers count up from 0, and wrap round the ring. |
 | `ring.buffer(frame, position)` | Returns a frame's buffer for the device at that position in `users`, counting from 0. |
@@ -115,8 +115,8 @@ for all of that with up to three devices and eight frames.
 
 These can be missed:
 - **A shared ring of lists.** Each frame takes the shortest list that's left, which may leave the
-  last one scraps, where other lists would all have fitted. A shared ring of single pieces is never
-  missed.
+  last one scraps, where other lists would all have fitted. A ring is never refused if it could be
+  shared as single pieces.
 - **A staged ring with lists,** if its groups have to take turns in the memory that they compete
   for, or a list has to be cut differently than `allocate` would cut it. Then the proposal may have
   more copies, buffers or lists than it needs, or there may be none.
@@ -124,6 +124,37 @@ These can be missed:
   default can't place ten groups of 1,024. Finding single pieces for groups that have to take turns
   takes up to `groups × (count + 1)^groups` steps, so the default covers at least 65 frames for two
   devices.
+
+## Scarce memory
+
+A buffer normally takes the lowest addresses that suit it, which may be the only ones that some
+other device can reach. Mark those as scarce when you make the region.
+
+```stet
+mib = 1 << 20
+low = Span { start: 0, end: 64 * mib }
+var region = Region(Span { start: 0, end: 1024 * mib }, scarce: low)
+
+warp = Device { name: "warp" }
+camera = Device { name: "camera", reach: [low] }
+Console.print("{region.allocate(60 * mib, Users([warp])).pieces}")   // [0x4000000..0x7c00000]
+Console.print("{region.allocate(8 * mib, Users([camera])).pieces}")  // [0x0..0x800000]
+```
+
+The range lasts for the region's life. Any part of it outside the region is ignored, an empty one
+marks nothing, and `region.scarce` is what's left. Nothing is reserved: scarce bytes count as free,
+and you're never refused what the same free memory would give you with nothing marked.
+
+- **A buffer** keeps wholly out of the range when it can do that with no more pieces, so a single
+  scarce piece is chosen over a list that keeps out. A single piece that keeps out is at the lowest
+  address where it does. A buffer that can't keep out is placed as though nothing were marked.
+- **A shared ring** has what single requests in a row would get. If they'd fall short, it has what
+  they'd get with nothing marked. A refusal's `shared_count` is the longer of those two runs.
+- **A proposal** is found as though nothing were marked, so it has the same groups and takes the
+  same steps, and what Staging and Rings say it's as good as is judged that way too. Then each
+  buffer moves out if it can, with the others where they are.
+- **Accepting** never moves a buffer just for the range's sake. One that it moves to have fewer
+  pieces keeps out when it can.
 
 ## Speed
 
@@ -146,6 +177,9 @@ every hole that the devices can reach. These times are from test/scale.stet, on 
 | The same for 1,024 of them | 1.3 s |
 | The same for 1,024 pages in two groups that take turns, with a limit of 3 million steps | 2.5 s |
 
+Those are with nothing marked. A buffer that would have gone in the scarce range is searched for
+twice, so with the lowest quarter marked, the ones that were timed take up to twice as long.
+
 ## What's proved
 
 These hold for every size, address and list of devices, after any calls before them.
@@ -154,8 +188,12 @@ These hold for every size, address and list of devices, after any calls before t
   device that's named for it, is aligned for it and crosses none of its boundaries, and there are no
   more pieces than it can take.
 - **The lengths total the request** exactly, in each buffer, and its pieces are in address order.
-- **`allocate` returns a single piece whenever one fits,** at the lowest address where it does.
-  Otherwise it returns as few as possible, and it refuses only if no shared placement exists.
+- **`allocate` returns a single piece whenever one fits.** Otherwise it returns as few as possible,
+  and it refuses only if no shared placement exists, whatever is marked as scarce.
+- **Its buffer keeps out of the scarce range** if any placement with as few pieces does. A single
+  piece is the lowest that keeps out, or the lowest of all if none does. A buffer that doesn't keep
+  out has just the pieces that it would with nothing marked.
+- **The scarce range never changes,** and is just the part of the one you gave that's in the region.
 - **No byte is in two buffers, or outside the region.** A new buffer's bytes were all free, and it
   takes no others. Releasing it frees just those bytes, which can then be allocated again.
   `free_bytes()` goes down and up by its size.
@@ -172,6 +210,8 @@ These hold for every size, address and list of devices, after any calls before t
 - **Each buffer from `accept` has as few pieces as the others leave room for,** so it's a single
   piece if one fits beside them. It has the proposed pieces or else fewer, and just those if nothing
   has changed since the proposal was made.
+- **Each buffer in a proposal keeps out of the scarce range** if it can with no more pieces, beside
+  the others. So does each one that accepting moves. Both hold for a ring's too.
 - **Writing or copying a frame changes no byte outside the buffer that it goes to.** Those calls and
   `read_frame` fail just when the region doesn't have a buffer, and then they change nothing.
 - **`allocate`, `accept` and `release` always end, and don't panic,** unless memory or the stack
@@ -184,9 +224,12 @@ And for rings:
 - **A ring's buffers keep the rules above.** It has the frames that were asked for, and in each one
   every device has a buffer of exactly that size that suits it. Their bytes were all free, and
   releasing the ring frees just those.
-- **Each frame of a shared ring has as few pieces as the earlier ones leave room for,** and is at
-  the lowest address if it's a single piece. A ring is refused only if `shared_count` frames, chosen
-  in that way, leave no room for another.
+- **Each frame of a shared ring has as few pieces as the earlier ones leave room for.** It keeps out
+  of the scarce range and takes the lowest address as `allocate` does, unless frames that are chosen
+  in that way can run out of room. Then they may all be chosen as though nothing were marked.
+- **A ring is refused only if frames that are chosen in each of those two ways can run out of
+  room,** and `shared_count` is the longer of two such runs. Which of several equally good lists a
+  frame takes is only tested.
 - **A ring's proposal can be carried out.** It's for the count, size and devices that were asked
   for, every frame has the same groups, and its buffers are free and don't overlap. `accept_ring`
   fails just when some of their bytes aren't free, and otherwise takes `bytes_occupied()` bytes.
@@ -202,7 +245,7 @@ And for rings:
 - **`allocate_ring`, `accept_ring` and `release_ring` always end, and don't panic,** with the same
   exceptions as above.
 
-The claims are in dmabuf.stet, rings.stet, staging.stet and ring_staging.stet, and
+The claims are in dmabuf.stet, rings.stet, placement.stet, staging.stet and ring_staging.stet, and
 `stet prove --list-claims` lists them. They take `Device.can_use`, in devices.stet, as what a
 device's limits mean, `Span.size` as a piece's length, and `Region.has` as whether a buffer is in
 use.
@@ -218,7 +261,10 @@ use.
   plan of single pieces in the model, with single requests for every grouping and order, and with
   `allocate`'s proposal, for up to three devices and eight frames (rings.tests).
 - That a shared ring's lists are the very ones that single requests get, where several are equally
-  short, and so that `shared_count` is just what those would reach.
+  short. So it's only tested that `shared_count` is just what those would reach, and that a scarce
+  range never costs you a ring of lists.
+- That a scarce range doesn't change whether there's a proposal, its groups or its steps, and gives
+  none of its buffers more pieces. Tests compare it with a region that has nothing marked.
 - That a frame's bytes arrive, in the right order, when it's written, read, copied or handed over,
   and that `ring.buffer` and `ring.buffers` pick the right frame and device.
 - A refusal's `reason` and wording, and the limit on staging steps, by a few examples.

@@ -190,16 +190,17 @@ These hold for every size, address and list of devices, after any calls before t
 - **The lengths total the request** exactly, in each buffer, and its pieces are in address order.
 - **`allocate` returns a single piece whenever one fits.** Otherwise it returns as few as possible,
   and it refuses only if no shared placement exists, whatever is marked as scarce.
-- **Its buffer keeps out of the scarce range** if any placement with as few pieces does. A single
-  piece is the lowest that keeps out, or the lowest of all if none does. A buffer that doesn't keep
-  out has just the pieces that it would with nothing marked.
+- **A buffer from `allocate` keeps out of the scarce range** if it can with no more pieces. If it
+  can't, it has the same pieces as with nothing marked. A single piece is at the lowest address that
+  keeps out, or the lowest of all if none does.
 - **The scarce range never changes,** and is just the part of the one you gave that's in the region.
 - **No byte is in two buffers, or outside the region.** A new buffer's bytes were all free, and it
   takes no others. Releasing it frees just those bytes, which can then be allocated again.
   `free_bytes()` goes down and up by its size.
 - **A released buffer stays released,** even when a later one has the same pieces.
-- **A region refuses a buffer from one with a different span.** It may not if their spans are the
-  same, so don't keep a buffer after you've replaced its region.
+- **A region refuses a buffer from one with a different span.** If their spans are the same, it may
+  mistake that buffer for one of its own, and free or overwrite that. The same goes for a ring. So
+  don't keep either after you've replaced its region.
 - **A failure changes nothing.** An `allocate`, `accept` or `release` that fails leaves the region
   exactly as it was. `release` fails just when the region doesn't have the buffer, or it belongs to
   a ring, and says which.
@@ -211,7 +212,7 @@ These hold for every size, address and list of devices, after any calls before t
   piece if one fits beside them. It has the proposed pieces or else fewer, and just those if nothing
   has changed since the proposal was made.
 - **Each buffer in a proposal keeps out of the scarce range** if it can with no more pieces, beside
-  the others. So does each one that accepting moves. Both hold for a ring's too.
+  the others. So does each one that accepting moves. This holds for a staged ring too.
 - **Writing or copying a frame changes no byte outside the buffer that it goes to.** Those calls and
   `read_frame` fail just when the region doesn't have a buffer, and then they change nothing.
 - **`allocate`, `accept` and `release` always end, and don't panic,** unless memory or the stack
@@ -221,15 +222,15 @@ And for rings:
 
 - **A ring is whole or gone.** After any call, the region has all of a ring that it had, or else
   none of its buffers, for good. A buffer never joins or leaves a ring.
-- **A ring's buffers keep the rules above.** It has the frames that were asked for, and in each one
-  every device has a buffer of exactly that size that suits it. Their bytes were all free, and
-  releasing the ring frees just those.
-- **Each frame of a shared ring has as few pieces as the earlier ones leave room for.** It keeps out
-  of the scarce range and takes the lowest address as `allocate` does, unless frames that are chosen
-  in that way can run out of room. Then they may all be chosen as though nothing were marked.
-- **A ring is refused only if frames that are chosen in each of those two ways can run out of
-  room,** and `shared_count` is the longer of two such runs. Which of several equally good lists a
-  frame takes is only tested.
+- **A ring has the frames that were asked for,** and in each one every device has a buffer of
+  exactly that size that suits it. Their bytes were all free, no two buffers overlap, and releasing
+  the ring frees just those bytes.
+- **A shared ring's frames are placed in turn, by `allocate`'s rules:** the fewest pieces, then
+  keeping out of the scarce range, and then the lowest address for a single piece. The whole ring
+  may ignore the range, but only if those rules can leave it short of frames.
+- **A ring is refused only if those rules can leave it short both with the range and without.**
+  `shared_count` is how many frames fitted in the better of the two tries. The rules don't choose
+  between equally good lists, so for a ring of lists they leave a gap that's only tested (below).
 - **A ring's proposal can be carried out.** It's for the count, size and devices that were asked
   for, every frame has the same groups, and its buffers are free and don't overlap. `accept_ring`
   fails just when some of their bytes aren't free, and otherwise takes `bytes_occupied()` bytes.
@@ -260,9 +261,9 @@ use.
 - **That a ring's proposal is found, and is as good as Rings says.** Tests compare it with every
   plan of single pieces in the model, with single requests for every grouping and order, and with
   `allocate`'s proposal, for up to three devices and eight frames (rings.tests).
-- That a shared ring's lists are the very ones that single requests get, where several are equally
-  short. So it's only tested that `shared_count` is just what those would reach, and that a scarce
-  range never costs you a ring of lists.
+- **That a scarce range never costs you a ring of lists,** and that such a ring has the same pieces
+  and `shared_count` as single requests in a row would give. All three depend on which of several
+  equally good lists each frame takes.
 - That a scarce range doesn't change whether there's a proposal, its groups or its steps, and gives
   none of its buffers more pieces. Tests compare it with a region that has nothing marked.
 - That a frame's bytes arrive, in the right order, when it's written, read, copied or handed over,

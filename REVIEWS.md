@@ -52,3 +52,47 @@ limits unless it says otherwise.
 8. **A repeated handover overwrites the next device's work.** In a staged ring, hand a frame over,
    write to the second device's buffer, and hand it over again. That succeeds, and the write is
    lost. In a shared ring, a handover changes nothing.
+
+## 2027-01-07, at b0c6e79: one bug, in speed
+
+### The bug
+**Ordinary single requests take minutes, unless the alignment suits their size.** The time grows at
+least as the square of the number of buffers. Each case has a fresh region with nothing marked, and
+one device with the default limits but for those given. The program was built by `stet build`.
+
+1. The region is 0..4 GiB, and the device is aligned to 64 and has a boundary of 4,096. Allocate
+   200,000 buffers of 800 bytes, and release none. That takes **409 s**, and 100,000 take 64 s. At
+   801 bytes, four still fit in a page, and 200,000 take 0.09 s. It's as slow for 1,280 bytes
+   aligned to 512, where 100,000 take 70 s.
+2. The region is 0..2^44, and the device is aligned to 256. Allocate 500,000 buffers of random sizes
+   from 1 to 1,024. Then, 500,000 times, release a random one and allocate another. That takes
+   **116 s**, or 230 µs a pair. With sizes up to 16,384 and an alignment of 4,096, it takes 1.3 s.
+3. In that region, with that device, allocate 1,024 bytes and then 1,100, 60,000 times. Release
+   those of 1,024, and allocate 60,000 more of 1,100. Those last requests take **50 s**. They take
+   55 s for 64 KiB and 68 KiB aligned to 64 KiB, but 0.02 s for 16,384 and 17,484 aligned to 4,096.
+
+The right answer is the same pieces in a few seconds at most, as the neighboring inputs get.
+README.md gives 3 µs for a release and an allocation among a million buffers, and doesn't say that
+this depends on the alignment. It does say that a search may visit every hole at worst, and the last
+review met that in a layout built for it (its case 7). I count this as a bug because it needs no
+such layout: one device asking for one size is enough, and one byte more is 4,800 times faster.
+
+### What else was tried
+All of it went through a separate program that imports the package, and gave no wrong answer.
+- With nothing marked, 3,000 sessions of 300 random calls, in up to 6,200 fragmented bytes, were
+  compared with the package before the scarce range (e9e0c30). Every answer and message was the
+  same. Over seven runs of test/scale.stet, the times were the same within the noise.
+- In those sessions, 24,000 handovers were checked against the memory itself, in regions that start
+  at odd addresses.
+- 100,000 requests and rings for two or three devices were asked again with the devices reversed and
+  with 1,000 times the steps. The requests were also asked with fewer steps, and with each reach cut
+  up and reordered. Only fewer steps changed how good a plan was, and never for the better.
+- Up to 9,000 devices, reaches of up to 65,536 spans, the `of` tests at each edge, and the demo.
+- Copying a region, and editing a buffer, a ring, `Users` or the range, which don't compile.
+
+### For the owner to decide
+1. **A long ring is slow if a reach has thousands of spans.** The region is 0..2^40, and is all
+   free. Two devices take 64 pieces. One reaches the 4 KiB pages 0, 4, 8 and so on, and the other
+   pages 2, 6, 10 and so on. With 65,536 pages each, the proposal for 1,024 frames of 32 KiB takes
+   56 s within the default steps, and with 8,192 it takes 4.6 s. README.md doesn't say that spans
+   cost time. I don't count it as a bug, since few devices would have such a reach.

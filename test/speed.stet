@@ -127,7 +127,115 @@ fn holes_across_boundaries() {
   })
 }
 
+// A device's limits and a size, with some holes that have that many bytes but can't give them.
+type Mismatch { alignment: Int, boundary: Int?, size: Int, period: Int, holes: List<Span> }
+
+fn Mismatch.fits_in(self, hole: Span) -> Bool {
+  var start = hole.start.round_up(@alignment)
+  if @boundary is some(boundary) and start % boundary + @size > boundary {
+    start = start.round_up(boundary)
+  }
+
+  start + @size <= hole.end
+}
+
+// The holes are of several kinds, so some may miss by the alignment, some by the boundary, and some
+// only by the two together.
+fn random_mismatch(edit rng: random.Rng) -> Mismatch {
+  loop {
+    size_bits = 1 + rng.below(24)
+    size = 1 + rng.below(1 << size_bits)
+    alignment = 1 << rng.below(size_bits + 3)
+    boundary = if rng.below(4) > 0 { 1 << (size_bits + rng.below(12)) } else { none }
+    period = 16 * max(alignment, boundary else (1 << size_bits))
+    var mismatch = Mismatch { alignment, boundary, size, period, holes: [] }
+    for _ in 0..100 {
+      start = period / 2 + rng.below(2) * alignment - rng.below(2 * size)
+      hole = span(start, start + size + rng.below(1 + rng.below(size)))
+      if not mismatch.fits_in(hole) { mismatch.holes.push(hole) }
+      if mismatch.holes.size == 5 { return mismatch }
+    }
+  }
+}
+
+type Load = pieces | lists | refusals | beside_scarce | rings | proposals | staged_rings
+
+// Times 2,000 or so buffers' worth of requests, in a region that has `count` of the holes below
+// `floor`, and is free above it.
+fn Mismatch.time(self, load: Load, count: Int) -> Duration {
+  floor = (count + 1) * @period
+  low = span(0, floor + (1 << 56))
+  high = span(low.end, 1 << 58)
+  scarce = if load is :beside_scarce | :staged_rings { span(0, @period) } else { span(0, 0) }
+  var region = Region(span(0, high.end), scarce), next = scarce.end
+  for at in 1..=count {
+    hole = @holes[at % @holes.size]
+    block(edit region, span(next, at * @period + hole.start))
+    next = at * @period + hole.end
+  }
+
+  block(edit region, span(next, floor))
+
+  // Neither of these has all of the limits.
+  camera = Device { name: "camera", reach: [low], alignment: @alignment, max_pieces: 2 }
+  warp = Device { name: "warp", reach: [low], boundary: @boundary, max_pieces: 2 }
+  shared = Users([camera, warp])
+  staged = Users([camera, warp, Device { name: "display", reach: [high] }])
+  time_of(() => match load {
+    :pieces | :beside_scarce => for _ in 0..2000 { region.release(region.allocate(@size, shared)) }
+    :lists => for _ in 0..2000 {
+      region.release(region.allocate((@boundary else 0) + @size, shared))
+    }
+    :refusals => for round in 0..2000 {
+      max_pieces = 1 + round % 2
+      users = Users([Device { ..camera, reach: [span(0, floor)], boundary: @boundary, max_pieces }])
+      _ = region.allocate(max_pieces * @size, users) catch _ { continue }
+      panic("expected a refusal")
+    }
+    :rings => for _ in 0..2 {
+      region.release_ring(region.allocate_ring(1000, @size, shared))
+    }
+    :proposals => for _ in 0..500 {
+      _ = region.allocate(@size, staged) catch refusal {
+        check(refusal.fallback is :staging(_), "there's a proposal")
+      }
+    }
+    :staged_rings => _ = region.allocate_ring(1000, @size, staged) catch refusal {
+      check(refusal.fallback is :staging(_), "there's a proposal")
+    }
+  }) catch _ {
+    panic("expected a buffer")
+  }
+}
+
+// Whatever the limits are, holes that don't suit a request add next to nothing to its time.
+fn random_mismatches() {
+  var rng = random.new(2)
+  for load in Load.all {
+    var slowest = 0s
+    for _ in 0..20 {
+      mismatch = random_mismatch(edit rng)
+      few = mismatch.time(load, 10)
+      many = mismatch.time(load, 100_000)
+      if many > few * 10 + 300ms {
+        Console.print("{load}: {many}, up from {few}, for {mismatch.size} bytes")
+        Console.print(
+          "aligned to {mismatch.alignment}, with a boundary of {mismatch.boundary else 0}"
+        )
+        panic("expected that the holes would make little difference")
+      }
+
+      slowest = max(slowest, many)
+    }
+
+    Console.print(
+      "{slowest.ms().with_commas().pad_start(8)} ms  {load}, past 100,000 holes, at worst"
+    )
+  }
+}
+
 fn main() {
+  random_mismatches()
   page_ends()
   refill(256, 1024, 1100, span(215_038_720, 215_039_820))
   refill(64 * kib, 64 * kib, 68 * kib, span(19_660_668_928, 19_660_738_560))

@@ -21,7 +21,7 @@
    buffers, in that order.
 10. I'm never refused a buffer or a ring that the same free memory would give me with nothing
     marked as scarce.
-11. A region with nothing marked answers as it did before ranges could be marked, and as fast.
+11. Holes that don't suit my devices' alignment or boundary don't keep slowing my requests down.
 
 ## Other rules
 - Nothing is held back for devices with a narrow reach. Marking their memory as scarce only steers

@@ -158,13 +158,16 @@ and you're never refused what the same free memory would give you with nothing m
 
 ## Speed
 
-Free memory is in a B+ tree, which lets a search skip what's too small. At worst, a search visits
-every hole that the devices can reach. These times are from test/scale.stet, on one core.
+Free memory is in a B+ tree, which lets a search skip what's too small. If a search meets many holes
+that are large enough but don't suit its alignment and boundary, the region indexes the tree for
+that pair, and later searches skip those too. An index never changes where a buffer goes. These
+times are from test/scale.stet and test/speed.stet, on one core.
 
 | Load | Time |
 |-|-:|
 | A release and an allocation, among 100 buffers | 0.4 µs |
 | The same, among a million | 3 µs |
+| The same, among 250,000 of up to 1,024 bytes that are aligned to 256, and need an index | 4 µs |
 | A scattered 4K frame, in a million holes of random sizes | 60 µs |
 | The same, when each hole is larger than the last, so all are visited | 15 ms |
 | A 4K frame as 8,100 separate pages | 0.5 ms |
@@ -201,9 +204,9 @@ These hold for every size, address and list of devices, after any calls before t
 - **A region refuses a buffer from one with a different span.** If their spans are the same, it may
   mistake that buffer for one of its own, and free or overwrite that. The same goes for a ring. So
   don't keep either after you've replaced its region.
-- **A failure changes nothing.** An `allocate`, `accept` or `release` that fails leaves the region
-  exactly as it was. `release` fails just when the region doesn't have the buffer, or it belongs to
-  a ring, and says which.
+- **A failure changes nothing.** An `accept` or `release` that fails leaves the region exactly as it
+  was, and so does an `allocate`, except that it may index the free memory. `release` fails just
+  when the region doesn't have the buffer, or it belongs to a ring, and says which.
 - **A proposal can be carried out.** It's for the size and devices that were asked for, and its
   buffers are free and don't overlap. `accept` fails just when some of their bytes aren't free.
   `bytes_copied_per_frame()` is the size times the number of times that the buffer changes from one
@@ -240,9 +243,9 @@ And for rings:
   the two devices share one. It returns the frame's size if their buffers differ, and otherwise 0.
   It succeeds if the region has the ring, and fails if it has none of its buffers.
 - **A failure changes nothing.** A refused ring leaves the same buffers in use and the same bytes
-  free, though it may rearrange the tree that lists them. An `accept_ring` or a `release_ring` that
-  fails leaves the region exactly as it was, and the second fails just when the region doesn't have
-  the ring.
+  free, though it may rearrange or index the tree that lists them. An `accept_ring` or a
+  `release_ring` that fails leaves the region exactly as it was, and the second fails just when the
+  region doesn't have the ring.
 - **`allocate_ring`, `accept_ring` and `release_ring` always end, and don't panic,** with the same
   exceptions as above.
 
@@ -269,6 +272,8 @@ use.
 - That a frame's bytes arrive, in the right order, when it's written, read, copied or handed over,
   and that `ring.buffer` and `ring.buffers` pick the right frame and device.
 - A refusal's `reason` and wording, and the limit on staging steps, by a few examples.
+- That holes which don't suit a request don't slow it down. test/speed.stet times that for random
+  alignments and boundaries, and holes.tests checks that an index stays exact.
 - That the other calls end and don't panic.
 
 The model checks allocation too, at each of those magnitudes, and shares no code with the claims.

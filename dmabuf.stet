@@ -7,6 +7,7 @@ part rings, proofs/rings
 import ./devices
 import ./holes { Holes }
 import ./placement
+import ./runs
 import ./spans {
   are_in_order, are_separate, has_address, is_in_any, keep_out, nowhere, share_nothing, total_size,
 }
@@ -150,7 +151,7 @@ pub spec fn Region.has_lost(self, before: Region, buffers: [Buffer]) -> Bool {
     }
 }
 
-// Whether nothing has changed, except perhaps the shape of the tree that holds the free bytes.
+// Whether nothing has changed, except perhaps how the tree of free bytes is arranged or indexed.
 pub spec fn Region.is_unchanged(self, before: Region) -> Bool {
   @span == before.span
     and identical(@live, before.live)
@@ -244,7 +245,10 @@ pub fn Region.allocate(
 ) -> Buffer fails Refusal {
   claim never panics except [out_of_ids, "deep recursion"]
   claim terminates
-  claim if fails { identical(self, old self) }
+  claim if fails {
+    @is_unchanged(old self) and @holes.list() == (old @holes).list()
+  }
+
   claim if succeeds {
     result.size == size and result.pieces.sum(piece => piece.size()) == size
   }
@@ -288,7 +292,7 @@ pub fn Region.allocate(
   // A buffer that can't keep out, or that has nothing to keep out of, is placed by the search that
   // knows nothing of the range.
   claim if succeeds and (@scarce == nowhere or not keep_out(result.pieces, @scarce)) {
-    placement.place((old self).holes, size, users.limits) == result.pieces
+    placement.place((old self).holes, size, users.limits).pieces == result.pieces
   }
 
   // A proposal is for this request, and can be accepted as it stands.
@@ -300,10 +304,11 @@ pub fn Region.allocate(
       and every pieces in proposal.placements { @are_free(pieces) }
   }
 
-  if placement.place_sparing(@holes, @scarce, size, users.limits) is some(pieces) {
-    return @carve(size, pieces)
-  }
+  found = placement.place_sparing(@holes, @scarce, size, users.limits)
+  @holes.learn(runs.shape_of(users.limits), found.misses)
+  if take found.pieces is some(pieces) { return @carve(size, pieces) }
 
+  staging.prepare(edit @holes, users.devices, max_staging_steps)
   fallback = staging.propose(@holes, @scarce, size, users.devices, max_staging_steps)
   fail Refusal { reason: @reason(size, users.limits), fallback }
 }

@@ -128,12 +128,20 @@ test "an alignment that's wider than the boundary leaves gaps" {
   expect region.allocate(9, sparse).pieces == [span(32, 36), span(64, 68), span(96, 97)]
 }
 
+// The holes, however their tree is indexed.
+fn holes_of(region: Region) -> List<Span> {
+  var found = List<Span>(), misses: Size = 0
+  var search = region.holes.search([spans.everywhere], runs.Shape {})
+  while search.next(1, edit misses) is some(hole) { found.push(hole) }
+  found
+}
+
 // Makes a request, and checks the outcome against the model.
 fn request(edit region: Region, edit memory: Memory, size: Length, devices: [Device]) -> Buffer? {
   fewest = memory.fewest_pieces(size, devices)
-  holes_before = copy region.holes
+  holes_before = holes_of(region)
   buffer = region.allocate(size, Users(devices)) catch _ {
-    expect fewest is none and region.holes == holes_before
+    expect fewest is none and holes_of(region) == holes_before
     return none
   }
 

@@ -2,17 +2,30 @@
 //
 // They're kept in address order in a B+ tree. A branch has a summary of each child, so a search can
 // skip all the holes under one that has nothing large enough, or nothing that's aligned.
+//
+// That can still leave many holes that don't suit a search's alignment and boundary. There are too
+// many such shapes to summarize them all, so the tree has an exact index for just those that have
+// needed one. An index never changes where a buffer goes.
 
 part proofs/holes
 
 import ./devices { PowerOfTwo }
+import ./runs { Shape }
 import ./spans { Span, are_in_order, has_address, has_all, has_none, is_in_any, is_set }
 
 // Devices usually ask for this alignment, so it has its own summary. It affects only speed.
 const page_size = 4096
 
+// The first shape gets an index once a search has gone through this many leaves in vain, the second
+// at twice as many, and so on. None gets one sooner, since that takes a pass over every hole, and
+// then adds to the cost of each change.
+const misses_to_index = 32
+
 type Node = leaf(List<Span>) | branch(List<Child>)
-type Child { summary: Summary, node: Node }
+type Child { summary: Summary, bounds: List<Bound>, node: Node }
+
+// A child's part of an index. Each indexed shape has the same slot in every child's list.
+type Bound { shape: Shape, longest_run: Int }
 
 type Summary {
   end: Int,  // Where the last hole ends.
@@ -24,6 +37,8 @@ type Summary {
   // every later search had to visit.
   flipped_bits: Int,
 }
+
+const no_holes = Summary { end: 0, largest: 0, largest_from_page: 0, flipped_bits: 0 }
 
 // A node with more entries than this is split. Nodes are never merged, but empty ones are dropped.
 pub type Fanout = Int where it >= 3
@@ -221,7 +236,7 @@ pub fn Holes.remove_buffers(edit self, placements: [List<Span>]) {
 pub fn Holes.covers(self, piece: Span) -> Bool {
   claim if piece.start < piece.end { result == has_all(@list(), piece) }
 
-  @root.holes_from(piece, 1, 1).first() is some(hole) and hole.covers(piece)
+  @root.first_in(piece) is some(hole) and hole.covers(piece)
 }
 
 fn Node.starting_at(self, address: spans.Address) -> Span? {
@@ -232,8 +247,16 @@ fn Node.starting_at(self, address: spans.Address) -> Span? {
     every hole in @list() { hole.start != address }
   }
 
-  hole = try @holes_from(Span { start: address, end: spans.address_limit }, 1, 1).first()
+  hole = try @first_in(Span { start: address, end: spans.address_limit })
   if hole.start == address { hole } else { none }
+}
+
+// Returns the first hole that ends after `window` starts. It may be none if that's past the window.
+fn Node.first_in(self, window: Span) -> Span? {
+  proved require @is_summarized() and are_in_order(@list())
+
+  var misses: Size = 0
+  @holes_from(window, 1, Shape {}, 0, edit misses).first()
 }
 
 type Change = add(Span) | remove(Span)
@@ -254,9 +277,10 @@ fn Node.edit_tree(edit self, change: Change, fanout: Fanout) -> Bool {
 
   is_at_leaf_end = @edit_leaf(change, fanout)
   if @entry_count() > fanout {
+    bounds = copy @bounds()
     upper = @split()
     lower = replace(edit self, :leaf([]))
-    self = :branch([child_of(lower), child_of(upper)])
+    self = :branch([child_of(lower, bounds), child_of(upper, bounds)])
   }
 
   while edit self is :branch(children) and children.size == 1 {
@@ -323,14 +347,30 @@ fn repair(edit children: List<Child>, at: Int, fanout: Fanout) {
 
   if entry_count > fanout {
     upper = children[at].node.split()
-    children.insert(at + 1, child_of(upper))
+    children.insert(at + 1, child_of(upper, children[at].bounds))
     proof around_child(children, at)
   }
 
-  children[at].summary = children[at].node.summary()
+  children[at].summarize()
 }
 
-fn child_of(take node: Node) -> Child { Child { summary: node.summary(), node } }
+// Returns a child that's indexed for the same shapes as `bounds`.
+fn child_of(take node: Node, take bounds: List<Bound>) -> Child {
+  proved require node.is_summarized() and node.entry_count() > 0
+  claim result.is_summarized() and result.node.list() == (old node).list()
+
+  var child = Child { summary: no_holes, bounds, node }
+  child.summarize()
+  child
+}
+
+fn Child.summarize(edit self) {
+  proved require @node.is_summarized() and @node.entry_count() > 0
+  claim @is_summarized() and identical(@node, old @node)
+
+  @summary = @node.summary()
+  for slot, edit bound in @bounds { bound.longest_run = @node.longest_run(bound.shape, slot) }
+}
 
 fn Node.entry_count(self) -> Int {
   match self {
@@ -355,7 +395,7 @@ fn Node.split(edit self) -> Node {
 fn Node.summary(self) -> Summary {
   claim if @is_summarized() and @entry_count() > 0 { result.describes(@list()) }
 
-  var summary = Summary { end: 0, largest: 0, largest_from_page: 0, flipped_bits: 0 }
+  var summary = no_holes
   match self {
     :leaf(holes) => for at, hole in holes {
       invariant at == 0 or summary.describes(holes[..at])
@@ -398,35 +438,118 @@ fn Summary.may_fit(self, size: Int, alignment: PowerOfTwo) -> Bool {
   room >= size and (@flipped_bits & -alignment) != 0
 }
 
-// Finds the first hole that ends after `window` starts, and may fit `size` aligned bytes. Returns
-// the rest of its leaf, beginning with it. It may give up once it has passed the window.
-fn Node.holes_from(self, window: Span, size: Int, alignment: PowerOfTwo) -> [Span] {
+// No run under this child is longer. That's exact if `slot` has the shape's index.
+fn Child.longest_run(self, shape: Shape, slot: Int) -> Int {
+  claim if @is_summarized() { has_no_longer_run(@node.list(), shape, result) }
+
+  if @bounds.get(slot) is some(bound) and bound.shape == shape {
+    bound.longest_run
+  } else {
+    @summary.largest
+  }
+}
+
+fn Node.longest_run(self, shape: Shape, slot: Int) -> Int {
+  claim if @is_summarized() { has_no_longer_run(@list(), shape, result) }
+
+  var longest = 0
+  match self {
+    :leaf(holes) => for hole in holes { longest = max(longest, shape.longest_run(hole)) }
+    :branch(children) => for at, child in children {
+      invariant if @is_summarized() { has_no_longer_run(listed(children[..at]), shape, longest) }
+
+      longest = max(longest, child.longest_run(shape, slot))
+    }
+  }
+
+  longest
+}
+
+// One child's bounds, which show the shapes that have an index. A lone leaf needs none.
+fn Node.bounds(self) -> [Bound] {
+  if self is :branch(children) and children.size > 0 { children[0].bounds } else { [] }
+}
+
+// Returns the slot of a shape's index, or else the one that it would get.
+fn Node.slot_of(self, shape: Shape) -> Int {
+  @bounds().find_where(bound => bound.shape == shape) else @bounds().size
+}
+
+// Indexes a shape if a search for it had many `misses`, so that the next won't.
+pub fn Holes.learn(edit self, shape: Shape, misses: Size) {
+  claim @list() == (old self).list() and @total_size == old @total_size
+
+  if misses >= misses_to_index * (@root.bounds().size + 1) { @index(shape) }
+}
+
+// Indexes a shape, unless the summaries are exact for it, or the tree is too low for it to matter.
+pub fn Holes.index(edit self, shape: Shape) {
+  claim @list() == (old self).list() and @total_size == old @total_size
+
+  if shape == Shape {} or shape == Shape { alignment: page_size } or @root.is_low() { return }
+  slot = @root.slot_of(shape)
+  if slot == @root.bounds().size { @root.index(shape, slot) }
+}
+
+// Whether there's at most one level of branches, and so only a few leaves.
+fn Node.is_low(self) -> Bool {
+  self is not :branch(children) or children.all(child => child.node is :leaf(_))
+}
+
+// allow(deep-input): it goes only as deep as the tree, which grows a level when its root splits.
+fn Node.index(edit self, shape: Shape, slot: Int) {
+  proved require @is_summarized()
+  claim @is_summarized() and @list() == (old self).list()
+  claim @is_root() == (old self).is_root()
+  claim terminates
+
+  if edit self is :branch(children) {
+    for edit child in children {
+      child.node.index(shape, slot)
+      child.bounds.push(Bound { shape, longest_run: child.node.longest_run(shape, slot) })
+    }
+  }
+}
+
+// Finds the first hole that ends after `window` starts, and has a run of `size` bytes. Returns the
+// rest of its leaf, beginning with it. It may give up once it has passed the window. Each leaf that
+// it goes through in vain is added to `misses`.
+fn Node.holes_from(
+  self,
+  window: Span,
+  size: Int,
+  shape: Shape,
+  slot: Int,
+  edit misses: Size,
+) -> [Span] {
   proved require @is_summarized() and are_in_order(@list())
   claim are_in_order(result)
   claim every hole in result { @list().has(hole) and hole.end > window.start }
   claim every hole in @list() {
-    if is_wanted(hole, window, size, alignment) {
-      result.size > 0 and result[0].start <= hole.start
-    }
+    if is_wanted(hole, window, size, shape) { result.size > 0 and result[0].start <= hole.start }
   }
 
   claim result.size == 0 or has_next_holes(result, @list(), result[0].start)
 
   match self {
-    :leaf(holes) => for at in holes.partition_point(hole => hole.end <= window.start)..holes.size {
-      if summary_of(holes[at]).may_fit(size, alignment) { return holes[at..] }
+    :leaf(holes) => {
+      for at in holes.partition_point(hole => hole.end <= window.start)..holes.size {
+        if holes[at].size() >= size and shape.longest_run(holes[at]) >= size { return holes[at..] }
+      }
+
+      misses.increment_capped()
     }
     :branch(children) => {
       first = children.partition_point(child => child.summary.end <= window.start)
       proof children_in_order(children)
       for at in first..children.size {
         invariant every i in 0..at {
-          every hole in children[i].node.list() { not is_wanted(hole, window, size, alignment) }
+          every hole in children[i].node.list() { not is_wanted(hole, window, size, shape) }
         }
 
         child = children[at]
-        if child.summary.may_fit(size, alignment) {
-          found = child.node.holes_from(window, size, alignment)
+        if child.summary.may_fit(size, shape.alignment) and child.longest_run(shape, slot) >= size {
+          found = child.node.holes_from(window, size, shape, slot, edit misses)
           if not found.is_empty() { return found }
         }
 
@@ -442,7 +565,8 @@ fn Node.holes_from(self, window: Span, size: Int, alignment: PowerOfTwo) -> [Spa
 pub type Search {
   pub readonly holes: read Holes,
   pub readonly windows: [Span],
-  pub readonly alignment: PowerOfTwo,
+  pub readonly shape: Shape,
+  slot: Int,
   current: Size = 0,            // The index of the first window that isn't finished.
   position: spans.Address = 0,  // Where the last hole that was visited in this window ends.
   ahead: [Span] = [],           // The rest of that hole's leaf.
@@ -464,32 +588,29 @@ pub spec fn Search.frontier(self) -> Int {
   max(window.start, min(@position, window.end))
 }
 
-// Starts a search, which may skip a hole that's too small from its first multiple of `alignment`
-// on.
-pub fn Holes.search(self, windows: [Span], alignment: PowerOfTwo) -> Search {
+// Starts a search, which may skip a hole whose runs are too short.
+pub fn Holes.search(self, windows: [Span], shape: Shape) -> Search {
   proved require is_set(windows)
-  claim identical(result.holes, self)
-    and result.windows == windows
-    and result.alignment == alignment
+  claim identical(result.holes, self) and result.windows == windows and result.shape == shape
   claim every address: Int {
     if has_address(windows, address) { result.frontier() <= address }
   }
 
-  Search { holes: self, windows, alignment }
+  Search { holes: self, windows, shape, slot: @root.slot_of(shape) }
 }
 
-// Whether a piece is free, in the windows and aligned, and the search hasn't passed it.
+// Whether a piece is free, in the windows and of the right shape, and the search hasn't passed it.
 pub spec fn Search.has_ahead(self, piece: Span) -> Bool {
   @frontier() <= piece.start < piece.end
-    and piece.start % @alignment == 0
+    and @shape.allows(piece)
     and has_all(@holes.list(), piece)
     and has_all(@windows, piece)
 }
 
 // Returns the next overlap of a hole and a window that has at least `size` bytes. The ones that it
 // passes over are never returned, even if a later call asks for less.
-pub fn Search.next(edit self, size: Int) -> Span? {
-  claim identical(@holes, old @holes) and @windows == old @windows and @alignment == old @alignment
+pub fn Search.next(edit self, size: Int, edit misses: Size) -> Span? {
+  claim identical(@holes, old @holes) and @windows == old @windows and @shape == old @shape
   claim if result is some(free) {
     has_all(@holes.list(), free)
       and has_all(@windows, free)
@@ -515,7 +636,7 @@ pub fn Search.next(edit self, size: Int) -> Span? {
     window = try @windows.get(@current)
     if @ahead.is_empty() and @position < window.end {
       rest = Span { start: max(@position, window.start), end: window.end }
-      @ahead = @holes.root.holes_from(rest, size, @alignment)
+      @ahead = @holes.root.holes_from(rest, size, @shape, @slot, edit misses)
     }
 
     if @ahead.first() is some(hole) and hole.start < window.end {

@@ -15,8 +15,8 @@ fn spans_where(is_included: fn(Int) -> Bool) -> List<Span> {
 }
 
 fn all_found(holes: Holes, windows: [Span], size: Int, alignment: Int) -> List<Span> {
-  var found = List<Span>(), search = holes.search(windows, alignment)
-  while search.next(size) is some(free) { found.push(free) }
+  var found = List<Span>(), search = holes.search(windows, Shape { alignment }), misses: Size = 0
+  while search.next(size, edit misses) is some(free) { found.push(free) }
   found
 }
 
@@ -24,7 +24,11 @@ fn height(node: Node) -> Int {
   if node is :branch(children) { 1 + height(children[0].node) } else { 1 }
 }
 
-fn has_multiple(span: Span, of: Int) -> Bool { span.start.round_up(of) < span.end }
+fn has_piece(span: Span, size: Int, shape: Shape) -> Bool {
+  any start in span.start..=span.end - size {
+    start % shape.alignment == 0 and start / shape.boundary == (start + size - 1) / shape.boundary
+  }
+}
 
 test "a deep tree agrees with a flag for each byte" (seed: u32) {
   var rng = random.new(seed), holes = Holes(fanout: 3), is_free = List.filled(space, false)
@@ -50,10 +54,10 @@ test "a deep tree agrees with a flag for each byte" (seed: u32) {
     period = 2 + rng.below(200)
     windows = spans_where(address => address % period != 0)
     wanted = spans_where(address => is_free[address] and address % period != 0)
-      .filter(free => free.size() >= size and has_multiple(free, alignment))
+      .filter(free => has_piece(free, size, Shape { alignment }))
 
     found = all_found(holes, windows, size, alignment)
-    expect found.filter(free => has_multiple(free, alignment)) == wanted
+    expect found.filter(free => has_piece(free, size, Shape { alignment })) == wanted
   }
 
   expect tallest >= 4
@@ -62,6 +66,32 @@ test "a deep tree agrees with a flag for each byte" (seed: u32) {
   rng.shuffle(edit used)
   for piece in used { holes.add(piece) }
   expect holes.root == :leaf([Span { start: 0, end: space }])
+}
+
+fn random_shape(edit rng: random.Rng) -> Shape {
+  Shape { alignment: 1 << rng.below(5), boundary: 1 << rng.below(7) }
+}
+
+test "an index hides no hole, and leads to no leaf in vain, however the tree changes" (seed: u32) {
+  var rng = random.new(seed), holes = Holes(fanout: 3), is_free = List.filled(space, false)
+  for _ in 0..300 {
+    start = rng.below(space)
+    longest = min(start + 1 + rng.below(6), space)
+    var end = start + 1
+    while end < longest and is_free[end] == is_free[start] { end += 1 }
+
+    if is_free[start] { holes.remove(Span { start, end }) } else { holes.add(Span { start, end }) }
+    is_free[start..end].fill(not is_free[start])
+    if rng.below(20) == 0 { holes.index(random_shape(edit rng)) }
+
+    shape = (rng.choice(holes.root.bounds()) else continue).shape
+    size = 1 + rng.below(6)
+    var found = List<Span>(), search = holes.search([spans.everywhere], shape), misses: Size = 0
+    while search.next(size, edit misses) is some(free) { found.push(free) }
+    expect misses == 0
+    expect found.filter(free => has_piece(free, size, shape))
+      == spans_where(address => is_free[address]).filter(free => has_piece(free, size, shape))
+  }
 }
 
 test "a tree can be emptied and used again" {

@@ -3,8 +3,9 @@
 
 part proofs/placement
 
-import ./devices { Limits, PieceCount, PowerOfTwo }
+import ./devices { Limits, PieceCount }
 import ./holes { Holes }
+import ./runs { first_run, shape_of }
 import ./spans { Length, Span, are_in_order, has_all, is_set, keep_out }
 
 // Whether a piece is free, and the limits allow it.
@@ -20,14 +21,18 @@ pub spec fn is_placement(pieces: [Span], holes: Holes, size: Int, limits: Limits
     and every piece in pieces { is_usable(piece, holes, limits) }
 }
 
-// Returns the fewest pieces that hold a buffer, in address order. Returns none if the limits allow
-// no placement in these holes.
-pub fn place(holes: Holes, size: Length, limits: Limits) -> List<Span>? {
+pub data Found {
+  pieces: List<Span>?,  // It's none if the limits allow no placement in these holes.
+  misses: Size,         // How many leaves were searched in vain, for `Holes.learn`.
+}
+
+// Finds the fewest pieces that hold a buffer, in address order.
+pub fn place(holes: Holes, size: Length, limits: Limits) -> Found {
   proved require is_set(limits.reach)
-  claim if result is some(pieces) { is_placement(pieces, holes, size, limits) }
+  claim if result.pieces is some(pieces) { is_placement(pieces, holes, size, limits) }
   claim every piece: Span {
     if piece.size() == size and is_usable(piece, holes, limits) {
-      result is some(pieces) and pieces.size == 1 and pieces[0].start <= piece.start
+      result.pieces is some(pieces) and pieces.size == 1 and pieces[0].start <= piece.start
     }
   } by {
     spans.one_span_covers(holes.list(), piece)
@@ -35,17 +40,25 @@ pub fn place(holes: Holes, size: Length, limits: Limits) -> List<Span>? {
 
   claim every other: List<Span> {
     if is_placement(other, holes, size, limits) {
-      result is some(pieces) and pieces.size <= other.size
+      result.pieces is some(pieces) and pieces.size <= other.size
     }
   } by {
     spans.fit_inside(other, holes.list())
     needs_pieces(other, holes, size, limits)
   }
 
-  if size > holes.total_size or has_too_many_boundaries(size, limits) { return none }
-  if single_piece(holes, size, limits) is some(piece) { return [piece] }
-  if limits.max_pieces == 1 { return none }
-  several_pieces(holes, size, limits)
+  var misses: Size = 0
+  pieces: List<Span>? = if size > holes.total_size or has_too_many_boundaries(size, limits) {
+    none
+  } else if single_piece(holes, size, limits, edit misses) is some(piece) {
+    [piece]
+  } else if limits.max_pieces == 1 {
+    none
+  } else {
+    several_pieces(holes, size, limits, edit misses)
+  }
+
+  Found { pieces, misses }
 }
 
 // Whether a list is as good as another. Fewer pieces count first, then keeping out of the scarce
@@ -62,27 +75,30 @@ pub spec fn is_as_good(pieces: [Span], other: [Span], scarce: Span) -> Bool {
 }
 
 // Does what `place` does, but keeps out of the scarce range if that takes no more pieces.
-pub fn place_sparing(holes: Holes, scarce: Span, size: Length, limits: Limits) -> List<Span>? {
+pub fn place_sparing(holes: Holes, scarce: Span, size: Length, limits: Limits) -> Found {
   proved require is_set(limits.reach)
-  claim if result is some(pieces) { is_placement(pieces, holes, size, limits) }
+  claim if result.pieces is some(pieces) { is_placement(pieces, holes, size, limits) }
   claim every other: List<Span> {
     if is_placement(other, holes, size, limits) {
-      result is some(pieces) and is_as_good(pieces, other, scarce)
+      result.pieces is some(pieces) and is_as_good(pieces, other, scarce)
     }
   }
 
   // The range makes no difference, except to move a buffer out of it.
-  claim result == place(holes, size, limits)
-    or (result is some(pieces)
+  claim result.pieces == place(holes, size, limits).pieces
+    or (result.pieces is some(pieces)
       and keep_out(pieces, scarce)
-      and place(holes, size, limits) is some(unmarked)
+      and place(holes, size, limits).pieces is some(unmarked)
       and not keep_out(unmarked, scarce))
 
-  pieces = try place(holes, size, limits)
-  if not scarce.overlaps_any(pieces) { return pieces }
+  anywhere = place(holes, size, limits)
+  pieces = anywhere.pieces else return anywhere
+  if not scarce.overlaps_any(pieces) { return anywhere }
 
   reach = spans.without(limits.reach, [scarce])
-  place(holes, size, Limits { ..limits, reach, max_pieces: pieces.size }) else pieces
+  outside = place(holes, size, Limits { ..limits, reach, max_pieces: pieces.size })
+  misses = max(anywhere.misses, outside.misses)
+  Found { pieces: take outside.pieces else take anywhere.pieces, misses }
 }
 
 // Whether the boundaries would cut a buffer into too many pieces, wherever it went.
@@ -91,7 +107,7 @@ pub fn has_too_many_boundaries(size: Length, limits: Limits) -> Bool {
 }
 
 // Returns the lowest piece that holds the whole buffer.
-fn single_piece(holes: Holes, size: Length, limits: Limits) -> Span? {
+fn single_piece(holes: Holes, size: Length, limits: Limits, edit misses: Size) -> Span? {
   proved require is_set(limits.reach)
   claim if result is some(piece) { piece.size() == size and is_usable(piece, holes, limits) }
   claim every piece: Span {
@@ -102,8 +118,8 @@ fn single_piece(holes: Holes, size: Length, limits: Limits) -> Span? {
 
   if size > limits.boundary { return none }
 
-  var search = holes.search(limits.reach, limits.alignment)
-  while search.next(size) is some(free) {
+  var search = holes.search(limits.reach, shape_of(limits))
+  while search.next(size, edit misses) is some(free) {
     decreases spans.address_limit - search.frontier()
     invariant every piece: Span {
       if piece.size() == size and is_usable(piece, holes, limits) { search.has_ahead(piece) }
@@ -124,7 +140,7 @@ fn single_piece(holes: Holes, size: Length, limits: Limits) -> Span? {
 
 // Places a buffer that no single piece can hold. Runs don't overlap, and every possible piece lies
 // in one, so the fewest pieces come from taking the longest runs.
-fn several_pieces(holes: Holes, size: Length, limits: Limits) -> List<Span>? {
+fn several_pieces(holes: Holes, size: Length, limits: Limits, edit misses: Size) -> List<Span>? {
   proved require is_set(limits.reach)
   claim if result is some(pieces) { is_placement(pieces, holes, size, limits) }
 
@@ -142,9 +158,9 @@ fn several_pieces(holes: Holes, size: Length, limits: Limits) -> List<Span>? {
   }
 
   var shortlist = Shortlist { size, max_pieces: limits.max_pieces }
-  var search = holes.search(limits.reach, limits.alignment)
+  var search = holes.search(limits.reach, shape_of(limits))
   spec var seen = 0  // Where the last run that was offered ends.
-  while search.next(shortlist.size_to_beat() + 1) is some(free) {
+  while search.next(shortlist.size_to_beat() + 1, edit misses) is some(free) {
     decreases spans.address_limit - search.frontier()
     invariant seen <= search.frontier() and shortlist.rivals_all_below(seen, holes, limits)
     invariant every run in shortlist.runs.items() {
@@ -262,36 +278,4 @@ fn Shortlist.pieces(take self) -> List<Span> {
   prove are_disjoint(pieces)
   proof disjoint_in_order(pieces)
   pieces
-}
-
-// A run is a piece that can't be made longer. This returns the first one in `free`, which goes from
-// its first aligned address to the next boundary, or to its end.
-fn first_run(free: Span, alignment: PowerOfTwo, boundary: PowerOfTwo) -> Span? {
-  claim if result is some(run) {
-    free.covers(run)
-      and run.start % alignment == 0
-      and run.start % boundary + run.size() <= boundary
-      and run.start < run.end
-      and (run.end == free.end or run.end % boundary == 0)
-      and (run.end == free.end or run.size() == boundary or run.start % boundary != 0)
-      and (free.start % boundary != 0 or run.start % boundary == 0)
-  }
-
-  // No piece starts before it, or sticks out of it.
-  claim every piece: Span {
-    if free.covers(piece)
-        and piece.start < piece.end
-        and piece.start % alignment == 0
-        and piece.start % boundary + piece.size() <= boundary {
-      result is some(run) and (run.covers(piece) or run.end <= piece.start)
-    }
-  }
-
-  start = (free.start + (alignment - 1)) & ~(alignment - 1)
-  if start >= free.end { return none }
-
-  prove if free.start % alignment == 0 { start == free.start }
-  prove if alignment <= boundary and free.start % boundary == 0 { free.start % alignment == 0 }
-  prove if boundary <= alignment { start % boundary == 0 }
-  Span { start, end: min(free.end, (start & ~(boundary - 1)) + boundary) }
 }

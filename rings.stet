@@ -198,6 +198,7 @@ pub fn Region.allocate_ring(
     return @carve_ring(size, placed.map(pieces => [pieces]), List.filled(users.devices.size, 0))
   }
 
+  staging.prepare(edit @holes, users.devices, max_staging_steps)
   fallback =
     staging.propose_ring(edit @holes, @scarce, count, size, users.devices, max_staging_steps)
   proof holes.like_holes_have_one_size(@holes, (old self).holes)

@@ -5,9 +5,10 @@
 
 part ring_staging, proofs/staging
 
-import ./devices { Device, Limits, PieceCount, Users }
+import ./devices { Device, Limits, PieceCount, PowerOfTwo, Users }
 import ./holes { Holes }
 import ./placement
+import ./runs { Shape }
 import ./spans {
   Address, Length, Span, are_in_order, are_inside, are_separate, everywhere, has_address, is_in_any,
   is_set, keep_out, nowhere, share_nothing,
@@ -212,7 +213,8 @@ fn Staging.better_list(
   }
 
   max_pieces = min(limits.max_pieces, most)
-  pieces = try placement.place_sparing(holes, scarce, @size, Limits { ..limits, reach, max_pieces })
+  found = placement.place_sparing(holes, scarce, @size, Limits { ..limits, reach, max_pieces })
+  pieces = try take found.pieces
   if pieces.size < own.size or not scarce.overlaps_any(pieces) { pieces } else { none }
 }
 
@@ -243,6 +245,23 @@ Fallback<Plan: Shown> is Shown {
       :none_found => "no staging copy was found"
       :out_of_steps => "no staging copy was found within max_staging_steps"
     }
+  }
+}
+
+// A plan can take thousands of searches, and they can't stop to index a shape that proves slow. So
+// this indexes every shape that a group of these devices could have.
+pub fn prepare(edit holes: Holes, devices: [Device], max_steps: Size) {
+  claim holes.list() == (old holes).list() and holes.total_size == old holes.total_size
+
+  if devices.size < 2 or max_steps == 0 { return }
+  var alignments = Set<PowerOfTwo>(), boundaries = Set<PowerOfTwo>()
+  for device in devices {
+    alignments.add(device.alignment)
+    boundaries.add(device.boundary else spans.address_limit)
+  }
+
+  for alignment in alignments {
+    for boundary in boundaries { holes.index(Shape { alignment, boundary }) }
   }
 }
 
@@ -314,7 +333,7 @@ fn Planner.place(edit self, limits: Limits) -> List<Span>? {
   proved require is_set(limits.reach)
 
   @spend(1)
-  placement.place(@holes, @size, limits)
+  placement.place(@holes, @size, limits).pieces
 }
 
 fn Planner.spend(edit self, steps: Size) {

@@ -37,12 +37,27 @@ spec fn Summary.describes(self, holes: [Span]) -> Bool {
   holes.size > 0 and @end == holes[holes.size - 1].end and every hole in holes { @allows_for(hole) }
 }
 
-// Whether every summary under this node is up to date.
+spec fn has_no_longer_run(holes: [Span], shape: Shape, size: Int) -> Bool {
+  every hole in holes { run_in(hole, shape) <= size }
+}
+
+spec fn run_in(hole: Span, shape: Shape) -> Int {
+  opaque
+  shape.longest_run(hole)
+}
+
+spec fn are_within(holes: [Span], bounds: [Bound]) -> Bool {
+  every bound in bounds { has_no_longer_run(holes, bound.shape, bound.longest_run) }
+}
+
+// Whether every summary and bound under this node is up to date.
 spec fn Node.is_summarized(self) -> Bool {
   match self {
     :leaf(_) => true
     :branch(children) => every child in children {
-      child.node.is_summarized() and child.summary.describes(child.node.list())
+      child.node.is_summarized()
+        and child.summary.describes(child.node.list())
+        and are_within(child.node.list(), child.bounds)
     }
   }
 }
@@ -50,7 +65,7 @@ spec fn Node.is_summarized(self) -> Bool {
 spec fn Node.is_root(self) -> Bool { self is :leaf(..) or @entry_count() >= 2 }
 
 spec fn Child.is_summarized(self) -> Bool {
-  @node.is_summarized() and @summary.describes(@node.list())
+  @node.is_summarized() and @summary.describes(@node.list()) and are_within(@node.list(), @bounds)
 }
 
 // Whether the holes are a set, except that two of them may touch at `seam`.
@@ -151,8 +166,12 @@ proof fn turns_whole(
 }
 
 // Whether `holes_from` mustn't pass over a hole.
-spec fn is_wanted(hole: Span, window: Span, size: Int, alignment: PowerOfTwo) -> Bool {
-  hole.end > window.start and hole.start < window.end and is_large_enough(hole, size, alignment)
+spec fn is_wanted(hole: Span, window: Span, size: Int, shape: Shape) -> Bool {
+  hole.end > window.start and hole.start < window.end and suits(hole, size, shape)
+}
+
+spec fn suits(hole: Span, size: Int, shape: Shape) -> Bool {
+  is_large_enough(hole, size, shape.alignment) and run_in(hole, shape) >= size
 }
 
 // Whether `found` leaves out no hole between `start` and its own end.
@@ -187,14 +206,14 @@ proof fn pieces_have_holes(search: Search, size: Int) {
   claim every piece: Span {
     if search.has_ahead(piece) and piece.size() >= size {
       (any window in search.windows { window.covers(piece) }) and any hole in search.holes.list() {
-        hole.covers(piece) and is_large_enough(hole, size, search.alignment)
+        hole.covers(piece) and suits(hole, size, search.shape)
       }
     }
   } by {
     spans.one_span_covers(search.windows, piece)
     spans.one_span_covers(search.holes.list(), piece)
     if search.holes.list().first_where(hole => hole.covers(piece)) is some(hole) {
-      has_room(hole, piece, size, search.alignment)
+      has_room(hole, piece, size, search.shape.alignment)
     }
   }
 }

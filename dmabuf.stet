@@ -32,6 +32,7 @@ const default_staging_steps = 10_000
 pub unique type Region {
   pub readonly span: Span,
   pub readonly scarce: Span,  // The part that buffers keep out of when they can. It may be empty.
+  pub readonly number: Int,
   holes: Holes,
   live: Map<Int, List<Span>>,  // The pieces of each buffer that hasn't been released, by its id.
   ring_of: Map<Int, Ids>,  // For each of those that's in a ring, the ids of that ring's buffers.
@@ -213,7 +214,7 @@ OutOfDate is Shown {
 
 // Manages the addresses in `span`, which are all free at first. Buffers keep out of those that are
 // also in `scarce`, when that takes no more pieces.
-pub fn Region.new(span: Span, scarce: Span = nowhere) -> Region {
+pub fn Region.new(span: Span, scarce: Span = nowhere, number: Int = 0) -> Region {
   claim result.span == span and result.free_bytes() == span.size()
   claim every address: Int { result.is_free(address) == span.has(address) }
   claim every address: Int {
@@ -225,6 +226,7 @@ pub fn Region.new(span: Span, scarce: Span = nowhere) -> Region {
   Region {
     span,
     scarce: scarce.overlap(span) else nowhere,
+    number,
     holes,
     live: Map(),
     ring_of: Map(),

@@ -94,6 +94,38 @@ test "nothing from a region with the same span frees part of a ring" {
   expect ours.has_ring(ring) and ours.free_bytes() == 40
 }
 
+test "a region with another number refuses a buffer and a ring that have its own pieces" {
+  var first = if each(true, false) {
+    Region(span(100, 164), number: 1)
+  } else {
+    Region(span(100, 164))
+  }
+
+  var second = Region(span(100, 164), number: 2), memory = List.filled_by(64, at => u8(at))
+  users = Users([Device { name: "any" }])
+  stale = first.allocate(8, users)
+  stale_ring = first.allocate_ring(2, 8, users)
+  live = second.allocate(8, users)
+  live_ring = second.allocate_ring(2, 8, users)
+  expect stale.pieces == [span(100, 108)] and live.pieces == stale.pieces
+
+  expect second.release(stale) fails NotAllocated {}
+  expect second.release_ring(stale_ring) fails NotAllocated {}
+  expect not second.has(stale) and not second.has_ring(stale_ring)
+  expect second.read_frame(memory, stale) fails NotAllocated {}
+  expect second.write_frame(edit memory, stale, [255; 8]) fails NotAllocated {}
+  expect second.copy_frame(edit memory, stale, live_ring.buffer(0, 0)) fails NotAllocated {}
+  expect second.copy_frame(edit memory, live_ring.buffer(0, 0), stale) fails NotAllocated {}
+  expect memory == List.filled_by(64, at => u8(at)) and second.free_bytes() == 40
+  expect second.allocate(8, users).pieces == [span(124, 132)]
+
+  first.release(stale)
+  first.release_ring(stale_ring)
+  second.release(live)
+  second.release_ring(live_ring)
+  expect first.free_bytes() == 64 and second.free_bytes() == 56
+}
+
 // Makes single requests until one is refused or there are `count` buffers.
 fn singles(edit region: Region, count: Int, size: Int, users: Users) -> List<Buffer> {
   var buffers = List<Buffer>()

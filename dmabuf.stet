@@ -54,8 +54,10 @@ pub unique type Region {
 
   claim every id, _ in @ring_of { id < @next_id }
 
-  // The range is marked for the region's life.
-  claim every pub method { @scarce == (old self).scarce }
+  // The range and the number last for the region's life.
+  claim every pub method {
+    @scarce == (old self).scarce and @number == (old self).number
+  }
 
   // A released buffer never comes back, so it can't stand for the one that takes its place.
   claim every pub method {
@@ -215,7 +217,7 @@ OutOfDate is Shown {
 // Manages the addresses in `span`, which are all free at first. Buffers keep out of those that are
 // also in `scarce`, when that takes no more pieces.
 pub fn Region.new(span: Span, scarce: Span = nowhere, number: Int = 0) -> Region {
-  claim result.span == span and result.free_bytes() == span.size()
+  claim result.span == span and result.number == number and result.free_bytes() == span.size()
   claim every address: Int { result.is_free(address) == span.has(address) }
   claim every address: Int {
     result.scarce.has(address) == (scarce.has(address) and span.has(address))
@@ -472,9 +474,10 @@ pub proof fn buffers_never_overlap(region: Region, a: Buffer, b: Buffer) {
   }
 }
 
-// A buffer can't be released to, or written in, a region that covers other addresses than its own.
+// Each call that frees, reads or writes claims to fail on a buffer that the region doesn't have. So
+// a buffer is of no use in a region with another span or number than the one that gave it out.
 pub proof fn buffers_have_one_home(a: Region, b: Region, buffer: Buffer) {
-  claim if a.has(buffer) and b.has(buffer) { a.span == b.span }
+  claim if a.has(buffer) and b.has(buffer) { a.span == b.span and a.number == b.number }
 }
 
 // The calls below work on the region's bytes, which the caller owns and passes as `memory`. Its

@@ -361,6 +361,13 @@ pub fn Region.has_ring(self, ring: Ring) -> Bool {
   })
 }
 
+// A region with another span or number has none of a ring, so it won't release it or hand it over.
+pub proof fn rings_have_one_home(a: Region, b: Region, ring: Ring) {
+  claim if a.has_ring(ring) and (a.span != b.span or a.number != b.number) {
+    not b.has_ring(ring) and every buffer in ring.all_buffers() { not b.has(buffer) }
+  }
+}
+
 // Frees all of a ring's buffers.
 pub fn Region.release_ring(edit self, ring: Ring) fails NotAllocated {
   claim never panics except ["deep recursion"]

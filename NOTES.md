@@ -22,6 +22,8 @@
 10. I'm never refused a buffer or a ring that the same free memory would give me with nothing
     marked as scarce.
 11. Holes that don't suit my devices' alignment or boundary don't keep slowing my requests down.
+12. A region never frees, reads or writes through a buffer or ring from a region with another span
+    or number.
 
 ## Other rules
 - Nothing is held back for devices with a narrow reach. Marking their memory as scarce only steers
@@ -36,6 +38,7 @@
   beside the others as they end up.
 - Lists are preferred to a copy, so a staging plan may have lists where one with more copies or
   buffers would have single pieces.
+- A proposal belongs to no region, so one with any number accepts it if that memory is free there.
 - A buffer's pieces are in address order, which is the order of its bytes.
 - A piece may lie across two spans of a device's reach if they touch.
 - Alignment applies to a piece's start, and not to its length.

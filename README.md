@@ -55,12 +55,31 @@ panics, so test one from outside with `PowerOfTwo.of(n)`, `PieceCount.of(n)`, `A
 | Call | What it does |
 |-|-|
 | `Users(devices)` | Combines the devices' limits. List them in the order that a frame passes through them. |
-| `Region(span)`, `Region(span, scarce)` | Manages a span of addresses, of which one range may be marked as scarce. It keeps nothing in the bytes themselves. |
+| `Region(span)`, `Region(span, scarce, number)` | Manages a span of addresses, of which one range may be marked as scarce. Its `number` is 0 unless you give one. It keeps nothing in the bytes themselves. |
 | `region.allocate(size, users)` | Returns a `Buffer`, or fails with a `Refusal` that has a `reason` and a `fallback`. |
 | `region.accept(proposal)` | Allocates all of a proposal's buffers, or fails with `OutOfDate` if any of that memory has been taken. Use the pieces of the buffers that it returns, since a release may have made room for fewer. |
 | `region.release(buffer)` | Frees a buffer, or fails with `NotAllocated` if that's been done, or with `BelongsToRing`. |
 | `region.has(buffer)`, `region.free_bytes()` | Say what's in use. |
 | `region.write_frame`, `read_frame`, `copy_frame` | Move a whole frame into, out of or between buffers, in a slice of the region's bytes that you own. |
+
+## Replacing a region
+
+A region knows its buffers and rings by its span and its number, which can be any `Int` and changes
+no placement. Every call treats one from a region with another span or number as not allocated.
+
+**Regions with the same span and the same number can't tell theirs apart,** so one may free or
+overwrite a live buffer when you pass it the other's. When you replace a region, give the new one a
+number that you haven't used for that span.
+
+```stet
+var region = Region(Span { start: 0, end: 0x100_0000 })
+stale = region.allocate(4096, Users([]))
+
+region = Region(region.span, region.scarce, number: region.number + 1)  // After a reset.
+live = region.allocate(4096, Users([]))
+region.release(stale) catch error { Console.print("{error}") }  // It isn't allocated here.
+Console.print("{region.has(live)}")                             // true
+```
 
 ## Staging
 
@@ -201,9 +220,8 @@ These hold for every size, address and list of devices, after any calls before t
   takes no others. Releasing it frees just those bytes, which can then be allocated again.
   `free_bytes()` goes down and up by its size.
 - **A released buffer stays released,** even when a later one has the same pieces.
-- **A region refuses a buffer from one with a different span.** If their spans are the same, it may
-  mistake that buffer for one of its own, and free or overwrite that. The same goes for a ring. So
-  don't keep either after you've replaced its region.
+- **A region refuses a buffer or a ring from one with a different span or number.** It never frees,
+  reads or writes through it. A region's number is the one that you gave, and never changes.
 - **A failure changes nothing.** An `accept` or `release` that fails leaves the region exactly as it
   was, and so does an `allocate`, except that it may index the free memory. `release` fails just
   when the region doesn't have the buffer, or it belongs to a ring, and says which.

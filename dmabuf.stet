@@ -32,7 +32,7 @@ const default_staging_steps = 10_000
 pub unique type Region {
   pub readonly span: Span,
   pub readonly scarce: Span,  // The part that buffers keep out of when they can. It may be empty.
-  pub readonly number: Int,
+  pub readonly number: Int,   // It tells this region's buffers from those of another with its span.
   holes: Holes,
   live: Map<Int, List<Span>>,  // The pieces of each buffer that hasn't been released, by its id.
   ring_of: Map<Int, Ids>,  // For each of those that's in a ring, the ids of that ring's buffers.
@@ -126,6 +126,7 @@ pub spec fn Region.is_sparing(self, proposal: Staging) -> Bool {
 // Whether this is the region `before` with `buffers` added, in bytes that were free there.
 pub spec fn Region.has_gained(self, before: Region, buffers: [Buffer]) -> Bool {
   @span == before.span
+    and @number == before.number
     and @next_id >= before.next_id
     and (every buffer in buffers {
       buffer.id >= before.next_id and before.are_free(buffer.pieces)
@@ -142,6 +143,7 @@ pub spec fn Region.has_gained(self, before: Region, buffers: [Buffer]) -> Bool {
 // Whether this is the region `before` without `buffers`, and just their bytes have become free.
 pub spec fn Region.has_lost(self, before: Region, buffers: [Buffer]) -> Bool {
   @span == before.span
+    and @number == before.number
     and @next_id == before.next_id
     and (every buffer: Buffer {
       @has(buffer) == (before.has(buffer) and not buffers.has(buffer))
@@ -157,6 +159,7 @@ pub spec fn Region.has_lost(self, before: Region, buffers: [Buffer]) -> Bool {
 // Whether nothing has changed, except perhaps how the tree of free bytes is arranged or indexed.
 pub spec fn Region.is_unchanged(self, before: Region) -> Bool {
   @span == before.span
+    and @number == before.number
     and identical(@live, before.live)
     and identical(@ring_of, before.ring_of)
     and @next_id == before.next_id
@@ -166,6 +169,7 @@ pub spec fn Region.is_unchanged(self, before: Region) -> Bool {
 // The pieces are in address order, which is also the order of the buffer's bytes.
 pub type Buffer {
   region: Span,
+  region_number: Int,
   id: Int,
   pub readonly size: Length,
   pub readonly pieces: List<Span>,
@@ -215,7 +219,8 @@ OutOfDate is Shown {
 }
 
 // Manages the addresses in `span`, which are all free at first. Buffers keep out of those that are
-// also in `scarce`, when that takes no more pieces.
+// also in `scarce`, when that takes no more pieces. A region that replaces one with the same span
+// needs a different `number`, or it may mistake the old one's buffers for its own.
 pub fn Region.new(span: Span, scarce: Span = nowhere, number: Int = 0) -> Region {
   claim result.span == span and result.number == number and result.free_bytes() == span.size()
   claim every address: Int { result.is_free(address) == span.has(address) }
@@ -385,7 +390,7 @@ fn Region.carve(edit self, size: Length, take pieces: List<Span>) -> Buffer {
   id = @next_id
   @next_id = id.checked_add(1) else out_of_ids()
   @live[id] = pieces
-  Buffer { region: @span, id, size, pieces }
+  Buffer { region: @span, region_number: @number, id, size, pieces }
 }
 
 fn Region.carve_all(edit self, size: Length, placements: [List<Span>]) -> List<Buffer> {
@@ -406,9 +411,12 @@ fn Region.carve_all(edit self, size: Length, placements: [List<Span>]) -> List<B
 fn out_of_ids() -> never { panic("a region has given out 2^63 buffers") }
 
 // Whether the buffer came from this region, and hasn't been released. A region is known by its
-// span, so this can mistake a buffer from another one that has the same span.
+// span and its number, so this can mistake a buffer from another one that has both the same.
 pub fn Region.has(self, buffer: Buffer) -> Bool {
-  buffer.region == @span and @live.get(buffer.id) is some(pieces) and pieces == buffer.pieces
+  buffer.region == @span
+    and buffer.region_number == @number
+    and @live.get(buffer.id) is some(pieces)
+    and pieces == buffer.pieces
 }
 
 // Frees a buffer's bytes. Releasing it again fails, even if another buffer has them by then.

@@ -351,7 +351,7 @@ fn Region.carve_ring(
 }
 
 // Whether the ring came from this region, and hasn't been released. Like `has`, this can mistake
-// one from another region that has the same span, but never for just part of a ring.
+// one from another region that has the same span and number, but never for just part of a ring.
 pub fn Region.has_ring(self, ring: Ring) -> Bool {
   claim result
     == every buffer in ring.all_buffers() { @has(buffer) and @ring_of.get(buffer.id) == ring.ids }

@@ -346,6 +346,21 @@ test "a frame is handed to an odd device in the middle, and back" {
   expect memory == before
 }
 
+test "a ring from a region with another number isn't handed over" (ours: Int, theirs: Int) {
+  var region = Region(span(0, 8), number: ours), other = Region(span(0, 8), number: theirs)
+  var memory = List.filled_by(8, at => u8(at))
+  proposal = proposal_for(edit other, 2, 2, [reaching("camera", 0, 4), reaching("display", 4, 8)])
+  ring = region.accept_ring(proposal)
+  foreign = other.accept_ring(proposal)
+  expect pieces_of(foreign) == pieces_of(ring) and region.number == ours
+  if ours == theirs { return }
+
+  expect region.hand_over(edit memory, foreign, 0, 0) fails NotAllocated {}
+  expect region.release(foreign.buffer(0, 0)) fails NotAllocated {}
+  expect memory == List.filled_by(8, at => u8(at))
+    and region.hand_over(edit memory, ring, 0, 0) == 2
+}
+
 test "a handover that would copy nothing still fails in a released or foreign ring" {
   var ours = Region(span(0, 8)), theirs = Region(span(0, 16)), memory = List.filled(8, u8(0))
   users = Users([Device { name: "camera" }, Device { name: "display" }])

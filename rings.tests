@@ -746,3 +746,43 @@ test "a ring's proposal beside a scarce range is the unmarked one, with buffers 
     }
   }
 }
+
+fn two_piece_device(boundary: Int) -> Device { Device { name: "paged", boundary, max_pieces: 2 } }
+
+test "a ring is shared if its frames fit end to end, though single requests would fall short" {
+  var region = Region(span(0, 48 * mib))
+  devices = [two_piece_device(4 * mib)]
+  twelve = region.allocate_ring(12, 3 * mib, Users(devices))
+  expect pieces_of(twelve).flat_map(pieces => pieces)
+    == List.filled_by(12, at => span(4 * at * mib, (4 * at + 3) * mib))
+  region.release_ring(twelve)
+
+  thirteen = region.allocate_ring(13, 3 * mib, Users(devices))
+  expect thirteen.frames.size == 13 and region.free_bytes() == 9 * mib
+  region.release_ring(thirteen)
+
+  sixteen = region.allocate_ring(16, 3 * mib, Users(devices), 0)
+  expect sixteen.frames.size == 16 and region.free_bytes() == 0
+  region.release_ring(sixteen)
+
+  expect refusal_of(edit region, 17, 3 * mib, devices)
+    == RingRefusal { reason: :no_room, shared_count: 16, fallback: :none_found }
+  expect region.free_bytes() == 48 * mib
+}
+
+test "frames fit end to end through a scarce range" {
+  var region = Region(span(0, 20), scarce: span(0, 4))
+  devices = [two_piece_device(4)]
+  expect refusal_of(edit region, 7, 3, devices)
+    == RingRefusal { reason: :no_room, shared_count: 6, fallback: :none_found }
+  expect region.allocate_ring(6, 3, Users(devices)).frames.size == 6 and region.free_bytes() == 2
+}
+
+test "a ring that fits end to end isn't staged" {
+  var region = Region(span(0, 36)), memory = List.filled(36, u8(0))
+  camera = Device { ..two_piece_device(4), reach: [span(0, 24)] }
+  display = Device { name: "display", reach: [span(0, 12), span(24, 36)], max_pieces: 2 }
+  ring = region.allocate_ring(4, 3, Users([camera, display]))
+  expect spans.merged(pieces_of(ring).flat_map(pieces => pieces)) == [span(0, 12)]
+  for frame in 0..4 { expect region.hand_over(edit memory, ring, frame, 0) == 0 }
+}

@@ -124,6 +124,42 @@ pub fn Memory.fewest_pieces(self, size: Int, devices: [Device]) -> Int? {
   none
 }
 
+// The most frames that could lie one after another. At each address, it tries skipping that byte,
+// and every piece that starts there.
+pub fn Memory.most_stacked(self, size: Int, devices: [Device]) -> Int {
+  // From the bytes and the pieces that an unfinished frame has below an address, to the most frames
+  // that are below it.
+  var best = List.filled_by(space + 1, _ => Map<(Int, Int), Int>())
+  best[0][(0, 0)] = 0
+  for start in 0..space {
+    var lengths = List<Int>()
+    for end in start + 1..=min(space, start + size) {
+      is_usable = devices.all(device => can_use(device, Span { start, end }))
+      if not @is_free[end - 1] or not is_usable { break }
+      lengths.push(end - start)
+    }
+
+    for (bytes, pieces), frames in copy best[start] {
+      keep_most(edit best[start + 1], (bytes, pieces), frames)
+      if devices.any(device => pieces == device.max_pieces) { continue }
+      for length in lengths {
+        if bytes + length == size {
+          keep_most(edit best[start + length], (0, 0), frames + 1)
+        } else if bytes + length < size {
+          keep_most(edit best[start + length], (bytes + length, pieces + 1), frames)
+        }
+      }
+    }
+  }
+
+  best[space][(0, 0)]
+}
+
+fn keep_most(edit best: Map<(Int, Int), Int>, key: (Int, Int), frames: Int) {
+  edit most = best.get_or_insert(key, 0)
+  most = max(most, frames)
+}
+
 // The lowest free piece that suits all the devices.
 pub fn Memory.lowest_piece(self, size: Int, devices: [Device]) -> Span? {
   for start in 0..=space - size {

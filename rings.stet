@@ -115,6 +115,11 @@ pub spec fn Region.runs_out_after(self, scarce: Span, count: Int, size: Int, use
   }
 }
 
+// Whether these frames could lie one after another in the free memory, each wholly below the next.
+pub spec fn Region.could_stack(self, frames: [List<Span>], size: Int, users: Users) -> Bool {
+  spans.are_stacked(frames) and every pieces in frames { @could_give(pieces, [], size, users) }
+}
+
 // Whether a plan's memory is all free.
 pub spec fn Region.could_accept(self, proposal: RingStaging) -> Bool {
   every frame in proposal.frames {
@@ -173,6 +178,14 @@ pub fn Region.allocate_ring(
           and (old self).runs_out_after(@scarce, marked, size, users)
           and (old self).runs_out_after(nowhere, unmarked, size, users)
       }
+    }
+  }
+
+  // It's never refused if its frames could lie one after another, and a refusal counts any that
+  // can.
+  claim every frames: List<List<Span>> {
+    if fails refusal and (old self).could_stack(frames, size, users) {
+      frames.size <= refusal.shared_count < count
     }
   }
 

@@ -786,3 +786,31 @@ test "a ring that fits end to end isn't staged" {
   expect spans.merged(pieces_of(ring).flat_map(pieces => pieces)) == [span(0, 12)]
   for frame in 0..4 { expect region.hand_over(edit memory, ring, frame, 0) == 0 }
 }
+
+test "the longest ring that could lie one frame after another is shared, and counted" (seed: u32) {
+  var rng = random.new(seed)
+  for _ in 0..15 {
+    var unmarked = Region(span(0, model.space)), memory = Memory(unmarked.span)
+    blockers = block_some(edit rng, edit unmarked, edit memory)
+    scarce = model.random_range(edit rng)
+    var region = region_holding(blockers, scarce), marked = region_holding(blockers, scarce)
+
+    size = 2 + rng.below(9)
+    users = Users(model.random_devices(edit rng, 1 + rng.below(2)))
+    in_a_row = max(
+      singles(edit marked, model.space, size, users).size,
+      singles(edit unmarked, model.space, size, users).size,
+    )
+
+    longest = max(in_a_row, memory.most_stacked(size, users.devices))
+    expect refusal_of(edit region, longest + 1, size, users.devices, 0).shared_count == longest
+    for count in in_a_row + 1..=longest {
+      ring = region.allocate_ring(count, size, users, 0)
+      expect ring.frames.size == count and ring.frames.all(buffers => buffers.size == 1)
+      expect_sparing(ring, [], memory, scarce, users.devices)
+      region.release_ring(ring)
+    }
+
+    expect region.free_bytes() == memory.free_bytes()
+  }
+}

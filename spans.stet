@@ -83,6 +83,15 @@ pub spec fn are_separate(placements: [List<Span>]) -> Bool {
   }
 }
 
+// Whether each placement is wholly below the next.
+pub spec fn are_stacked(placements: [List<Span>]) -> Bool {
+  every at in 1..placements.size {
+    every low in placements[at - 1] {
+      every high in placements[at] { low.end <= high.start }
+    }
+  }
+}
+
 pub spec fn is_in_any(placements: [List<Span>], address: Int) -> Bool {
   any pieces in placements { has_address(pieces, address) }
 }

@@ -1,9 +1,7 @@
 # Notes
 
 ## Open questions
-1. Should a buffer take more pieces to keep out of the scarce range? For now it doesn't, since rule
-   3 and SPEC.md promise a single piece whenever one fits. So "keeps out when it can" means with no
-   more pieces, and a single scarce piece is chosen over a list that would keep out.
+None.
 
 ## Rules that must always hold
 1. Every device that I named can use every piece of my buffer, and can take that many pieces.
@@ -24,14 +22,16 @@
 11. Holes that don't suit my devices' alignment or boundary don't keep slowing my requests down.
 12. A region never frees, reads or writes through a buffer or ring from a region with another span
     or number.
+13. I'm never refused a ring whose frames could lie one after another, each wholly below the next.
 
 ## Other rules
 - Nothing is held back for devices with a narrow reach. Marking their memory as scarce only steers
   other buffers away from it.
-- A buffer keeps wholly out of the scarce range if it can with no more pieces. One that can't is
-  placed as though nothing were marked, and doesn't try to take fewer scarce bytes.
-- If single requests in a row would fall short, a ring gets the buffers that it would with nothing
-  marked. A refusal counts the longer of the two runs.
+- A buffer keeps wholly out of the scarce range if it can with no more pieces, and never takes more
+  to do so. One that can't is placed as though nothing were marked, and doesn't try to take fewer
+  scarce bytes.
+- In a ring that's only shared because its frames fit one after another, buffers move one at a time
+  to have fewer pieces or leave the scarce range. Two never move to make room for each other.
 - A proposal is found as though nothing were marked. Then its buffers leave the range one at a time,
   so a ring's frames may not be in address order, and two never move to make room for each other.
 - Accepting moves a buffer only to give it fewer pieces. One that it moves keeps out if it can,

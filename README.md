@@ -115,12 +115,19 @@ region.release_ring(ring)
 
 | Call | What it does |
 |-|-|
-| `region.allocate_ring(count, size, users)` | Returns a `Ring` of the buffers that `count` calls of `allocate` would get. If one of those would be refused, and would be with nothing marked as scarce too, it fails with a `RingRefusal` that has its `reason`, the `shared_count` of frames that could be shared, and a `fallback`. |
+| `region.allocate_ring(count, size, users)` | Returns a shared `Ring`, as described below. If it finds none, it fails with a `RingRefusal` that has a `reason`, a `fallback`, and the `shared_count` of frames in the longest ring that it would have shared. |
 | `region.accept_ring(proposal)` | Allocates all of a staged ring, or fails with `OutOfDate`. As with `accept`, a release may have made room for fewer pieces. |
 | `ring.frames`, `ring.buffers(frame)` | List every frame's buffers, or one frame's. Frame numbers count up from 0, and wrap round the ring. |
 | `ring.buffer(frame, position)` | Returns a frame's buffer for the device at that position in `users`, counting from 0. |
 | `region.hand_over(edit memory, ring, frame, position)` | Hands a frame from that device to the next, and returns the bytes copied, which is 0 if they share a buffer. It fails with `NotAllocated` if the ring is gone. |
 | `region.release_ring(ring)`, `region.has_ring(ring)` | Free a ring, or fail with `NotAllocated`, and say whether it's in use. |
+
+A ring is shared in the first of these ways that fits all of its frames:
+1. It has the buffers that `count` calls of `allocate` would get, in that order.
+2. It has the ones that they'd get with nothing marked as scarce.
+3. Its frames could lie one after another in the free memory, each wholly below the next. Then its
+   buffers may end up in any order. Each has as few pieces as the others leave room for, and keeps
+   out of the scarce range if it can beside them with no more.
 
 A ring's proposal divides the devices into the same groups for every frame, and gives each group a
 buffer for each frame. It has `bytes_copied_per_frame()`, `bytes_occupied()`, and each frame's plan
@@ -133,12 +140,13 @@ in `frames`. Plans are ranked as above. Unless the steps run out, it's at least 
 for all of that with up to three devices and eight frames.
 
 These can be missed:
-- **A shared ring of lists.** Each frame takes the shortest list that's left, which may leave the
-  last one scraps, where other lists would all have fitted. A ring is never refused if it could be
-  shared as single pieces.
+- **A shared ring whose lists have to interleave,** in some other way than single requests would
+  give. If a device takes 2 pieces and reaches 0..6, 8..14, 16..20 and 24..28, two frames of 10 bytes
+  are refused, though each could have a long span and a short one. A ring is never refused if it
+  could be shared as single pieces.
 - **A staged ring with lists,** if its groups have to take turns in the memory that they compete
-  for, or a list has to be cut differently than `allocate` would cut it. Then the proposal may have
-  more copies, buffers or lists than it needs, or there may be none.
+  for, or a list has to be cut differently than `allocate` would cut it, even just to lie end to
+  end. Then the proposal may have more copies, buffers or lists than it needs, or there may be none.
 - **Any plan that needs more steps.** Each order of the groups takes a step for each buffer, so the
   default can't place ten groups of 1,024. Finding single pieces for groups that have to take turns
   takes up to `groups × (count + 1)^groups` steps, so the default covers at least 65 frames for two
@@ -168,7 +176,8 @@ and you're never refused what the same free memory would give you with nothing m
   scarce piece is chosen over a list that keeps out. A single piece that keeps out is at the lowest
   address where it does. A buffer that can't keep out is placed as though nothing were marked.
 - **A shared ring** has what single requests in a row would get. If they'd fall short, it has what
-  they'd get with nothing marked. A refusal's `shared_count` is the longer of those two runs.
+  they'd get with nothing marked. If it only fits with its frames one after another, each buffer
+  keeps out if it can, with the others where they are.
 - **A proposal** is found as though nothing were marked, so it has the same groups and takes the
   same steps, and what Staging and Rings say it's as good as is judged that way too. Then each
   buffer moves out if it can, with the others where they are.
@@ -195,7 +204,9 @@ times are from test/scale.stet and test/speed.stet, on one core.
 | Allocating and releasing a ring of 1,024 pages | 0.3 ms |
 | The same for 3 scattered 4K frames, in a million holes | 0.15 ms |
 | The same for 1,024 of them | 0.25 s |
-| Proposing, accepting and releasing a staged ring of those 3, whose search copies the holes | 30 ms |
+| The same for 1,024 frames of up to 2 pieces that only fit end to end | 5 ms |
+| The same for 1,024 4K frames that only fit end to end, as 8,100 pages each | 3 s |
+| Proposing, accepting and releasing a staged ring of the 3 scattered frames, whose search copies the holes | 30 ms |
 | The same for 1,024 of them | 1.3 s |
 | The same for 1,024 pages in two groups that take turns, with a limit of 3 million steps | 2.5 s |
 
@@ -246,12 +257,18 @@ And for rings:
 - **A ring has the frames that were asked for,** and in each one every device has a buffer of
   exactly that size that suits it. Their bytes were all free, no two buffers overlap, and releasing
   the ring frees just those bytes.
+- **A ring is never refused if its frames could lie one after another,** each wholly below the next,
+  whatever is scarce and however few steps it's given.
+- **Each buffer of a shared ring has as few pieces as the others leave room for.**
 - **A shared ring's frames are placed in turn, by `allocate`'s rules:** the fewest pieces, then
   keeping out of the scarce range, and then the lowest address for a single piece. The whole ring
-  may ignore the range, but only if those rules can leave it short of frames.
+  may ignore the range, but only if those rules can leave it short of frames. If they can without
+  the range too, its frames may be anywhere, and each keeps out if it can beside the others with no
+  more pieces.
 - **A ring is refused only if those rules can leave it short both with the range and without.**
-  `shared_count` is how many frames fitted in the better of the two tries. The rules don't choose
-  between equally good lists, so for a ring of lists they leave a gap that's only tested (below).
+  `shared_count` is how many frames fitted in the better of the two tries, or the most that could
+  lie one after another if that's more. The rules don't choose between equally good lists, so for a
+  ring of lists they leave a gap that's only tested (below).
 - **A ring's proposal can be carried out.** It's for the count, size and devices that were asked
   for, every frame has the same groups, and its buffers are free and don't overlap. `accept_ring`
   fails just when some of their bytes aren't free, and otherwise takes `bytes_occupied()` bytes.
@@ -267,10 +284,10 @@ And for rings:
 - **`allocate_ring`, `accept_ring` and `release_ring` always end, and don't panic,** with the same
   exceptions as above.
 
-The claims are in dmabuf.stet, rings.stet, placement.stet, staging.stet and ring_staging.stet, and
-`stet prove --list-claims` lists them. They take `Device.can_use`, in devices.stet, as what a
-device's limits mean, `Span.size` as a piece's length, and `Region.has` as whether a buffer is in
-use.
+The claims are in dmabuf.stet, rings.stet, placement.stet, stacking.stet, staging.stet and
+ring_staging.stet, and `stet prove --list-claims` lists them. They take `Device.can_use`, in
+devices.stet, as what a device's limits mean, `Span.size` as a piece's length, and `Region.has` as
+whether a buffer is in use.
 
 ## What's only tested
 
@@ -282,9 +299,9 @@ use.
 - **That a ring's proposal is found, and is as good as Rings says.** Tests compare it with every
   plan of single pieces in the model, with single requests for every grouping and order, and with
   `allocate`'s proposal, for up to three devices and eight frames (rings.tests).
-- **That a scarce range never costs you a ring of lists,** and that such a ring has the same pieces
-  and `shared_count` as single requests in a row would give. All three depend on which of several
-  equally good lists each frame takes.
+- **That a scarce range never costs you a ring of lists,** that such a ring has the same pieces as
+  single requests in a row if they'd all succeed, and that `shared_count` is never less than they'd
+  get. All three depend on which of several equally good lists each frame takes.
 - That a scarce range doesn't change whether there's a proposal, its groups or its steps, and gives
   none of its buffers more pieces. Tests compare it with a region that has nothing marked.
 - That a frame's bytes arrive, in the right order, when it's written, read, copied or handed over,

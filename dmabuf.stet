@@ -11,6 +11,7 @@ import ./runs
 import ./spans {
   are_in_order, are_separate, has_address, is_in_any, keep_out, nowhere, share_nothing, total_size,
 }
+import ./stacking
 import ./staging
 import ./turns
 

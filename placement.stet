@@ -6,7 +6,7 @@ part proofs/placement
 import ./devices { Limits, PieceCount }
 import ./holes { Holes }
 import ./runs { first_run, shape_of }
-import ./spans { Length, Span, are_in_order, has_all, is_set, keep_out }
+import ./spans { Length, Span, are_in_order, end_of, has_all, is_set, keep_out }
 
 // Whether a piece is free, and the limits allow it.
 pub spec fn is_usable(piece: Span, holes: Holes, limits: Limits) -> Bool {
@@ -48,7 +48,7 @@ pub fn place(holes: Holes, size: Length, limits: Limits) -> Found {
   }
 
   var misses: Size = 0
-  pieces: List<Span>? = if size > holes.total_size or has_too_many_boundaries(size, limits) {
+  pieces: List<Span>? = if is_too_large(holes, size, limits) {
     none
   } else if single_piece(holes, size, limits, edit misses) is some(piece) {
     [piece]
@@ -104,6 +104,10 @@ pub fn place_sparing(holes: Holes, scarce: Span, size: Length, limits: Limits) -
 // Whether the boundaries would cut a buffer into too many pieces, wherever it went.
 pub fn has_too_many_boundaries(size: Length, limits: Limits) -> Bool {
   size > limits.boundary and size.ceil_div(limits.boundary) > limits.max_pieces
+}
+
+fn is_too_large(holes: Holes, size: Length, limits: Limits) -> Bool {
+  size > holes.total_size or has_too_many_boundaries(size, limits)
 }
 
 // Returns the lowest piece that holds the whole buffer.
@@ -211,6 +215,71 @@ fn several_pieces(holes: Holes, size: Length, limits: Limits, edit misses: Size)
   if shortlist.is_enough() { shortlist.pieces() } else { none }
 }
 
+// Finds the placement that ends lowest, which may not have the fewest pieces. It goes up through
+// the runs, and stops at the first byte that completes the longest ones so far.
+pub fn place_low(holes: Holes, size: Length, limits: Limits) -> Found {
+  proved require is_set(limits.reach)
+  claim if result.pieces is some(pieces) { is_placement(pieces, holes, size, limits) }
+  claim every other: List<Span> {
+    if is_placement(other, holes, size, limits) {
+      result.pieces is some(pieces) and end_of(pieces) <= end_of(other)
+    }
+  }
+
+  // `place` gives the same answer to these, without a walk through every run.
+  if limits.max_pieces == 1 or is_too_large(holes, size, limits) {
+    return place(holes, size, limits)
+  }
+
+  var shortlist = Shortlist { size, max_pieces: limits.max_pieces }
+  var search = holes.search(limits.reach, shape_of(limits)), misses: Size = 0
+  spec var seen = 0  // Where the last run that was offered ends.
+  while search.next(shortlist.size_to_beat() + 1, edit misses) is some(free) {
+    decreases spans.address_limit - search.frontier()
+    invariant seen <= search.frontier() and shortlist.falls_short_below(seen, holes, limits)
+    invariant every piece: Span {
+      if shortlist.awaits(piece, seen, holes, limits) { search.has_ahead(piece) }
+    }
+
+    var rest = copy free
+    while first_run(rest, limits.alignment, limits.boundary) is some(run) {
+      decreases rest.size()
+      invariant free.covers(rest) and rest.end == free.end
+      invariant seen <= rest.start and shortlist.falls_short_below(seen, holes, limits)
+      invariant every piece: Span {
+        if shortlist.awaits(piece, seen, holes, limits) {
+          rest.covers(piece) or search.has_ahead(piece)
+        }
+      }
+
+      spec before = shortlist
+      taken = run.prefix(min(run.size(), shortlist.size_to_finish()))
+      shortlist.offer(taken)
+      if shortlist.is_enough() {
+        prove every other: List<Span> {
+          if is_placement(other, holes, size, limits) { taken.end <= end_of(other) }
+        } by {
+          none_ends_lower(before, other, run, taken.end, seen, holes, limits)
+        }
+
+        return Found { pieces: shortlist.pieces(), misses }
+      }
+
+      proof rivals_after_offer(before, shortlist, run, seen, holes, limits)
+      spec seen = run.end
+      rest.start = run.end
+    }
+  }
+
+  prove every other: List<Span> { not is_placement(other, holes, size, limits) } by {
+    if is_placement(other, holes, size, limits) {
+      none_is_shorter(shortlist, other, seen, holes, limits)
+    }
+  }
+
+  Found { pieces: none, misses }
+}
+
 // The longest runs so far. It has no more than a buffer needs, or than its devices can take.
 type Shortlist { size: Length, max_pieces: PieceCount, runs: Heap<Span> = Heap(), total: Int = 0 }
   claim @total == @runs.items().sum(run => run.size()) and @runs.size <= @max_pieces
@@ -228,10 +297,15 @@ fn Shortlist.size_to_beat(self) -> Int {
   if is_full and @runs.peek() is some(worst) { worst.size() } else { 0 }
 }
 
+// How long a run has to be to make the list enough. If it's full, that run replaces the worst.
+fn Shortlist.size_to_finish(self) -> Int { @size - @total + @size_to_beat() }
+
 fn Shortlist.offer(edit self, run: Span) {
   proved require every listed in @runs.items() { listed.end <= run.start }
   claim every listed in @runs.items() { listed == run or (old @runs).items().has(listed) }
   claim @has_weighed(old self, run)
+  spec finishes = not (old self).is_enough() and run.size() >= (old self).size_to_finish()
+  claim if finishes { @is_enough() }
 
   if run.size() <= @size_to_beat() { return }
   @runs.push(run, is_worse)
@@ -249,6 +323,14 @@ fn Shortlist.offer(edit self, run: Span) {
     }
 
     invariant @runs.size > 0
+    invariant if finishes {
+      @total >= @size
+        and if @runs.size > @max_pieces {
+          @runs.size == @max_pieces + 1
+            and any listed in @runs.items() { @total - listed.size() >= @size }
+        }
+    }
+
     invariant every bar: Int {
       if bar >= dropped {
         excess(@runs.items(), bar) == excess((old @runs).items(), bar) + max(0, run.size() - bar)

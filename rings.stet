@@ -57,9 +57,7 @@ pub fn Ring.buffer(self, frame: FrameNumber, position: Int) -> read Buffer {
 
 pub data RingRefusal {
   reason: Reason,
-  // How many single requests in a row would have got a buffer, with the scarce range marked or
-  // without, whichever is more. A ring that long can be shared.
-  shared_count: Int,
+  shared_count: Int,  // The longest ring that would have been shared.
   fallback: RingFallback,
 }
 
@@ -120,6 +118,36 @@ pub spec fn Region.could_stack(self, frames: [List<Span>], size: Int, users: Use
   spans.are_stacked(frames) and every pieces in frames { @could_give(pieces, [], size, users) }
 }
 
+// Whether none of these could have fewer pieces beside the others, or leave `scarce` with as many.
+pub spec fn Region.leaves_no_better(
+  self,
+  scarce: Span,
+  placed: [List<Span>],
+  size: Int,
+  users: Users,
+) -> Bool {
+  every at, pieces in placed {
+    every other: List<Span> {
+      if @could_give(other, [], size, users)
+          and (every i, others in placed { i == at or share_nothing(other, others) }) {
+        pieces.size <= other.size
+          and if pieces.size == other.size and keep_out(other, scarce) { keep_out(pieces, scarce) }
+      }
+    }
+  }
+}
+
+// Whether these are what a shared ring is promised. It ignores the scarce range only if requests
+// that heed it would fall short. If they would without it too, its frames may be anywhere, but each
+// has the best place that the others leave it.
+pub spec fn Region.gives_as_ring(self, placed: [List<Span>], size: Int, users: Users) -> Bool {
+  @gives_in_turn(@scarce, placed, size, users)
+    or ((any fewer in 0..placed.size { @runs_out_after(@scarce, fewer, size, users) })
+      and (@gives_in_turn(nowhere, placed, size, users)
+        or ((any fewer in 0..placed.size { @runs_out_after(nowhere, fewer, size, users) })
+          and @leaves_no_better(@scarce, placed, size, users))))
+}
+
 // Whether a plan's memory is all free.
 pub spec fn Region.could_accept(self, proposal: RingStaging) -> Bool {
   every frame in proposal.frames {
@@ -139,8 +167,9 @@ pub spec fn Region.is_sparing_ring(self, proposal: RingStaging) -> Bool {
 }
 
 // Allocates the buffers that `count` calls of `allocate` would, if they'd all succeed, or else
-// those that they would with nothing marked as scarce. Otherwise it fails, nothing has changed, and
-// the refusal may propose a staged ring. Only the search for that spends `max_staging_steps`.
+// those that they would with nothing marked as scarce. If neither would do, it still shares a ring
+// whose frames could lie one after another. Otherwise it fails, nothing has changed, and the
+// refusal may propose a staged ring. Only the search for that spends `max_staging_steps`.
 pub fn Region.allocate_ring(
   edit self,
   count: FrameCount,
@@ -161,22 +190,25 @@ pub fn Region.allocate_ring(
       and every buffers in result.frames { buffers.size == 1 }
   }
 
-  // It ignores the scarce range only if requests that heed it would fall short.
+  // The buffers are placed by a ring's rules, and however that went, each has as few pieces as the
+  // others leave room for.
   claim if succeeds {
     spec given = result.frames.map(buffers => buffers[0].pieces)
-    (old self).gives_in_turn(@scarce, given, size, users)
-      or ((old self).gives_in_turn(nowhere, given, size, users)
-        and any fewer in 0..count { (old self).runs_out_after(@scarce, fewer, size, users) })
+    (old self).gives_as_ring(given, size, users)
+      and (old self).leaves_no_better(nowhere, given, size, users)
   }
 
   // It's refused only if fewer requests in a row would leave no room for the next, both with the
-  // range marked and without.
+  // range marked and without. It counts the longer of those runs, or more frames that really fit.
   claim if fails refusal {
     refusal.shared_count < count and any marked in 0..count {
       any unmarked in 0..count {
-        refusal.shared_count == max(marked, unmarked)
+        refusal.shared_count >= max(marked, unmarked)
           and (old self).runs_out_after(@scarce, marked, size, users)
           and (old self).runs_out_after(nowhere, unmarked, size, users)
+          and (refusal.shared_count == max(marked, unmarked) or any frames: List<List<Span>> {
+            frames.size == refusal.shared_count and (old self).could_stack(frames, size, users)
+          })
       }
     }
   }
@@ -207,8 +239,19 @@ pub fn Region.allocate_ring(
     if unmarked.size > placed.size { placed = unmarked }
   }
 
+  if placed.size < count {
+    spec before = self
+    stacked = @place_stacked(count, size, users)
+    proof same_room(before, old self, @scarce, stacked, size, users)
+    if stacked.size > placed.size { placed = stacked }
+  }
+
   if placed.size == count {
-    return @carve_ring(size, placed.map(pieces => [pieces]), List.filled(users.devices.size, 0))
+    prove (old self).gives_as_ring(placed, size, users)
+    proof ring_is_shortest(old self, placed, size, users)
+    ring = @carve_ring(size, placed.map(pieces => [pieces]), List.filled(users.devices.size, 0))
+    prove ring.frames.map(buffers => buffers[0].pieces) == placed
+    return ring
   }
 
   staging.prepare(edit @holes, users.devices, max_staging_steps)
@@ -234,6 +277,35 @@ fn Region.place_in_turn(
   proof holes.like_holes_have_one_size(@holes, (old self).holes)
   proof turns_are_requests(old self, scarce, placed, count, size, users)
   placed
+}
+
+// Returns as many frames as could lie one after another, up to `count`. If that's all of them, each
+// has then been moved to its best place beside the others.
+fn Region.place_stacked(
+  edit self,
+  count: FrameCount,
+  size: Length,
+  users: Users,
+) -> List<List<Span>> {
+  claim @is_unchanged(old self) and @holes.is_like((old self).holes)
+  claim result.size <= count and are_separate(result)
+  claim every pieces in result { (old self).could_give(pieces, [], size, users) }
+  claim if result.size == count {
+    (old self).leaves_no_better(@scarce, result, size, users)
+  } else {
+    (old self).could_stack(result, size, users) and every frames: List<List<Span>> {
+      if (old self).could_stack(frames, size, users) { frames.size <= result.size }
+    }
+  }
+
+  proof placements_are_requests(self, size, users)
+  var frames = stacking.stack(edit @holes, count, size, users.limits)
+  if frames.size == count {
+    stacking.settle(edit frames, edit @holes, @scarce, size, users.limits)
+  }
+
+  proof holes.like_holes_have_one_size(@holes, (old self).holes)
+  frames
 }
 
 // Allocates all of a proposal's buffers, or none of them. A buffer has the pieces that were

@@ -155,7 +155,8 @@ test "a ring has the buffers that single requests get in another region" (seed: 
     users = Users(model.random_devices(edit rng, rng.below(3)))
     buffers = singles(edit twin, count, size, users)
     ring = region.allocate_ring(count, size, users) catch refusal {
-      expect refusal.shared_count == buffers.size and buffers.size < count
+      expect refusal.shared_count == max(buffers.size, memory.most_stacked(size, users.devices))
+      expect refusal.shared_count < count
       expect twin.allocate(size, users, 0) fails dmabuf.Refusal { reason, .. }
         and reason == refusal.reason
       for buffer in buffers { twin.release(buffer) }
@@ -163,7 +164,15 @@ test "a ring has the buffers that single requests get in another region" (seed: 
       continue
     }
 
-    expect pieces_of(ring) == buffers.map(buffer => buffer.pieces) and buffers.size == count
+    if buffers.size < count {
+      expect ring.frames.size == count <= memory.most_stacked(size, users.devices)
+      check_buffers(ring, memory, size, users.devices)
+      region.release_ring(ring)
+      for buffer in buffers { twin.release(buffer) }
+      continue
+    }
+
+    expect pieces_of(ring) == buffers.map(buffer => buffer.pieces)
     for buffer in buffers {
       expect memory.take_pieces(buffer.pieces, size, users.devices)
     }
@@ -631,14 +640,20 @@ test "a ring has what single requests get, with the range marked or else without
     users = Users(model.random_devices(edit rng, 1))
     heeding = singles(edit marked, count, size, users)
     ignoring = singles(edit unmarked, count, size, users)
+    stacked = memory.most_stacked(size, users.devices)
     ring = region.allocate_ring(count, size, users) catch refusal {
-      expect refusal.shared_count == max(heeding.size, ignoring.size) < count
+      expect refusal.shared_count == max(max(heeding.size, ignoring.size), stacked) < count
       expect region.free_bytes() == memory.free_bytes()
       continue
     }
 
     expected = if heeding.size == count { heeding } else { ignoring }
-    expect pieces_of(ring) == expected.map(buffer => buffer.pieces)
+    if expected.size == count {
+      expect pieces_of(ring) == expected.map(buffer => buffer.pieces)
+    } else {
+      expect ring.frames.size == count <= stacked
+    }
+
     check_buffers(ring, memory, size, users.devices)
   }
 }

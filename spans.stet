@@ -83,6 +83,9 @@ pub spec fn are_separate(placements: [List<Span>]) -> Bool {
   }
 }
 
+// Where the last piece ends.
+pub spec fn end_of(pieces: [Span]) -> Int { pieces.last()?.end else 0 }
+
 // Whether each placement is wholly below the next.
 pub spec fn are_stacked(placements: [List<Span>]) -> Bool {
   every at in 1..placements.size {

@@ -142,6 +142,46 @@ proof fn none_is_shorter(
   prove shortlist.size + runs.size * bar <= shortlist.total + other.size * bar
 }
 
+// Whether the shortlist has the best of the runs below `seen`, and they aren't enough.
+spec fn Shortlist.falls_short_below(self, seen: Int, holes: Holes, limits: Limits) -> Bool {
+  not @is_enough()
+    and @rivals_all_below(seen, holes, limits)
+    and every run in @runs.items() { is_usable(run, holes, limits) and run.end <= seen }
+}
+
+// A placement that ended before `end` would have too little of `run` to make up the shortfall.
+proof fn none_ends_lower(
+  shortlist: Shortlist,
+  other: List<Span>,
+  run: Span,
+  end: Int,
+  seen: Int,
+  holes: Holes,
+  limits: Limits,
+) {
+  require shortlist.falls_short_below(seen, holes, limits),
+    shortlist.max_pieces == limits.max_pieces
+  require is_placement(other, holes, shortlist.size, limits), seen <= run.start
+  require end <= run.end, end - run.start <= shortlist.size_to_finish()
+  require every piece: Span {
+    if shortlist.awaits(piece, seen, holes, limits) { run.covers(piece) or run.end <= piece.start }
+  }
+
+  claim end <= end_of(other)
+
+  if end_of(other) < end {
+    spec bar = shortlist.size_to_beat()
+    spec runs = shortlist.runs.items()
+    prove every piece in other { piece.end < end }
+    share_a_run(other, run, seen, bar, end - 1)
+    prove excess_below(other, run.end, bar) == excess(other, bar)
+    prove excess_below(other, seen, bar) <= excess(runs, bar)
+    splits_at_bar(other, bar)
+    splits_at_bar(runs, bar)
+    prove other.size * bar <= runs.size * bar
+  }
+}
+
 proof fn splits_at_bar(pieces: [Span], bar: Int) {
   claim spans.total_size(pieces) <= pieces.size * bar + excess(pieces, bar)
   claim if (every piece in pieces { piece.size() >= bar }) {

@@ -79,7 +79,11 @@ proof fn turns_are_requests(
   claim region.gives_in_turn(scarce, placed, size, users)
   claim placed.size == count or region.runs_out_after(scarce, placed.size, size, users)
 
-  prove every other: List<Span> {
+  placements_are_requests(region, size, users)
+}
+
+proof fn placements_are_requests(region: Region, size: Length, users: Users) {
+  claim every other: List<Span> {
     region.could_give(other, [], size, users)
       == placement.is_placement(other, region.holes, size, users.limits)
   }
@@ -99,6 +103,26 @@ proof fn same_turns(
   claim if a.runs_out_after(scarce, placed.size, size, users) {
     b.runs_out_after(scarce, placed.size, size, users)
   }
+}
+
+proof fn same_room(
+  a: Region,
+  b: Region,
+  scarce: Span,
+  placed: [List<Span>],
+  size: Int,
+  users: Users,
+) {
+  require a.is_unchanged(b)
+  claim if a.leaves_no_better(scarce, placed, size, users) {
+    b.leaves_no_better(scarce, placed, size, users)
+  }
+}
+
+// What a frame could have beside all of the others, it could have had at its turn.
+proof fn ring_is_shortest(region: Region, placed: [List<Span>], size: Int, users: Users) {
+  require region.gives_as_ring(placed, size, users)
+  claim region.leaves_no_better(nowhere, placed, size, users)
 }
 
 // Two rings in a region have all of their buffers in common, or none.

@@ -187,6 +187,16 @@ fn rings() {
     staged_rings(label, count, frame_size, alternating(3, region), 10_000, region)
   }
 
+  // Single requests would each leave a scrap below a boundary, so these have to lie end to end.
+  halved = Users([Device { name: "halved", boundary: 4 << 20, max_pieces: 2 }])
+  tight = Region(Span { start: 0, end: 3600 << 20 })
+  shared_rings("1,024 frames that only fit end to end", 1024, 3 << 20, halved, tight)
+
+  uneven = frame_size + 3000
+  just_enough = Users([Device { name: "paged", boundary: page, max_pieces: 8102 }])
+  full = Region(Span { start: 0, end: 1024 * uneven })
+  shared_rings("1,024 4K frames that only fit end to end", 1024, uneven, just_enough, full)
+
   // Each device has to leave the other half of the low memory, which takes two steps for every
   // pair of counts.
   rivals = Users([1, 2].map(n => Device {

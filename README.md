@@ -213,6 +213,27 @@ times are from test/scale.stet and test/speed.stet, on one core.
 Those are with nothing marked. A buffer that would have gone in the scarce range is searched for
 twice, so with the lowest quarter marked, the ones that were timed take up to twice as long.
 
+These can still be slow:
+- **A reach with many spans.** A search may go through every span, and staging works through the
+  reaches again for each buffer that it tries. `max_staging_steps` counts those tries, and not their
+  time. If two devices each reach 65,536 separate pages, a proposal for 1,024 frames of 32 KiB takes
+  over a minute, and with 8,192 pages each it takes 7 s. Give a reach as few spans as you can.
+- **A list in fragmented memory.** The search goes up through the holes, and stops at each that
+  would improve its list so far. At worst that's every hole, for each frame of a ring. It's more of
+  them if the devices take more pieces, so among 250,000 buffers, a request takes about 15 µs if
+  they take 4, and 120 µs if they take 64.
+- **A long ring of long lists,** since each piece is handled several times. If it only fits end to
+  end, every frame is searched for again until none can improve. 1,024 frames of about 400 pieces,
+  in half a million holes, take 13 s.
+- **Staging for many devices or frames,** up to the limit on steps. A staged ring's search also
+  copies the holes.
+- **The first request that needs an index,** which takes about 15 ms for a million holes. A search
+  for a proposal first indexes each of its devices' alignments with each of their boundaries, unless
+  that's 1 or 4,096 with no boundary.
+- **Many different alignments and boundaries in one region,** since every change keeps all of the
+  indexes up to date. With 200 pairs in use among 250,000 buffers, a release and an allocation take
+  about 20 µs.
+
 ## What's proved
 
 These hold for every size, address and list of devices, after any calls before them.

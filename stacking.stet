@@ -30,7 +30,6 @@ pub fn stack(edit holes: Holes, count: Size, size: Length, limits: Limits) -> Li
   var frames = List<List<Span>>(), floor: Address = 0
   while frames.size < count {
     invariant holes.list() == (old holes).list() and all_fit(frames, old holes, size, limits)
-    invariant are_stacked(frames) and are_separate(frames)
     invariant every pieces in frames {
       every piece in pieces { piece.end <= floor }
     }

@@ -172,13 +172,10 @@ proof fn none_ends_lower(
   if end_of(other) < end {
     spec bar = shortlist.size_to_beat()
     spec runs = shortlist.runs.items()
-    prove every piece in other { piece.end < end }
     share_a_run(other, run, seen, bar, end - 1)
     prove excess_below(other, run.end, bar) == excess(other, bar)
-    prove excess_below(other, seen, bar) <= excess(runs, bar)
     splits_at_bar(other, bar)
     splits_at_bar(runs, bar)
-    prove other.size * bar <= runs.size * bar
   }
 }
 

@@ -141,9 +141,9 @@ for all of that with up to three devices and eight frames.
 
 These can be missed:
 - **A shared ring whose lists have to interleave,** in some other way than single requests would
-  give. If a device takes 2 pieces and reaches 0..6, 8..14, 16..20 and 24..28, two frames of 10 bytes
-  are refused, though each could have a long span and a short one. A ring is never refused if it
-  could be shared as single pieces.
+  give. If a device takes 2 pieces and reaches 0..6, 8..14, 16..20 and 24..28, two frames of 10
+  bytes are refused, though each could have a long span and a short one. A ring is never refused if
+  it could be shared as single pieces.
 - **A staged ring with lists,** if its groups have to take turns in the memory that they compete
   for, or a list has to be cut differently than `allocate` would cut it, even just to lie end to
   end. Then the proposal may have more copies, buffers or lists than it needs, or there may be none.
@@ -330,6 +330,7 @@ whether a buffer is in use.
 - A refusal's `reason` and wording, and the limit on staging steps, by a few examples.
 - That holes which don't suit a request don't slow it down. test/speed.stet times that for random
   alignments and boundaries, and holes.tests checks that an index stays exact.
+- That an index doesn't change which of several equally good lists a buffer gets.
 - That the other calls end and don't panic.
 
 The model checks allocation too, at each of those magnitudes, and shares no code with the claims.

@@ -201,6 +201,31 @@ test "a long run in fragmented memory agrees with the model" (seed: u32) {
   expect scattered > 0 and region.free_bytes() == memory.free_bytes()
 }
 
+test "an index changes no buffer's pieces" (seed: u32) {
+  var rng = random.new(seed), holes = Holes(fanout: 3), end = 0
+  for _ in 0..40 {
+    start = end + 1 + rng.below(8)
+    end = start + 1 + rng.below(24)
+    holes.add(span(start, end))
+  }
+
+  var indexed = copy holes
+  for _ in 0..30 {
+    size = 1 + rng.below(60)
+    limits = Limits {
+      alignment: 1 << rng.below(5),
+      boundary: 1 << (2 + rng.below(5)),
+      max_pieces: 1 + rng.below(8),
+    }
+
+    indexed.index(runs.shape_of(limits))
+    expect placement.place(indexed, size, limits).pieces
+      == placement.place(holes, size, limits).pieces
+  }
+
+  expect indexed != holes
+}
+
 // Each of the model's bytes can stand for a block of 2^n real ones. The devices then align to whole
 // blocks, so a request that ends partway through a block has the same answer as one that fills it.
 type BlockBits = Int where 0 <= it <= 56

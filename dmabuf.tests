@@ -764,3 +764,42 @@ fn expect_sparing(
     expect not memory.could_spare(pieces, scarce, users[at])
   }
 }
+
+test "a proposal for two devices takes five steps" {
+  var region = Region(span(0, 200))
+  pipeline = [reaching("camera", 0, 100), reaching("display", 100, 200)]
+  expect refusal_of(edit region, 40, pipeline, 5).fallback is :staging(_)
+  expect "{refusal_of(edit region, 40, pipeline, 4)}"
+    == "the region has no address that every device can reach; "
+      + "no staging copy was found within max_staging_steps"
+}
+
+test "accepting keeps the copy, even if the devices could now share a buffer" {
+  var region = Region(span(0, 48))
+  blocker = region.allocate(16, Users([reaching("audio", 16, 32)]))
+  proposal = proposal_for(edit region, 16, [reaching("camera", 0, 32), reaching("display", 16, 48)])
+  expect proposal.placements == [[span(0, 16)], [span(32, 48)]]
+
+  region.release(blocker)
+  expect region.accept(proposal).map(buffer => buffer.pieces) == proposal.placements
+  expect region.accept(proposal) fails error
+    and "{error}" == "the memory for the staging copy is no longer free"
+}
+
+test "any region accepts a proposal if that memory is free there" {
+  var region = Region(span(0, 48))
+  _ = region.allocate(16, Users([reaching("audio", 16, 32)]))
+  proposal = proposal_for(edit region, 16, [reaching("camera", 0, 32), reaching("display", 16, 48)])
+
+  var larger = Region(span(0, 64), number: 7), smaller = Region(span(0, 47))
+  expect larger.accept(proposal).map(buffer => buffer.pieces) == [[span(0, 16)], [span(32, 48)]]
+  expect larger.free_bytes() == 32
+  expect smaller.accept(proposal) fails OutOfDate {}
+  expect smaller.free_bytes() == 47
+}
+
+test "a refusal with no proposal says so" {
+  var region = Region(span(0, 30))
+  expect "{refusal_of(edit region, 20, [Device { name: "paged", boundary: 16 }])}"
+    == "the boundaries would make more pieces than a device can take; no staging copy was found"
+}

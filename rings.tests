@@ -829,3 +829,83 @@ test "the longest ring that could lie one frame after another is shared, and cou
     expect region.free_bytes() == memory.free_bytes()
   }
 }
+
+test "frames that only fit end to end settle in a fixed order" {
+  var region = Region(span(0, 20), scarce: span(0, 4))
+  expect pieces_of(region.allocate_ring(6, 3, Users([two_piece_device(4)]))) == [
+    [span(0, 3)],
+    [span(4, 6), span(18, 19)],
+    [span(6, 8), span(8, 9)],
+    [span(9, 12)],
+    [span(12, 15)],
+    [span(15, 16), span(16, 18)],
+  ]
+}
+
+test "a proposal for two devices takes five steps for one frame, and seven for two" {
+  var region = Region(span(0, 200))
+  pipeline = [reaching("camera", 0, 100), reaching("display", 100, 200)]
+  for (count, steps) in [(1, 5), (2, 7)] {
+    expect refusal_of(edit region, count, 40, pipeline, steps).fallback is :staging(_)
+    expect refusal_of(edit region, count, 40, pipeline, steps - 1).fallback == :out_of_steps
+  }
+}
+
+// Returns a ring of 2 frames of 2 bytes, for a camera below address 4 and a display above it.
+fn tiny_staged_ring(edit region: Region) -> Ring {
+  pipeline = [reaching("camera", 0, 4), reaching("display", 4, 8)]
+  region.accept_ring(proposal_for(edit region, 2, 2, pipeline))
+}
+
+test "a handover that's repeated copies the frame again" {
+  var region = Region(span(0, 8)), memory = List.filled(8, u8(0))
+  ring = tiny_staged_ring(edit region)
+  region.write_frame(edit memory, ring.buffer(1, 0), [1, 2])
+  expect region.hand_over(edit memory, ring, 1, 0) == 2 and memory == [0, 0, 1, 2, 0, 0, 1, 2]
+
+  region.write_frame(edit memory, ring.buffer(1, 1), [9, 9])
+  expect region.hand_over(edit memory, ring, 3, 0) == 2 and memory == [0, 0, 1, 2, 0, 0, 1, 2]
+}
+
+test "a buffer belongs to its ring only until that's released" {
+  var region = Region(span(0, 8))
+  ring = tiny_staged_ring(edit region)
+  expect region.release(ring.buffer(1, 0)) fails error
+    and "{error}" == "the buffer belongs to a ring, which is released as a whole"
+
+  region.release_ring(ring)
+  expect region.release(ring.buffer(1, 0)) fails error
+    and "{error}" == "the buffer isn't allocated in this region"
+}
+
+test "a refused ring's message counts the frames that could be shared" {
+  var region = Region(span(0, 30))
+  expect "{refusal_of(edit region, 2, 20, [])}"
+    == "there isn't enough free memory within the devices' limits; 1 frame could be shared; "
+      + "no staging copy was found"
+}
+
+fn panics<E: Copy>(work: fn() fails E) -> Bool fails E {
+  tasks.isolated(work) catch tasks.StopReport(_) { return true }
+  false
+}
+
+test "a ring for no devices has a buffer for each frame, but no positions" {
+  sim.allow_panics(1)
+  var region = Region(span(0, 16))
+  ring = region.allocate_ring(2, 4, Users([]))
+  expect pieces_of(ring) == [[span(0, 4)], [span(4, 8)]]
+  expect panics(() => _ = ring.buffer(0, 0))
+}
+
+test "a position that's out of range panics even in a released ring" {
+  sim.allow_panics(1)
+  var region = Region(span(0, 16)), memory = List.filled(16, u8(0))
+  ring = region.allocate_ring(2, 4, Users([Device { name: "camera" }, Device { name: "display" }]))
+  region.release_ring(ring)
+  expect region.hand_over(edit memory, ring, 0, 0) fails NotAllocated {}
+  expect panics(() => {
+    var bytes = copy memory
+    _ = region.hand_over(edit bytes, ring, 0, 1)
+  })
+}

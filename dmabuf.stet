@@ -8,6 +8,7 @@ import ./devices
 import ./holes { Holes }
 import ./placement
 import ./runs
+import ./settling { Frame, Layout, share_no_byte }
 import ./spans {
   are_in_order, are_separate, has_address, is_in_any, keep_out, nowhere, share_nothing, total_size,
 }
@@ -115,13 +116,15 @@ pub spec fn Region.spares_as_well(self, pieces: [Span], other: [Span]) -> Bool {
 
 // Whether one of a proposal's buffers could have fewer pieces, beside the others.
 pub spec fn Region.could_shorten(self, proposal: Staging) -> Bool {
-  not staging.is_shortest(proposal, @holes)
+  not staging.is_best(proposal, @holes, :shorten)
 }
 
 // Whether none of a proposal's buffers could have fewer pieces, beside the others, or leave the
 // scarce range with as many.
 pub spec fn Region.is_sparing(self, proposal: Staging) -> Bool {
-  staging.is_settled(proposal, @holes, @scarce, [])
+  claim if result { not @could_shorten(proposal) }
+
+  staging.is_best(proposal, @holes, :spare(@scarce))
 }
 
 // Whether this is the region `before` with `buffers` added, in bytes that were free there.
@@ -319,7 +322,7 @@ pub fn Region.allocate(
   if take found.pieces is some(pieces) { return @carve(size, pieces) }
 
   staging.prepare(edit @holes, users.devices, max_staging_steps)
-  fallback = staging.propose(@holes, @scarce, size, users.devices, max_staging_steps)
+  fallback = staging.propose(edit @holes, @scarce, size, users.devices, max_staging_steps)
   fail Refusal { reason: @reason(size, users.limits), fallback }
 }
 
@@ -365,8 +368,8 @@ pub fn Region.accept(edit self, proposal: Staging) -> List<Buffer> fails OutOfDa
 
   if not @has_room_for(proposal) { fail OutOfDate {} }
 
-  plan = staging.settled(proposal, @holes, @scarce, proposal.placements)
-  @carve_all(proposal.size, plan.placements)
+  placements = staging.settled(proposal, edit @holes, :accept(@scarce))
+  @carve_all(proposal.size, placements)
 }
 
 fn Region.has_room_for(self, proposal: Staging) -> Bool {

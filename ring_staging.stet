@@ -13,81 +13,14 @@ pub type RingStaging { pub readonly frames: List<Staging> }
       and frame.placements.size == @frames[0].placements.size
   }
 
-  claim are_apart(@frames)
+  claim settling.share_no_byte(placements_in(@frames))
 
-// Whether no byte is in two frames.
-spec fn are_apart(frames: [Staging]) -> Bool {
-  every j in 0..frames.size {
-    every i in 0..j {
-      every address: Int {
-        not (is_in_any(frames[i].placements, address) and is_in_any(frames[j].placements, address))
-      }
-    }
-  }
-}
+pub spec fn placements_in(frames: [Staging]) -> [Frame] { frames.map(frame => frame.placements) }
 
-pub spec fn is_in_ring(frames: [Staging], address: Int) -> Bool {
-  any frame in frames { is_in_any(frame.placements, address) }
-}
-
-// Whether one of a frame's buffers has a place that's worth moving to, in its own bytes and the
-// free ones that the ring doesn't need.
-pub spec fn has_better_place(
-  frames: [Staging],
-  at: Int,
-  holes: Holes,
-  scarce: Span,
-  promised: [Staging],
-) -> Bool {
-  any buffer, own in frames[at].placements {
-    any pieces: List<Span> {
-      frames[at].is_worth_moving(buffer, pieces, scarce, promised_for(promised, at))
-        and frames[at].could_use(buffer, pieces)
-        and every address: Int {
-          if has_address(pieces, address) {
-            has_address(own, address)
-              or (has_address(holes.list(), address) and not is_in_ring(frames, address))
-          }
-        }
-    }
-  }
-}
-
-pub spec fn promised_for(promised: [Staging], at: Int) -> [List<Span>] {
-  if at < promised.size { promised[at].placements } else { [] }
-}
-
-pub spec fn are_settled(
-  frames: [Staging],
-  holes: Holes,
-  scarce: Span,
-  promised: [Staging],
-) -> Bool {
-  every at in 0..frames.size { not has_better_place(frames, at, holes, scarce, promised) }
-}
-
-pub spec fn are_shortest(frames: [Staging], holes: Holes) -> Bool {
-  are_settled(frames, holes, nowhere, [])
-}
-
-// Whether these are the same frames as `proposed`, apart from moves that were worth making.
-pub spec fn follow(
-  frames: [Staging],
-  proposed: [Staging],
-  scarce: Span,
-  promised: [Staging],
-) -> Bool {
-  frames.size == proposed.size and every at, frame in frames {
-    frame.follows(proposed[at], scarce, promised_for(promised, at))
-      and frame.size == proposed[at].size
-      and frame.devices == proposed[at].devices
-  }
-}
-
-pub spec fn are_free(frames: [Staging], holes: Holes) -> Bool {
-  every frame in frames {
-    every pieces in frame.placements { are_inside(pieces, holes.list()) }
-  }
+// Whether no buffer of any frame has a place that this goal would move it to.
+pub spec fn is_best_ring(proposal: RingStaging, holes: Holes, goal: Goal) -> Bool {
+  frames = placements_in(proposal.frames)
+  settling.is_ring_settled(frames, frames, holes, layout_of(proposal.frames[0]), goal)
 }
 
 // Whether a proposal is for this request, and all of its memory is free.
@@ -139,15 +72,15 @@ pub fn propose_ring(
 ) -> Fallback<RingStaging> {
   claim holes.is_like(old holes)
   claim if result is :staging(plan) {
-    answers_ring(plan, holes, count, size, devices) and are_settled(plan.frames, holes, scarce, [])
+    answers_ring(plan, holes, count, size, devices) and is_best_ring(plan, holes, :spare(scarce))
   }
 
-  fallback = unmarked_ring(edit holes, count, size, devices, max_steps)
-  if scarce != nowhere and fallback is :staging(plan) {
-    :staging(settled_ring(plan, edit holes, scarce, []))
-  } else {
-    fallback
+  var fallback = unmarked_ring(edit holes, count, size, devices, max_steps)
+  if scarce != nowhere and edit fallback is :staging(plan) {
+    plan.improve(edit holes, :spare(scarce))
   }
+
+  fallback
 }
 
 // Returns what's proposed for a ring if nothing is marked.
@@ -160,23 +93,21 @@ fn unmarked_ring(
 ) -> Fallback<RingStaging> {
   claim holes.is_like(old holes)
   claim if result is :staging(plan) {
-    answers_ring(plan, holes, count, size, devices) and are_shortest(plan.frames, holes)
+    answers_ring(plan, holes, count, size, devices) and is_best_ring(plan, holes, :shorten)
   }
 
   var fallback =
     Planner { holes, size, devices, steps_left: max_steps, is_ring: true, count }.best_plan()
-  if fallback is :staging(plan) {
-    fallback = :staging(settled_ring(plan, edit holes, nowhere, []))
-  }
+  if edit fallback is :staging(plan) { plan.improve(edit holes, :shorten) }
 
   if count > 1 { return fallback }
 
   // A single request's search packs lists better, but that can use up its steps before it finds
   // single pieces. So a ring of one gets the better plan of the two.
-  match propose(holes, nowhere, size, devices, max_steps) {
+  match propose(edit holes, nowhere, size, devices, max_steps) {
     :staging(single) => {
       rival = RingStaging { frames: [single] }
-      proof shortest_alone(rival.frames, holes)
+      proof shortest_alone(rival, holes)
       if fallback is :staging(plan) and plan.rank() < rival.rank() {
         fallback
       } else {
@@ -188,129 +119,29 @@ fn unmarked_ring(
   }
 }
 
-// Does what `settled` does, for every frame. While it works on one, the rest are out of the holes,
-// and they're all put back at the end.
-pub fn settled_ring(
-  proposal: RingStaging,
-  edit holes: Holes,
-  scarce: Span,
-  promised: [Staging],
-) -> RingStaging {
-  proved require are_free(proposal.frames, holes)
-  claim holes.is_like(old holes) and follow(result.frames, proposal.frames, scarce, promised)
-  claim are_free(result.frames, holes) and are_settled(result.frames, holes, scarce, promised)
-  claim if are_settled(proposal.frames, old holes, scarce, promised) { result == proposal }
+// Returns where a proposal's buffers go once they've all moved for `goal`.
+pub fn settled_ring(proposal: RingStaging, edit holes: Holes, goal: Goal) -> List<Frame> {
+  spec proposed = placements_in(proposal.frames)
+  proved require settling.is_ring_free(proposed, holes)
+  claim holes.is_like(old holes) and settling.ring_follows(result, proposed, goal)
+  claim layout_of(proposal.frames[0]).holds_ring(result) and settling.is_ring_free(result, holes)
+  claim settling.is_ring_settled(result, proposed, holes, layout_of(proposal.frames[0]), goal)
+  claim if is_best_ring(proposal, old holes, goal) { result == proposed }
 
-  var frames = copy proposal.frames
-  remove_frames(frames, edit holes)
-
-  // The bytes that one frame leaves may help an earlier one.
-  loop {
-    decreases total_cost(frames, scarce)
-    invariant are_apart(frames)
-      and are_out_of(frames, holes)
-      and follow(frames, proposal.frames, scarce, promised)
-
-    proof settled_either_way(frames, holes, old holes, scarce, promised)
-    if not settle_each(edit frames, edit holes, scarce, promised) { break }
-  }
-
-  spec without_frames = holes
-  add_frames(frames, edit holes)
-  proof settled_either_way(frames, without_frames, holes, scarce, promised)
-  RingStaging { frames }
+  start = proposal.frames.map(frame => frame.placements)
+  settling.settled_ring(start, edit holes, layout_of(proposal.frames[0]), goal, :upward)
 }
 
-// Returns whether any buffer moved.
-fn settle_each(
-  edit frames: List<Staging>,
-  edit holes: Holes,
-  scarce: Span,
-  promised: [Staging],
-) -> Bool {
-  proved require are_apart(frames) and are_out_of(frames, holes)
-  claim are_apart(frames)
-    and are_out_of(frames, holes)
-    and follow(frames, old frames, scarce, promised)
-  claim have_same_bytes(frames, holes, old frames, old holes)
-  claim if result {
-    total_cost(frames, scarce) < total_cost(old frames, scarce)
-      and not are_settled(old frames, old holes, scarce, promised)
-  } else {
-    frames == old frames and are_settled(frames, holes, scarce, promised)
-  }
+// Moves the buffers of a proposal that hasn't been made yet.
+fn RingStaging.improve(edit self, edit holes: Holes, goal: Goal) {
+  spec first = old @frames[0]
+  proved require answers_ring(self, holes, @frames.size, @frames[0].size, @frames[0].devices)
+  proved require goal is not :accept(_)
+  claim holes.is_like(old holes) and is_best_ring(self, holes, goal)
+  claim answers_ring(self, holes, (old @frames).size, first.size, first.devices)
 
-  var has_moved = false
-  for at in 0..frames.size {
-    invariant if has_moved {
-      total_cost(frames, scarce) < total_cost(old frames, scarce)
-        and not are_settled(old frames, old holes, scarce, promised)
-    } else {
-      frames == old frames
-        and holes.is_like(old holes)
-        and every i in 0..at { not has_better_place(frames, i, old holes, scarce, promised) }
-    }
-
-    if settle_frame(edit frames, at, edit holes, scarce, promised) { has_moved = true }
-  }
-
-  has_moved
-}
-
-fn settle_frame(
-  edit frames: List<Staging>,
-  at: Int,
-  edit holes: Holes,
-  scarce: Span,
-  promised: [Staging],
-) -> Bool {
-  proved require 0 <= at < frames.size and are_apart(frames) and are_out_of(frames, holes)
-  claim are_apart(frames)
-    and are_out_of(frames, holes)
-    and follow(frames, old frames, scarce, promised)
-  claim have_same_bytes(frames, holes, old frames, old holes)
-  claim result == has_better_place(old frames, at, old holes, scarce, promised)
-  claim if result {
-    total_cost(frames, scarce) < total_cost(old frames, scarce)
-  } else {
-    frames == old frames and holes.is_like(old holes)
-  }
-
-  kept: [List<Span>] = if promised.get(at) is some(frame) { frame.placements } else { [] }
-  holes.add_buffers(frames[at].placements)
-  better = settled(frames[at], holes, scarce, kept)
-  prove is_settled(frames[at], holes, scarce, kept)
-    == not has_better_place(frames, at, old holes, scarce, promised)
-  holes.remove_buffers(better.placements)
-  if better.placements == frames[at].placements { return false }
-
-  frames[at] = better
-  true
-}
-
-fn remove_frames(frames: [Staging], edit holes: Holes) {
-  proved require are_apart(frames) and are_free(frames, holes)
-  claim are_out_of(frames, holes) and have_same_bytes(frames, holes, [], old holes)
-
-  for at, frame in frames {
-    invariant every address: Int {
-      has_address(holes.list(), address)
-        == (has_address((old holes).list(), address) and not is_in_ring(frames[..at], address))
-    }
-
-    holes.remove_buffers(frame.placements)
-  }
-}
-
-fn add_frames(frames: [Staging], edit holes: Holes) {
-  proved require are_apart(frames) and are_out_of(frames, holes)
-  claim have_same_bytes(frames, old holes, [], holes)
-
-  for at, frame in frames {
-    invariant have_same_bytes(frames[..at], old holes, [], holes)
-
-    holes.add_buffers(frame.placements)
-  }
+  moved = settled_ring(self, edit holes, goal)
+  for at, edit frame in @frames { frame.placements = moved[at] }
 }
 
 // Keeps a plan for the current groups, if it can fit all of their buffers.

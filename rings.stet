@@ -157,13 +157,15 @@ pub spec fn Region.could_accept(self, proposal: RingStaging) -> Bool {
 
 // Whether one of a proposal's buffers could have fewer pieces, beside the others.
 pub spec fn Region.could_shorten_ring(self, proposal: RingStaging) -> Bool {
-  not staging.are_shortest(proposal.frames, @holes)
+  not staging.is_best_ring(proposal, @holes, :shorten)
 }
 
 // Whether none of a proposal's buffers could have fewer pieces, beside the others, or leave the
 // scarce range with as many.
 pub spec fn Region.is_sparing_ring(self, proposal: RingStaging) -> Bool {
-  staging.are_settled(proposal.frames, @holes, @scarce, [])
+  claim if result { not @could_shorten_ring(proposal) }
+
+  staging.is_best_ring(proposal, @holes, :spare(@scarce))
 }
 
 // Allocates the buffers that `count` calls of `allocate` would, if they'd all succeed, or else
@@ -249,8 +251,9 @@ pub fn Region.allocate_ring(
   if placed.size == count {
     prove (old self).gives_as_ring(placed, size, users)
     proof ring_is_shortest(old self, placed, size, users)
-    ring = @carve_ring(size, placed.map(pieces => [pieces]), List.filled(users.devices.size, 0))
-    prove ring.frames.map(buffers => buffers[0].pieces) == placed
+    spec given = placed
+    ring = @carve_ring(size, as_frames(placed), List.filled(users.devices.size, 0))
+    prove ring.frames.map(buffers => buffers[0].pieces) == given
     return ring
   }
 
@@ -301,10 +304,24 @@ fn Region.place_stacked(
   proof placements_are_requests(self, size, users)
   var frames = stacking.stack(edit @holes, count, size, users.limits)
   if frames.size == count {
-    stacking.settle(edit frames, edit @holes, @scarce, size, users.limits)
+    layout = Layout { size, sharing: :shared(users) }
+    start = as_frames(frames)
+    settled = settling.settled_ring(start, edit @holes, layout, :spare(@scarce), :up_and_down)
+    frames = settled.map(frame => frame[0])
   }
 
   proof holes.like_holes_have_one_size(@holes, (old self).holes)
+  frames
+}
+
+// Gives each buffer a frame of its own.
+fn as_frames(take placed: List<List<Span>>) -> List<Frame> {
+  claim result.size == (old placed).size
+  claim every at, frame in result { frame.size == 1 and frame[0] == (old placed)[at] }
+
+  var frames = List<Frame>()
+  frames.reserve(placed.size)
+  for pieces in take placed { frames.push([pieces]) }
   frames
 }
 
@@ -358,11 +375,11 @@ pub fn Region.accept_ring(edit self, proposal: RingStaging) -> Ring fails OutOfD
 
   if not proposal.frames.all(frame => @has_room_for(frame)) { fail OutOfDate {} }
 
-  plan = staging.settled_ring(proposal, edit @holes, @scarce, proposal.frames)
+  frames = staging.settled_ring(proposal, edit @holes, :accept(@scarce))
   proof holes.like_holes_have_one_size(@holes, (old self).holes)
-  first = plan.frames[0]
+  first = proposal.frames[0]
   spec holes_before = @holes
-  ring = @carve_ring(first.size, plan.frames.map(frame => frame.placements), first.buffer_of_device)
+  ring = @carve_ring(first.size, frames, first.buffer_of_device)
 
   prove every number, frame in proposal.frames {
     every at, buffer in ring.frames[number] {
@@ -374,9 +391,17 @@ pub fn Region.accept_ring(edit self, proposal: RingStaging) -> Ring fails OutOfD
       }
     }
   } by {
-    prove plan.frames[number].could_use(at, pieces)
-      and buffer.pieces == plan.frames[number].placements[at]
-    prove not staging.has_better_place(plan.frames, number, holes_before, @scarce, proposal.frames)
+    spec layout = staging.layout_of(first)
+    spec start = staging.placements_in(proposal.frames)
+    prove layout.could_use(at, pieces) and buffer.pieces == frames[number][at]
+    prove not settling.has_better_place(
+      frames,
+      number,
+      start,
+      holes_before,
+      layout,
+      :accept(@scarce),
+    )
   }
 
   ring
@@ -385,7 +410,7 @@ pub fn Region.accept_ring(edit self, proposal: RingStaging) -> Ring fails OutOfD
 fn Region.carve_ring(
   edit self,
   size: Length,
-  placements: [List<List<Span>>],
+  placements: [Frame],
   take buffer_of_device: List<Int>,
 ) -> Ring {
   proved require placements.size >= 1 and share_no_byte(placements)

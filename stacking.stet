@@ -63,109 +63,3 @@ pub fn stack(edit holes: Holes, count: Size, size: Length, limits: Limits) -> Li
 
   frames
 }
-
-// Lower is better. One piece outweighs a frame's being in the scarce range.
-pub spec fn cost(pieces: [Span], scarce: Span) -> Int {
-  2 * pieces.size + Int(not keep_out(pieces, scarce))
-}
-
-// Whether a frame has no better place, with the others where they are.
-pub spec fn is_settled(
-  frames: [List<Span>],
-  at: Int,
-  holes: Holes,
-  scarce: Span,
-  size: Int,
-  limits: Limits,
-) -> Bool {
-  every other: List<Span> {
-    if is_placement(other, holes, size, limits)
-        and (every i, pieces in frames { i == at or share_nothing(other, pieces) }) {
-      cost(frames.get(at) else [], scarce) <= cost(other, scarce)
-    }
-  }
-}
-
-// Gives each frame as few pieces as the others leave room for, and moves it out of the scarce range
-// if that takes no more. The frames are out of the holes while it works.
-pub fn settle(
-  edit frames: List<List<Span>>,
-  edit holes: Holes,
-  scarce: Span,
-  size: Length,
-  limits: Limits,
-) {
-  proved require is_set(limits.reach)
-    and are_separate(frames)
-    and all_fit(frames, holes, size, limits)
-  claim holes.is_like(old holes) and frames.size == (old frames).size
-  claim are_separate(frames) and all_fit(frames, old holes, size, limits)
-  claim every at in 0..frames.size { is_settled(frames, at, old holes, scarce, size, limits) }
-
-  holes.remove_buffers(frames)
-
-  // The bytes that a frame leaves may help the one on either side, and so on along the ring. The
-  // passes go up and down in turn, or one of those chains would take a pass for each frame.
-  var is_upward = true
-  loop {
-    decreases frames.sum(pieces => cost(pieces, scarce))
-    invariant frames.size == (old frames).size
-      and are_out_of(frames, holes, old holes, size, limits)
-
-    spec before = frames
-    var has_moved = false
-    for done in 0..frames.size {
-      invariant frames.size == before.size and are_out_of(frames, holes, old holes, size, limits)
-      invariant if has_moved {
-        frames.sum(pieces => cost(pieces, scarce)) < before.sum(pieces => cost(pieces, scarce))
-      } else {
-        frames == before and every at in 0..frames.size {
-          (if is_upward { at } else { frames.size - 1 - at }) >= done
-            or is_settled(frames, at, old holes, scarce, size, limits)
-        }
-      }
-
-      at = if is_upward { done } else { frames.size - 1 - done }
-      holes.add_all(frames[at])
-      prove every other: List<Span> {
-        is_placement(other, holes, size, limits)
-          == (is_placement(other, old holes, size, limits)
-            and every i, pieces in frames { i == at or share_nothing(other, pieces) })
-      }
-
-      found = placement.place_sparing(holes, scarce, size, limits)
-      holes.learn(shape_of(limits), found.misses)
-      if take found.pieces is some(pieces) and is_better(pieces, frames[at], scarce) {
-        frames[at] = pieces
-        has_moved = true
-      }
-
-      holes.remove_all(frames[at])
-    }
-
-    if not has_moved { break }
-    is_upward = not is_upward
-  }
-
-  holes.add_buffers(frames)
-}
-
-fn is_better(pieces: [Span], own: [Span], scarce: Span) -> Bool {
-  claim result == (cost(pieces, scarce) < cost(own, scarce))
-
-  (pieces.size, scarce.overlaps_any(pieces)) < (own.size, scarce.overlaps_any(own))
-}
-
-// Whether the frames fit in `all`, and `rest` is what they leave of it.
-spec fn are_out_of(
-  frames: [List<Span>],
-  rest: Holes,
-  all: Holes,
-  size: Int,
-  limits: Limits,
-) -> Bool {
-  are_separate(frames) and all_fit(frames, all, size, limits) and every address: Int {
-    has_address(rest.list(), address)
-      == (has_address(all.list(), address) and not is_in_any(frames, address))
-  }
-}

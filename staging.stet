@@ -9,6 +9,7 @@ import ./devices { Device, Limits, PieceCount, PowerOfTwo, Users }
 import ./holes { Holes }
 import ./placement
 import ./runs { Shape }
+import ./settling { Frame, Goal, Layout, frame_cost, is_free }
 import ./spans {
   Address, Length, Span, are_in_order, are_inside, are_separate, everywhere, has_address, is_in_any,
   is_set, keep_out, nowhere, share_nothing,
@@ -43,9 +44,21 @@ pub spec fn Staging.could_use(self, buffer: Int, pieces: [Span]) -> Bool {
   }
 }
 
-// Whether it's worth moving a buffer to these pieces. It is if they're fewer, or if they're as many
-// and get it out of the scarce range. But a buffer that still has the pieces that are `promised`
-// for its index isn't moved just for the range's sake.
+// Whether a proposal is for this request, and all of its memory is free.
+pub spec fn answers(staging: Staging, holes: Holes, size: Int, devices: [Device]) -> Bool {
+  staging.size == size and staging.devices == devices and is_free(staging.placements, holes)
+}
+
+// Whether no buffer has a place that this goal would move it to.
+pub spec fn is_best(proposal: Staging, holes: Holes, goal: Goal) -> Bool {
+  settling.is_settled(proposal.placements, proposal.placements, holes, layout_of(proposal), goal)
+}
+
+// The package has no more use for the next three, but its callers' claims can name them.
+pub spec fn Staging.cost(self, scarce: Span) -> Int { frame_cost(@placements, scarce) }
+
+// Whether it's worth moving a buffer to these pieces. One that still has the pieces that are
+// `promised` for its index only moves to have fewer.
 pub spec fn Staging.is_worth_moving(
   self,
   buffer: Int,
@@ -53,12 +66,8 @@ pub spec fn Staging.is_worth_moving(
   scarce: Span,
   promised: [List<Span>],
 ) -> Bool {
-  own = @placements[buffer]
-  pieces.size < own.size
-    or (pieces.size == own.size
-      and keep_out(pieces, scarce)
-      and not keep_out(own, scarce)
-      and not (buffer < promised.size and promised[buffer] == own))
+  goal: Goal = if buffer < promised.size { :accept(scarce) } else { :spare(scarce) }
+  goal.prefers(pieces, @placements[buffer], promised.get(buffer) else [])
 }
 
 // Whether this is the same plan as `proposal`, apart from moves that were worth making.
@@ -68,44 +77,6 @@ pub spec fn Staging.follows(self, proposal: Staging, scarce: Span, promised: [Li
     and every at, pieces in @placements {
       pieces == proposal.placements[at] or proposal.is_worth_moving(at, pieces, scarce, promised)
     }
-}
-
-// Whether a proposal is for this request, and all of its memory is free.
-pub spec fn answers(staging: Staging, holes: Holes, size: Int, devices: [Device]) -> Bool {
-  staging.size == size
-    and staging.devices == devices
-    and every pieces in staging.placements { are_inside(pieces, holes.list()) }
-}
-
-// Whether a buffer could have these pieces in place of its own, with the others where they are.
-pub spec fn could_have(staging: Staging, buffer: Int, pieces: [Span], holes: Holes) -> Bool {
-  staging.could_use(buffer, pieces)
-    and are_inside(pieces, holes.list())
-    and every at, others in staging.placements { at == buffer or share_nothing(pieces, others) }
-}
-
-// Whether no buffer has a place that's worth moving to.
-pub spec fn is_settled(
-  staging: Staging,
-  holes: Holes,
-  scarce: Span,
-  promised: [List<Span>],
-) -> Bool {
-  every buffer in 0..staging.placements.size {
-    every pieces: List<Span> {
-      not (could_have(staging, buffer, pieces, holes)
-        and staging.is_worth_moving(buffer, pieces, scarce, promised))
-    }
-  }
-}
-
-pub spec fn is_shortest(staging: Staging, holes: Holes) -> Bool {
-  is_settled(staging, holes, nowhere, [])
-}
-
-// Every move lowers this, since one piece outweighs a buffer's being in the scarce range.
-pub spec fn Staging.cost(self, scarce: Span) -> Int {
-  @placements.sum(pieces => 2 * pieces.size + Int(not keep_out(pieces, scarce)))
 }
 
 pub Staging is Equal
@@ -144,95 +115,31 @@ Staging is Shown {
   }
 }
 
-// Gives each buffer as few pieces as the others leave room for, and moves it out of the scarce
-// range if that takes no more. One that has the pieces `promised` for its index only moves to have
-// fewer.
-pub fn settled(proposal: Staging, holes: Holes, scarce: Span, promised: [List<Span>]) -> Staging {
-  proved require answers(proposal, holes, proposal.size, proposal.devices)
-  claim answers(result, holes, proposal.size, proposal.devices)
-  claim is_settled(result, holes, scarce, promised) and result.follows(proposal, scarce, promised)
-  claim if is_settled(proposal, holes, scarce, promised) {
-    result.placements == proposal.placements
-  }
-
-  claim result.placements == proposal.placements or result.cost(scarce) < proposal.cost(scarce)
-
-  var staging = copy proposal, buffer = 0
-  while buffer < staging.placements.size {
-    decreases (staging.cost(scarce), staging.placements.size - buffer)
-
-    // The earlier buffers have nowhere better to go, until one of the others moves.
-    invariant every done in 0..buffer {
-      every pieces: List<Span> {
-        not (could_have(staging, done, pieces, holes)
-          and staging.is_worth_moving(done, pieces, scarce, promised))
-      }
-    }
-
-    if staging.better_list(buffer, holes, scarce, promised) is some(pieces) {
-      staging.placements[buffer] = pieces
-      buffer = 0  // The bytes that it left may help an earlier buffer.
-    } else {
-      buffer += 1
-    }
-  }
-
-  staging
+pub fn layout_of(proposal: Staging) -> Layout {
+  Layout { size: proposal.size, sharing: :staged(proposal.devices, proposal.buffer_of_device) }
 }
 
-fn Staging.better_list(
-  self,
-  buffer: Int,
-  holes: Holes,
-  scarce: Span,
-  promised: [List<Span>],
-) -> List<Span>? {
-  proved require 0 <= buffer < @placements.size
-  claim if result is some(pieces) {
-    could_have(self, buffer, pieces, holes) and @is_worth_moving(buffer, pieces, scarce, promised)
-  } else {
-    every pieces: List<Span> {
-      not (could_have(self, buffer, pieces, holes)
-        and @is_worth_moving(buffer, pieces, scarce, promised))
-    }
-  }
+// Returns where a proposal's buffers go once they've all moved for `goal`.
+pub fn settled(proposal: Staging, edit holes: Holes, goal: Goal) -> Frame {
+  proved require is_free(proposal.placements, holes)
+  claim holes.list() == (old holes).list() and holes.total_size == old holes.total_size
+  claim layout_of(proposal).holds(result) and is_free(result, holes)
+  claim settling.follows(result, proposal.placements, goal)
+  claim settling.is_settled(result, proposal.placements, holes, layout_of(proposal), goal)
+  claim if is_best(proposal, old holes, goal) { result == proposal.placements }
 
-  own = @placements[buffer]
-  should_leave = scarce.overlaps_any(own) and promised.get(buffer) != own
-  most = try PieceCount.of(if should_leave { own.size } else { own.size - 1 })
-  limits = @users_of(buffer).limits
-  var reach = copy limits.reach
-  for at, others in @placements {
-    invariant is_set(reach) and every address: Int {
-      has_address(reach, address)
-        == (has_address(limits.reach, address)
-          and every i in 0..at { i == buffer or not has_address(@placements[i], address) })
-    }
-
-    if at != buffer { reach = spans.without(reach, others) }
-  }
-
-  max_pieces = min(limits.max_pieces, most)
-  found = placement.place_sparing(holes, scarce, @size, Limits { ..limits, reach, max_pieces })
-  pieces = try take found.pieces
-  if pieces.size < own.size or not scarce.overlaps_any(pieces) { pieces } else { none }
+  var frame = copy proposal.placements
+  _ = settling.settle_frame(edit frame, proposal.placements, edit holes, layout_of(proposal), goal)
+  frame
 }
 
-fn Staging.users_of(self, buffer: Int) -> Users {
-  claim every at, device in @devices {
-    if @buffer_of_device[at] == buffer { result.devices.has(device) }
-  }
+// Moves the buffers of a proposal that hasn't been made yet.
+fn Staging.improve(edit self, edit holes: Holes, goal: Goal) {
+  proved require is_free(@placements, holes) and goal is not :accept(_)
+  claim holes.list() == (old holes).list() and holes.total_size == old holes.total_size
+  claim answers(self, holes, old @size, old @devices) and is_best(self, holes, goal)
 
-  claim every user in result.devices {
-    any at, device in @devices { @buffer_of_device[at] == buffer and device == user }
-  }
-
-  var users = List<Device>()
-  for at, device in @devices {
-    if @buffer_of_device[at] == buffer { users.push(device) }
-  }
-
-  Users(users)
+  @placements = settled(self, edit holes, goal)
 }
 
 // What can be done in place of sharing a buffer.
@@ -268,20 +175,23 @@ pub fn prepare(edit holes: Holes, devices: [Device], max_steps: Size) {
 // The scarce range plays no part until a plan has been chosen and shortened. So it can't change the
 // groups or the steps, or give any buffer more pieces.
 pub fn propose(
-  holes: Holes,
+  edit holes: Holes,
   scarce: Span,
   size: Length,
   devices: [Device],
   max_steps: Size,
 ) -> Fallback<Staging> {
+  claim holes.list() == (old holes).list() and holes.total_size == old holes.total_size
   claim if result is :staging(staging) {
-    answers(staging, holes, size, devices) and is_settled(staging, holes, scarce, [])
+    answers(staging, holes, size, devices) and is_best(staging, holes, :spare(scarce))
   }
 
   match Planner { holes, size, devices, steps_left: max_steps }.best_plan() {
     :staging(plan) => {
-      shortest = settled(plan.frames[0], holes, nowhere, [])
-      :staging(if scarce == nowhere { shortest } else { settled(shortest, holes, scarce, []) })
+      var staging = copy plan.frames[0]
+      staging.improve(edit holes, :shorten)
+      if scarce != nowhere { staging.improve(edit holes, :spare(scarce)) }
+      :staging(staging)
     }
     :none_found => :none_found
     :out_of_steps => :out_of_steps

@@ -20,16 +20,6 @@ spec fn Region.could_carve(self, size: Int, placements: [List<Span>]) -> Bool {
   }
 }
 
-spec fn share_no_byte(frames: [List<List<Span>>]) -> Bool {
-  every j in 0..frames.size {
-    every i in 0..j {
-      every address: Int {
-        not (is_in_any(frames[i], address) and is_in_any(frames[j], address))
-      }
-    }
-  }
-}
-
 // Whether each buffer that `before` gave out is still in the same ring, or in none.
 spec fn Region.has_same_rings(self, before: Region) -> Bool {
   every id: Int {

@@ -44,43 +44,6 @@ spec fn are_dealt_apart(by_group: [List<List<Span>>]) -> Bool {
   }
 }
 
-// Whether no frame has a byte that's in the holes.
-spec fn are_out_of(frames: [Staging], holes: Holes) -> Bool {
-  every address: Int {
-    not (is_in_ring(frames, address) and has_address(holes.list(), address))
-  }
-}
-
-// Whether some frames and holes have the same bytes between them as others.
-spec fn have_same_bytes(
-  frames: [Staging],
-  holes: Holes,
-  other_frames: [Staging],
-  other_holes: Holes,
-) -> Bool {
-  every address: Int {
-    (is_in_ring(frames, address) or has_address(holes.list(), address))
-      == (is_in_ring(other_frames, address) or has_address(other_holes.list(), address))
-  }
-}
-
-spec fn total_cost(frames: [Staging], scarce: Span) -> Int {
-  frames.sum(frame => frame.cost(scarce))
-}
-
-// It makes no difference whether the holes include the frames' own bytes.
-proof fn settled_either_way(
-  frames: [Staging],
-  without: Holes,
-  including: Holes,
-  scarce: Span,
-  promised: [Staging],
-) {
-  require have_same_bytes(frames, without, [], including)
-  claim are_settled(frames, without, scarce, promised)
-    == are_settled(frames, including, scarce, promised)
-}
-
 spec fn Planner.are_groups(self, indexes: [Int]) -> Bool {
   every group in indexes { 0 <= group < @groups.size }
 }
@@ -89,9 +52,8 @@ spec fn Planner.are_packings(self, packings: Map<List<Int>, Packing>) -> Bool {
   every needs, packing in packings { needs.size == @groups.size and @are_groups(packing.turns) }
 }
 
-proof fn shortest_alone(frames: [Staging], holes: Holes) {
-  require frames.size == 1, are_free(frames, holes), is_shortest(frames[0], holes)
-  claim are_shortest(frames, holes)
-
-  prove not has_better_place(frames, 0, holes, nowhere, [])
+proof fn shortest_alone(ring: RingStaging, holes: Holes) {
+  require ring.frames.size == 1, is_free(ring.frames[0].placements, holes)
+  require is_best(ring.frames[0], holes, :shorten)
+  claim is_best_ring(ring, holes, :shorten)
 }

@@ -7,6 +7,7 @@ part rings, proofs/rings
 import ./devices
 import ./holes { Holes }
 import ./placement
+import ./proposing
 import ./runs
 import ./settling { Frame, Layout, share_no_byte }
 import ./spans {
@@ -321,8 +322,8 @@ pub fn Region.allocate(
   @holes.learn(runs.shape_of(users.limits), found.misses)
   if take found.pieces is some(pieces) { return @carve(size, pieces) }
 
-  staging.prepare(edit @holes, users.devices, max_staging_steps)
-  fallback = staging.propose(edit @holes, @scarce, size, users.devices, max_staging_steps)
+  proposing.prepare(edit @holes, users.devices, max_staging_steps)
+  fallback = proposing.propose(edit @holes, @scarce, size, users.devices, max_staging_steps)
   fail Refusal { reason: @reason(size, users.limits), fallback }
 }
 

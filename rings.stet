@@ -257,9 +257,9 @@ pub fn Region.allocate_ring(
     return ring
   }
 
-  staging.prepare(edit @holes, users.devices, max_staging_steps)
+  proposing.prepare(edit @holes, users.devices, max_staging_steps)
   fallback =
-    staging.propose_ring(edit @holes, @scarce, count, size, users.devices, max_staging_steps)
+    proposing.propose_ring(edit @holes, @scarce, count, size, users.devices, max_staging_steps)
   proof holes.like_holes_have_one_size(@holes, (old self).holes)
   fail RingRefusal { reason: @reason(size, users.limits), shared_count: placed.size, fallback }
 }

@@ -8,7 +8,6 @@ import ./devices
 import ./holes { Holes }
 import ./placement
 import ./proposing
-import ./runs
 import ./settling { Frame, Layout, share_no_byte }
 import ./spans {
   are_in_order, are_separate, has_address, is_in_any, keep_out, nowhere, share_nothing, total_size,
@@ -306,7 +305,7 @@ pub fn Region.allocate(
   // A buffer that can't keep out, or that has nothing to keep out of, is placed by the search that
   // knows nothing of the range.
   claim if succeeds and (@scarce == nowhere or not keep_out(result.pieces, @scarce)) {
-    placement.place((old self).holes, size, users.limits).pieces == result.pieces
+    placement.find((old self).holes, size, users.limits).pieces == result.pieces
   }
 
   // A proposal is for this request, and can be accepted as it stands.
@@ -318,11 +317,10 @@ pub fn Region.allocate(
       and every pieces in proposal.placements { @are_free(pieces) }
   }
 
-  found = placement.place_sparing(@holes, @scarce, size, users.limits)
-  @holes.learn(runs.shape_of(users.limits), found.misses)
-  if take found.pieces is some(pieces) { return @carve(size, pieces) }
+  if placement.place_sparing(edit @holes, @scarce, size, users.limits) is some(pieces) {
+    return @carve(size, pieces)
+  }
 
-  proposing.prepare(edit @holes, users.devices, max_staging_steps)
   fallback = proposing.propose(edit @holes, @scarce, size, users.devices, max_staging_steps)
   fail Refusal { reason: @reason(size, users.limits), fallback }
 }

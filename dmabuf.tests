@@ -1,5 +1,6 @@
 import random
 import ./model { Memory, Sketch }
+import ./runs
 import ./spans { address_limit }
 
 const mib = 1 << 20
@@ -130,9 +131,9 @@ test "an alignment that's wider than the boundary leaves gaps" {
 
 // The holes, however their tree is indexed.
 fn holes_of(region: Region) -> List<Span> {
-  var found = List<Span>(), misses: Size = 0
+  var found = List<Span>()
   var search = region.holes.search([spans.everywhere], runs.Shape {})
-  while search.next(1, edit misses) is some(hole) { found.push(hole) }
+  while search.next(1) is some(hole) { found.push(hole) }
   found
 }
 
@@ -219,8 +220,8 @@ test "an index changes no buffer's pieces" (seed: u32) {
     }
 
     indexed.index(runs.shape_of(limits))
-    expect placement.place(indexed, size, limits).pieces
-      == placement.place(holes, size, limits).pieces
+    expect placement.find(indexed, size, limits).pieces
+      == placement.find(holes, size, limits).pieces
   }
 
   expect indexed != holes

@@ -141,12 +141,12 @@ fn Planner.join<F: Fitter>(
   @groups[buffer] = before
 }
 
-// Spends a step on placing one buffer.
+// Spends a step on placing one buffer. It needn't index the holes, as proposing.stet has done that.
 pub fn Planner.place(edit self, limits: Limits) -> List<Span>? {
   proved require is_set(limits.reach)
 
   @spend(1)
-  placement.place(@holes, @size, limits).pieces
+  placement.find(@holes, @size, limits).pieces
 }
 
 pub fn Planner.spend(edit self, steps: Size) {

@@ -29,6 +29,11 @@ pub spec fn Holes.is_like(self, other: Holes) -> Bool {
   }
 }
 
+// Whether at most the index differs.
+pub spec fn Holes.has_same_list(self, other: Holes) -> Bool {
+  @list() == other.list() and @total_size == other.total_size
+}
+
 spec fn Node.list(self) -> [Span] {
   match self {
     :leaf(holes) => holes
@@ -208,7 +213,7 @@ pub fn Holes.remove_buffers(edit self, placements: [List<Span>]) {
 pub fn Holes.covers(self, piece: Span) -> Bool {
   claim if piece.start < piece.end { result == has_all(@list(), piece) }
 
-  @root.first_in(piece) is some(hole) and hole.covers(piece)
+  @root.first_after(piece.start) is some(hole) and hole.covers(piece)
 }
 
 fn Node.starting_at(self, address: spans.Address) -> Span? {
@@ -219,16 +224,26 @@ fn Node.starting_at(self, address: spans.Address) -> Span? {
     every hole in @list() { hole.start != address }
   }
 
-  hole = try @first_in(Span { start: address, end: spans.address_limit })
+  hole = try @first_after(address)
   if hole.start == address { hole } else { none }
 }
 
-// Returns the first hole that ends after `window` starts. It may be none if that's past the window.
-fn Node.first_in(self, window: Span) -> Span? {
+// Returns the first hole that ends after `address`.
+fn Node.first_after(self, address: Int) -> Span? {
   proved require @is_summarized() and are_in_order(@list())
+  claim if result is some(first) { @list().has(first) and first.end > address }
+  claim every hole in @list() {
+    if hole.end > address { result is some(first) and first.start <= hole.start }
+  }
 
-  var misses: Size = 0
-  @holes_from(window, 1, Shape {}, 0, edit misses).first()
+  match self {
+    :leaf(holes) => holes.get(holes.partition_point(hole => hole.end <= address))
+    :branch(children) => {
+      proof children_in_order(children)
+      child = try children.get(children.partition_point(child => child.summary.end <= address))
+      child.node.first_after(address)
+    }
+  }
 }
 
 type Change = add(Span) | remove(Span)

@@ -15,8 +15,8 @@ fn spans_where(is_included: fn(Int) -> Bool) -> List<Span> {
 }
 
 fn all_found(holes: Holes, windows: [Span], size: Int, alignment: Int) -> List<Span> {
-  var found = List<Span>(), search = holes.search(windows, Shape { alignment }), misses: Size = 0
-  while search.next(size, edit misses) is some(free) { found.push(free) }
+  var found = List<Span>(), search = holes.search(windows, Shape { alignment })
+  while search.next(size) is some(free) { found.push(free) }
   found
 }
 
@@ -86,9 +86,9 @@ test "an index hides no hole, and leads to no leaf in vain, however the tree cha
 
     shape = (rng.choice(holes.root.bounds()) else continue).shape
     size = 1 + rng.below(6)
-    var found = List<Span>(), search = holes.search([spans.everywhere], shape), misses: Size = 0
-    while search.next(size, edit misses) is some(free) { found.push(free) }
-    expect misses == 0
+    var found = List<Span>(), search = holes.search([spans.everywhere], shape)
+    while search.next(size) is some(free) { found.push(free) }
+    expect search.misses == 0
     expect found.filter(free => has_piece(free, size, shape))
       == spans_where(address => is_free[address]).filter(free => has_piece(free, size, shape))
   }

@@ -14,14 +14,14 @@ type Bound { shape: Shape, longest_run: Int }
 
 // Indexes a shape if a search for it had many `misses`, so that the next won't.
 pub fn Holes.learn(edit self, shape: Shape, misses: Size) {
-  claim @list() == (old self).list() and @total_size == old @total_size
+  claim @has_same_list(old self)
 
   if misses >= misses_to_index * (@root.bounds().size + 1) { @index(shape) }
 }
 
 // Indexes a shape, unless the summaries are exact for it, or the tree is too low for it to matter.
 pub fn Holes.index(edit self, shape: Shape) {
-  claim @list() == (old self).list() and @total_size == old @total_size
+  claim @has_same_list(old self)
 
   if shape == Shape {} or shape == Shape { alignment: page_size } or @root.is_low() { return }
   slot = @root.slot_of(shape)

@@ -1,5 +1,7 @@
-// Chooses where a buffer goes. Nothing here changes the holes, so a request that can't be met has
-// nothing to undo.
+// Chooses where a buffer goes. Nothing here changes which bytes are free, so a request that can't
+// be met has nothing to undo.
+//
+// Each `place` function indexes the holes if its search was slow. `find` leaves them as they are.
 
 part proofs/placement
 
@@ -21,13 +23,21 @@ pub spec fn is_placement(pieces: [Span], holes: Holes, size: Int, limits: Limits
     and every piece in pieces { is_usable(piece, holes, limits) }
 }
 
-pub data Found {
-  pieces: List<Span>?,  // It's none if the limits allow no placement in these holes.
-  misses: Size,         // How many leaves were searched in vain, for `Holes.learn`.
+pub type Found {
+  pub readonly pieces: List<Span>?,  // It's none if the limits allow no placement in these holes.
+  misses: Size = 0,                  // How many leaves were searched in vain.
+}
+
+// Returns the pieces, once the holes have learned how hard they were to find.
+fn Found.report_to(take self, edit holes: Holes, limits: Limits) -> List<Span>? {
+  claim holes.has_same_list(old holes) and result == old @pieces
+
+  holes.learn(shape_of(limits), @misses)
+  take @pieces
 }
 
 // Finds the fewest pieces that hold a buffer, in address order.
-pub fn place(holes: Holes, size: Length, limits: Limits) -> Found {
+pub fn find(holes: Holes, size: Length, limits: Limits) -> Found {
   proved require is_set(limits.reach)
   claim if result.pieces is some(pieces) { is_placement(pieces, holes, size, limits) }
   claim every piece: Span {
@@ -47,18 +57,20 @@ pub fn place(holes: Holes, size: Length, limits: Limits) -> Found {
     needs_pieces(other, holes, size, limits)
   }
 
-  var misses: Size = 0
-  pieces: List<Span>? = if is_too_large(holes, size, limits) {
-    none
-  } else if single_piece(holes, size, limits, edit misses) is some(piece) {
-    [piece]
-  } else if limits.max_pieces == 1 {
-    none
-  } else {
-    several_pieces(holes, size, limits, edit misses)
-  }
+  if is_too_large(holes, size, limits) { return Found { pieces: none } }
+  single = single_piece(holes, size, limits)
+  if single.pieces is not none or limits.max_pieces == 1 { return single }
 
-  Found { pieces, misses }
+  var several = several_pieces(holes, size, limits)
+  several.misses.add_capped(single.misses)
+  several
+}
+
+fn place(edit holes: Holes, size: Length, limits: Limits) -> List<Span>? {
+  proved require is_set(limits.reach)
+  claim holes.has_same_list(old holes) and result == find(old holes, size, limits).pieces
+
+  find(holes, size, limits).report_to(edit holes, limits)
 }
 
 // Whether a list is as good as another. Fewer pieces count first, then keeping out of the scarce
@@ -74,31 +86,29 @@ pub spec fn is_as_good(pieces: [Span], other: [Span], scarce: Span) -> Bool {
     }
 }
 
-// Does what `place` does, but keeps out of the scarce range if that takes no more pieces.
-pub fn place_sparing(holes: Holes, scarce: Span, size: Length, limits: Limits) -> Found {
+// Places a buffer as `find` would, but out of the scarce range if that takes no more pieces.
+pub fn place_sparing(edit holes: Holes, scarce: Span, size: Length, limits: Limits) -> List<Span>? {
   proved require is_set(limits.reach)
-  claim if result.pieces is some(pieces) { is_placement(pieces, holes, size, limits) }
+  claim holes.has_same_list(old holes)
+  claim if result is some(pieces) { is_placement(pieces, old holes, size, limits) }
   claim every other: List<Span> {
-    if is_placement(other, holes, size, limits) {
-      result.pieces is some(pieces) and is_as_good(pieces, other, scarce)
+    if is_placement(other, old holes, size, limits) {
+      result is some(pieces) and is_as_good(pieces, other, scarce)
     }
   }
 
   // The range makes no difference, except to move a buffer out of it.
-  claim result.pieces == place(holes, size, limits).pieces
-    or (result.pieces is some(pieces)
+  claim result == find(old holes, size, limits).pieces
+    or (result is some(pieces)
       and keep_out(pieces, scarce)
-      and place(holes, size, limits).pieces is some(unmarked)
+      and find(old holes, size, limits).pieces is some(unmarked)
       and not keep_out(unmarked, scarce))
 
-  anywhere = place(holes, size, limits)
-  pieces = anywhere.pieces else return anywhere
-  if not scarce.overlaps_any(pieces) { return anywhere }
+  anywhere = try place(edit holes, size, limits)
+  if not scarce.overlaps_any(anywhere) { return anywhere }
 
   reach = spans.without(limits.reach, [scarce])
-  outside = place(holes, size, Limits { ..limits, reach, max_pieces: pieces.size })
-  misses = max(anywhere.misses, outside.misses)
-  Found { pieces: take outside.pieces else take anywhere.pieces, misses }
+  place(edit holes, size, Limits { ..limits, reach, max_pieces: anywhere.size }) else anywhere
 }
 
 // Whether the boundaries would cut a buffer into too many pieces, wherever it went.
@@ -111,19 +121,22 @@ fn is_too_large(holes: Holes, size: Length, limits: Limits) -> Bool {
 }
 
 // Returns the lowest piece that holds the whole buffer.
-fn single_piece(holes: Holes, size: Length, limits: Limits, edit misses: Size) -> Span? {
+fn single_piece(holes: Holes, size: Length, limits: Limits) -> Found {
   proved require is_set(limits.reach)
-  claim if result is some(piece) { piece.size() == size and is_usable(piece, holes, limits) }
+  claim if result.pieces is some(pieces) {
+    pieces.size == 1 and is_placement(pieces, holes, size, limits)
+  }
+
   claim every piece: Span {
     if piece.size() == size and is_usable(piece, holes, limits) {
-      result is some(lowest) and lowest.start <= piece.start
+      result.pieces is some(pieces) and pieces[0].start <= piece.start
     }
   }
 
-  if size > limits.boundary { return none }
+  if size > limits.boundary { return Found { pieces: none } }
 
   var search = holes.search(limits.reach, shape_of(limits))
-  while search.next(size, edit misses) is some(free) {
+  while search.next(size) is some(free) {
     decreases spans.address_limit - search.frontier()
     invariant every piece: Span {
       if piece.size() == size and is_usable(piece, holes, limits) { search.has_ahead(piece) }
@@ -131,26 +144,30 @@ fn single_piece(holes: Holes, size: Length, limits: Limits, edit misses: Size) -
 
     // If the first run is too short, the second is the only other chance, as none is longer.
     first = first_run(free, limits.alignment, limits.boundary) else continue
-    if first.size() >= size { return first.prefix(size) }
+    if first.size() >= size {
+      return Found { pieces: [first.prefix(size)], misses: search.misses }
+    }
 
     rest = Span { start: first.end, end: free.end }
     second = first_run(rest, limits.alignment, limits.boundary) else continue
     prove second.start % limits.boundary == 0  // That's why no later run is longer.
-    if second.size() >= size { return second.prefix(size) }
+    if second.size() >= size {
+      return Found { pieces: [second.prefix(size)], misses: search.misses }
+    }
   }
 
-  none
+  Found { pieces: none, misses: search.misses }
 }
 
 // Places a buffer that no single piece can hold. Runs don't overlap, and every possible piece lies
 // in one, so the fewest pieces come from taking the longest runs.
-fn several_pieces(holes: Holes, size: Length, limits: Limits, edit misses: Size) -> List<Span>? {
+fn several_pieces(holes: Holes, size: Length, limits: Limits) -> Found {
   proved require is_set(limits.reach)
-  claim if result is some(pieces) { is_placement(pieces, holes, size, limits) }
+  claim if result.pieces is some(pieces) { is_placement(pieces, holes, size, limits) }
 
   claim every other: List<Span> {
     if is_placement(other, holes, size, limits) and other.size >= 2 {
-      result is some(pieces) and pieces.size <= other.size
+      result.pieces is some(pieces) and pieces.size <= other.size
     }
   }
 
@@ -164,7 +181,7 @@ fn several_pieces(holes: Holes, size: Length, limits: Limits, edit misses: Size)
   var shortlist = Shortlist { size, max_pieces: limits.max_pieces }
   var search = holes.search(limits.reach, shape_of(limits))
   spec var seen = 0  // Where the last run that was offered ends.
-  while search.next(shortlist.size_to_beat() + 1, edit misses) is some(free) {
+  while search.next(shortlist.size_to_beat() + 1) is some(free) {
     decreases spans.address_limit - search.frontier()
     invariant seen <= search.frontier() and shortlist.rivals_all_below(seen, holes, limits)
     invariant every run in shortlist.runs.items() {
@@ -197,7 +214,7 @@ fn several_pieces(holes: Holes, size: Length, limits: Limits, edit misses: Size)
 
       // This also keeps a vast hole with close boundaries from being walked to its end.
       if shortlist.is_enough() and shortlist.runs.size == fewest_possible {
-        return shortlist.pieces()
+        return Found { pieces: shortlist.pieces(), misses: search.misses }
       }
 
       rest.start = run.end
@@ -212,12 +229,28 @@ fn several_pieces(holes: Holes, size: Length, limits: Limits, edit misses: Size)
     none_is_shorter(shortlist, other, seen, holes, limits)
   }
 
-  if shortlist.is_enough() { shortlist.pieces() } else { none }
+  Found {
+    pieces: if shortlist.is_enough() { shortlist.pieces() } else { none },
+    misses: search.misses,
+  }
 }
 
-// Finds the placement that ends lowest, which may not have the fewest pieces. It goes up through
-// the runs, and stops at the first byte that completes the longest ones so far.
-pub fn place_low(holes: Holes, size: Length, limits: Limits) -> Found {
+// Places a buffer so that it ends as low as it can, which may not be with the fewest pieces.
+pub fn place_low(edit holes: Holes, size: Length, limits: Limits) -> List<Span>? {
+  proved require is_set(limits.reach)
+  claim holes.has_same_list(old holes)
+  claim if result is some(pieces) { is_placement(pieces, old holes, size, limits) }
+  claim every other: List<Span> {
+    if is_placement(other, old holes, size, limits) {
+      result is some(pieces) and end_of(pieces) <= end_of(other)
+    }
+  }
+
+  find_low(holes, size, limits).report_to(edit holes, limits)
+}
+
+// Goes up through the runs, and stops at the first byte that completes the longest ones so far.
+fn find_low(holes: Holes, size: Length, limits: Limits) -> Found {
   proved require is_set(limits.reach)
   claim if result.pieces is some(pieces) { is_placement(pieces, holes, size, limits) }
   claim every other: List<Span> {
@@ -226,15 +259,15 @@ pub fn place_low(holes: Holes, size: Length, limits: Limits) -> Found {
     }
   }
 
-  // `place` gives the same answer to these, without a walk through every run.
+  // `find` gives the same answer to these, without a walk through every run.
   if limits.max_pieces == 1 or is_too_large(holes, size, limits) {
-    return place(holes, size, limits)
+    return find(holes, size, limits)
   }
 
   var shortlist = Shortlist { size, max_pieces: limits.max_pieces }
-  var search = holes.search(limits.reach, shape_of(limits)), misses: Size = 0
+  var search = holes.search(limits.reach, shape_of(limits))
   spec var seen = 0  // Where the last run that was offered ends.
-  while search.next(shortlist.size_to_beat() + 1, edit misses) is some(free) {
+  while search.next(shortlist.size_to_beat() + 1) is some(free) {
     decreases spans.address_limit - search.frontier()
     invariant seen <= search.frontier() and shortlist.falls_short_below(seen, holes, limits)
     invariant every piece: Span {
@@ -262,7 +295,7 @@ pub fn place_low(holes: Holes, size: Length, limits: Limits) -> Found {
           none_ends_lower(before, other, run, taken.end, seen, holes, limits)
         }
 
-        return Found { pieces: shortlist.pieces(), misses }
+        return Found { pieces: shortlist.pieces(), misses: search.misses }
       }
 
       proof rivals_after_offer(before, shortlist, run, seen, holes, limits)
@@ -277,7 +310,7 @@ pub fn place_low(holes: Holes, size: Length, limits: Limits) -> Found {
     }
   }
 
-  Found { pieces: none, misses }
+  Found { pieces: none, misses: search.misses }
 }
 
 // The longest runs so far. It has no more than a buffer needs, or than its devices can take.

@@ -21,11 +21,12 @@ pub fn propose(
   devices: [Device],
   max_steps: Size,
 ) -> Fallback<Staging> {
-  claim holes.list() == (old holes).list() and holes.total_size == old holes.total_size
+  claim holes.has_same_list(old holes)
   claim if result is :staging(plan) {
     answers(plan, holes, size, devices) and is_best(plan, holes, :spare(scarce))
   }
 
+  index_for(edit holes, devices, max_steps)
   var fallback = shortest_plan(edit holes, size, devices, max_steps)
   if scarce != nowhere and edit fallback is :staging(plan) {
     plan.improve(edit holes, :spare(scarce))
@@ -47,6 +48,7 @@ pub fn propose_ring(
     answers_ring(plan, holes, count, size, devices) and is_best_ring(plan, holes, :spare(scarce))
   }
 
+  index_for(edit holes, devices, max_steps)
   var fallback = shortest_ring_plan(edit holes, count, size, devices, max_steps)
 
   // A single request's search packs lists better, but that can use up its steps before it finds
@@ -68,7 +70,7 @@ fn shortest_plan(
   devices: [Device],
   max_steps: Size,
 ) -> Fallback<Staging> {
-  claim holes.list() == (old holes).list() and holes.total_size == old holes.total_size
+  claim holes.has_same_list(old holes)
   claim if result is :staging(plan) {
     answers(plan, holes, size, devices) and is_best(plan, holes, :shorten)
   }
@@ -125,10 +127,10 @@ fn better_of(
   if is_second_better { second } else { first }
 }
 
-// A plan can take thousands of searches, and they can't stop to index a shape that proves slow. So
-// this indexes every shape that a group of these devices could have.
-pub fn prepare(edit holes: Holes, devices: [Device], max_steps: Size) {
-  claim holes.list() == (old holes).list() and holes.total_size == old holes.total_size
+// A plan can take thousands of searches, and they only read the holes, so they can't index a shape
+// that proves slow. So this indexes every shape that a group of these devices could have.
+fn index_for(edit holes: Holes, devices: [Device], max_steps: Size) {
+  claim holes.has_same_list(old holes)
 
   if devices.size < 2 or max_steps == 0 { return }
   var alignments = Set<PowerOfTwo>(), boundaries = Set<PowerOfTwo>()

@@ -257,7 +257,6 @@ pub fn Region.allocate_ring(
     return ring
   }
 
-  proposing.prepare(edit @holes, users.devices, max_staging_steps)
   fallback =
     proposing.propose_ring(edit @holes, @scarce, count, size, users.devices, max_staging_steps)
   proof holes.like_holes_have_one_size(@holes, (old self).holes)

@@ -7,6 +7,7 @@ pub type Search {
   pub readonly holes: read Holes,
   pub readonly windows: [Span],
   pub readonly shape: Shape,
+  pub readonly misses: Size = 0,  // How many leaves it has gone through in vain.
   slot: Int,
   current: Size = 0,            // The index of the first window that isn't finished.
   position: spans.Address = 0,  // Where the last hole that was visited in this window ends.
@@ -29,7 +30,6 @@ pub spec fn Search.frontier(self) -> Int {
   max(window.start, min(@position, window.end))
 }
 
-// Starts a search, which may skip a hole whose runs are too short.
 pub fn Holes.search(self, windows: [Span], shape: Shape) -> Search {
   proved require is_set(windows)
   claim identical(result.holes, self) and result.windows == windows and result.shape == shape
@@ -48,9 +48,10 @@ pub spec fn Search.has_ahead(self, piece: Span) -> Bool {
     and has_all(@windows, piece)
 }
 
-// Returns the next overlap of a hole and a window that has at least `size` bytes. The ones that it
-// passes over are never returned, even if a later call asks for less.
-pub fn Search.next(edit self, size: Int, edit misses: Size) -> Span? {
+// Returns the next overlap of a hole and a window that has at least `size` bytes. It may skip a
+// hole in which the search's shape allows no piece that long, but it may also return one. What it
+// passes over is never returned, even if a later call asks for less.
+pub fn Search.next(edit self, size: Int) -> Span? {
   claim identical(@holes, old @holes) and @windows == old @windows and @shape == old @shape
   claim if result is some(free) {
     has_all(@holes.list(), free)
@@ -77,7 +78,7 @@ pub fn Search.next(edit self, size: Int, edit misses: Size) -> Span? {
     window = try @windows.get(@current)
     if @ahead.is_empty() and @position < window.end {
       rest = Span { start: max(@position, window.start), end: window.end }
-      @ahead = @holes.root.holes_from(rest, size, @shape, @slot, edit misses)
+      @ahead = @holes.root.holes_from(rest, size, @shape, @slot, edit @misses)
     }
 
     if @ahead.first() is some(hole) and hole.start < window.end {

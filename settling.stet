@@ -9,7 +9,6 @@ part settling_terms, proofs/settling
 import ./devices { Device, Limits, PieceCount, Users }
 import ./holes { Holes }
 import ./placement
-import ./runs { shape_of }
 import ./spans {
   Length, Span, are_in_order, are_inside, are_separate, has_address, is_in_any, is_set, keep_out,
   nowhere, share_nothing,
@@ -67,7 +66,7 @@ pub fn settle_frame(
   goal: Goal,
 ) -> Bool {
   proved require layout.holds(frame) and is_free(frame, holes) and follows(frame, start, goal)
-  claim holes.list() == (old holes).list() and holes.total_size == old holes.total_size
+  claim holes.has_same_list(old holes)
   claim layout.holds(frame) and is_free(frame, holes) and follows(frame, start, goal)
   claim is_settled(frame, start, holes, layout, goal)
   claim result == not is_settled(old frame, start, old holes, layout, goal)
@@ -80,7 +79,7 @@ pub fn settle_frame(
   var buffer = 0, last_moved: Int? = none
   while buffer < frame.size {
     decreases (frame_cost(frame, goal.scarce()), frame.size - buffer)
-    invariant holes.list() == (old holes).list() and holes.total_size == old holes.total_size
+    invariant holes.has_same_list(old holes)
     invariant layout.holds(frame) and is_free(frame, holes) and follows(frame, start, goal)
     invariant every done in 0..frame.size {
       if done < buffer or done == last_moved {
@@ -118,7 +117,7 @@ fn better_place(
   goal: Goal,
 ) -> List<Span>? {
   proved require 0 <= buffer < frame.size and start.size == frame.size
-  claim holes.list() == (old holes).list() and holes.total_size == old holes.total_size
+  claim holes.has_same_list(old holes)
   claim if result is some(pieces) {
     could_have(frame, buffer, pieces, holes, layout)
       and goal.prefers(pieces, frame[buffer], start[buffer])
@@ -149,9 +148,7 @@ fn better_place(
     if at != buffer { limits.reach = spans.without(limits.reach, others) }
   }
 
-  found = placement.place_sparing(holes, scarce, layout.size, limits)
-  holes.learn(shape_of(limits), found.misses)
-  pieces = try take found.pieces
+  pieces = try placement.place_sparing(edit holes, scarce, layout.size, limits)
   if pieces.size < own.size or not scarce.overlaps_any(pieces) { pieces } else { none }
 }
 

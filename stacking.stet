@@ -4,7 +4,6 @@
 import ./devices { Limits }
 import ./holes { Holes }
 import ./placement { is_placement }
-import ./runs { shape_of }
 import ./spans {
   Address, Length, Span, are_separate, are_stacked, end_of, has_address, is_in_any, is_set,
   keep_out, share_nothing,
@@ -18,7 +17,7 @@ pub spec fn all_fit(frames: [List<Span>], holes: Holes, size: Int, limits: Limit
 // the most room for the rest.
 pub fn stack(edit holes: Holes, count: Size, size: Length, limits: Limits) -> List<List<Span>> {
   proved require is_set(limits.reach)
-  claim holes.list() == (old holes).list() and holes.total_size == old holes.total_size
+  claim holes.has_same_list(old holes)
   claim result.size <= count and all_fit(result, old holes, size, limits)
   claim are_stacked(result) and are_separate(result)
   claim every others: List<List<Span>> {
@@ -54,9 +53,7 @@ pub fn stack(edit holes: Holes, count: Size, size: Length, limits: Limits) -> Li
       }
     }
 
-    found = placement.place_low(holes, size, above)
-    holes.learn(shape_of(limits), found.misses)
-    pieces = take found.pieces else break
+    pieces = placement.place_low(edit holes, size, above) else break
     floor = pieces[pieces.size - 1].end
     frames.push(pieces)
   }

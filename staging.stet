@@ -139,7 +139,7 @@ pub fn layout_of(proposal: Staging) -> Layout {
 // Returns where a proposal's buffers go once they've all moved for `goal`.
 pub fn settled(proposal: Staging, edit holes: Holes, goal: Goal) -> Frame {
   proved require is_free(proposal.placements, holes)
-  claim holes.list() == (old holes).list() and holes.total_size == old holes.total_size
+  claim holes.has_same_list(old holes)
   claim layout_of(proposal).holds(result) and is_free(result, holes)
   claim settling.follows(result, proposal.placements, goal)
   claim settling.is_settled(result, proposal.placements, holes, layout_of(proposal), goal)
@@ -153,7 +153,7 @@ pub fn settled(proposal: Staging, edit holes: Holes, goal: Goal) -> Frame {
 // Moves the buffers of a proposal that hasn't been made yet.
 internal fn Staging.improve(edit self, edit holes: Holes, goal: Goal) {
   proved require is_free(@placements, holes) and goal is not :accept(_)
-  claim holes.list() == (old holes).list() and holes.total_size == old holes.total_size
+  claim holes.has_same_list(old holes)
   claim answers(self, holes, old @size, old @devices) and is_best(self, holes, goal)
 
   @placements = settled(self, edit holes, goal)

@@ -3,7 +3,6 @@
 import ./devices { Limits }
 import ./holes { Holes }
 import ./placement { is_as_good }
-import ./runs { shape_of }
 import ./spans { Length, Span, are_separate, has_address, is_in_any, is_set, share_nothing }
 
 // Whether these pieces could be given out as a buffer, once those in `taken` have been.
@@ -70,9 +69,7 @@ pub fn place(
       }
     }
 
-    found = placement.place_sparing(holes, scarce, size, groups[group])
-    holes.learn(shape_of(groups[group]), found.misses)
-    pieces = take found.pieces else break
+    pieces = placement.place_sparing(edit holes, scarce, size, groups[group]) else break
     holes.remove_all(pieces)
     placed.push(pieces)
   }

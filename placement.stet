@@ -7,8 +7,9 @@ part proofs/placement
 
 import ./devices { Limits, PieceCount }
 import ./holes { Holes }
-import ./runs { first_run, shape_of }
+import ./runs { shape_of }
 import ./spans { Length, Span, are_in_order, end_of, has_all, is_set, keep_out }
+import ./walk { Walk }
 
 // Whether a piece is free, and the limits allow it.
 pub spec fn is_usable(piece: Span, holes: Holes, limits: Limits) -> Bool {
@@ -26,6 +27,10 @@ pub spec fn is_placement(pieces: [Span], holes: Holes, size: Int, limits: Limits
 pub type Found {
   pub readonly pieces: List<Span>?,  // It's none if the limits allow no placement in these holes.
   misses: Size = 0,                  // How many leaves were searched in vain.
+}
+
+fn found_by(walk: Walk, take pieces: List<Span>?) -> Found {
+  Found { pieces, misses: walk.search.misses }
 }
 
 // Returns the pieces, once the holes have learned how hard they were to find.
@@ -135,28 +140,9 @@ fn single_piece(holes: Holes, size: Length, limits: Limits) -> Found {
 
   if size > limits.boundary { return Found { pieces: none } }
 
-  var search = holes.search(limits.reach, shape_of(limits))
-  while search.next(size) is some(free) {
-    decreases spans.address_limit - search.frontier()
-    invariant every piece: Span {
-      if piece.size() == size and is_usable(piece, holes, limits) { search.has_ahead(piece) }
-    }
-
-    // If the first run is too short, the second is the only other chance, as none is longer.
-    first = first_run(free, limits.alignment, limits.boundary) else continue
-    if first.size() >= size {
-      return Found { pieces: [first.prefix(size)], misses: search.misses }
-    }
-
-    rest = Span { start: first.end, end: free.end }
-    second = first_run(rest, limits.alignment, limits.boundary) else continue
-    prove second.start % limits.boundary == 0  // That's why no later run is longer.
-    if second.size() >= size {
-      return Found { pieces: [second.prefix(size)], misses: search.misses }
-    }
-  }
-
-  Found { pieces: none, misses: search.misses }
+  var walk = Walk(holes, limits)
+  run = walk.next(size) else return found_by(walk, none)
+  found_by(walk, [run.prefix(size)])
 }
 
 // Places a buffer that no single piece can hold. Runs don't overlap, and every possible piece lies
@@ -179,45 +165,18 @@ fn several_pieces(holes: Holes, size: Length, limits: Limits) -> Found {
   }
 
   var shortlist = Shortlist { size, max_pieces: limits.max_pieces }
-  var search = holes.search(limits.reach, shape_of(limits))
+  var walk = Walk(holes, limits)
   spec var seen = 0  // Where the last run that was offered ends.
-  while search.next(shortlist.size_to_beat() + 1) is some(free) {
-    decreases spans.address_limit - search.frontier()
-    invariant seen <= search.frontier() and shortlist.rivals_all_below(seen, holes, limits)
-    invariant every run in shortlist.runs.items() {
-      is_usable(run, holes, limits) and run.end <= seen
-    }
+  while walk.next(shortlist.size_to_beat() + 1) is some(run) {
+    decreases spans.address_limit - seen
+    invariant shortlist.has_followed(walk, seen, holes, limits)
 
-    invariant every piece: Span {
-      if shortlist.awaits(piece, seen, holes, limits) { search.has_ahead(piece) }
-    }
-
-    var rest = copy free
-    while first_run(rest, limits.alignment, limits.boundary) is some(run) {
-      decreases rest.size()
-      invariant free.covers(rest) and rest.end == free.end
-      invariant seen <= rest.start and shortlist.rivals_all_below(seen, holes, limits)
-      invariant every listed in shortlist.runs.items() {
-        is_usable(listed, holes, limits) and listed.end <= seen
-      }
-
-      invariant every piece: Span {
-        if shortlist.awaits(piece, seen, holes, limits) {
-          rest.covers(piece) or search.has_ahead(piece)
-        }
-      }
-
-      spec before = shortlist
-      shortlist.offer(run)
-      proof rivals_after_offer(before, shortlist, run, seen, holes, limits)
-      spec seen = run.end
-
-      // This also keeps a vast hole with close boundaries from being walked to its end.
-      if shortlist.is_enough() and shortlist.runs.size == fewest_possible {
-        return Found { pieces: shortlist.pieces(), misses: search.misses }
-      }
-
-      rest.start = run.end
+    spec before = shortlist
+    shortlist.offer(run)
+    proof rivals_after_offer(before, shortlist, run, seen, holes, limits)
+    spec seen = run.end
+    if shortlist.is_enough() and shortlist.runs.size == fewest_possible {
+      return found_by(walk, shortlist.pieces())
     }
   }
 
@@ -229,10 +188,7 @@ fn several_pieces(holes: Holes, size: Length, limits: Limits) -> Found {
     none_is_shorter(shortlist, other, seen, holes, limits)
   }
 
-  Found {
-    pieces: if shortlist.is_enough() { shortlist.pieces() } else { none },
-    misses: search.misses,
-  }
+  found_by(walk, if shortlist.is_enough() { shortlist.pieces() } else { none })
 }
 
 // Places a buffer so that it ends as low as it can, which may not be with the fewest pieces.
@@ -265,43 +221,27 @@ fn find_low(holes: Holes, size: Length, limits: Limits) -> Found {
   }
 
   var shortlist = Shortlist { size, max_pieces: limits.max_pieces }
-  var search = holes.search(limits.reach, shape_of(limits))
+  var walk = Walk(holes, limits)
   spec var seen = 0  // Where the last run that was offered ends.
-  while search.next(shortlist.size_to_beat() + 1) is some(free) {
-    decreases spans.address_limit - search.frontier()
-    invariant seen <= search.frontier() and shortlist.falls_short_below(seen, holes, limits)
-    invariant every piece: Span {
-      if shortlist.awaits(piece, seen, holes, limits) { search.has_ahead(piece) }
-    }
+  while walk.next(shortlist.size_to_beat() + 1) is some(run) {
+    decreases spans.address_limit - seen
+    invariant shortlist.has_followed(walk, seen, holes, limits) and not shortlist.is_enough()
 
-    var rest = copy free
-    while first_run(rest, limits.alignment, limits.boundary) is some(run) {
-      decreases rest.size()
-      invariant free.covers(rest) and rest.end == free.end
-      invariant seen <= rest.start and shortlist.falls_short_below(seen, holes, limits)
-      invariant every piece: Span {
-        if shortlist.awaits(piece, seen, holes, limits) {
-          rest.covers(piece) or search.has_ahead(piece)
-        }
+    spec before = shortlist
+    taken = run.prefix(min(run.size(), shortlist.size_to_finish()))
+    shortlist.offer(taken)
+    if shortlist.is_enough() {
+      prove every other: List<Span> {
+        if is_placement(other, holes, size, limits) { taken.end <= end_of(other) }
+      } by {
+        none_ends_lower(before, other, run, taken.end, seen, holes, limits)
       }
 
-      spec before = shortlist
-      taken = run.prefix(min(run.size(), shortlist.size_to_finish()))
-      shortlist.offer(taken)
-      if shortlist.is_enough() {
-        prove every other: List<Span> {
-          if is_placement(other, holes, size, limits) { taken.end <= end_of(other) }
-        } by {
-          none_ends_lower(before, other, run, taken.end, seen, holes, limits)
-        }
-
-        return Found { pieces: shortlist.pieces(), misses: search.misses }
-      }
-
-      proof rivals_after_offer(before, shortlist, run, seen, holes, limits)
-      spec seen = run.end
-      rest.start = run.end
+      return found_by(walk, shortlist.pieces())
     }
+
+    proof rivals_after_offer(before, shortlist, run, seen, holes, limits)
+    spec seen = run.end
   }
 
   prove every other: List<Span> { not is_placement(other, holes, size, limits) } by {
@@ -310,7 +250,7 @@ fn find_low(holes: Holes, size: Length, limits: Limits) -> Found {
     }
   }
 
-  Found { pieces: none, misses: search.misses }
+  found_by(walk, none)
 }
 
 // The longest runs so far. It has no more than a buffer needs, or than its devices can take.

@@ -40,6 +40,11 @@ pub fn Holes.search(self, windows: [Span], shape: Shape) -> Search {
   Search { holes: self, windows, shape, slot: @root.slot_of(shape) }
 }
 
+// Whether two searches are for the same thing, however far each has gone.
+pub spec fn Search.is_like(self, other: Search) -> Bool {
+  identical(@holes, other.holes) and @windows == other.windows and @shape == other.shape
+}
+
 // Whether a piece is free, in the windows and of the right shape, and the search hasn't passed it.
 pub spec fn Search.has_ahead(self, piece: Span) -> Bool {
   @frontier() <= piece.start < piece.end
@@ -52,7 +57,7 @@ pub spec fn Search.has_ahead(self, piece: Span) -> Bool {
 // hole in which the search's shape allows no piece that long, but it may also return one. What it
 // passes over is never returned, even if a later call asks for less.
 pub fn Search.next(edit self, size: Int) -> Span? {
-  claim identical(@holes, old @holes) and @windows == old @windows and @shape == old @shape
+  claim @is_like(old self)
   claim if result is some(free) {
     has_all(@holes.list(), free)
       and has_all(@windows, free)

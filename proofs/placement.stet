@@ -64,6 +64,17 @@ spec fn Shortlist.awaits(self, piece: Span, seen: Int, holes: Holes, limits: Lim
   is_usable(piece, holes, limits) and piece.start >= seen and piece.size() > @size_to_beat()
 }
 
+// Whether the shortlist has the best of the runs that the walk has passed, which end at `seen`.
+spec fn Shortlist.has_followed(self, walk: Walk, seen: Int, holes: Holes, limits: Limits) -> Bool {
+  walk.is_through(holes, limits)
+    and walk.frontier() == seen
+    and @rivals_all_below(seen, holes, limits)
+    and (every run in @runs.items() { is_usable(run, holes, limits) and run.end <= seen })
+    and every piece: Span {
+      if @awaits(piece, seen, holes, limits) { walk.has_ahead(piece) }
+    }
+}
+
 // Whether this is `before` with `run` added, less any runs that are too short to matter.
 spec fn Shortlist.has_weighed(self, before: Shortlist, run: Span) -> Bool {
   @size == before.size and @size_to_beat() >= before.size_to_beat() and every bar: Int {

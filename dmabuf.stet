@@ -34,8 +34,7 @@ const default_staging_steps = 10_000
 
 // The pieces are in address order, which is also the order of the buffer's bytes.
 pub type Buffer {
-  region: Span,
-  region_number: Int,
+  region: Identity,
   id: Int,
   pub readonly size: Length,
   pub readonly pieces: List<Span>,
@@ -193,13 +192,10 @@ pub fn Region.accept(edit self, proposal: Staging) -> List<Buffer> fails OutOfDa
   @carve_all(proposal.size, placements)
 }
 
-// Whether the buffer came from this region, and hasn't been released. A region is known by its
-// span and its number, so this can mistake a buffer from another one that has both the same.
+// Whether the buffer came from this region, and hasn't been released. This can mistake a buffer
+// from another region that has the same span and number.
 pub fn Region.has(self, buffer: Buffer) -> Bool {
-  buffer.region == @span
-    and buffer.region_number == @number
-    and @live.get(buffer.id) is some(pieces)
-    and pieces == buffer.pieces
+  buffer.region == @identity() and @live.get(buffer.id) is some(pieces) and pieces == buffer.pieces
 }
 
 // Frees a buffer's bytes. Releasing it again fails, even if another buffer has them by then.

@@ -59,6 +59,11 @@ pub unique type Region {
     }
   }
 
+// What a region knows its own buffers by.
+data Identity { span: Span, number: Int }
+
+fn Region.identity(self) -> Identity { Identity { span: @span, number: @number } }
+
 // A ring's buffers have the ids from `first` up to `end`, which isn't included.
 data Ids { first: Int, end: Int }
 
@@ -79,7 +84,7 @@ fn Region.carve(edit self, size: Length, take pieces: List<Span>) -> Buffer {
   id = @next_id
   @next_id = id.checked_add(1) else out_of_ids()
   @live[id] = pieces
-  Buffer { region: @span, region_number: @number, id, size, pieces }
+  Buffer { region: @identity(), id, size, pieces }
 }
 
 fn Region.carve_all(edit self, size: Length, placements: [List<Span>]) -> List<Buffer> {

@@ -46,8 +46,7 @@ pub spec fn Region.is_sparing(self, proposal: Staging) -> Bool {
 
 // Whether this is the region `before` with `buffers` added, in bytes that were free there.
 pub spec fn Region.has_gained(self, before: Region, buffers: [Buffer]) -> Bool {
-  @span == before.span
-    and @number == before.number
+  @identity() == before.identity()
     and @next_id >= before.next_id
     and (every buffer in buffers {
       buffer.id >= before.next_id and before.are_free(buffer.pieces)
@@ -63,8 +62,7 @@ pub spec fn Region.has_gained(self, before: Region, buffers: [Buffer]) -> Bool {
 
 // Whether this is the region `before` without `buffers`, and just their bytes have become free.
 pub spec fn Region.has_lost(self, before: Region, buffers: [Buffer]) -> Bool {
-  @span == before.span
-    and @number == before.number
+  @identity() == before.identity()
     and @next_id == before.next_id
     and (every buffer: Buffer {
       @has(buffer) == (before.has(buffer) and not buffers.has(buffer))
@@ -79,8 +77,7 @@ pub spec fn Region.has_lost(self, before: Region, buffers: [Buffer]) -> Bool {
 
 // Whether nothing has changed, except perhaps how the tree of free bytes is arranged or indexed.
 pub spec fn Region.is_unchanged(self, before: Region) -> Bool {
-  @span == before.span
-    and @number == before.number
+  @identity() == before.identity()
     and identical(@live, before.live)
     and identical(@ring_of, before.ring_of)
     and @next_id == before.next_id

@@ -133,7 +133,6 @@ pub fn Region.allocate(
   claim if fails refusal and refusal.fallback is :staging(proposal) {
     proposal.size == size
       and proposal.devices == users.devices
-      and not @could_shorten(proposal)
       and @is_sparing(proposal)
       and every pieces in proposal.placements { @are_free(pieces) }
   }
@@ -176,14 +175,7 @@ pub fn Region.accept(edit self, proposal: Staging) -> List<Buffer> fails OutOfDa
   // No buffer could have fewer pieces, from its own bytes and those that are still free. So it's a
   // single piece whenever one fits. And one that has moved keeps out of the scarce range if it can.
   claim if succeeds {
-    every at, buffer in result {
-      every pieces: List<Span> {
-        if proposal.could_use(at, pieces) and @could_move(buffer, pieces) {
-          buffer.pieces.size <= pieces.size
-            and (buffer.pieces == proposal.placements[at] or @spares_as_well(buffer.pieces, pieces))
-        }
-      }
-    }
+    every at, buffer in result { @has_placed_well(buffer, proposal, at) }
   }
 
   if not @has_room_for(proposal) { fail OutOfDate {} }

@@ -109,6 +109,7 @@ pub spec fn Region.could_shorten_ring(self, proposal: RingStaging) -> Bool {
 // Whether none of a proposal's buffers could have fewer pieces, beside the others, or leave the
 // scarce range with as many.
 pub spec fn Region.is_sparing_ring(self, proposal: RingStaging) -> Bool {
+  // So `accept_ring` gives just the pieces that were proposed.
   claim if result { not @could_shorten_ring(proposal) }
 
   staging.is_best_ring(proposal, @holes, :spare(@scarce))

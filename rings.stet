@@ -101,34 +101,11 @@ pub fn Region.allocate_ring(
     proposal.frames.size == count
       and (every frame in proposal.frames { frame.size == size and frame.devices == users.devices })
       and @could_accept(proposal)
-      and not @could_shorten_ring(proposal)
       and @is_sparing_ring(proposal)
   }
 
-  var placed = @place_in_turn(@scarce, count, size, users)
-  if placed.size < count and @scarce != nowhere {
-    // Keeping out may leave gaps that are too small for the later frames.
-    spec before = self
-    unmarked = @place_in_turn(nowhere, count, size, users)
-    proof same_turns(before, old self, nowhere, unmarked, size, users)
-    if unmarked.size > placed.size { placed = unmarked }
-  }
-
-  if placed.size < count {
-    spec before = self
-    stacked = @place_stacked(count, size, users)
-    proof same_room(before, old self, @scarce, stacked, size, users)
-    if stacked.size > placed.size { placed = stacked }
-  }
-
-  if placed.size == count {
-    prove (old self).gives_as_ring(placed, size, users)
-    proof ring_is_shortest(old self, placed, size, users)
-    spec given = placed
-    ring = @carve_ring(size, as_frames(placed), List.filled(users.devices.size, 0))
-    prove ring.frames.map(buffers => buffers[0].pieces) == given
-    return ring
-  }
+  placed = @place_shared(count, size, users)
+  if placed.size == count { return @carve_shared(size, placed, users) }
 
   fallback =
     proposing.propose_ring(edit @holes, @scarce, count, size, users.devices, max_staging_steps)
@@ -173,14 +150,7 @@ pub fn Region.accept_ring(edit self, proposal: RingStaging) -> Ring fails OutOfD
   // that has moved keeps out of the scarce range if it can.
   claim if succeeds {
     every number, frame in proposal.frames {
-      every at, buffer in result.frames[number] {
-        every pieces: List<Span> {
-          if frame.could_use(at, pieces) and @could_move(buffer, pieces) {
-            buffer.pieces.size <= pieces.size
-              and (buffer.pieces == frame.placements[at] or @spares_as_well(buffer.pieces, pieces))
-          }
-        }
-      }
+      every at, buffer in result.frames[number] { @has_placed_well(buffer, frame, at) }
     }
   }
 
@@ -189,32 +159,9 @@ pub fn Region.accept_ring(edit self, proposal: RingStaging) -> Ring fails OutOfD
   frames = staging.settled_ring(proposal, edit @holes, :accept(@scarce))
   proof holes.like_holes_have_one_size(@holes, (old self).holes)
   first = proposal.frames[0]
-  spec holes_before = @holes
+  spec before = self
   ring = @carve_ring(first.size, frames, first.buffer_of_device)
-
-  prove every number, frame in proposal.frames {
-    every at, buffer in ring.frames[number] {
-      every pieces: List<Span> {
-        if frame.could_use(at, pieces) and @could_move(buffer, pieces) {
-          buffer.pieces.size <= pieces.size
-            and (buffer.pieces == frame.placements[at] or @spares_as_well(buffer.pieces, pieces))
-        }
-      }
-    }
-  } by {
-    spec layout = staging.layout_of(first)
-    spec start = staging.placements_in(proposal.frames)
-    prove layout.could_use(at, pieces) and buffer.pieces == frames[number][at]
-    prove not settling.has_better_place(
-      frames,
-      number,
-      start,
-      holes_before,
-      layout,
-      :accept(@scarce),
-    )
-  }
-
+  proof settled_is_well_placed(before, self, proposal, frames, ring)
   ring
 }
 

@@ -2,6 +2,31 @@
 
 part of dmabuf
 
+// Tries the three ways to share a ring, in order. Returns the first that fits all of its frames, or
+// else the one that fits the most.
+fn Region.place_shared(
+  edit self,
+  count: FrameCount,
+  size: Length,
+  users: Users,
+) -> List<List<Span>> {
+  claim if result.size == count { (old self).gives_as_ring(result, size, users) }
+
+  var placed = @place_in_turn(@scarce, count, size, users)
+
+  // Keeping out may leave gaps that are too small for the later frames.
+  if placed.size < count and @scarce != nowhere {
+    placed = longer(placed, @place_in_turn(nowhere, count, size, users))
+  }
+
+  if placed.size < count { placed = longer(placed, @place_stacked(count, size, users)) }
+  placed
+}
+
+fn longer(take first: List<List<Span>>, take second: List<List<Span>>) -> List<List<Span>> {
+  if second.size > first.size { second } else { first }
+}
+
 // Returns what up to `count` requests in a row would get if `scarce` were marked.
 fn Region.place_in_turn(
   edit self,
@@ -50,6 +75,19 @@ fn Region.place_stacked(
 
   proof holes.like_holes_have_one_size(@holes, (old self).holes)
   frames
+}
+
+// Allocates a ring in which every device has each frame's one buffer.
+fn Region.carve_shared(
+  edit self,
+  size: Length,
+  take placed: List<List<Span>>,
+  users: Users,
+) -> Ring {
+  proved require placed.size >= 1 and @could_carve(size, placed)
+  claim result.frames.map(buffers => buffers[0].pieces) == old placed
+
+  @carve_ring(size, as_frames(placed), List.filled(users.devices.size, 0))
 }
 
 // Gives each buffer a frame of its own.

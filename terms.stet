@@ -31,6 +31,18 @@ pub spec fn Region.spares_as_well(self, pieces: [Span], other: [Span]) -> Bool {
   if other.size <= pieces.size and keep_out(other, @scarce) { keep_out(pieces, @scarce) }
 }
 
+// Whether the buffer that was accepted for a proposal's index `at` couldn't have fewer pieces, from
+// its own bytes and those that are still free. If it has moved, it keeps out of the scarce range if
+// it can.
+pub spec fn Region.has_placed_well(self, buffer: Buffer, proposal: Staging, at: Int) -> Bool {
+  every pieces: List<Span> {
+    if proposal.could_use(at, pieces) and @could_move(buffer, pieces) {
+      buffer.pieces.size <= pieces.size
+        and (buffer.pieces == proposal.placements[at] or @spares_as_well(buffer.pieces, pieces))
+    }
+  }
+}
+
 // Whether one of a proposal's buffers could have fewer pieces, beside the others.
 pub spec fn Region.could_shorten(self, proposal: Staging) -> Bool {
   not staging.is_best(proposal, @holes, :shorten)
@@ -39,6 +51,7 @@ pub spec fn Region.could_shorten(self, proposal: Staging) -> Bool {
 // Whether none of a proposal's buffers could have fewer pieces, beside the others, or leave the
 // scarce range with as many.
 pub spec fn Region.is_sparing(self, proposal: Staging) -> Bool {
+  // So `accept` gives just the pieces that were proposed.
   claim if result { not @could_shorten(proposal) }
 
   staging.is_best(proposal, @holes, :spare(@scarce))

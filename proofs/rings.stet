@@ -88,10 +88,12 @@ proof fn same_turns(
   size: Int,
   users: Users,
 ) {
-  require a.is_unchanged(b), a.gives_in_turn(scarce, placed, size, users)
-  claim b.gives_in_turn(scarce, placed, size, users)
-  claim if a.runs_out_after(scarce, placed.size, size, users) {
-    b.runs_out_after(scarce, placed.size, size, users)
+  about a.is_unchanged(b), a.gives_in_turn(scarce, placed, size, users)
+  claim if a.is_unchanged(b) and a.gives_in_turn(scarce, placed, size, users) {
+    b.gives_in_turn(scarce, placed, size, users)
+      and if a.runs_out_after(scarce, placed.size, size, users) {
+        b.runs_out_after(scarce, placed.size, size, users)
+      }
   }
 }
 
@@ -103,16 +105,55 @@ proof fn same_room(
   size: Int,
   users: Users,
 ) {
-  require a.is_unchanged(b)
-  claim if a.leaves_no_better(scarce, placed, size, users) {
+  about a.is_unchanged(b), a.leaves_no_better(scarce, placed, size, users)
+  claim if a.is_unchanged(b) and a.leaves_no_better(scarce, placed, size, users) {
     b.leaves_no_better(scarce, placed, size, users)
   }
 }
 
 // What a frame could have beside all of the others, it could have had at its turn.
 proof fn ring_is_shortest(region: Region, placed: [List<Span>], size: Int, users: Users) {
-  require region.gives_as_ring(placed, size, users)
-  claim region.leaves_no_better(nowhere, placed, size, users)
+  about region.gives_as_ring(placed, size, users)
+  claim if region.gives_as_ring(placed, size, users) {
+    region.leaves_no_better(nowhere, placed, size, users)
+  }
+}
+
+// What settling says of the holes before a ring is carved, in terms of the region afterward.
+proof fn settled_is_well_placed(
+  before: Region,
+  after: Region,
+  proposal: RingStaging,
+  frames: [Frame],
+  ring: Ring,
+) {
+  spec start = staging.placements_in(proposal.frames)
+  spec layout = staging.layout_of(proposal.frames[0])
+
+  require settling.ring_follows(frames, start, :accept(after.scarce))
+  require settling.is_ring_settled(frames, start, before.holes, layout, :accept(after.scarce))
+  require ring.frames.size == frames.size,
+    every at, buffers in ring.frames { are_made_of(buffers, layout.size, frames[at]) }
+  require every address: Int {
+    if after.is_free(address) {
+      before.is_free(address) and not settling.is_in_frames(frames, address)
+    }
+  }
+
+  claim every number, frame in proposal.frames {
+    every at, buffer in ring.frames[number] { after.has_placed_well(buffer, frame, at) }
+  } by {
+    prove buffer.pieces == frames[number][at] and start[number][at] == frame.placements[at]
+    prove every pieces: List<Span> { frame.could_use(at, pieces) == layout.could_use(at, pieces) }
+    prove not settling.has_better_place(
+      frames,
+      number,
+      start,
+      before.holes,
+      layout,
+      :accept(after.scarce),
+    )
+  }
 }
 
 // Two rings in a region have all of their buffers in common, or none.

@@ -189,7 +189,7 @@ and you're never refused what the same free memory would give you with nothing m
 Free memory is in a B+ tree, which lets a search skip what's too small. If a search meets many holes
 that are large enough but don't suit its alignment and boundary, the region indexes the tree for
 that pair, and later searches skip those too. An index never changes where a buffer goes. These
-times are from test/scale.stet and test/speed.stet, on one core.
+times are from test/report_times.stet and test/enforce_time_limits.stet, on one core.
 
 | Load | Time |
 |-|-:|
@@ -328,7 +328,7 @@ whether a buffer is in use.
 - That a frame's bytes arrive, in the right order, when it's written, read, copied or handed over,
   and that `ring.buffer` and `ring.buffers` pick the right frame and device.
 - A refusal's `reason` and wording, and the limit on staging steps, by a few examples.
-- That holes which don't suit a request don't slow it down. test/speed.stet times that for random
+- That holes which don't suit a request don't slow it down. test/enforce_time_limits.stet times that for random
   alignments and boundaries, and holes.tests checks that an index stays exact.
 - That an index doesn't change which of several equally good lists a buffer gets.
 - That the other calls end and don't panic.

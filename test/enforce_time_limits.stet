@@ -3,16 +3,9 @@
 
 import dmabuf { Buffer, Device, Region, Span, Users }
 import random
+import ./setup { block, check, kib, mib, span }
 
-const kib = 1 << 10
-const mib = 1 << 20
 const vast = Span { start: 0, end: 1 << 44 }
-
-fn span(start: Int, end: Int) -> Span { Span { start, end } }
-
-fn check(is_true: Bool, what: Str) {
-  if not is_true { panic("expected that {what}") }
-}
 
 fn time_of<E>(work: fn() fails E) -> Duration fails E {
   start = Clock.monotonic()
@@ -35,10 +28,6 @@ fn pieces(edit region: Region, count: Int, size: Int, users: Users) -> List<Span
   var found = List<Span>()
   for _ in 0..count { found.extend(region.allocate(size, users).pieces) }
   found
-}
-
-fn block(edit region: Region, piece: Span) {
-  _ = region.allocate(piece.size(), Users([Device { name: "blocker", reach: [piece] }]))
 }
 
 // Each page is left with a hole that has enough bytes, but not from an aligned address.
@@ -77,7 +66,7 @@ fn ring_below_misaligned_holes() {
   var region = Region(span(0, low.end + 200_000 * 128 * kib), scarce: low)
   for at in 0..=200_000 {
     edge = low.end + at * 128 * kib
-    block(edit region, span(edge - 4 * kib, min(edge + 4 * kib, region.span.end)))
+    _ = block(edit region, span(edge - 4 * kib, min(edge + 4 * kib, region.span.end)))
   }
 
   quickly("a ring of 1,000 frames, below 200,000 holes", 1s, () => {
@@ -170,11 +159,11 @@ fn Mismatch.time(self, load: Load, count: Int) -> Duration {
   var region = Region(span(0, high.end), scarce), next = scarce.end
   for at in 1..=count {
     hole = @holes[at % @holes.size]
-    block(edit region, span(next, at * @period + hole.start))
+    _ = block(edit region, span(next, at * @period + hole.start))
     next = at * @period + hole.end
   }
 
-  block(edit region, span(next, floor))
+  _ = block(edit region, span(next, floor))
 
   // Neither of these has all of the limits.
   camera = Device { name: "camera", reach: [low], alignment: @alignment, max_pieces: 2 }

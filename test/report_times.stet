@@ -1,17 +1,15 @@
-// Runs large loads through the built package, checks their outcomes and prints their times.
+// Runs large loads through the built package, checks their outcomes and prints their times. No time
+// fails it.
 
 import dmabuf { Buffer, Device, Region, RingStaging, Span, Users }
 import random
+import ./setup { block, check, gatherer, span }
 
 const page = 4096
 const frame_size = 3840 * 2160 * 4
 const million = 1_000_000
 const terabyte = Span { start: 0, end: 1 << 40 }
 const nowhere = Span { start: 0, end: 0 }
-
-fn check(is_true: Bool, what: Str) {
-  if not is_true { panic("expected that {what}") }
-}
 
 fn timed<E>(label: Str, count: Int, work: fn(Int) fails E) fails E {
   start = Clock.monotonic()
@@ -62,11 +60,7 @@ fn fragmented(hole_size: fn(Int) -> Int, scarce: Span = nowhere) -> Region {
   }
 
   var region = Region(Span { start: 0, end }, scarce)
-  for each_end in ends {
-    reach = Span { start: each_end - 1, end: each_end }
-    _ = region.allocate(1, Users([Device { name: "blocker", reach: [reach] }]))
-  }
-
+  for each_end in ends { _ = block(edit region, span(each_end - 1, each_end)) }
   region
 }
 
@@ -227,13 +221,7 @@ fn scarce_memory() {
 
   // The frames that keep out start a page late, so the last doesn't fit.
   tight = Region(Span { start: 0, end: 1024 * frame_size }, Span { start: 0, end: page })
-  shared_rings(
-    "1,024 4K frames that can't keep out",
-    1024,
-    frame_size,
-    Users([Device { name: "any" }]),
-    tight,
-  )
+  shared_rings("1,024 4K frames that can't keep out", 1024, frame_size, gatherer(1), tight)
 }
 
 fn main() {

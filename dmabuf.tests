@@ -1,13 +1,12 @@
 import random
+import ./helpers {
+  Held, expect_fewest, expect_sparing, held_in_frame, proposal_for, refusal_of, region_like,
+  block_like, release, request,
+}
 import ./model { Memory, Sketch }
 import ./runs
 import ./spans { address_limit }
-
-const mib = 1 << 20
-
-fn span(start: Int, end: Int) -> Span { Span { start, end } }
-
-fn anyone() -> Users { Users([]) }
+import ./test/setup { block, gatherer, mib, reaching, span }
 
 test "one piece meets three devices' limits at once" {
   var region = Region(span(0x1000, 0x10_0000))
@@ -34,20 +33,20 @@ test "a refusal says why" {
   var region = Region(span(100, 200))
   low = Users([Device { name: "low", reach: [span(0, 100)] }])
   expect region.allocate(1, low) fails Refusal { reason: :no_common_address, .. }
-  expect region.allocate(101, anyone()) fails Refusal { reason: :no_room, .. }
+  expect region.allocate(101, Users([])) fails Refusal { reason: :no_room, .. }
   paged = Users([Device { name: "paged", boundary: 16, max_pieces: 2 }])
   expect region.allocate(33, paged) fails Refusal { reason: :too_many_boundaries, .. }
   expect region.free_bytes() == 100
 
   var empty = Region(span(5, 5))
-  expect empty.allocate(1, anyone()) fails Refusal { reason: :no_common_address, .. }
+  expect empty.allocate(1, Users([])) fails Refusal { reason: :no_common_address, .. }
 }
 
 test "a second release doesn't free the buffer that took the first one's place" {
   var region = Region(span(0, 64))
-  first = region.allocate(64, anyone())
+  first = region.allocate(64, Users([]))
   region.release(first)
-  second = region.allocate(64, anyone())
+  second = region.allocate(64, Users([]))
   expect second.pieces == first.pieces
   expect region.release(first) fails NotAllocated {}
   expect region.has(second) and region.free_bytes() == 0
@@ -55,15 +54,15 @@ test "a second release doesn't free the buffer that took the first one's place" 
 
 test "another region's buffer can't be released" {
   var ours = Region(span(0, 64)), theirs = Region(span(64, 128))
-  _ = ours.allocate(8, anyone())
-  expect ours.release(theirs.allocate(8, anyone())) fails NotAllocated {}
+  _ = ours.allocate(8, Users([]))
+  expect ours.release(theirs.allocate(8, Users([]))) fails NotAllocated {}
   expect ours.free_bytes() == 56
 }
 
 test "a buffer from a region of another size doesn't stand for one with the same pieces" {
   var small = Region(span(0, 64)), large = Region(span(0, 128))
-  theirs = small.allocate(8, anyone())
-  ours = large.allocate(8, anyone())
+  theirs = small.allocate(8, Users([]))
+  ours = large.allocate(8, Users([]))
   expect theirs.pieces == ours.pieces
   expect large.release(theirs) fails NotAllocated {}
   expect large.has(ours) and large.free_bytes() == 120
@@ -75,29 +74,12 @@ test "the largest numbers don't overflow" {
   region.release(region.allocate(address_limit, strict))
   _ = region.allocate(1, strict)
   expect region.allocate(1, strict) fails Refusal { reason: :no_room, .. }
-  expect region.allocate(address_limit - 1, anyone()).pieces == [span(1, address_limit)]
+  expect region.allocate(address_limit - 1, Users([])).pieces == [span(1, address_limit)]
 }
-
-// Returns a region in which only these spans are free.
-fn region_with(free: [Span]) -> Region {
-  var region = Region(span(0, free.map(hole => hole.end).max() else 0)), next = 0
-  for hole in free {
-    if next < hole.start {
-      _ = region.allocate(hole.start - next, Users([
-        Device { name: "", reach: [span(next, hole.start)] },
-      ]))
-    }
-
-    next = hole.end
-  }
-
-  region
-}
-
-fn gatherer(max_pieces: PieceCount) -> Users { Users([Device { name: "gatherer", max_pieces }]) }
 
 test "a late hole that fits is chosen over several early ones" {
-  var region = region_with([span(0, 6), span(10, 16), span(90, 100)])
+  var region = Region(span(0, 100))
+  for used in [span(6, 10), span(16, 90)] { _ = block(edit region, used) }
   expect region.allocate(10, gatherer(8)).pieces == [span(90, 100)]
   expect region.allocate(10, gatherer(8)).pieces == [span(0, 6), span(10, 14)]
 }
@@ -105,13 +87,18 @@ test "a late hole that fits is chosen over several early ones" {
 test "a 4K frame gets the one hole that holds it, though several earlier ones would do" {
   frame_size = 3840 * 2160 * 4
   last = span(100 * mib, 100 * mib + frame_size)
-  var region = region_with([span(0, 20 * mib), span(32 * mib, 52 * mib), last])
+  var region = Region(span(0, last.end))
+  for used in [span(20 * mib, 32 * mib), span(52 * mib, last.start)] {
+    _ = block(edit region, used)
+  }
+
   camera = Device { name: "camera", alignment: each(64, 4096, mib), max_pieces: 8 }
   expect region.allocate(frame_size, Users([camera])).pieces == [last]
 }
 
 test "the longest holes make the shortest list" {
-  var region = region_with([span(0, 2), span(4, 9), span(10, 13), span(20, 27), span(30, 34)])
+  var region = Region(span(0, 34))
+  for used in [span(2, 4), span(9, 10), span(13, 20), span(27, 30)] { _ = block(edit region, used) }
   expect region.allocate(15, gatherer(2)) fails Refusal { reason: :no_room, .. }
   expect region.allocate(15, gatherer(8)).pieces == [span(4, 9), span(20, 27), span(30, 33)]
 }
@@ -130,30 +117,11 @@ test "an alignment that's wider than the boundary leaves gaps" {
 }
 
 // The holes, however their tree is indexed.
-fn holes_of(region: Region) -> List<Span> {
+pub fn holes_of(region: Region) -> List<Span> {
   var found = List<Span>()
   var search = region.holes.search([spans.everywhere], runs.Shape {})
   while search.next(1) is some(hole) { found.push(hole) }
   found
-}
-
-// Makes a request, and checks the outcome against the model.
-fn request(edit region: Region, edit memory: Memory, size: Length, devices: [Device]) -> Buffer? {
-  fewest = memory.fewest_pieces(size, devices)
-  holes_before = holes_of(region)
-  buffer = region.allocate(size, Users(devices)) catch _ {
-    expect fewest is none and holes_of(region) == holes_before
-    return none
-  }
-
-  expect buffer.size == size and buffer.pieces.size == fewest
-  expect memory.take_pieces(buffer.pieces, size, devices)
-  buffer
-}
-
-fn release(edit region: Region, edit memory: Memory, buffer: Buffer) {
-  region.release(buffer)
-  memory.free_pieces(buffer.pieces)
 }
 
 type Request { size: model.SmallSize, devices: List<Sketch> }
@@ -179,7 +147,7 @@ test "generated requests agree with the model" (base: model.SmallAddress, steps:
   }
 
   for buffer in live { region.release(buffer) }
-  expect region.allocate(region.span.size(), anyone()).pieces == [region.span]
+  expect region.allocate(region.span.size(), Users([])).pieces == [region.span]
 }
 
 test "a long run in fragmented memory agrees with the model" (seed: u32) {
@@ -227,69 +195,50 @@ test "an index changes no buffer's pieces" (seed: u32) {
   expect indexed != holes
 }
 
-// Each of the model's bytes can stand for a block of 2^n real ones. The devices then align to whole
-// blocks, so a request that ends partway through a block has the same answer as one that fills it.
-type BlockBits = Int where 0 <= it <= 56
+// Each of the model's bytes can stand for a unit of 2^n real ones. The devices then align to whole
+// units, so a request that ends partway through a unit has the same answer as one that fills it.
+type UnitBits = Int where 0 <= it <= 56
 
-fn magnified(devices: [Device], block: Int) -> List<Device> {
+fn magnified(devices: [Device], unit: Int) -> List<Device> {
   devices.map(device => Device {
     ..device,
-    reach: device.reach.map(window => span(window.start * block, window.end * block)),
-    alignment: device.alignment * block,
-    boundary: device.boundary.map(boundary => boundary * block),
+    reach: device.reach.map(window => span(window.start * unit, window.end * unit)),
+    alignment: device.alignment * unit,
+    boundary: device.boundary.map(boundary => boundary * unit),
   })
 }
 
-fn in_blocks(pieces: [Span], block: Int) -> List<Span> {
-  expect pieces.all(piece => piece.start % block == 0)
-  pieces.map(piece => span(piece.start / block, piece.end.ceil_div(block)))
+fn in_units(pieces: [Span], unit: Int) -> List<Span> {
+  expect pieces.all(piece => piece.start % unit == 0)
+  pieces.map(piece => span(piece.start / unit, piece.end.ceil_div(unit)))
 }
 
-test "requests of every magnitude agree with the model" (seed: u32, bits: BlockBits) {
-  block = 1 << bits
+test "requests of every magnitude agree with the model" (seed: u32, bits: UnitBits) {
+  unit = 1 << bits
   var rng = random.new(seed), memory = Memory(span(0, model.space))
-  var region = Region(span(0, model.space * block)), live = List<Buffer>()
+  var region = Region(span(0, model.space * unit)), live = List<Buffer>()
   for _ in 0..60 {
     if live.size > 6 or (live.size > 0 and rng.below(3) == 0) {
       buffer = live.remove(rng.below(live.size))
       region.release(buffer)
-      memory.free_pieces(in_blocks(buffer.pieces, block))
+      memory.free_pieces(in_units(buffer.pieces, unit))
     }
 
     devices = model.random_devices(edit rng, 1 + rng.below(2))
-    blocks = 1 + rng.below(12)
-    size = blocks * block - rng.below(2) * rng.below(block)
-    fewest = memory.fewest_pieces(blocks, devices)
-    buffer = region.allocate(size, Users(magnified(devices, block))) catch _ {
+    units = 1 + rng.below(12)
+    size = units * unit - rng.below(2) * rng.below(unit)
+    fewest = memory.fewest_pieces(units, devices)
+    buffer = region.allocate(size, Users(magnified(devices, unit))) catch _ {
       expect fewest is none
       continue
     }
 
     expect buffer.pieces.size == fewest and buffer.pieces.sum(piece => piece.size()) == size
-    expect memory.take_pieces(in_blocks(buffer.pieces, block), blocks, devices)
+    expect memory.take_pieces(in_units(buffer.pieces, unit), units, devices)
     live.push(buffer)
   }
 
   expect region.free_bytes() == region.span.size() - live.sum(buffer => buffer.size)
-}
-
-fn reaching(name: Str, start: Int, end: Int) -> Device {
-  Device { name, reach: [span(start, end)] }
-}
-
-fn refusal_of(
-  edit region: Region,
-  size: Length,
-  devices: [Device],
-  steps: Size = 10_000,
-) -> Refusal {
-  _ = region.allocate(size, Users(devices), steps) catch refusal { return refusal }
-  panic("the devices could share a buffer")
-}
-
-fn proposal_for(edit region: Region, size: Length, devices: [Device]) -> Staging {
-  :staging(proposal) = refusal_of(edit region, size, devices).fallback else panic("no proposal")
-  proposal
 }
 
 test "a refusal proposes a staging copy, and allocates nothing until that's accepted" {
@@ -367,7 +316,7 @@ test "a proposal that's out of date allocates neither buffer" {
   var region = Region(span(0, 200))
   pipeline = [reaching("camera", 0, 100), reaching("display", 100, 200)]
   proposal = proposal_for(edit region, 40, pipeline)
-  intruder = region.allocate(1, Users([reaching("audio", 139, 140)]))
+  intruder = block(edit region, span(139, 140))
   expect region.accept(proposal) fails OutOfDate {}
   expect region.free_bytes() == 199
 
@@ -378,7 +327,7 @@ test "a proposal that's out of date allocates neither buffer" {
 
 test "a proposal's list becomes a single piece if one fits by the time that it's accepted" {
   var region = Region(span(0, 32))
-  blocker = region.allocate(1, Users([reaching("audio", 6, 7)]))
+  blocker = block(edit region, span(6, 7))
   camera = Device { ..reaching("camera", 0, 16), max_pieces: 2 }
   proposal = proposal_for(edit region, 10, [camera, reaching("display", 16, 32)])
   expect proposal.placements[0] == [span(0, 1), span(7, 16)]
@@ -389,7 +338,7 @@ test "a proposal's list becomes a single piece if one fits by the time that it's
 
 test "a buffer that's shortened leaves room to shorten an earlier one" {
   var region = Region(span(0, 40))
-  blocker = region.allocate(1, Users([reaching("audio", 34, 35)]))
+  blocker = block(edit region, span(34, 35))
   camera = Device { name: "camera", reach: [span(0, 6), span(8, 12), span(16, 26)], max_pieces: 2 }
   display = Device { name: "display", reach: [span(19, 26), span(30, 40)], max_pieces: 2 }
   proposal = proposal_for(edit region, 10, [camera, display])
@@ -407,37 +356,30 @@ test "a long pipeline gets a proposal, unless its steps run out first" {
   expect refusal_of(edit region, half, pipeline, 50).fallback == :out_of_steps
 }
 
-// Accepts a proposal, checks its buffers against the model, and releases them.
-fn try_out(edit region: Region, edit memory: Memory, proposal: Staging, devices: [Device]) {
+// Accepts a fresh proposal, checks its buffers against the model, and releases them.
+fn try_out(
+  edit region: Region,
+  memory: Memory,
+  proposal: Staging,
+  devices: [Device],
+) -> List<Held> {
   buffers = region.accept(proposal)
+  expect buffers.map(buffer => buffer.pieces) == proposal.placements
   expect proposal.buffer_of_device.size == devices.size
   expect proposal.buffer_of_device.all(index => 0 <= index < buffers.size)
   expect proposal.bytes_copied_per_frame()
     == proposal.size * model.copies_in(proposal.buffer_of_device)
 
-  users = List.filled_by(buffers.size, at => model.users_of(at, proposal.buffer_of_device, devices))
-  for at, buffer in buffers {
-    expect buffer.pieces == proposal.placements[at] and not users[at].is_empty()
-    expect memory.take_pieces(buffer.pieces, proposal.size, users[at])
-  }
-
-  // Each has as few pieces as the others leave room for.
-  for at, buffer in buffers {
-    var without_it = copy memory
-    without_it.free_pieces(buffer.pieces)
-    expect without_it.fewest_pieces(proposal.size, users[at]) == buffer.pieces.size
-  }
-
-  for buffer in buffers { release(edit region, edit memory, buffer) }
+  held = held_in_frame(buffers, proposal.buffer_of_device, devices)
+  expect_fewest(held, proposal.size, memory)
+  for buffer in buffers { region.release(buffer) }
+  held
 }
 
 test "proposals in fragmented memory agree with the model" (seed: u32, is_contiguous: Bool) {
-  var rng = random.new(seed), region = Region(span(0, model.space)), memory = Memory(region.span)
-  for _ in 0..rng.below(6) {
-    at = rng.below(model.space)
-    _ = request(edit region, edit memory, 1, [reaching("blocker", at, at + 1)])
-  }
-
+  var rng = random.new(seed)
+  memory = model.fragmented(edit rng, 6)
+  var region = region_like(memory)
   for _ in 0..20 {
     size = 3 + rng.below(10)
     var devices = model.random_devices(edit rng, 2 + rng.below(3))
@@ -451,7 +393,7 @@ test "proposals in fragmented memory agree with the model" (seed: u32, is_contig
     best = memory.best_contiguous_staging(size, devices)
     if fallback is :staging(proposal) {
       expect proposal.size == size
-      try_out(edit region, edit memory, proposal, devices)
+      _ = try_out(edit region, memory, proposal, devices)
 
       // Where a device can take several pieces, a plan may be better than any contiguous one.
       cost = (proposal.copies_per_frame(), proposal.placements.size)
@@ -483,10 +425,10 @@ test "a proposal is at least as good as a plan that's known to exist" (seed: u32
   }
 }
 
-test "a proposal is the same at every magnitude" (seed: u32, bits: BlockBits) {
-  block = 1 << bits
+test "a proposal is the same at every magnitude" (seed: u32, bits: UnitBits) {
+  unit = 1 << bits
   var rng = random.new(seed), memory = Memory(span(0, model.space))
-  var small = Region(span(0, model.space)), large = Region(span(0, model.space * block))
+  var small = Region(span(0, model.space)), large = Region(span(0, model.space * unit))
   for _ in 0..20 {
     size = 3 + rng.below(10)
     devices = model.random_devices(edit rng, 2 + rng.below(3))
@@ -495,7 +437,7 @@ test "a proposal is the same at every magnitude" (seed: u32, bits: BlockBits) {
     // A bisection takes a step for each address bit, so four devices may need more than the
     // default.
     steps = if devices.size <= 3 { 10_000 } else { 100_000 }
-    fallback = refusal_of(edit large, size * block, magnified(devices, block), steps).fallback
+    fallback = refusal_of(edit large, size * unit, magnified(devices, unit), steps).fallback
     :staging(expected) = refusal_of(edit small, size, devices).fallback else {
       expect fallback == :none_found
       continue
@@ -503,9 +445,9 @@ test "a proposal is the same at every magnitude" (seed: u32, bits: BlockBits) {
 
     :staging(proposal) = fallback else panic("no proposal")
     expect proposal.buffer_of_device == expected.buffer_of_device
-    expect proposal.bytes_copied_per_frame() == expected.bytes_copied_per_frame() * block
+    expect proposal.bytes_copied_per_frame() == expected.bytes_copied_per_frame() * unit
     buffers = large.accept(proposal)
-    expect buffers.map(buffer => in_blocks(buffer.pieces, block)) == expected.placements
+    expect buffers.map(buffer => in_units(buffer.pieces, unit)) == expected.placements
     for buffer in buffers { large.release(buffer) }
   }
 }
@@ -551,8 +493,8 @@ test "each byte of a frame is written and copied to its own address" (seed: u32)
 
 test "a released buffer's bytes are out of reach" {
   var region = Region(span(0, 2)), memory = List.filled(2, u8(0))
-  kept = region.allocate(1, anyone())
-  gone = region.allocate(1, anyone())
+  kept = region.allocate(1, Users([]))
+  gone = region.allocate(1, Users([]))
   region.release(gone)
   expect region.write_frame(edit memory, gone, [7]) fails NotAllocated {}
   expect region.read_frame(memory, gone) fails NotAllocated {}
@@ -636,13 +578,6 @@ test "only the part of a range that's in the region is scarce" {
   expect other.allocate(10, gatherer(1)).pieces == [span(100, 110)]
 }
 
-// Returns a region with nothing marked, that has the same free memory.
-fn unmarked_twin(region: Region) -> Region {
-  var twin = Region(region.span)
-  twin.holes = region.holes
-  twin
-}
-
 test "requests beside a scarce range agree with the model" (seed: u32) {
   var rng = random.new(seed), memory = Memory(span(0, model.space)), live = List<Buffer>()
   scarce = model.random_range(edit rng)
@@ -655,7 +590,7 @@ test "requests beside a scarce range agree with the model" (seed: u32) {
     size = 1 + rng.below(12)
     devices = model.random_devices(edit rng, 1 + rng.below(2))
     outside = memory.outside(scarce)
-    var twin = unmarked_twin(region)
+    var twin = region_like(memory)
     buffer = request(edit region, edit memory, size, devices) else {
       expect refusal_of(edit region, size, devices, 0) == refusal_of(edit twin, size, devices, 0)
       continue
@@ -696,7 +631,7 @@ test "accepting doesn't move a buffer just to keep it out" {
 
 test "a buffer that accepting shortens keeps out, even if it has to wait for another to move" {
   var region = Region(span(0, 60), scarce: span(0, 10))
-  blockers = [5, 44].map(at => region.allocate(1, Users([reaching("audio", at, at + 1)])))
+  blockers = [5, 44].map(at => block(edit region, span(at, at + 1)))
   camera = Device { name: "camera", reach: [span(0, 10), span(16, 26)], max_pieces: 2 }
   display = Device { name: "display", reach: [span(19, 26), span(40, 50)], max_pieces: 2 }
   proposal = proposal_for(edit region, 10, [camera, display])
@@ -710,18 +645,15 @@ test "a proposal beside a scarce range is the unmarked one, with buffers moved o
   var rng = random.new(seed)
   for _ in 0..30 {
     scarce = model.random_range(edit rng)
-    var region = Region(span(0, model.space), scarce), memory = Memory(region.span)
-    var blockers = List<Buffer>()
-    for _ in 0..rng.below(10) {
-      at = rng.below(model.space)
-      blockers.push(request(edit region, edit memory, 1, [reaching("", at, at + 1)]) else continue)
-    }
+    memory = model.fragmented(edit rng, 10)
+    var region = Region(span(0, model.space), scarce)
+    blockers = block_like(edit region, memory)
 
     size = 3 + rng.below(8)
     devices = model.rival_devices(edit rng, 2 + rng.below(2))
     if memory.fewest_pieces(size, devices) is not none { continue }
 
-    var twin = unmarked_twin(region)
+    var twin = region_like(memory)
     steps = if rng.below(3) == 0 { rng.below(20) } else { 10_000 }
     refusal = refusal_of(edit region, size, devices, steps)
     unmarked = refusal_of(edit twin, size, devices, steps)
@@ -734,35 +666,11 @@ test "a proposal beside a scarce range is the unmarked one, with buffers moved o
     expect refusal.reason == unmarked.reason
     expect proposal.buffer_of_device == expected.buffer_of_device
     expect every at, pieces in proposal.placements { pieces.size <= expected.placements[at].size }
-    try_out(edit region, edit memory, proposal, devices)
-    expect_sparing(proposal.placements, [], proposal, memory, scarce)
+    expect_sparing(try_out(edit region, memory, proposal, devices), size, memory, scarce)
 
-    for blocker in blockers { release(edit region, edit memory, blocker) }
-    accepted = region.accept(proposal).map(buffer => buffer.pieces)
-    expect_sparing(accepted, proposal.placements, proposal, memory, scarce)
-  }
-}
-
-// Checks that each buffer is as `promised`, or else has fewer pieces and keeps out if it can.
-fn expect_sparing(
-  placements: [List<Span>],
-  promised: [List<Span>],
-  proposal: Staging,
-  take memory: Memory,
-  scarce: Span,
-) {
-  users = List.filled_by(
-    placements.size,
-    at => model.users_of(at, proposal.buffer_of_device, proposal.devices),
-  )
-  for at, pieces in placements { expect memory.take_pieces(pieces, proposal.size, users[at]) }
-  for at, pieces in placements {
-    if promised.get(at) is some(before) {
-      if pieces == before { continue }
-      expect pieces.size < before.size
-    }
-
-    expect not memory.could_spare(pieces, scarce, users[at])
+    for blocker in blockers { region.release(blocker) }
+    late = held_in_frame(region.accept(proposal), proposal.buffer_of_device, devices)
+    expect_sparing(late, size, Memory(region.span), scarce, proposal.placements)
   }
 }
 
@@ -777,7 +685,7 @@ test "a proposal for two devices takes five steps" {
 
 test "accepting keeps the copy, even if the devices could now share a buffer" {
   var region = Region(span(0, 48))
-  blocker = region.allocate(16, Users([reaching("audio", 16, 32)]))
+  blocker = block(edit region, span(16, 32))
   proposal = proposal_for(edit region, 16, [reaching("camera", 0, 32), reaching("display", 16, 48)])
   expect proposal.placements == [[span(0, 16)], [span(32, 48)]]
 
@@ -789,7 +697,7 @@ test "accepting keeps the copy, even if the devices could now share a buffer" {
 
 test "any region accepts a proposal if that memory is free there" {
   var region = Region(span(0, 48))
-  _ = region.allocate(16, Users([reaching("audio", 16, 32)]))
+  _ = block(edit region, span(16, 32))
   proposal = proposal_for(edit region, 16, [reaching("camera", 0, 32), reaching("display", 16, 48)])
 
   var larger = Region(span(0, 64), number: 7), smaller = Region(span(0, 47))

@@ -95,6 +95,20 @@ pub fn Memory.new(region: Span) -> Memory {
   Memory { is_free: List.filled_by(space, address => region.start <= address < region.end) }
 }
 
+// Returns memory in which fewer than `limit` single bytes are in use.
+pub fn fragmented(edit rng: random.Rng, limit: Int) -> Memory {
+  var is_free = List.filled(space, true)
+  for _ in 0..rng.below(limit) { is_free[rng.below(space)] = false }
+  Memory { is_free }
+}
+
+// Each byte that's in use.
+pub fn Memory.used(self) -> List<Span> {
+  List
+    .filled_by(space, at => Span { start: at, end: at + 1 })
+    .filter(byte => not @is_free[byte.start])
+}
+
 pub fn Memory.free_bytes(self) -> Int { @is_free.count(is_free => is_free) }
 
 // Tries every piece at every address. Returns none if no list of pieces suits all the devices.

@@ -5,23 +5,15 @@ import ./dmabuf {
   BelongsToRing, Buffer, Device, NotAllocated, OutOfDate, Region, Ring, RingRefusal, RingStaging,
   Span, Users,
 }
+import ./helpers {
+  expect_fewest, expect_sparing, held_in_ring, ring_proposal_for, ring_refusal_of, region_like,
+  block_like, release, singles, pieces_of, proposed_for,
+}
 import ./model { Memory }
 import ./spans { address_limit }
-
-const mib = 1 << 20
-
-fn span(start: Int, end: Int) -> Span { Span { start, end } }
-
-fn reaching(name: Str, start: Int, end: Int) -> Device {
-  Device { name, reach: [span(start, end)] }
-}
+import ./test/setup { block, gatherer, mib, reaching, span }
 
 fn aligned() -> Users { Users([Device { name: "aligned", alignment: 16 }]) }
-
-// The pieces of one of each frame's buffers.
-fn pieces_of(ring: Ring, buffer: Int = 0) -> List<List<Span>> {
-  ring.frames.map(buffers => buffers[buffer].pieces)
-}
 
 test "a ring is allocated and released as a whole" {
   var region = Region(span(0, 100))
@@ -67,7 +59,7 @@ test "a ring's buffers may be lists" {
 }
 
 test "the longest ring fills its region, and the largest doesn't overflow" {
-  users = Users([Device { name: "any" }])
+  users = gatherer(1)
   var small = Region(span(0, 4 * mib)), large = Region(spans.everywhere)
   expect small.allocate_ring(1024, 4096, users).frames.size == 1024 and small.free_bytes() == 0
   expect large.allocate_ring(1024, 1 << 61, users) fails RingRefusal {
@@ -102,7 +94,7 @@ test "a region with another number refuses a buffer and a ring that have its own
   }
 
   var second = Region(span(100, 164), number: 2), memory = List.filled_by(64, at => u8(at))
-  users = Users([Device { name: "any" }])
+  users = gatherer(1)
   stale = first.allocate(8, users)
   stale_ring = first.allocate_ring(2, 8, users)
   live = second.allocate(8, users)
@@ -124,16 +116,6 @@ test "a region with another number refuses a buffer and a ring that have its own
   second.release(live)
   second.release_ring(live_ring)
   expect first.free_bytes() == 64 and second.free_bytes() == 56
-}
-
-// Makes single requests until one is refused or there are `count` buffers.
-fn singles(edit region: Region, count: Int, size: Int, users: Users) -> List<Buffer> {
-  var buffers = List<Buffer>()
-  for _ in 0..count {
-    buffers.push(region.allocate(size, users, 0) catch _ { break })
-  }
-
-  buffers
 }
 
 test "a ring has the buffers that single requests get in another region" (seed: u32) {
@@ -166,7 +148,7 @@ test "a ring has the buffers that single requests get in another region" (seed: 
 
     if buffers.size < count {
       expect ring.frames.size == count <= memory.most_stacked(size, users.devices)
-      check_buffers(ring, memory, size, users.devices)
+      expect_fewest(held_in_ring(ring, users.devices), size, memory)
       region.release_ring(ring)
       for buffer in buffers { twin.release(buffer) }
       continue
@@ -182,44 +164,16 @@ test "a ring has the buffers that single requests get in another region" (seed: 
   }
 }
 
-fn refusal_of(
-  edit region: Region,
-  count: Int,
-  size: Int,
-  devices: [Device],
-  steps: Size = 10_000,
-) -> RingRefusal {
-  _ = region.allocate_ring(count, size, Users(devices), steps) catch refusal { return refusal }
-  panic("the devices could share a ring")
-}
-
-// Asks with the default steps. Returns none if the devices can share a ring.
-fn try_ring(edit region: Region, count: Int, size: Int, devices: [Device]) -> RingRefusal? {
-  _ = region.allocate_ring(count, size, Users(devices)) catch refusal { return refusal }
-  none
-}
-
-fn proposal_for(edit region: Region, count: Int, size: Int, devices: [Device]) -> RingStaging {
-  refusal = try_ring(edit region, count, size, devices) else panic("no refusal")
-  :staging(proposal) = refusal.fallback else panic("no proposal")
-  proposal
-}
-
-// The pieces that one of each frame's buffers would have.
-fn proposed_for(proposal: RingStaging, buffer: Int) -> List<List<Span>> {
-  proposal.frames.map(frame => frame.placements[buffer])
-}
-
 test "a staged ring has lists for the group that needs them" {
   var region = Region(span(0, 64))
   camera = Device { ..reaching("camera", 0, 32), boundary: 8, max_pieces: 2 }
   pipeline = [camera, reaching("display", 32, 64)]
-  expect "{refusal_of(edit region, 2, 12, pipeline)}"
+  expect "{ring_refusal_of(edit region, 2, 12, pipeline)}"
     == "the region has no address that every device can reach; 0 frames could be shared; "
       + "a staging copy from camera to display would copy 12 bytes per frame, "
       + "and the ring would occupy 48 bytes"
 
-  proposal = proposal_for(edit region, 2, 12, pipeline)
+  proposal = ring_proposal_for(edit region, 2, 12, pipeline)
   expect proposal.bytes_copied_per_frame() == 12 and proposal.bytes_occupied() == 48
   expect proposed_for(proposal, 0) == [[span(0, 8), span(8, 12)], [span(12, 16), span(16, 24)]]
   expect proposed_for(proposal, 1) == [[span(32, 44)], [span(44, 56)]]
@@ -229,25 +183,26 @@ test "a staged ring has lists for the group that needs them" {
 test "the later group goes first if that's the only way to fit" {
   var region = Region(span(0, 48))
   camera = Device { ..reaching("camera", 0, 48), boundary: 8, max_pieces: 2 }
-  proposal = proposal_for(edit region, 2, 12, [camera, reaching("display", 0, 24)])
+  proposal = ring_proposal_for(edit region, 2, 12, [camera, reaching("display", 0, 24)])
   expect proposed_for(proposal, 1) == [[span(0, 12)], [span(12, 24)]]
 }
 
 test "the longest ring gets a simple plan, at a step for each buffer" {
   var region = Region(span(0, 8 * mib))
   pipeline = [reaching("camera", 0, 4 * mib), reaching("display", 4 * mib, 8 * mib)]
-  expect proposal_for(edit region, 1024, 4096, pipeline).bytes_occupied() == 8 * mib
+  expect ring_proposal_for(edit region, 1024, 4096, pipeline).bytes_occupied() == 8 * mib
 
   // Three more steps try each device alone, and the two together.
-  expect refusal_of(edit region, 1024, 4096, pipeline, 2051).fallback is :staging(_)
-  expect refusal_of(edit region, 1024, 4096, pipeline, 2050).fallback == :out_of_steps
+  expect ring_refusal_of(edit region, 1024, 4096, pipeline, 2051).fallback is :staging(_)
+  expect ring_refusal_of(edit region, 1024, 4096, pipeline, 2050).fallback == :out_of_steps
 }
 
 test "a ring's proposal is out of date if any one byte of it has been taken" {
   var region = Region(span(0, 12))
-  proposal = proposal_for(edit region, 3, 2, [reaching("camera", 0, 6), reaching("display", 6, 12)])
+  proposal =
+    ring_proposal_for(edit region, 3, 2, [reaching("camera", 0, 6), reaching("display", 6, 12)])
   taken = each(0..12)
-  intruder = region.allocate(1, Users([reaching("audio", taken, taken + 1)]))
+  intruder = block(edit region, span(taken, taken + 1))
   expect region.accept_ring(proposal) fails OutOfDate {}
   expect region.free_bytes() == 11
 
@@ -264,10 +219,10 @@ test "a ring's proposal is out of date if any one byte of it has been taken" {
 
 test "a frame that's shortened leaves room to shorten an earlier one" {
   var region = Region(span(0, 70))
-  blocker = region.allocate(1, Users([reaching("audio", 36, 37)]))
+  blocker = block(edit region, span(36, 37))
   low = [span(0, 4), span(16, 26), span(42, 47), span(48, 53)]
   high = [span(22, 26), span(30, 40), span(60, 70)]
-  proposal = proposal_for(edit region, 2, 10, [
+  proposal = ring_proposal_for(edit region, 2, 10, [
     Device { name: "camera", reach: low, max_pieces: 2 },
     Device { name: "display", reach: high, max_pieces: 2 },
   ])
@@ -284,7 +239,7 @@ test "a frame that's shortened leaves room to shorten an earlier one" {
 test "two groups divide the memory that both can reach" {
   var region = Region(span(0, 48))
   display = Device { name: "display", reach: [span(0, 16), span(32, 48)] }
-  refusal = refusal_of(edit region, 3, 8, [reaching("camera", 0, 32), display])
+  refusal = ring_refusal_of(edit region, 3, 8, [reaching("camera", 0, 32), display])
   expect refusal.reason == :no_room and refusal.shared_count == 2
   :staging(proposal) = refusal.fallback else panic("no proposal")
   expect proposal.bytes_copied_per_frame() == 8 and proposal.bytes_occupied() == 48
@@ -305,11 +260,11 @@ fn headset() -> List<Device> {
 
 test "a headset's eight frames are staged, and only that spends steps" {
   var region = Region(span(0, 128 * mib))
-  expect refusal_of(edit region, 8, 8 * mib, headset()).shared_count == 4
-  proposal = proposal_for(edit region, 8, 8 * mib, headset())
+  expect ring_refusal_of(edit region, 8, 8 * mib, headset()).shared_count == 4
+  proposal = ring_proposal_for(edit region, 8, 8 * mib, headset())
   expect proposal.bytes_copied_per_frame() == 8 * mib and proposal.bytes_occupied() == 128 * mib
 
-  expect refusal_of(edit region, 8, 8 * mib, headset(), 0)
+  expect ring_refusal_of(edit region, 8, 8 * mib, headset(), 0)
     == RingRefusal { reason: :no_room, shared_count: 4, fallback: :out_of_steps }
   ring = region.allocate_ring(4, 8 * mib, Users(headset()), 0)
   expect ring.frames.map(buffers => buffers.size) == [1, 1, 1, 1]
@@ -326,14 +281,14 @@ test "the default steps are enough when three groups of eight all compete" {
   // Each device has six slots of its own, above six that all three need a third of.
   var region = Region(span(0, 24))
   devices = [6, 12, 18].map(own => Device { name: "", reach: [span(0, 6), span(own, own + 6)] })
-  proposal = proposal_for(edit region, 8, 1, devices)
+  proposal = ring_proposal_for(edit region, 8, 1, devices)
   expect proposal.bytes_copied_per_frame() == 2 and proposal.bytes_occupied() == 24
 }
 
 test "a frame is handed to an odd device in the middle, and back" {
   var region = Region(span(0, 64)), memory = List.filled_by(64, at => u8(at))
   pipeline = [reaching("camera", 0, 32), reaching("warp", 32, 64), reaching("display", 0, 32)]
-  proposal = proposal_for(edit region, 2, 16, pipeline)
+  proposal = ring_proposal_for(edit region, 2, 16, pipeline)
   expect proposal.bytes_copied_per_frame() == 32 and proposal.bytes_occupied() == 64
   ring = region.accept_ring(proposal)
   earlier = ring.buffers(4).map(buffer => region.read_frame(memory, buffer))
@@ -358,7 +313,8 @@ test "a frame is handed to an odd device in the middle, and back" {
 test "a ring from a region with another number isn't handed over" (ours: Int, theirs: Int) {
   var region = Region(span(0, 8), number: ours), other = Region(span(0, 8), number: theirs)
   var memory = List.filled_by(8, at => u8(at))
-  proposal = proposal_for(edit other, 2, 2, [reaching("camera", 0, 4), reaching("display", 4, 8)])
+  proposal =
+    ring_proposal_for(edit other, 2, 2, [reaching("camera", 0, 4), reaching("display", 4, 8)])
   ring = region.accept_ring(proposal)
   foreign = other.accept_ring(proposal)
   expect pieces_of(foreign) == pieces_of(ring) and region.number == ours
@@ -381,11 +337,16 @@ test "a handover that would copy nothing still fails in a released or foreign ri
   expect ours.hand_over(edit memory, theirs.allocate_ring(2, 4, users), 0, 0) fails NotAllocated {}
 }
 
+fn panics<E: Copy>(work: fn() fails E) -> Bool fails E {
+  tasks.isolated(work) catch tasks.StopReport(_) { return true }
+  false
+}
+
 type Use = look_up | hand_over
 
 // Whether using a ring for two devices in this way panics.
 fn is_mistake(use: Use, count: Int, frame: Int, position: Int) -> Bool {
-  tasks.isolated(() => {
+  panics(() => {
     var region = Region(span(0, 2000)), memory = List.filled(2000, u8(0))
     users = Users([Device { name: "camera" }, Device { name: "display" }])
     ring = region.allocate_ring(count, 1, users)
@@ -393,11 +354,7 @@ fn is_mistake(use: Use, count: Int, frame: Int, position: Int) -> Bool {
       :look_up => _ = ring.buffer(frame, position)
       :hand_over => _ = region.hand_over(edit memory, ring, frame, position)
     }
-  }) catch tasks.StopReport(_) {
-    return true
-  }
-
-  false
+  })
 }
 
 test "a number that's out of range panics" {
@@ -451,25 +408,6 @@ fn rank_to_match(
   ranks.min()
 }
 
-// Checks a ring's buffers against the model, in which they're all free.
-fn check_buffers(ring: Ring, take memory: Memory, size: Int, devices: [Device]) {
-  var held = List<(List<Span>, List<Device>)>()
-  for buffers in ring.frames {
-    for at, buffer in buffers {
-      users = model.users_of(at, ring.buffer_of_device, devices)
-      expect not users.is_empty() and memory.take_pieces(buffer.pieces, size, users)
-      held.push((buffer.pieces, users))
-    }
-  }
-
-  // Each has as few pieces as the others leave room for.
-  for (pieces, users) in held {
-    var without_it = copy memory
-    without_it.free_pieces(pieces)
-    expect without_it.fewest_pieces(size, users) == pieces.size
-  }
-}
-
 // Hands a frame through every device, each of which writes it anew. Returns the bytes copied.
 fn make_trip(region: Region, ring: Ring, frame: Int) -> Int {
   var bytes = List.filled_by(region.span.size(), at => u8(at)), copied = 0
@@ -488,27 +426,21 @@ fn make_trip(region: Region, ring: Ring, frame: Int) -> Int {
   copied
 }
 
-// Takes a few single bytes, in both the region and the model.
-fn block_some(edit rng: random.Rng, edit region: Region, edit memory: Memory) -> List<Buffer> {
-  var blockers = List<Buffer>()
-  for _ in 0..rng.below(8) {
-    at = rng.below(model.space)
-    blockers.append(singles(edit region, 1, 1, Users([reaching("blocker", at, at + 1)])))
-  }
-
-  for blocker in blockers { expect memory.take_pieces(blocker.pieces, 1, []) }
-  blockers
-}
-
 test "staged rings in fragmented memory agree with the model" (seed: u32) {
   var rng = random.new(seed)
   for _ in 0..15 {
-    var region = Region(span(0, model.space)), memory = Memory(region.span)
-    blockers = block_some(edit rng, edit region, edit memory)
+    var region = Region(span(0, model.space)), memory = model.fragmented(edit rng, 8)
+    blockers = block_like(edit region, memory)
     count = 1 + rng.below(8)
     size = 1 + rng.below(20 / count)
     devices = model.rival_devices(edit rng, 2 + rng.below(2))
-    refusal = try_ring(edit region, count, size, devices) else continue
+    refusal = {
+      _ = region.allocate_ring(count, size, Users(devices))
+      continue  // They can share a ring.
+    } catch error {
+      error
+    }
+
     expect region.free_bytes() == memory.free_bytes()
 
     to_match = rank_to_match(edit region, memory, count, size, devices)
@@ -520,10 +452,7 @@ test "staged rings in fragmented memory agree with the model" (seed: u32) {
     expect to_match is none or rank_of(proposal) <= (try to_match)
     is_fresh = rng.below(2) == 0
     if not is_fresh {
-      for blocker in blockers {
-        region.release(blocker)
-        memory.free_pieces(blocker.pieces)
-      }
+      for blocker in blockers { release(edit region, edit memory, blocker) }
     }
 
     ring = region.accept_ring(proposal)
@@ -534,7 +463,7 @@ test "staged rings in fragmented memory agree with the model" (seed: u32) {
         == proposal.frames.map(frame => frame.placements)
     }
 
-    check_buffers(ring, memory, size, devices)
+    expect_fewest(held_in_ring(ring, devices), size, memory)
     expect make_trip(region, ring, rng.below(100)) == proposal.bytes_copied_per_frame()
     region.release_ring(ring)
     expect region.free_bytes() == memory.free_bytes()
@@ -552,7 +481,7 @@ test "a ring of one gets a single request's proposal, or a better one" (
     planted = model.plant(edit rng, size, 2 + rng.below(2))
     var region = Region(span(0, planted.end - rng.below(2)))
     _ = region.allocate(size, Users(planted.devices), steps) catch single {
-      fallback = refusal_of(edit region, 1, size, planted.devices, steps).fallback
+      fallback = ring_refusal_of(edit region, 1, size, planted.devices, steps).fallback
       :staging(expected) = single.fallback else {
         expect is_hurried or fallback == :none_found
         expect single.fallback == :none_found or fallback != :none_found
@@ -574,7 +503,7 @@ test "a ring of one gets single pieces, though a single request's search runs ou
   crumbs = List.filled_by(400, at => span(base + 2 * at + 1, base + 2 * at + 2))
   warp_reach = crumbs + [span(0, 399), span(base, base + 400)]
   var region = Region(spans.everywhere)
-  proposal = proposal_for(edit region, 1, 400, [
+  proposal = ring_proposal_for(edit region, 1, 400, [
     reaching("camera", base + 1, base + 800),
     Device { name: "warp", reach: warp_reach, max_pieces: 400 },
     Device { name: "display", reach: crumbs + [span(400, 800)], max_pieces: 400 },
@@ -583,25 +512,23 @@ test "a ring of one gets single pieces, though a single request's search runs ou
   expect rank_of(proposal) == (2, 3, 0)
 }
 
-fn anywhere() -> Users { Users([Device { name: "any" }]) }
-
 test "a ring uses the scarce range last" {
   var region = Region(span(0, 64), scarce: span(0, 32))
-  expect pieces_of(region.allocate_ring(3, 16, anywhere()))
+  expect pieces_of(region.allocate_ring(3, 16, gatherer(1)))
     == [[span(32, 48)], [span(48, 64)], [span(0, 16)]]
 }
 
 test "a ring ignores the scarce range if keeping out would leave it short" {
   var region = Region(span(0, 30), scarce: span(0, 5))
-  two = region.allocate_ring(2, 10, anywhere())
+  two = region.allocate_ring(2, 10, gatherer(1))
   expect pieces_of(two) == [[span(5, 15)], [span(15, 25)]]
   region.release_ring(two)
 
-  three = region.allocate_ring(3, 10, anywhere())
+  three = region.allocate_ring(3, 10, gatherer(1))
   expect pieces_of(three) == [[span(0, 10)], [span(10, 20)], [span(20, 30)]]
   region.release_ring(three)
 
-  expect refusal_of(edit region, 4, 10, anywhere().devices)
+  expect ring_refusal_of(edit region, 4, 10, gatherer(1).devices)
     == RingRefusal { reason: :no_room, shared_count: 3, fallback: :none_found }
   expect region.free_bytes() == 30
 }
@@ -609,31 +536,21 @@ test "a ring ignores the scarce range if keeping out would leave it short" {
 test "a refusal counts the frames that keep out, if more of those fit" {
   // With nothing marked, the first frame takes both of the long windows, and leaves only scraps.
   reach = [span(0, 6), span(8, 14), span(16, 20), span(24, 28)]
-  gatherer = Device { name: "gatherer", reach, max_pieces: 2 }
+  device = Device { name: "gatherer", reach, max_pieces: 2 }
   var unmarked = Region(span(0, 32)), region = Region(span(0, 32), scarce: span(8, 14))
-  expect refusal_of(edit unmarked, 3, 10, [gatherer]).shared_count == 1
-  expect refusal_of(edit region, 3, 10, [gatherer]).shared_count == 2
-  expect pieces_of(region.allocate_ring(2, 10, Users([gatherer])))
+  expect ring_refusal_of(edit unmarked, 3, 10, [device]).shared_count == 1
+  expect ring_refusal_of(edit region, 3, 10, [device]).shared_count == 2
+  expect pieces_of(region.allocate_ring(2, 10, Users([device])))
     == [[span(0, 6), span(16, 20)], [span(8, 14), span(24, 28)]]
-}
-
-// Returns a region in which these buffers' bytes are in use.
-fn region_holding(buffers: [Buffer], scarce: Span) -> Region {
-  var region = Region(span(0, model.space), scarce)
-  for piece in buffers.flat_map(buffer => buffer.pieces) {
-    _ = region.allocate(piece.size(), Users([Device { name: "blocker", reach: [piece] }]))
-  }
-
-  region
 }
 
 test "a ring has what single requests get, with the range marked or else without" (seed: u32) {
   var rng = random.new(seed)
   for _ in 0..40 {
-    var unmarked = Region(span(0, model.space)), memory = Memory(unmarked.span)
-    blockers = block_some(edit rng, edit unmarked, edit memory)
+    memory = model.fragmented(edit rng, 8)
     scarce = model.random_range(edit rng)
-    var region = region_holding(blockers, scarce), marked = region_holding(blockers, scarce)
+    var region = region_like(memory, scarce), marked = region_like(memory, scarce)
+    var unmarked = region_like(memory)
 
     count = 1 + rng.below(6)
     size = 1 + rng.below(10)
@@ -654,7 +571,7 @@ test "a ring has what single requests get, with the range marked or else without
       expect ring.frames.size == count <= stacked
     }
 
-    check_buffers(ring, memory, size, users.devices)
+    expect_fewest(held_in_ring(ring, users.devices), size, memory)
   }
 }
 
@@ -662,18 +579,18 @@ fn split_pipeline() -> List<Device> { [reaching("camera", 0, 48), reaching("disp
 
 test "a staged ring keeps out of the scarce range, unless it needs that memory" {
   var region = Region(span(0, 96), scarce: span(0, 16))
-  two = proposal_for(edit region, 2, 16, split_pipeline())
+  two = ring_proposal_for(edit region, 2, 16, split_pipeline())
   expect proposed_for(two, 0).sorted_by(pieces => pieces[0].start)
     == [[span(16, 32)], [span(32, 48)]]
 
-  three = proposal_for(edit region, 3, 16, split_pipeline())
+  three = ring_proposal_for(edit region, 3, 16, split_pipeline())
   expect three.bytes_copied_per_frame() == 16 and three.bytes_occupied() == 96
 }
 
 test "accepting a ring doesn't move a buffer just to keep it out" {
   var region = Region(span(0, 96), scarce: span(0, 16))
   blocker = region.allocate(16, Users(split_pipeline()[..1]))
-  proposal = proposal_for(edit region, 2, 16, split_pipeline())
+  proposal = ring_proposal_for(edit region, 2, 16, split_pipeline())
   expect proposed_for(proposal, 0) == [[span(0, 16)], [span(32, 48)]]
 
   region.release(blocker)
@@ -682,10 +599,10 @@ test "accepting a ring doesn't move a buffer just to keep it out" {
 
 test "a frame that accepting shortens keeps out, even if it has to wait for a later one to move" {
   var region = Region(span(0, 70), scarce: span(0, 10))
-  blockers = [4, 7, 36, 47].map(at => region.allocate(1, Users([reaching("audio", at, at + 1)])))
+  blockers = [4, 7, 36, 47].map(at => block(edit region, span(at, at + 1)))
   low = [span(0, 10), span(16, 26), span(42, 53)]
   high = [span(22, 26), span(30, 40), span(60, 70)]
-  proposal = proposal_for(edit region, 2, 10, [
+  proposal = ring_proposal_for(edit region, 2, 10, [
     Device { name: "camera", reach: low, max_pieces: 2 },
     Device { name: "display", reach: high, max_pieces: 2 },
   ])
@@ -702,44 +619,21 @@ fn all_proposed(proposal: RingStaging) -> List<List<Span>> {
   proposal.frames.flat_map(frame => frame.placements)
 }
 
-// Checks that each buffer is as `promised`, or else has fewer pieces and keeps out if it can.
-fn expect_sparing(
-  ring: Ring,
-  promised: [List<Span>],
-  take memory: Memory,
-  scarce: Span,
-  devices: [Device],
-) {
-  buffers = ring.frames.flat_map(frame => frame)
-  check_buffers(ring, memory, buffers[0].size, devices)
-  for buffer in buffers { expect memory.take_pieces(buffer.pieces, buffer.size, []) }
-  for at, buffer in buffers {
-    if promised.get(at) is some(before) {
-      if buffer.pieces == before { continue }
-      expect buffer.pieces.size < before.size
-    }
-
-    users = model.users_of(at % ring.frames[0].size, ring.buffer_of_device, devices)
-    expect not memory.could_spare(buffer.pieces, scarce, users)
-  }
-}
-
 test "a ring's proposal beside a scarce range is the unmarked one, with buffers moved out" (
   seed: u32,
 ) {
   var rng = random.new(seed)
   for _ in 0..30 {
-    var unmarked = Region(span(0, model.space)), memory = Memory(unmarked.span)
-    blockers = block_some(edit rng, edit unmarked, edit memory)
+    memory = model.fragmented(edit rng, 8)
     scarce = model.random_range(edit rng)
-    var region = region_holding(blockers, scarce)
+    var region = region_like(memory, scarce), unmarked = region_like(memory)
 
     count = 1 + rng.below(4)
     size = 1 + rng.below(12 / count)
     devices = model.rival_devices(edit rng, 2 + rng.below(2))
     steps = if rng.below(3) == 0 { rng.below(40) } else { 10_000 }
     _ = region.allocate_ring(count, size, Users(devices), steps) catch refusal {
-      before = refusal_of(edit unmarked, count, size, devices, steps)
+      before = ring_refusal_of(edit unmarked, count, size, devices, steps)
       expect refusal.reason == before.reason
       :staging(expected) = before.fallback else {
         expect refusal.fallback == before.fallback
@@ -753,10 +647,11 @@ test "a ring's proposal beside a scarce range is the unmarked one, with buffers 
 
       fresh = region.accept_ring(proposal)
       expect fresh.frames.flat_map(buffers => buffers.map(buffer => buffer.pieces)) == proposed
-      expect_sparing(fresh, [], memory, scarce, devices)
+      expect_sparing(held_in_ring(fresh, devices), size, memory, scarce)
 
       var emptied = Region(region.span, scarce)
-      expect_sparing(emptied.accept_ring(proposal), proposed, Memory(region.span), scarce, devices)
+      late = held_in_ring(emptied.accept_ring(proposal), devices)
+      expect_sparing(late, size, Memory(region.span), scarce, proposed)
       continue
     }
   }
@@ -780,7 +675,7 @@ test "a ring is shared if its frames fit end to end, though single requests woul
   expect sixteen.frames.size == 16 and region.free_bytes() == 0
   region.release_ring(sixteen)
 
-  expect refusal_of(edit region, 17, 3 * mib, devices)
+  expect ring_refusal_of(edit region, 17, 3 * mib, devices)
     == RingRefusal { reason: :no_room, shared_count: 16, fallback: :none_found }
   expect region.free_bytes() == 48 * mib
 }
@@ -788,7 +683,7 @@ test "a ring is shared if its frames fit end to end, though single requests woul
 test "frames fit end to end through a scarce range" {
   var region = Region(span(0, 20), scarce: span(0, 4))
   devices = [two_piece_device(4)]
-  expect refusal_of(edit region, 7, 3, devices)
+  expect ring_refusal_of(edit region, 7, 3, devices)
     == RingRefusal { reason: :no_room, shared_count: 6, fallback: :none_found }
   expect region.allocate_ring(6, 3, Users(devices)).frames.size == 6 and region.free_bytes() == 2
 }
@@ -805,10 +700,10 @@ test "a ring that fits end to end isn't staged" {
 test "the longest ring that could lie one frame after another is shared, and counted" (seed: u32) {
   var rng = random.new(seed)
   for _ in 0..15 {
-    var unmarked = Region(span(0, model.space)), memory = Memory(unmarked.span)
-    blockers = block_some(edit rng, edit unmarked, edit memory)
+    memory = model.fragmented(edit rng, 8)
     scarce = model.random_range(edit rng)
-    var region = region_holding(blockers, scarce), marked = region_holding(blockers, scarce)
+    var region = region_like(memory, scarce), marked = region_like(memory, scarce)
+    var unmarked = region_like(memory)
 
     size = 2 + rng.below(9)
     users = Users(model.random_devices(edit rng, 1 + rng.below(2)))
@@ -818,11 +713,11 @@ test "the longest ring that could lie one frame after another is shared, and cou
     )
 
     longest = max(in_a_row, memory.most_stacked(size, users.devices))
-    expect refusal_of(edit region, longest + 1, size, users.devices, 0).shared_count == longest
+    expect ring_refusal_of(edit region, longest + 1, size, users.devices, 0).shared_count == longest
     for count in in_a_row + 1..=longest {
       ring = region.allocate_ring(count, size, users, 0)
       expect ring.frames.size == count and ring.frames.all(buffers => buffers.size == 1)
-      expect_sparing(ring, [], memory, scarce, users.devices)
+      expect_sparing(held_in_ring(ring, users.devices), size, memory, scarce)
       region.release_ring(ring)
     }
 
@@ -846,15 +741,15 @@ test "a proposal for two devices takes five steps for one frame, and seven for t
   var region = Region(span(0, 200))
   pipeline = [reaching("camera", 0, 100), reaching("display", 100, 200)]
   for (count, steps) in [(1, 5), (2, 7)] {
-    expect refusal_of(edit region, count, 40, pipeline, steps).fallback is :staging(_)
-    expect refusal_of(edit region, count, 40, pipeline, steps - 1).fallback == :out_of_steps
+    expect ring_refusal_of(edit region, count, 40, pipeline, steps).fallback is :staging(_)
+    expect ring_refusal_of(edit region, count, 40, pipeline, steps - 1).fallback == :out_of_steps
   }
 }
 
 // Returns a ring of 2 frames of 2 bytes, for a camera below address 4 and a display above it.
 fn tiny_staged_ring(edit region: Region) -> Ring {
   pipeline = [reaching("camera", 0, 4), reaching("display", 4, 8)]
-  region.accept_ring(proposal_for(edit region, 2, 2, pipeline))
+  region.accept_ring(ring_proposal_for(edit region, 2, 2, pipeline))
 }
 
 test "a handover that's repeated copies the frame again" {
@@ -880,14 +775,9 @@ test "a buffer belongs to its ring only until that's released" {
 
 test "a refused ring's message counts the frames that could be shared" {
   var region = Region(span(0, 30))
-  expect "{refusal_of(edit region, 2, 20, [])}"
+  expect "{ring_refusal_of(edit region, 2, 20, [])}"
     == "there isn't enough free memory within the devices' limits; 1 frame could be shared; "
       + "no staging copy was found"
-}
-
-fn panics<E: Copy>(work: fn() fails E) -> Bool fails E {
-  tasks.isolated(work) catch tasks.StopReport(_) { return true }
-  false
 }
 
 test "a ring for no devices has a buffer for each frame, but no positions" {

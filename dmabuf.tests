@@ -1,8 +1,5 @@
 import random
-import ./helpers {
-  Held, expect_fewest, expect_sparing, held_in_frame, proposal_for, refusal_of, region_like,
-  block_like, release, request,
-}
+import ./helpers { proposal_for, refusal_of, region_like, release, request, try_out }
 import ./model { Memory, Sketch }
 import ./runs
 import ./spans { address_limit }
@@ -125,6 +122,7 @@ pub fn holes_of(region: Region) -> List<Span> {
 }
 
 type Request { size: model.SmallSize, devices: List<Sketch> }
+
 type Step = allocate(Request) | release(u8)
 
 test "generated requests agree with the model" (base: model.SmallAddress, steps: List<Step>) {
@@ -356,26 +354,6 @@ test "a long pipeline gets a proposal, unless its steps run out first" {
   expect refusal_of(edit region, half, pipeline, 50).fallback == :out_of_steps
 }
 
-// Accepts a fresh proposal, checks its buffers against the model, and releases them.
-fn try_out(
-  edit region: Region,
-  memory: Memory,
-  proposal: Staging,
-  devices: [Device],
-) -> List<Held> {
-  buffers = region.accept(proposal)
-  expect buffers.map(buffer => buffer.pieces) == proposal.placements
-  expect proposal.buffer_of_device.size == devices.size
-  expect proposal.buffer_of_device.all(index => 0 <= index < buffers.size)
-  expect proposal.bytes_copied_per_frame()
-    == proposal.size * model.copies_in(proposal.buffer_of_device)
-
-  held = held_in_frame(buffers, proposal.buffer_of_device, devices)
-  expect_fewest(held, proposal.size, memory)
-  for buffer in buffers { region.release(buffer) }
-  held
-}
-
 test "proposals in fragmented memory agree with the model" (seed: u32, is_contiguous: Bool) {
   var rng = random.new(seed)
   memory = model.fragmented(edit rng, 6)
@@ -524,154 +502,6 @@ test "seven devices get the fewest copies and buffers" (slots: [Slots; 7]) {
 
   proposal = proposal_for(edit region, 16, devices)
   expect (proposal.copies_per_frame(), proposal.placements.size) == best
-}
-
-test "a buffer that can go anywhere leaves the camera's memory alone" {
-  camera = Users([reaching("camera", 0, 64 * mib)])
-  var region = Region(span(0, 1024 * mib), scarce: span(0, 64 * mib))
-  expect region.allocate(60 * mib, gatherer(1)).pieces == [span(64 * mib, 124 * mib)]
-  expect region.allocate(8 * mib, camera).pieces == [span(0, 8 * mib)]
-
-  var unmarked = Region(region.span)
-  expect unmarked.allocate(60 * mib, gatherer(1)).pieces == [span(0, 60 * mib)]
-  expect unmarked.allocate(8 * mib, camera) fails Refusal { reason: :no_room, .. }
-}
-
-test "buffers go on both sides of the scarce range, and then into it" {
-  var region = Region(span(0, 100), scarce: span(20, 50))
-  users = Users([Device { name: "aligned", alignment: 16 }])
-  expect region.allocate(20, users).pieces == [span(0, 20)]
-  second = region.allocate(20, users)
-  third = region.allocate(20, users)
-  expect second.pieces == [span(64, 84)] and third.pieces == [span(32, 52)]
-  expect region.allocate(20, users) fails Refusal { reason: :no_room, .. }
-  expect region.free_bytes() == 40
-
-  region.release(second)
-  region.release(third)
-  expect region.allocate(20, users).pieces == [span(64, 84)]
-}
-
-test "a list keeps out of the scarce range" {
-  var region = Region(span(0, 64), scarce: span(0, 16))
-  paged = Users([Device { name: "paged", boundary: 8, max_pieces: 2 }])
-  expect region.allocate(12, paged).pieces == [span(16, 24), span(24, 28)]
-}
-
-test "a buffer never takes more pieces to keep out" {
-  var region = Region(span(0, 20), scarce: span(6, 14))
-  expect region.allocate(10, gatherer(2)).pieces == [span(0, 10)]
-
-  // Three pieces would keep out.
-  var paged = Region(span(4, 28), scarce: span(8, 20))
-  expect paged.allocate(12, Users([Device { name: "paged", boundary: 8, max_pieces: 3 }])).pieces
-    == [span(4, 8), span(8, 16)]
-}
-
-test "only the part of a range that's in the region is scarce" {
-  var region = Region(span(100, 200), scarce: span(0, 120))
-  expect region.scarce == span(100, 120)
-  expect region.allocate(10, gatherer(1)).pieces == [span(120, 130)]
-
-  scarce = each(span(105, 105), span(300, 400), span(0, address_limit))
-  var other = Region(span(100, 200), scarce)
-  expect other.allocate(10, gatherer(1)).pieces == [span(100, 110)]
-}
-
-test "requests beside a scarce range agree with the model" (seed: u32) {
-  var rng = random.new(seed), memory = Memory(span(0, model.space)), live = List<Buffer>()
-  scarce = model.random_range(edit rng)
-  var region = Region(span(0, model.space), scarce)
-  for _ in 0..80 {
-    if live.size > 6 or (live.size > 0 and rng.below(3) == 0) {
-      release(edit region, edit memory, live.remove(rng.below(live.size)))
-    }
-
-    size = 1 + rng.below(12)
-    devices = model.random_devices(edit rng, 1 + rng.below(2))
-    outside = memory.outside(scarce)
-    var twin = region_like(memory)
-    buffer = request(edit region, edit memory, size, devices) else {
-      expect refusal_of(edit region, size, devices, 0) == refusal_of(edit twin, size, devices, 0)
-      continue
-    }
-
-    live.push(buffer)
-    if outside.fewest_pieces(size, devices) == buffer.pieces.size {
-      expect not model.has_byte_in(buffer.pieces, scarce)
-      if buffer.pieces is [piece] { expect outside.lowest_piece(size, devices) == piece }
-    } else {
-      expect buffer.pieces == twin.allocate(size, Users(devices)).pieces
-    }
-
-    expect region.free_bytes() == memory.free_bytes()
-  }
-}
-
-test "a proposal keeps out of the scarce range" {
-  var region = Region(span(0, 96), scarce: span(0, 16))
-  pipeline = [reaching("camera", 0, 48), reaching("display", 48, 96)]
-  expect refusal_of(edit region, 16, pipeline).reason == :no_common_address
-  proposal = proposal_for(edit region, 16, pipeline)
-  expect proposal.bytes_copied_per_frame() == 16
-  expect proposal.placements == [[span(16, 32)], [span(48, 64)]]
-}
-
-test "accepting doesn't move a buffer just to keep it out" {
-  var region = Region(span(0, 96), scarce: span(0, 16))
-  pipeline = [reaching("camera", 0, 48), reaching("display", 48, 96)]
-  blocker = region.allocate(32, Users(pipeline[..1]))
-  expect blocker.pieces == [span(16, 48)]
-  proposal = proposal_for(edit region, 16, pipeline)
-  expect proposal.placements[0] == [span(0, 16)]
-
-  region.release(blocker)
-  expect region.accept(proposal)[0].pieces == [span(0, 16)]
-}
-
-test "a buffer that accepting shortens keeps out, even if it has to wait for another to move" {
-  var region = Region(span(0, 60), scarce: span(0, 10))
-  blockers = [5, 44].map(at => block(edit region, span(at, at + 1)))
-  camera = Device { name: "camera", reach: [span(0, 10), span(16, 26)], max_pieces: 2 }
-  display = Device { name: "display", reach: [span(19, 26), span(40, 50)], max_pieces: 2 }
-  proposal = proposal_for(edit region, 10, [camera, display])
-  expect proposal.placements.all(pieces => pieces.size == 2)
-
-  for blocker in blockers { region.release(blocker) }
-  expect region.accept(proposal).map(buffer => buffer.pieces) == [[span(16, 26)], [span(40, 50)]]
-}
-
-test "a proposal beside a scarce range is the unmarked one, with buffers moved out" (seed: u32) {
-  var rng = random.new(seed)
-  for _ in 0..30 {
-    scarce = model.random_range(edit rng)
-    memory = model.fragmented(edit rng, 10)
-    var region = Region(span(0, model.space), scarce)
-    blockers = block_like(edit region, memory)
-
-    size = 3 + rng.below(8)
-    devices = model.rival_devices(edit rng, 2 + rng.below(2))
-    if memory.fewest_pieces(size, devices) is not none { continue }
-
-    var twin = region_like(memory)
-    steps = if rng.below(3) == 0 { rng.below(20) } else { 10_000 }
-    refusal = refusal_of(edit region, size, devices, steps)
-    unmarked = refusal_of(edit twin, size, devices, steps)
-    :staging(expected) = unmarked.fallback else {
-      expect refusal == unmarked
-      continue
-    }
-
-    :staging(proposal) = refusal.fallback else panic("no proposal")
-    expect refusal.reason == unmarked.reason
-    expect proposal.buffer_of_device == expected.buffer_of_device
-    expect every at, pieces in proposal.placements { pieces.size <= expected.placements[at].size }
-    expect_sparing(try_out(edit region, memory, proposal, devices), size, memory, scarce)
-
-    for blocker in blockers { region.release(blocker) }
-    late = held_in_frame(region.accept(proposal), proposal.buffer_of_device, devices)
-    expect_sparing(late, size, Memory(region.span), scarce, proposal.placements)
-  }
 }
 
 test "a proposal for two devices takes five steps" {

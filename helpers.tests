@@ -155,3 +155,23 @@ pub fn expect_sparing(
     expect not memory.could_spare(held.pieces, scarce, held.users)
   }
 }
+
+// Accepts a fresh proposal, checks its buffers against the model, and releases them.
+pub fn try_out(
+  edit region: Region,
+  memory: Memory,
+  proposal: Staging,
+  devices: [Device],
+) -> List<Held> {
+  buffers = region.accept(proposal)
+  expect buffers.map(buffer => buffer.pieces) == proposal.placements
+  expect proposal.buffer_of_device.size == devices.size
+  expect proposal.buffer_of_device.all(index => 0 <= index < buffers.size)
+  expect proposal.bytes_copied_per_frame()
+    == proposal.size * model.copies_in(proposal.buffer_of_device)
+
+  held = held_in_frame(buffers, proposal.buffer_of_device, devices)
+  expect_fewest(held, proposal.size, memory)
+  for buffer in buffers { region.release(buffer) }
+  held
+}

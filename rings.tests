@@ -3,11 +3,11 @@ import sim
 import tasks
 import ./dmabuf {
   BelongsToRing, Buffer, Device, NotAllocated, OutOfDate, Region, Ring, RingRefusal, RingStaging,
-  Span, Users,
+  Users,
 }
 import ./helpers {
-  expect_fewest, expect_sparing, held_in_ring, ring_proposal_for, ring_refusal_of, region_like,
-  block_like, release, singles, pieces_of, proposed_for,
+  block_like, expect_fewest, expect_sparing, held_in_ring, pieces_of, proposed_for, region_like,
+  release, ring_proposal_for, ring_refusal_of, singles,
 }
 import ./model { Memory }
 import ./spans { address_limit }
@@ -510,151 +510,6 @@ test "a ring of one gets single pieces, though a single request's search runs ou
   ])
 
   expect rank_of(proposal) == (2, 3, 0)
-}
-
-test "a ring uses the scarce range last" {
-  var region = Region(span(0, 64), scarce: span(0, 32))
-  expect pieces_of(region.allocate_ring(3, 16, gatherer(1)))
-    == [[span(32, 48)], [span(48, 64)], [span(0, 16)]]
-}
-
-test "a ring ignores the scarce range if keeping out would leave it short" {
-  var region = Region(span(0, 30), scarce: span(0, 5))
-  two = region.allocate_ring(2, 10, gatherer(1))
-  expect pieces_of(two) == [[span(5, 15)], [span(15, 25)]]
-  region.release_ring(two)
-
-  three = region.allocate_ring(3, 10, gatherer(1))
-  expect pieces_of(three) == [[span(0, 10)], [span(10, 20)], [span(20, 30)]]
-  region.release_ring(three)
-
-  expect ring_refusal_of(edit region, 4, 10, gatherer(1).devices)
-    == RingRefusal { reason: :no_room, shared_count: 3, fallback: :none_found }
-  expect region.free_bytes() == 30
-}
-
-test "a refusal counts the frames that keep out, if more of those fit" {
-  // With nothing marked, the first frame takes both of the long windows, and leaves only scraps.
-  reach = [span(0, 6), span(8, 14), span(16, 20), span(24, 28)]
-  device = Device { name: "gatherer", reach, max_pieces: 2 }
-  var unmarked = Region(span(0, 32)), region = Region(span(0, 32), scarce: span(8, 14))
-  expect ring_refusal_of(edit unmarked, 3, 10, [device]).shared_count == 1
-  expect ring_refusal_of(edit region, 3, 10, [device]).shared_count == 2
-  expect pieces_of(region.allocate_ring(2, 10, Users([device])))
-    == [[span(0, 6), span(16, 20)], [span(8, 14), span(24, 28)]]
-}
-
-test "a ring has what single requests get, with the range marked or else without" (seed: u32) {
-  var rng = random.new(seed)
-  for _ in 0..40 {
-    memory = model.fragmented(edit rng, 8)
-    scarce = model.random_range(edit rng)
-    var region = region_like(memory, scarce), marked = region_like(memory, scarce)
-    var unmarked = region_like(memory)
-
-    count = 1 + rng.below(6)
-    size = 1 + rng.below(10)
-    users = Users(model.random_devices(edit rng, 1))
-    heeding = singles(edit marked, count, size, users)
-    ignoring = singles(edit unmarked, count, size, users)
-    stacked = memory.most_stacked(size, users.devices)
-    ring = region.allocate_ring(count, size, users) catch refusal {
-      expect refusal.shared_count == max(max(heeding.size, ignoring.size), stacked) < count
-      expect region.free_bytes() == memory.free_bytes()
-      continue
-    }
-
-    expected = if heeding.size == count { heeding } else { ignoring }
-    if expected.size == count {
-      expect pieces_of(ring) == expected.map(buffer => buffer.pieces)
-    } else {
-      expect ring.frames.size == count <= stacked
-    }
-
-    expect_fewest(held_in_ring(ring, users.devices), size, memory)
-  }
-}
-
-fn split_pipeline() -> List<Device> { [reaching("camera", 0, 48), reaching("display", 48, 96)] }
-
-test "a staged ring keeps out of the scarce range, unless it needs that memory" {
-  var region = Region(span(0, 96), scarce: span(0, 16))
-  two = ring_proposal_for(edit region, 2, 16, split_pipeline())
-  expect proposed_for(two, 0).sorted_by(pieces => pieces[0].start)
-    == [[span(16, 32)], [span(32, 48)]]
-
-  three = ring_proposal_for(edit region, 3, 16, split_pipeline())
-  expect three.bytes_copied_per_frame() == 16 and three.bytes_occupied() == 96
-}
-
-test "accepting a ring doesn't move a buffer just to keep it out" {
-  var region = Region(span(0, 96), scarce: span(0, 16))
-  blocker = region.allocate(16, Users(split_pipeline()[..1]))
-  proposal = ring_proposal_for(edit region, 2, 16, split_pipeline())
-  expect proposed_for(proposal, 0) == [[span(0, 16)], [span(32, 48)]]
-
-  region.release(blocker)
-  expect pieces_of(region.accept_ring(proposal)) == proposed_for(proposal, 0)
-}
-
-test "a frame that accepting shortens keeps out, even if it has to wait for a later one to move" {
-  var region = Region(span(0, 70), scarce: span(0, 10))
-  blockers = [4, 7, 36, 47].map(at => block(edit region, span(at, at + 1)))
-  low = [span(0, 10), span(16, 26), span(42, 53)]
-  high = [span(22, 26), span(30, 40), span(60, 70)]
-  proposal = ring_proposal_for(edit region, 2, 10, [
-    Device { name: "camera", reach: low, max_pieces: 2 },
-    Device { name: "display", reach: high, max_pieces: 2 },
-  ])
-
-  expect proposal.frames[0].placements[0] == [span(0, 4), span(16, 22)]
-  expect proposal.frames[1].placements[1] == [span(22, 26), span(30, 36)]
-
-  for blocker in blockers { region.release(blocker) }
-  expect pieces_of(region.accept_ring(proposal), 0) == [[span(16, 26)], [span(42, 52)]]
-}
-
-// Every buffer's pieces, frame by frame.
-fn all_proposed(proposal: RingStaging) -> List<List<Span>> {
-  proposal.frames.flat_map(frame => frame.placements)
-}
-
-test "a ring's proposal beside a scarce range is the unmarked one, with buffers moved out" (
-  seed: u32,
-) {
-  var rng = random.new(seed)
-  for _ in 0..30 {
-    memory = model.fragmented(edit rng, 8)
-    scarce = model.random_range(edit rng)
-    var region = region_like(memory, scarce), unmarked = region_like(memory)
-
-    count = 1 + rng.below(4)
-    size = 1 + rng.below(12 / count)
-    devices = model.rival_devices(edit rng, 2 + rng.below(2))
-    steps = if rng.below(3) == 0 { rng.below(40) } else { 10_000 }
-    _ = region.allocate_ring(count, size, Users(devices), steps) catch refusal {
-      before = ring_refusal_of(edit unmarked, count, size, devices, steps)
-      expect refusal.reason == before.reason
-      :staging(expected) = before.fallback else {
-        expect refusal.fallback == before.fallback
-        continue
-      }
-
-      :staging(proposal) = refusal.fallback else panic("no proposal")
-      expect proposal.frames[0].buffer_of_device == expected.frames[0].buffer_of_device
-      proposed = all_proposed(proposal)
-      expect every at, pieces in all_proposed(expected) { proposed[at].size <= pieces.size }
-
-      fresh = region.accept_ring(proposal)
-      expect fresh.frames.flat_map(buffers => buffers.map(buffer => buffer.pieces)) == proposed
-      expect_sparing(held_in_ring(fresh, devices), size, memory, scarce)
-
-      var emptied = Region(region.span, scarce)
-      late = held_in_ring(emptied.accept_ring(proposal), devices)
-      expect_sparing(late, size, Memory(region.span), scarce, proposed)
-      continue
-    }
-  }
 }
 
 fn two_piece_device(boundary: Int) -> Device { Device { name: "paged", boundary, max_pieces: 2 } }

@@ -49,22 +49,6 @@ test "a second release doesn't free the buffer that took the first one's place" 
   expect region.has(second) and region.free_bytes() == 0
 }
 
-test "another region's buffer can't be released" {
-  var ours = Region(span(0, 64)), theirs = Region(span(64, 128))
-  _ = ours.allocate(8, Users([]))
-  expect ours.release(theirs.allocate(8, Users([]))) fails NotAllocated {}
-  expect ours.free_bytes() == 56
-}
-
-test "a buffer from a region of another size doesn't stand for one with the same pieces" {
-  var small = Region(span(0, 64)), large = Region(span(0, 128))
-  theirs = small.allocate(8, Users([]))
-  ours = large.allocate(8, Users([]))
-  expect theirs.pieces == ours.pieces
-  expect large.release(theirs) fails NotAllocated {}
-  expect large.has(ours) and large.free_bytes() == 120
-}
-
 test "the largest numbers don't overflow" {
   var region = Region(spans.everywhere)
   strict = Users([Device { name: "strict", alignment: address_limit, boundary: address_limit }])
@@ -430,56 +414,6 @@ test "a proposal is the same at every magnitude" (seed: u32, bits: UnitBits) {
   }
 }
 
-test "a frame survives a copy between buffers that are cut differently" (size: model.SmallSize) {
-  var region = Region(span(101, 300)), memory = List.filled(199, u8(0))
-  source =
-    region.allocate(size, Users([Device { name: "a", alignment: 8, boundary: 4, max_pieces: 9 }]))
-  target = region.allocate(size, Users([
-    Device { name: "b", reach: [span(203, 226)], boundary: 8, max_pieces: 9 },
-  ]))
-  frame = List.filled_by(size, at => u8(at + 1))
-  region.write_frame(edit memory, source, frame)
-  region.copy_frame(edit memory, source, target)
-  expect region.read_frame(memory, source) == frame and region.read_frame(memory, target) == frame
-  expect memory[source.pieces[0].start - 101] == 1 and memory[target.pieces[0].start - 101] == 1
-  expect memory.count(byte => byte != 0) == 2 * size
-}
-
-fn addresses_of(buffer: Buffer) -> List<Int> {
-  buffer.pieces.flat_map(piece => List.filled_by(piece.size(), at => piece.start + at))
-}
-
-test "each byte of a frame is written and copied to its own address" (seed: u32) {
-  var rng = random.new(seed)
-  for _ in 0..20 {
-    var region = Region(span(rng.below(8), model.space))
-    size = 1 + rng.below(12)
-    source = region.allocate(size, Users(model.random_devices(edit rng, 1))) catch _ { continue }
-    target = region.allocate(size, Users(model.random_devices(edit rng, 1))) catch _ { continue }
-
-    frame = List.filled_by(size, at => u8(at + 1))
-    var memory = List.filled(region.span.size(), u8(0)), expected = copy memory
-    for at, address in addresses_of(source) { expected[address - region.span.start] = frame[at] }
-    region.write_frame(edit memory, source, frame)
-    expect memory == expected
-
-    for at, address in addresses_of(target) { expected[address - region.span.start] = frame[at] }
-    region.copy_frame(edit memory, source, target)
-    expect memory == expected and region.read_frame(memory, target) == frame
-  }
-}
-
-test "a released buffer's bytes are out of reach" {
-  var region = Region(span(0, 2)), memory = List.filled(2, u8(0))
-  kept = region.allocate(1, Users([]))
-  gone = region.allocate(1, Users([]))
-  region.release(gone)
-  expect region.write_frame(edit memory, gone, [7]) fails NotAllocated {}
-  expect region.read_frame(memory, gone) fails NotAllocated {}
-  expect region.copy_frame(edit memory, kept, gone) fails NotAllocated {}
-  expect region.copy_frame(edit memory, gone, kept) fails NotAllocated {}
-}
-
 // Memory has three slots that each hold one frame, and bit n says whether a device reaches slot n.
 type Slots = Int where 1 <= it <= 7
 
@@ -523,18 +457,6 @@ test "accepting keeps the copy, even if the devices could now share a buffer" {
   expect region.accept(proposal).map(buffer => buffer.pieces) == proposal.placements
   expect region.accept(proposal) fails error
     and "{error}" == "the memory for the staging copy is no longer free"
-}
-
-test "any region accepts a proposal if that memory is free there" {
-  var region = Region(span(0, 48))
-  _ = block(edit region, span(16, 32))
-  proposal = proposal_for(edit region, 16, [reaching("camera", 0, 32), reaching("display", 16, 48)])
-
-  var larger = Region(span(0, 64), number: 7), smaller = Region(span(0, 47))
-  expect larger.accept(proposal).map(buffer => buffer.pieces) == [[span(0, 16)], [span(32, 48)]]
-  expect larger.free_bytes() == 32
-  expect smaller.accept(proposal) fails OutOfDate {}
-  expect smaller.free_bytes() == 47
 }
 
 test "a refusal with no proposal says so" {

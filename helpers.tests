@@ -5,7 +5,7 @@ import ./dmabuf {
   holes_of,
 }
 import ./model { Memory }
-import ./test/setup { block, span }
+import ./test/setup { block, reaching, span }
 
 // Uses up whatever the model has in use, in a region that's all free.
 pub fn block_like(edit region: Region, memory: Memory) -> List<Buffer> {
@@ -174,4 +174,12 @@ pub fn try_out(
   expect_fewest(held, proposal.size, memory)
   for buffer in buffers { region.release(buffer) }
   held
+}
+
+pub fn aligned() -> Users { Users([Device { name: "aligned", alignment: 16 }]) }
+
+// Returns a ring of 2 frames of 2 bytes, for a camera below address 4 and a display above it.
+pub fn tiny_staged_ring(edit region: Region) -> Ring {
+  pipeline = [reaching("camera", 0, 4), reaching("display", 4, 8)]
+  region.accept_ring(ring_proposal_for(edit region, 2, 2, pipeline))
 }

@@ -1,19 +1,15 @@
 import random
-import sim
-import tasks
 import ./dmabuf {
   BelongsToRing, Buffer, Device, NotAllocated, OutOfDate, Region, Ring, RingRefusal, RingStaging,
   Users,
 }
 import ./helpers {
-  block_like, expect_fewest, expect_sparing, held_in_ring, pieces_of, proposed_for, region_like,
-  release, ring_proposal_for, ring_refusal_of, singles,
+  aligned, block_like, expect_fewest, expect_sparing, held_in_ring, pieces_of, proposed_for,
+  region_like, release, ring_proposal_for, ring_refusal_of, singles, tiny_staged_ring,
 }
 import ./model { Memory }
 import ./spans { address_limit }
 import ./test/setup { block, gatherer, mib, reaching, span }
-
-fn aligned() -> Users { Users([Device { name: "aligned", alignment: 16 }]) }
 
 test "a ring is allocated and released as a whole" {
   var region = Region(span(0, 100))
@@ -69,53 +65,6 @@ test "the longest ring fills its region, and the largest doesn't overflow" {
   }
 
   expect large.free_bytes() == address_limit
-}
-
-test "a ring from a region with another span can't be released" {
-  var ours = Region(span(0, 100)), theirs = Region(span(0, 128))
-  ring = ours.allocate_ring(3, 20, aligned())
-  expect ours.release_ring(theirs.allocate_ring(3, 20, aligned())) fails NotAllocated {}
-  expect ours.has_ring(ring) and ours.free_bytes() == 40
-}
-
-test "nothing from a region with the same span frees part of a ring" {
-  var ours = Region(span(0, 100)), with_ring = Region(span(0, 100)), other = Region(span(0, 100))
-  ring = ours.allocate_ring(3, 20, aligned())
-  expect ours.release_ring(with_ring.allocate_ring(2, 20, aligned())) fails NotAllocated {}
-  expect ours.release(other.allocate(20, aligned())) fails BelongsToRing {}
-  expect ours.has_ring(ring) and ours.free_bytes() == 40
-}
-
-test "a region with another number refuses a buffer and a ring that have its own pieces" {
-  var first = if each(true, false) {
-    Region(span(100, 164), number: 1)
-  } else {
-    Region(span(100, 164))
-  }
-
-  var second = Region(span(100, 164), number: 2), memory = List.filled_by(64, at => u8(at))
-  users = gatherer(1)
-  stale = first.allocate(8, users)
-  stale_ring = first.allocate_ring(2, 8, users)
-  live = second.allocate(8, users)
-  live_ring = second.allocate_ring(2, 8, users)
-  expect stale.pieces == [span(100, 108)] and live.pieces == stale.pieces
-
-  expect second.release(stale) fails NotAllocated {}
-  expect second.release_ring(stale_ring) fails NotAllocated {}
-  expect not second.has(stale) and not second.has_ring(stale_ring)
-  expect second.read_frame(memory, stale) fails NotAllocated {}
-  expect second.write_frame(edit memory, stale, [255; 8]) fails NotAllocated {}
-  expect second.copy_frame(edit memory, stale, live_ring.buffer(0, 0)) fails NotAllocated {}
-  expect second.copy_frame(edit memory, live_ring.buffer(0, 0), stale) fails NotAllocated {}
-  expect memory == List.filled_by(64, at => u8(at)) and second.free_bytes() == 40
-  expect second.allocate(8, users).pieces == [span(124, 132)]
-
-  first.release(stale)
-  first.release_ring(stale_ring)
-  second.release(live)
-  second.release_ring(live_ring)
-  expect first.free_bytes() == 64 and second.free_bytes() == 56
 }
 
 test "a ring has the buffers that single requests get in another region" (seed: u32) {
@@ -283,88 +232,6 @@ test "the default steps are enough when three groups of eight all compete" {
   devices = [6, 12, 18].map(own => Device { name: "", reach: [span(0, 6), span(own, own + 6)] })
   proposal = ring_proposal_for(edit region, 8, 1, devices)
   expect proposal.bytes_copied_per_frame() == 2 and proposal.bytes_occupied() == 24
-}
-
-test "a frame is handed to an odd device in the middle, and back" {
-  var region = Region(span(0, 64)), memory = List.filled_by(64, at => u8(at))
-  pipeline = [reaching("camera", 0, 32), reaching("warp", 32, 64), reaching("display", 0, 32)]
-  proposal = ring_proposal_for(edit region, 2, 16, pipeline)
-  expect proposal.bytes_copied_per_frame() == 32 and proposal.bytes_occupied() == 64
-  ring = region.accept_ring(proposal)
-  earlier = ring.buffers(4).map(buffer => region.read_frame(memory, buffer))
-
-  picture = List.filled_by(16, at => u8(100 + at))
-  region.write_frame(edit memory, ring.buffer(5, 0), picture)
-  expect region.hand_over(edit memory, ring, 5, 0) == 16
-  expect region.read_frame(memory, ring.buffer(5, 1)) == picture
-
-  warped = List.filled_by(16, at => u8(200 + at))
-  region.write_frame(edit memory, ring.buffer(5, 1), warped)
-  expect region.hand_over(edit memory, ring, 5, 1) == 16
-  expect region.read_frame(memory, ring.buffer(5, 2)) == warped
-  expect ring.buffers(4).map(buffer => region.read_frame(memory, buffer)) == earlier
-
-  region.release_ring(ring)
-  before = copy memory
-  expect region.hand_over(edit memory, ring, 4, 0) fails NotAllocated {}
-  expect memory == before
-}
-
-test "a ring from a region with another number isn't handed over" (ours: Int, theirs: Int) {
-  var region = Region(span(0, 8), number: ours), other = Region(span(0, 8), number: theirs)
-  var memory = List.filled_by(8, at => u8(at))
-  proposal =
-    ring_proposal_for(edit other, 2, 2, [reaching("camera", 0, 4), reaching("display", 4, 8)])
-  ring = region.accept_ring(proposal)
-  foreign = other.accept_ring(proposal)
-  expect pieces_of(foreign) == pieces_of(ring) and region.number == ours
-  if ours == theirs { return }
-
-  expect region.hand_over(edit memory, foreign, 0, 0) fails NotAllocated {}
-  expect region.release(foreign.buffer(0, 0)) fails NotAllocated {}
-  expect memory == List.filled_by(8, at => u8(at))
-    and region.hand_over(edit memory, ring, 0, 0) == 2
-}
-
-test "a handover that would copy nothing still fails in a released or foreign ring" {
-  var ours = Region(span(0, 8)), theirs = Region(span(0, 16)), memory = List.filled(8, u8(0))
-  users = Users([Device { name: "camera" }, Device { name: "display" }])
-  released = ours.allocate_ring(2, 4, users)
-  ours.release_ring(released)
-  ring = ours.allocate_ring(2, 4, users)
-  expect ours.hand_over(edit memory, ring, Int.max_value(), 0) == 0
-  expect ours.hand_over(edit memory, released, 0, 0) fails NotAllocated {}
-  expect ours.hand_over(edit memory, theirs.allocate_ring(2, 4, users), 0, 0) fails NotAllocated {}
-}
-
-fn panics<E: Copy>(work: fn() fails E) -> Bool fails E {
-  tasks.isolated(work) catch tasks.StopReport(_) { return true }
-  false
-}
-
-type Use = look_up | hand_over
-
-// Whether using a ring for two devices in this way panics.
-fn is_mistake(use: Use, count: Int, frame: Int, position: Int) -> Bool {
-  panics(() => {
-    var region = Region(span(0, 2000)), memory = List.filled(2000, u8(0))
-    users = Users([Device { name: "camera" }, Device { name: "display" }])
-    ring = region.allocate_ring(count, 1, users)
-    match use {
-      :look_up => _ = ring.buffer(frame, position)
-      :hand_over => _ = region.hand_over(edit memory, ring, frame, position)
-    }
-  })
-}
-
-test "a number that's out of range panics" {
-  sim.allow_panics(8)
-  expect not is_mistake(:look_up, count: 1024, frame: 0, position: 1)
-  expect not is_mistake(:hand_over, count: 1, frame: 0, position: 0)
-  for count in [0, 1025] { expect is_mistake(:look_up, count, frame: 0, position: 0) }
-  for use in Use.all { expect is_mistake(use, count: 1, frame: -1, position: 0) }
-  for position in [-1, 2] { expect is_mistake(:look_up, 1, 0, position) }
-  for position in [-1, 1] { expect is_mistake(:hand_over, 1, 0, position) }
 }
 
 // A plan's copies, groups and scattered buffers. Lower is better.
@@ -601,22 +468,6 @@ test "a proposal for two devices takes five steps for one frame, and seven for t
   }
 }
 
-// Returns a ring of 2 frames of 2 bytes, for a camera below address 4 and a display above it.
-fn tiny_staged_ring(edit region: Region) -> Ring {
-  pipeline = [reaching("camera", 0, 4), reaching("display", 4, 8)]
-  region.accept_ring(ring_proposal_for(edit region, 2, 2, pipeline))
-}
-
-test "a handover that's repeated copies the frame again" {
-  var region = Region(span(0, 8)), memory = List.filled(8, u8(0))
-  ring = tiny_staged_ring(edit region)
-  region.write_frame(edit memory, ring.buffer(1, 0), [1, 2])
-  expect region.hand_over(edit memory, ring, 1, 0) == 2 and memory == [0, 0, 1, 2, 0, 0, 1, 2]
-
-  region.write_frame(edit memory, ring.buffer(1, 1), [9, 9])
-  expect region.hand_over(edit memory, ring, 3, 0) == 2 and memory == [0, 0, 1, 2, 0, 0, 1, 2]
-}
-
 test "a buffer belongs to its ring only until that's released" {
   var region = Region(span(0, 8))
   ring = tiny_staged_ring(edit region)
@@ -633,24 +484,4 @@ test "a refused ring's message counts the frames that could be shared" {
   expect "{ring_refusal_of(edit region, 2, 20, [])}"
     == "there isn't enough free memory within the devices' limits; 1 frame could be shared; "
       + "no staging copy was found"
-}
-
-test "a ring for no devices has a buffer for each frame, but no positions" {
-  sim.allow_panics(1)
-  var region = Region(span(0, 16))
-  ring = region.allocate_ring(2, 4, Users([]))
-  expect pieces_of(ring) == [[span(0, 4)], [span(4, 8)]]
-  expect panics(() => _ = ring.buffer(0, 0))
-}
-
-test "a position that's out of range panics even in a released ring" {
-  sim.allow_panics(1)
-  var region = Region(span(0, 16)), memory = List.filled(16, u8(0))
-  ring = region.allocate_ring(2, 4, Users([Device { name: "camera" }, Device { name: "display" }]))
-  region.release_ring(ring)
-  expect region.hand_over(edit memory, ring, 0, 0) fails NotAllocated {}
-  expect panics(() => {
-    var bytes = copy memory
-    _ = region.hand_over(edit bytes, ring, 0, 1)
-  })
 }

@@ -183,3 +183,21 @@ pub fn tiny_staged_ring(edit region: Region) -> Ring {
   pipeline = [reaching("camera", 0, 4), reaching("display", 4, 8)]
   region.accept_ring(ring_proposal_for(edit region, 2, 2, pipeline))
 }
+
+// Each of the model's bytes can stand for a unit of 2^n real ones. The devices then align to whole
+// units, so a request that ends partway through a unit has the same answer as one that fills it.
+pub type UnitBits = Int where 0 <= it <= 56
+
+pub fn magnified(devices: [Device], unit: Int) -> List<Device> {
+  devices.map(device => Device {
+    ..device,
+    reach: device.reach.map(window => span(window.start * unit, window.end * unit)),
+    alignment: device.alignment * unit,
+    boundary: device.boundary.map(boundary => boundary * unit),
+  })
+}
+
+pub fn in_units(pieces: [Span], unit: Int) -> List<Span> {
+  expect pieces.all(piece => piece.start % unit == 0)
+  pieces.map(piece => span(piece.start / unit, piece.end.ceil_div(unit)))
+}

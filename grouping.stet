@@ -205,6 +205,7 @@ pub spec fn Planner.has_same_groups(self, other: Planner) -> Bool {
   @groups == other.groups and @buffer_of_device == other.buffer_of_device
 }
 
+// Whether it's trying the same groups for the same request, whatever it has spent or found since.
 pub spec fn Planner.is_like(self, other: Planner) -> Bool {
   @has_same_request(other) and @has_same_groups(other)
 }

@@ -126,7 +126,7 @@ fn remove_from_leaf(edit holes: List<Span>, at: Int, piece: Span) {
 }
 
 // Makes a buffer's pieces free.
-pub fn Holes.add_all(edit self, pieces: [Span]) {
+pub inline fn Holes.add_all(edit self, pieces: [Span]) {
   proved require are_in_order(pieces) and spans.share_nothing(pieces, @list())
   claim @total_size == old @total_size + spans.total_size(pieces)
   claim every address: Int {

@@ -16,7 +16,7 @@ type Bound { shape: Shape, longest_run: Int }
 pub fn Holes.learn(edit self, shape: Shape, misses: Size) {
   claim @has_same_list(old self)
 
-  if misses >= misses_to_index * (@root.bounds().size + 1) { @index(shape) }
+  if misses > 0 and misses >= misses_to_index * (@root.bounds().size + 1) { @index(shape) }
 }
 
 // Indexes a shape, unless the summaries are exact for it, or the tree is too low for it to matter.

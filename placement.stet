@@ -6,10 +6,9 @@
 part proofs/placement
 
 import ./devices { Limits, PieceCount }
-import ./holes { Holes }
+import ./holes { Holes, Search }
 import ./runs { shape_of }
 import ./spans { Length, Span, are_in_order, end_of, has_all, is_set, keep_out }
-import ./walk { Walk }
 
 // Whether a piece is free, and the limits allow it.
 pub spec fn is_usable(piece: Span, holes: Holes, limits: Limits) -> Bool {
@@ -29,8 +28,8 @@ pub type Found {
   misses: Size = 0,                  // How many leaves were searched in vain.
 }
 
-fn found_by(walk: Walk, take pieces: List<Span>?) -> Found {
-  Found { pieces, misses: walk.search.misses }
+fn found_by(search: Search, take pieces: List<Span>?) -> Found {
+  Found { pieces, misses: search.misses }
 }
 
 // Returns the pieces, once the holes have learned how hard they were to find.
@@ -74,6 +73,12 @@ pub fn find(holes: Holes, size: Length, limits: Limits) -> Found {
 fn place(edit holes: Holes, size: Length, limits: Limits) -> List<Span>? {
   proved require is_set(limits.reach)
   claim holes.has_same_list(old holes) and result == find(old holes, size, limits).pieces
+  claim if result is some(pieces) { is_placement(pieces, old holes, size, limits) }
+  claim every other: List<Span> {
+    if is_placement(other, old holes, size, limits) {
+      result is some(pieces) and is_as_good(pieces, other, spans.nowhere)
+    }
+  }
 
   find(holes, size, limits).report_to(edit holes, limits)
 }
@@ -92,7 +97,12 @@ pub spec fn is_as_good(pieces: [Span], other: [Span], scarce: Span) -> Bool {
 }
 
 // Places a buffer as `find` would, but out of the scarce range if that takes no more pieces.
-pub fn place_sparing(edit holes: Holes, scarce: Span, size: Length, limits: Limits) -> List<Span>? {
+pub inline fn place_sparing(
+  edit holes: Holes,
+  scarce: Span,
+  size: Length,
+  limits: Limits,
+) -> List<Span>? {
   proved require is_set(limits.reach)
   claim holes.has_same_list(old holes)
   claim if result is some(pieces) { is_placement(pieces, old holes, size, limits) }
@@ -113,7 +123,9 @@ pub fn place_sparing(edit holes: Holes, scarce: Span, size: Length, limits: Limi
   if not scarce.overlaps_any(anywhere) { return anywhere }
 
   reach = spans.without(limits.reach, [scarce])
-  place(edit holes, size, Limits { ..limits, reach, max_pieces: anywhere.size }) else anywhere
+  outside = Limits { ..limits, reach, max_pieces: anywhere.size }
+  proof outside_keeps_out(holes, size, limits, outside, scarce)
+  place(edit holes, size, outside) else anywhere
 }
 
 // Whether the boundaries would cut a buffer into too many pieces, wherever it went.
@@ -140,9 +152,9 @@ fn single_piece(holes: Holes, size: Length, limits: Limits) -> Found {
 
   if size > limits.boundary { return Found { pieces: none } }
 
-  var walk = Walk(holes, limits)
-  run = walk.next(size) else return found_by(walk, none)
-  found_by(walk, [run.prefix(size)])
+  var search = holes.search(limits.reach, shape_of(limits))
+  run = search.next_run(size) else return found_by(search, none)
+  found_by(search, [run.prefix(size)])
 }
 
 // Places a buffer that no single piece can hold. Runs don't overlap, and every possible piece lies
@@ -165,18 +177,18 @@ fn several_pieces(holes: Holes, size: Length, limits: Limits) -> Found {
   }
 
   var shortlist = Shortlist { size, max_pieces: limits.max_pieces }
-  var walk = Walk(holes, limits)
+  var search = holes.search(limits.reach, shape_of(limits))
   spec var seen = 0  // Where the last run that was offered ends.
-  while walk.next(shortlist.size_to_beat() + 1) is some(run) {
+  while search.next_run(shortlist.size_to_beat() + 1) is some(run) {
     decreases spans.address_limit - seen
-    invariant shortlist.has_followed(walk, seen, holes, limits)
+    invariant shortlist.has_followed(search, seen, holes, limits)
 
     spec before = shortlist
     shortlist.offer(run)
     proof rivals_after_offer(before, shortlist, run, seen, holes, limits)
     spec seen = run.end
     if shortlist.is_enough() and shortlist.runs.size == fewest_possible {
-      return found_by(walk, shortlist.pieces())
+      return found_by(search, shortlist.pieces())
     }
   }
 
@@ -188,7 +200,7 @@ fn several_pieces(holes: Holes, size: Length, limits: Limits) -> Found {
     none_is_shorter(shortlist, other, seen, holes, limits)
   }
 
-  found_by(walk, if shortlist.is_enough() { shortlist.pieces() } else { none })
+  found_by(search, if shortlist.is_enough() { shortlist.pieces() } else { none })
 }
 
 // Places a buffer so that it ends as low as it can, which may not be with the fewest pieces.
@@ -221,11 +233,11 @@ fn find_low(holes: Holes, size: Length, limits: Limits) -> Found {
   }
 
   var shortlist = Shortlist { size, max_pieces: limits.max_pieces }
-  var walk = Walk(holes, limits)
+  var search = holes.search(limits.reach, shape_of(limits))
   spec var seen = 0  // Where the last run that was offered ends.
-  while walk.next(shortlist.size_to_beat() + 1) is some(run) {
+  while search.next_run(shortlist.size_to_beat() + 1) is some(run) {
     decreases spans.address_limit - seen
-    invariant shortlist.has_followed(walk, seen, holes, limits) and not shortlist.is_enough()
+    invariant shortlist.has_followed(search, seen, holes, limits) and not shortlist.is_enough()
 
     spec before = shortlist
     taken = run.prefix(min(run.size(), shortlist.size_to_finish()))
@@ -237,7 +249,7 @@ fn find_low(holes: Holes, size: Length, limits: Limits) -> Found {
         none_ends_lower(before, other, run, taken.end, seen, holes, limits)
       }
 
-      return found_by(walk, shortlist.pieces())
+      return found_by(search, shortlist.pieces())
     }
 
     proof rivals_after_offer(before, shortlist, run, seen, holes, limits)
@@ -250,7 +262,7 @@ fn find_low(holes: Holes, size: Length, limits: Limits) -> Found {
     }
   }
 
-  found_by(walk, none)
+  found_by(search, none)
 }
 
 // The longest runs so far. It has no more than a buffer needs, or than its devices can take.
@@ -273,14 +285,15 @@ fn Shortlist.size_to_beat(self) -> Int {
 // How long a run has to be to make the list enough. If it's full, that run replaces the worst.
 fn Shortlist.size_to_finish(self) -> Int { @size - @total + @size_to_beat() }
 
-fn Shortlist.offer(edit self, run: Span) {
+// It's inline so that a walk can keep the shortlist in registers.
+inline fn Shortlist.offer(edit self, run: Span) {
+  proved require run.size() > @size_to_beat()
   proved require every listed in @runs.items() { listed.end <= run.start }
   claim every listed in @runs.items() { listed == run or (old @runs).items().has(listed) }
   claim @has_weighed(old self, run)
   spec finishes = not (old self).is_enough() and run.size() >= (old self).size_to_finish()
   claim if finishes { @is_enough() }
 
-  if run.size() <= @size_to_beat() { return }
   @runs.push(run, is_worse)
   @total += run.size()
   spec var dropped = 0  // The size of the longest run that has been dropped.

@@ -2,7 +2,8 @@
 
 part of holes
 
-// A walk through the free addresses that are in a set of windows, from low to high.
+// A walk through the free addresses that are in a set of windows, from low to high. `next` gives
+// them a hole at a time, and `next_run` cuts those into runs.
 pub type Search {
   pub readonly holes: read Holes,
   pub readonly windows: [Span],
@@ -12,6 +13,7 @@ pub type Search {
   current: Size = 0,            // The index of the first window that isn't finished.
   position: spans.Address = 0,  // Where the last hole that was visited in this window ends.
   ahead: [Span] = [],           // The rest of that hole's leaf.
+  rest: Span = spans.nowhere,   // What's left of the overlap that the last run came from.
 }
   claim is_set(@windows) and @current <= @windows.size
   claim every hole in @holes.list() { hole.end <= @position or @position <= hole.start }
@@ -23,6 +25,7 @@ pub type Search {
   }
 
   claim @ahead.size == 0 or has_next_holes(@ahead, @holes.list(), @position)
+  claim has_all(@holes.list(), @rest) and has_all(@windows, @rest) and @rest.end <= @frontier()
 
 // The search is done with every address below this.
 pub spec fn Search.frontier(self) -> Int {
@@ -33,7 +36,7 @@ pub spec fn Search.frontier(self) -> Int {
 pub fn Holes.search(self, windows: [Span], shape: Shape) -> Search {
   proved require is_set(windows)
   claim identical(result.holes, self) and result.windows == windows and result.shape == shape
-  claim every address: Int {
+  claim result.runs_end() == 0 and every address: Int {
     if has_address(windows, address) { result.frontier() <= address }
   }
 
@@ -45,19 +48,16 @@ pub spec fn Search.is_like(self, other: Search) -> Bool {
   identical(@holes, other.holes) and @windows == other.windows and @shape == other.shape
 }
 
-// Whether a piece is free, in the windows and of the right shape, and the search hasn't passed it.
+// Whether it can give a piece, and `next` hasn't passed it.
 pub spec fn Search.has_ahead(self, piece: Span) -> Bool {
-  @frontier() <= piece.start < piece.end
-    and @shape.allows(piece)
-    and has_all(@holes.list(), piece)
-    and has_all(@windows, piece)
+  @can_give(piece) and @frontier() <= piece.start
 }
 
 // Returns the next overlap of a hole and a window that has at least `size` bytes. It may skip a
 // hole in which the search's shape allows no piece that long, but it may also return one. What it
 // passes over is never returned, even if a later call asks for less.
 pub fn Search.next(edit self, size: Int) -> Span? {
-  claim @is_like(old self)
+  claim @is_like(old self) and @rest == old @rest
   claim if result is some(free) {
     has_all(@holes.list(), free)
       and has_all(@windows, free)
@@ -82,8 +82,8 @@ pub fn Search.next(edit self, size: Int) -> Span? {
 
     window = try @windows.get(@current)
     if @ahead.is_empty() and @position < window.end {
-      rest = Span { start: max(@position, window.start), end: window.end }
-      @ahead = @holes.root.holes_from(rest, size, @shape, @slot, edit @misses)
+      unseen = Span { start: max(@position, window.start), end: window.end }
+      @ahead = @holes.root.holes_from(unseen, size, @shape, @slot, edit @misses)
     }
 
     if @ahead.first() is some(hole) and hole.start < window.end {
@@ -96,6 +96,59 @@ pub fn Search.next(edit self, size: Int) -> Span? {
       @position = 0
     }
   }
+}
+
+// Returns the next run that has at least `size` bytes. The ones that it passes over are never
+// returned, even if a later call asks for less.
+pub inline fn Search.next_run(edit self, size: Int) -> Span? {
+  claim @is_like(old self)
+  claim if result is some(run) {
+    @can_give(run)
+      and run.size() >= size
+      and (old self).runs_end() <= run.start
+      and run.end == @runs_end()
+  }
+
+  // It passes over no piece that's large enough.
+  claim every piece: Span {
+    if (old self).has_run_ahead(piece) and piece.size() >= size {
+      result is some(run) and (run.covers(piece) or @has_run_ahead(piece))
+    }
+  }
+
+  loop {
+    decreases (spans.address_limit - @frontier(), @rest.size())
+    invariant @is_like(old self) and (old self).runs_end() <= @runs_end()
+    invariant every piece: Span {
+      if (old self).has_run_ahead(piece) and piece.size() >= size { @has_run_ahead(piece) }
+    }
+
+    if @rest.size() >= size and @shape.first_run(@rest) is some(run) {
+      @rest.start = run.end
+      if run.size() >= size { return run }
+
+      // This keeps a vast hole with close boundaries from being walked to its end in vain.
+      if @shape.longest_run(@rest) >= size { continue }
+    }
+
+    @rest = try @next(size)
+  }
+}
+
+// Where the last run ended. `next_run` is done with every address below this.
+pub spec fn Search.runs_end(self) -> Int { @rest.start }
+
+// Whether a piece is free, in the windows and of the right shape.
+pub spec fn Search.can_give(self, piece: Span) -> Bool {
+  piece.start < piece.end
+    and @shape.allows(piece)
+    and has_all(@holes.list(), piece)
+    and has_all(@windows, piece)
+}
+
+// Whether it can give a piece, and `next_run` hasn't passed it.
+pub spec fn Search.has_run_ahead(self, piece: Span) -> Bool {
+  @has_ahead(piece) or (@can_give(piece) and @rest.covers(piece))
 }
 
 // Finds the first hole that ends after `window` starts, and has a run of `size` bytes. Returns the

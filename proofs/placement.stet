@@ -38,6 +38,29 @@ proof fn needs_pieces(pieces: [Span], holes: Holes, size: Length, limits: Limits
   prove size <= pieces.size * limits.boundary
 }
 
+// What fits once the scarce range is cut out of the reach is just what fitted and kept out.
+proof fn outside_keeps_out(
+  holes: Holes,
+  size: Length,
+  limits: Limits,
+  outside: Limits,
+  scarce: Span,
+) {
+  require outside.alignment == limits.alignment, outside.boundary == limits.boundary
+  require outside.max_pieces <= limits.max_pieces
+  require every address: Int {
+    spans.has_address(outside.reach, address)
+      == (spans.has_address(limits.reach, address) and not scarce.has(address))
+  }
+
+  claim every pieces: List<Span> {
+    is_placement(pieces, holes, size, outside)
+      == (is_placement(pieces, holes, size, limits)
+        and pieces.size <= outside.max_pieces
+        and keep_out(pieces, scarce))
+  }
+}
+
 spec fn excess(pieces: [Span], bar: Int) -> Int { pieces.sum(piece => max(0, piece.size() - bar)) }
 
 // The same, for the pieces that start below `end`.
@@ -64,14 +87,22 @@ spec fn Shortlist.awaits(self, piece: Span, seen: Int, holes: Holes, limits: Lim
   is_usable(piece, holes, limits) and piece.start >= seen and piece.size() > @size_to_beat()
 }
 
-// Whether the shortlist has the best of the runs that the walk has passed, which end at `seen`.
-spec fn Shortlist.has_followed(self, walk: Walk, seen: Int, holes: Holes, limits: Limits) -> Bool {
-  walk.is_through(holes, limits)
-    and walk.frontier() == seen
+// Whether the shortlist has the best of the runs that the search has passed, which end at `seen`.
+spec fn Shortlist.has_followed(
+  self,
+  search: Search,
+  seen: Int,
+  holes: Holes,
+  limits: Limits,
+) -> Bool {
+  identical(search.holes, holes)
+    and search.windows == limits.reach
+    and search.shape == shape_of(limits)
+    and search.runs_end() == seen
     and @rivals_all_below(seen, holes, limits)
     and (every run in @runs.items() { is_usable(run, holes, limits) and run.end <= seen })
     and every piece: Span {
-      if @awaits(piece, seen, holes, limits) { walk.has_ahead(piece) }
+      if @awaits(piece, seen, holes, limits) { search.has_run_ahead(piece) }
     }
 }
 

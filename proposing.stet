@@ -8,7 +8,7 @@ import ./frame_fitting
 import ./holes { Holes }
 import ./ring_fitting
 import ./runs { Shape }
-import ./settling { is_free }
+import ./settling { is_in_holes }
 import ./spans { Length, Span, nowhere }
 import ./staging {
   Fallback, FrameCount, RingStaging, Staging, answers, answers_ring, is_best, is_best_ring,
@@ -100,7 +100,7 @@ fn shortest_ring_plan(
 fn as_ring(take fallback: Fallback<Staging>) -> Fallback<RingStaging> {
   claim if result is :staging(ring) {
     old fallback is :staging(plan) and ring.frames == [plan] and every holes: Holes {
-      if is_free(plan.placements, holes) and is_best(plan, holes, :shorten) {
+      if is_in_holes(plan.placements, holes) and is_best(plan, holes, :shorten) {
         is_best_ring(ring, holes, :shorten)
       }
     }

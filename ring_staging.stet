@@ -73,14 +73,15 @@ RingStaging is Shown {
 // Returns where a proposal's buffers go once they've all moved for `goal`.
 pub fn settled_ring(proposal: RingStaging, edit holes: Holes, goal: Goal) -> List<Frame> {
   spec proposed = placements_in(proposal.frames)
-  proved require settling.is_ring_free(proposed, holes)
-  claim holes.is_like(old holes) and settling.ring_follows(result, proposed, goal)
-  claim layout_of(proposal.frames[0]).holds_ring(result) and settling.is_ring_free(result, holes)
+  proved require settling.is_ring_in_holes(proposed, holes)
+  claim holes.is_like(old holes) and settling.is_ring_no_worse(result, proposed, goal)
+  claim layout_of(proposal.frames[0]).holds_ring(result)
+    and settling.is_ring_in_holes(result, holes)
   claim settling.is_ring_settled(result, proposed, holes, layout_of(proposal.frames[0]), goal)
   claim if is_best_ring(proposal, old holes, goal) { result == proposed }
 
   start = proposal.frames.map(frame => frame.placements)
-  settling.settled_ring(start, edit holes, layout_of(proposal.frames[0]), goal, :upward)
+  settling.settled_frames(start, edit holes, layout_of(proposal.frames[0]), goal, :upward)
 }
 
 // Moves the buffers of a proposal that hasn't been made yet.

@@ -1,7 +1,7 @@
 // Moves buffers that already have a place to better ones, until none can improve. They move one at
 // a time, with the others where they are, so the order of the moves decides where they end up.
 //
-// A staging copy is one frame, whose buffers `settle_frame` moves. `settled_ring` does that for
+// A staging copy is one frame, whose buffers `settle_frame` moves. `settled_frames` does that for
 // each of a ring's frames, whether it's staged or shared.
 
 part settling_terms, proofs/settling
@@ -31,7 +31,9 @@ pub type Goal =
   | accept(Span)  // The same, but not from the place that it was proposed to have.
 
 // How the passes go along a ring. The bytes that a frame leaves may help the one on either side,
-// and so on down a chain, which takes a pass for each frame if the passes all run against it.
+// and so on down a chain, which takes a pass for each frame if the passes all run against it. A
+// shared ring's go up and down in turn, and a staged ring's all go upward. Changing either would
+// change where some buffers end up.
 pub type Passes = upward | up_and_down
 
 // Lower is better. One piece outweighs being in the scarce range.
@@ -65,9 +67,11 @@ pub fn settle_frame(
   layout: Layout,
   goal: Goal,
 ) -> Bool {
-  proved require layout.holds(frame) and is_free(frame, holes) and follows(frame, start, goal)
+  proved require layout.holds(frame)
+    and is_in_holes(frame, holes)
+    and is_no_worse(frame, start, goal)
   claim holes.has_same_list(old holes)
-  claim layout.holds(frame) and is_free(frame, holes) and follows(frame, start, goal)
+  claim layout.holds(frame) and is_in_holes(frame, holes) and is_no_worse(frame, start, goal)
   claim is_settled(frame, start, holes, layout, goal)
   claim result == not is_settled(old frame, start, old holes, layout, goal)
   claim if result {
@@ -80,7 +84,7 @@ pub fn settle_frame(
   while buffer < frame.size {
     decreases (frame_cost(frame, goal.scarce()), frame.size - buffer)
     invariant holes.has_same_list(old holes)
-    invariant layout.holds(frame) and is_free(frame, holes) and follows(frame, start, goal)
+    invariant layout.holds(frame) and is_in_holes(frame, holes) and is_no_worse(frame, start, goal)
     invariant every done in 0..frame.size {
       if done < buffer or done == last_moved {
         is_in_best_place(frame, done, start, holes, layout, goal)
@@ -184,16 +188,16 @@ fn users_of(buffer: Int, devices: [Device], buffer_of_device: [Int]) -> Users {
 
 // Settles each frame in turn, in passes, until a whole pass moves nothing. While it works on one
 // frame, the rest are out of the holes, and they're all put back at the end.
-pub fn settled_ring(
+pub fn settled_frames(
   start: [Frame],
   edit holes: Holes,
   layout: Layout,
   goal: Goal,
   passes: Passes,
 ) -> List<Frame> {
-  proved require layout.holds_ring(start) and is_ring_free(start, holes)
-  claim holes.is_like(old holes) and ring_follows(result, start, goal)
-  claim layout.holds_ring(result) and is_ring_free(result, holes)
+  proved require layout.holds_ring(start) and is_ring_in_holes(start, holes)
+  claim holes.is_like(old holes) and is_ring_no_worse(result, start, goal)
+  claim layout.holds_ring(result) and is_ring_in_holes(result, holes)
   claim is_ring_settled(result, start, holes, layout, goal)
   claim if is_ring_settled(start, start, old holes, layout, goal) { result == start }
 
@@ -285,7 +289,7 @@ fn settle_in_ring(
 }
 
 fn remove_frames(frames: [Frame], edit holes: Holes) {
-  proved require could_lie_together(frames) and is_ring_free(frames, holes)
+  proved require could_lie_together(frames) and is_ring_in_holes(frames, holes)
   claim are_out_of(frames, holes) and have_same_bytes(frames, holes, [], old holes)
 
   for at, frame in frames {

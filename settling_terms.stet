@@ -21,7 +21,7 @@ pub spec fn Layout.holds(self, frame: [List<Span>]) -> Bool {
   are_separate(frame) and every buffer, pieces in frame { @could_use(buffer, pieces) }
 }
 
-pub spec fn is_free(frame: [List<Span>], holes: Holes) -> Bool {
+pub spec fn is_in_holes(frame: [List<Span>], holes: Holes) -> Bool {
   every pieces in frame { are_inside(pieces, holes.list()) }
 }
 
@@ -33,7 +33,7 @@ pub spec fn frame_cost(frame: [List<Span>], scarce: Span) -> Int {
 }
 
 // Whether each buffer is where it began, or somewhere that was worth moving to.
-pub spec fn follows(frame: [List<Span>], start: [List<Span>], goal: Goal) -> Bool {
+pub spec fn is_no_worse(frame: [List<Span>], start: [List<Span>], goal: Goal) -> Bool {
   frame.size == start.size and every at, pieces in frame {
     pieces == start[at] or goal.prefers(pieces, start[at], start[at])
   }
@@ -97,12 +97,12 @@ pub spec fn Layout.holds_ring(self, frames: [Frame]) -> Bool {
   share_no_byte(frames) and every frame in frames { @holds(frame) }
 }
 
-pub spec fn is_ring_free(frames: [Frame], holes: Holes) -> Bool {
-  every frame in frames { is_free(frame, holes) }
+pub spec fn is_ring_in_holes(frames: [Frame], holes: Holes) -> Bool {
+  every frame in frames { is_in_holes(frame, holes) }
 }
 
-pub spec fn ring_follows(frames: [Frame], start: [Frame], goal: Goal) -> Bool {
-  frames.size == start.size and every at, frame in frames { follows(frame, start[at], goal) }
+pub spec fn is_ring_no_worse(frames: [Frame], start: [Frame], goal: Goal) -> Bool {
+  frames.size == start.size and every at, frame in frames { is_no_worse(frame, start[at], goal) }
 }
 
 // Whether one of a frame's buffers has a place that's worth moving to, in its own bytes and the

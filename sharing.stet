@@ -69,7 +69,7 @@ fn Region.place_stacked(
   if frames.size == count {
     layout = Layout { size, sharing: :shared(users) }
     start = as_frames(frames)
-    settled = settling.settled_ring(start, edit @holes, layout, :spare(@scarce), :up_and_down)
+    settled = settling.settled_frames(start, edit @holes, layout, :spare(@scarce), :up_and_down)
     frames = settled.map(frame => frame[0])
   }
 

@@ -4,10 +4,7 @@
 import ./devices { Limits }
 import ./holes { Holes }
 import ./placement { is_placement }
-import ./spans {
-  Address, Length, Span, are_separate, are_stacked, end_of, has_address, is_in_any, is_set,
-  keep_out, share_nothing,
-}
+import ./spans { Address, Length, Span, are_separate, are_stacked, has_address, is_set }
 
 pub spec fn all_fit(frames: [List<Span>], holes: Holes, size: Int, limits: Limits) -> Bool {
   every pieces in frames { is_placement(pieces, holes, size, limits) }

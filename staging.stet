@@ -5,7 +5,7 @@ part ring_staging
 
 import ./devices { Device }
 import ./holes { Holes }
-import ./settling { Frame, Goal, Layout, frame_cost, is_free }
+import ./settling { Frame, Goal, Layout, frame_cost, is_in_holes }
 import ./spans { Length, Span, are_in_order, are_separate }
 
 // A proposal, which holds no memory until it's accepted.
@@ -55,7 +55,7 @@ pub spec fn Staging.could_use(self, buffer: Int, pieces: [Span]) -> Bool {
 
 // Whether a proposal is for this request, and all of its memory is free.
 pub spec fn answers(staging: Staging, holes: Holes, size: Int, devices: [Device]) -> Bool {
-  staging.size == size and staging.devices == devices and is_free(staging.placements, holes)
+  staging.size == size and staging.devices == devices and is_in_holes(staging.placements, holes)
 }
 
 // Whether no buffer has a place that this goal would move it to.
@@ -138,10 +138,10 @@ pub fn layout_of(proposal: Staging) -> Layout {
 
 // Returns where a proposal's buffers go once they've all moved for `goal`.
 pub fn settled(proposal: Staging, edit holes: Holes, goal: Goal) -> Frame {
-  proved require is_free(proposal.placements, holes)
+  proved require is_in_holes(proposal.placements, holes)
   claim holes.has_same_list(old holes)
-  claim layout_of(proposal).holds(result) and is_free(result, holes)
-  claim settling.follows(result, proposal.placements, goal)
+  claim layout_of(proposal).holds(result) and is_in_holes(result, holes)
+  claim settling.is_no_worse(result, proposal.placements, goal)
   claim settling.is_settled(result, proposal.placements, holes, layout_of(proposal), goal)
   claim if is_best(proposal, old holes, goal) { result == proposal.placements }
 
@@ -152,7 +152,7 @@ pub fn settled(proposal: Staging, edit holes: Holes, goal: Goal) -> Frame {
 
 // Moves the buffers of a proposal that hasn't been made yet.
 internal fn Staging.improve(edit self, edit holes: Holes, goal: Goal) {
-  proved require is_free(@placements, holes) and goal is not :accept(_)
+  proved require is_in_holes(@placements, holes) and goal is not :accept(_)
   claim holes.has_same_list(old holes)
   claim answers(self, holes, old @size, old @devices) and is_best(self, holes, goal)
 

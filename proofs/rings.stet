@@ -130,7 +130,7 @@ proof fn settled_is_well_placed(
   spec start = staging.placements_in(proposal.frames)
   spec layout = staging.layout_of(proposal.frames[0])
 
-  require settling.ring_follows(frames, start, :accept(after.scarce))
+  require settling.is_ring_no_worse(frames, start, :accept(after.scarce))
   require settling.is_ring_settled(frames, start, before.holes, layout, :accept(after.scarce))
   require ring.frames.size == frames.size,
     every at, buffers in ring.frames { are_made_of(buffers, layout.size, frames[at]) }

@@ -30,7 +30,7 @@ spec fn is_settling(
   layout: Layout,
   goal: Goal,
 ) -> Bool {
-  layout.holds_ring(frames) and are_out_of(frames, holes) and ring_follows(frames, start, goal)
+  layout.holds_ring(frames) and are_out_of(frames, holes) and is_ring_no_worse(frames, start, goal)
 }
 
 // Whether some frames and holes have the same bytes between them as others.
@@ -55,7 +55,7 @@ proof fn settled_either_way(
   layout: Layout,
   goal: Goal,
 ) {
-  require ring_follows(frames, start, goal), have_same_bytes(frames, without, [], including)
+  require is_ring_no_worse(frames, start, goal), have_same_bytes(frames, without, [], including)
   claim is_ring_settled(frames, start, without, layout, goal)
     == is_ring_settled(frames, start, including, layout, goal)
 }

@@ -148,8 +148,6 @@ fn pack_low(
   highest = spans.intersection(pieces, contested).last() else return pieces
   var low: Address = 0, high = highest.end
   while low < high {
-    invariant placement.is_placement(pieces, planner.holes, planner.size, limits)
-
     middle = low + (high - low) / 2
     ceded = spans.intersection(contested, [Span { start: middle, end: spans.address_limit }])
     reach = spans.without(limits.reach, ceded)

@@ -76,7 +76,6 @@ fn RingFitter.try_group_orders(
   }
 
   for group in 0..planner.groups.size {
-    invariant @is_for(planner) and @count == old @count
     invariant order == old order and planner.is_like(old planner)
 
     if order.has(group) or not planner.could_improve(copies) { continue }

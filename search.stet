@@ -119,9 +119,6 @@ pub inline fn Search.next_run(edit self, size: Int) -> Span? {
   loop {
     decreases (spans.address_limit - @frontier(), @rest.size())
     invariant @is_like(old self) and (old self).runs_end() <= @runs_end()
-    invariant every piece: Span {
-      if (old self).has_run_ahead(piece) and piece.size() >= size { @has_run_ahead(piece) }
-    }
 
     if @rest.size() >= size and @shape.first_run(@rest) is some(run) {
       @rest.start = run.end

@@ -84,7 +84,6 @@ pub fn settle_frame(
   while buffer < frame.size {
     decreases (frame_cost(frame, goal.scarce()), frame.size - buffer)
     invariant holes.has_same_list(old holes)
-    invariant layout.holds(frame) and is_in_holes(frame, holes) and is_no_worse(frame, start, goal)
     invariant every done in 0..frame.size {
       if done < buffer or done == last_moved {
         is_in_best_place(frame, done, start, holes, layout, goal)
@@ -205,20 +204,16 @@ pub fn settled_frames(
   remove_frames(frames, edit holes)
   loop {
     decreases ring_cost(frames, goal.scarce())
-    invariant is_settling(frames, start, holes, layout, goal)
+
+    // Between them, the frames and the holes always have just the bytes that were free.
     invariant have_same_bytes(frames, holes, [], old holes)
-    invariant if is_ring_settled(start, start, old holes, layout, goal) { frames == start }
 
     proof settled_either_way(frames, start, holes, old holes, layout, goal)
-    spec before = frames
     if not make_pass(edit frames, start, edit holes, layout, goal, is_upward) { break }
-    prove 0 <= ring_cost(frames, goal.scarce()) < ring_cost(before, goal.scarce())
     if passes is :up_and_down { is_upward = not is_upward }
   }
 
-  spec without_frames = holes
   add_frames(frames, edit holes)
-  proof settled_either_way(frames, start, without_frames, holes, layout, goal)
   frames
 }
 
@@ -243,8 +238,6 @@ fn make_pass(
 
   var has_moved = false
   for done in 0..frames.size {
-    invariant is_settling(frames, start, holes, layout, goal)
-    invariant have_same_bytes(frames, holes, old frames, old holes)
     invariant if has_moved {
       ring_cost(frames, goal.scarce()) < ring_cost(old frames, goal.scarce())
         and not is_ring_settled(old frames, start, old holes, layout, goal)

@@ -179,6 +179,12 @@ fn RingFitter.try_turns(edit self, edit planner: Planner, wanted: [Int], copies:
   if is_whole and planner.keep_if_best(copies, count_scattered(placed)) {
     frames =
       List.filled_by(@count, frame => planner.staging_of(by_group.map(buffers => buffers[frame])))
+
+    // Without this, showing that the frames share no byte is slow.
+    prove every at, frame in staging.placements_in(frames) {
+      frame.size == by_group.size and every group, pieces in frame { pieces == by_group[group][at] }
+    }
+
     @best = RingStaging(frames)
   }
 

@@ -94,5 +94,4 @@ internal fn RingStaging.improve(edit self, edit holes: Holes, goal: Goal) {
 
   moved = settled_ring(self, edit holes, goal)
   for at, edit frame in @frames { frame.placements = moved[at] }
-  prove placements_in(@frames) == moved  // Without this, showing that they form a ring is slow.
 }
